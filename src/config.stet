@@ -1,0 +1,45 @@
+// The installer's configuration file.
+import json { Json }
+import settings
+import ./parties { Name, Party }
+import ./signing { SigningKey }
+
+data HomeEntry { hub_key: Text, homeowner_key: Text }
+data ConfigFile is Json { homes: Map<Text, HomeEntry>, technicians: Map<Text, Text> }
+
+pub data Config { keys: Map<Party, SigningKey> }
+
+pub fn load(path: Path) -> Config fails settings.Invalid {
+  validate(settings.json_file<ConfigFile>(path))
+}
+
+fn validate(file: ConfigFile) -> Config fails settings.Invalid {
+  var hex_keys = List<(Party, Text)>()
+  for home, entry in file.homes {
+    hex_keys.push((:hub(parse_name(home)), entry.hub_key))
+    hex_keys.push((:homeowner(parse_name(home)), entry.homeowner_key))
+  }
+
+  for name, key in file.technicians { hex_keys.push((:technician(parse_name(name)), key)) }
+
+  Config { keys: parse_keys(hex_keys) }
+}
+
+fn parse_name(text: Str) -> Name fails settings.Invalid {
+  Name.of(text)
+    else fail settings.invalid("--config", "the name {text} must be 1 to 32 of a-z, 0-9 and -")
+}
+
+// Two parties with one key could speak for each other, so that's refused.
+fn parse_keys(hex_keys: [(Party, Text)]) -> Map<Party, SigningKey> fails settings.Invalid {
+  var keys = Map<Party, SigningKey>(), seen = Set<Text>()
+  for (party, hex) in hex_keys {
+    keys[party] = SigningKey.from_hex(hex)
+      else fail settings.invalid("--config", "the key of {party} must be 64 hex digits")
+    if not seen.add(hex.lower_ascii()) {
+      fail settings.invalid("--config", "the key of {party} is also someone else's")
+    }
+  }
+
+  keys
+}

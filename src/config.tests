@@ -1,0 +1,18 @@
+// Returns what's wrong with a file that has one home, or "" if it's accepted.
+fn problem_with(home: Str, hub_key: Str, homeowner_key: Str) -> Text {
+  homes = Map.of_pairs([(Text(home), HomeEntry { hub_key, homeowner_key })])
+  _ = validate(ConfigFile { homes, technicians: Map() }) catch e { return "{e}" }
+  ""
+}
+
+test "names and keys are checked" {
+  (a, b) = ("a".repeat(64), "b".repeat(64))
+  expect problem_with("oak-12", a, b) == ""
+  expect problem_with("Oak", a, b).contains("must be 1 to 32")
+  expect problem_with("oak", a, "bb").contains("must be 64 hex digits")
+  expect problem_with("oak", a, "z".repeat(64)).contains("must be 64 hex digits")
+}
+
+test "two parties can't share a key, however it's spelled" {
+  expect problem_with("oak", "a".repeat(64), "A".repeat(64)).contains("also someone else's")
+}

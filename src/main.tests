@@ -1,0 +1,59 @@
+// These tests run the real main on a simulated network and clock.
+import server/scenarios { checkpoint, send_sigterm, udp_connect_to, write_bytes }
+import ./client { homeowner, hub, technician }
+
+with scenarios
+
+fn config_file() -> Text {
+  homes = ["maple", "oak"].map(name => {
+    keys = `"hub_key": "HUB", "homeowner_key": "OWNER"`
+      .replace("HUB", hub(name).hex_key())
+      .replace("OWNER", homeowner(name).hex_key())
+    "\"{name}\": \{{keys}}"
+  })
+
+  technicians = ["ann", "bob"].map(name => "\"{name}\": \"{technician(name).hex_key()}\"")
+  "\{\"homes\": \{{homes.join(",")}}, \"technicians\": \{{technicians.join(",")}}}"
+}
+
+fn with_relay(scene: fn()) {
+  scenarios.run(
+    main,
+    settings: ["--listen", "127.0.0.1:8090", "--config", "relay.json"],
+    files: [("relay.json", config_file())],
+    scene,
+  )
+}
+
+// Sends a datagram from the named socket, and returns the next one that arrives there, if any.
+fn send(socket: Str, datagram: [u8]) -> List<u8> {
+  udp_connect_to(socket, 8090)
+  write_bytes(socket, datagram, 100ms).bytes()
+}
+
+test "each party's hello is answered with a smaller welcome" {
+  with_relay(() => {
+    for party in [hub("oak"), homeowner("oak"), technician("ann")] {
+      welcome = send("a", party.hello())
+      expect party.is_welcome(welcome) and welcome.size < party.hello().size
+    }
+  })
+}
+
+test "a stranger, a forged hello and noise get no answer" {
+  with_relay(() => {
+    expect send("a", technician("eve").hello()).is_empty()
+    hello = homeowner("oak").hello()
+    expect send("a", client.signed(hub("oak").key(), hello[..hello.size - 32])).is_empty()
+    expect send("a", hello[..hello.size - 1]).is_empty()
+    expect send("a", "GET / HTTP/1.1").is_empty()
+  })
+}
+
+test "the relay stops cleanly when it's told to" {
+  with_relay(() => {
+    since = checkpoint()
+    send_sigterm()
+    expect since.exit_codes() == [0]
+  })
+}

@@ -1,0 +1,21 @@
+// Signs datagrams with HMAC-SHA-256.
+import codec
+import sha256
+
+pub const tag_size = 32
+
+// A secret that the relay shares with one party. Its field is private, so it can't be logged.
+pub type SigningKey { bytes: List<u8> } where bytes.size == 32
+
+pub fn SigningKey.from_hex(text: Str) -> SigningKey? {
+  bytes = try codec.from_hex(text)
+  if bytes.size == 32 { SigningKey { bytes } } else { none }
+}
+
+pub fn SigningKey.tag(self, bytes: [u8]) -> [u8; 32] { sha256.sign(@bytes, bytes).to_send() }
+
+// Returns whether a datagram ends with the tag of all that comes before it.
+pub fn SigningKey.has_signed(self, datagram: [u8]) -> Bool {
+  end = datagram.size - tag_size
+  end >= 0 and sha256.verify(@bytes, datagram[..end], datagram[end..])
+}
