@@ -14,5 +14,32 @@ of up to 65,507 bytes to the relay's one port. Numbers are big-endian.
 |-|-|-|
 | hello | `1`, party, random nonce (32), tag | the party's key |
 | welcome | `2`, run (16), session (8), tag | the party's key. This tag covers the hello's nonce too, as if that came after the session |
+| frame to the relay | `3`, party, session (8), frame number (8), request, tag | the session's key |
+| frame from the relay | `4`, frame number (8), the number of the frame that it answers or else 0 (8), notice, tag | the session's key |
 
-A datagram that isn't properly signed gets no answer.
+The session's key is the HMAC-SHA-256, under the party's key, of `0`, run and session. A party has
+one session at a time, which begins with its first frame and replaces any earlier one.
+
+Each side numbers its frames from 1, and drops a frame unless its number is higher than any that it
+has accepted in that session. A datagram that's dropped, or isn't properly signed, gets no answer.
+The relay never sends anything twice, so if no answer comes, repeat the request in a new frame. If
+that gets none either, dial in again, since the relay may have restarted.
+
+The relay writes to the address of a party's latest frame. It stops after two minutes of silence,
+or once it hears another party at that address. So give each party its own socket, and ping every
+25 seconds or so.
+
+## Requests
+| Request | From | Bytes | Answer |
+|-|-|-|-|
+| ping | anyone | `1` | done |
+
+## Notices
+| Notice | Bytes |
+|-|-|
+| done | `1` |
+| refused | `2`, reason (text) |
+
+| Reason | Meaning |
+|-|-|
+| `malformed` | The request can't be read |

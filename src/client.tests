@@ -34,3 +34,40 @@ pub fn Identity.is_welcome(self, datagram: [u8]) -> Bool {
     and datagram[0] == 2
     and sha256.verify(@key(), concat([datagram[..25], nonce]), datagram[25..])
 }
+
+pub data Session { party: Identity, number: u64, key: [u8; 32], frames_sent: u64 = 0 }
+
+pub fn Identity.session(self, welcome: [u8]) -> Session {
+  expect @is_welcome(welcome)
+  Session {
+    party: self,
+    number: welcome.be64(17) else panic("a welcome has a session"),
+    key: sha256.hmac(@key(), concat([[0], welcome[1..25]])).to_send(),
+  }
+}
+
+pub fn Session.frame(edit self, request: [u8]) -> List<u8> {
+  @frames_sent += 1
+  header = concat([[3, @party.role.code], short_text(@party.name), @number.be_bytes()])
+  signed(@key, concat([header, @frames_sent.be_bytes(), request]))
+}
+
+// Returns the notice in a frame from the relay, which has to be signed for this session.
+pub fn Session.notice_in(self, datagram: [u8]) -> List<u8> {
+  end = datagram.size - 32
+  expect datagram[0] == 4 and sha256.verify(@key, datagram[..end], datagram[end..])
+  answers = datagram.be64(9)
+  expect answers == @frames_sent or answers == 0
+  copy datagram[17..end]
+}
+
+// ## Requests
+
+pub const ping: List<u8> = [1]
+
+// ## Notices
+
+pub const silence: List<u8> = []
+pub const done: List<u8> = [1]
+
+pub fn refused(reason: Str) -> List<u8> { concat([[2], short_text(reason)]) }

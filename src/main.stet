@@ -10,7 +10,8 @@ import net
 import serving
 import tasks
 import ./config
-import ./sessions { Sessions }
+import ./exchange { Exchange }
+import ./sessions
 import ./wire
 
 data Options is cli.Cli {
@@ -19,13 +20,13 @@ data Options is cli.Cli {
 }
 
 // Handles datagrams in the order that they arrive, until it's canceled or the socket fails.
-fn serve(socket: net.Socket, take sessions: Sessions) {
+fn serve(socket: net.Socket, take exchange: Exchange) {
   var datagram = List<u8>()
   loop {
     datagram.clear()
     match Udp.receive(socket, edit datagram, wire.max_datagram_size) {
-      :ok(_, sender) => if sessions.welcome(datagram) is some(reply) {
-        _ = Udp.reply(socket, sender, reply)
+      :ok(_, sender) => if exchange.receive(datagram, sender, Clock.monotonic()) is some(out) {
+        _ = Udp.reply(socket, out.to, out.bytes)
       }
       :refused | :timed_out => {}
       :closed | :canceled | :malformed => return
@@ -42,7 +43,7 @@ fn main() -> u8 {
   Console.line("listening on {options.listen}")
   was_told_to_stop = tasks.cancel_when(
     () => {
-      serve(socket, Sessions(keys, Random.bytes(sessions.run_id_size)))
+      serve(socket, Exchange(keys, Random.bytes(sessions.run_id_size)))
       tasks.is_canceled()
     },
     () => { _ = Signal.wait_for_term() },

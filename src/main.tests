@@ -1,6 +1,6 @@
 // These tests run the real main on a simulated network and clock.
 import server/scenarios { checkpoint, send_sigterm, udp_connect_to, write_bytes }
-import ./client { homeowner, hub, technician }
+import ./client { done, homeowner, hub, Identity, ping, refused, Session, silence, technician }
 
 with scenarios
 
@@ -31,6 +31,21 @@ fn send(socket: Str, datagram: [u8]) -> List<u8> {
   write_bytes(socket, datagram, 100ms).bytes()
 }
 
+fn socket_of(party: Identity) -> Text { "{party.role.name} {party.name}" }
+
+fn dial(party: Identity) -> Session { party.session(send(socket_of(party), party.hello())) }
+
+fn exchange_frames(session: Session, frame: [u8]) -> List<u8> {
+  datagram = send(socket_of(session.party), frame)
+  if datagram.is_empty() { silence } else { session.notice_in(datagram) }
+}
+
+// Sends a request, and returns the next notice that its sender gets.
+fn ask(edit session: Session, request: [u8]) -> List<u8> {
+  frame = session.frame(request)
+  exchange_frames(session, frame)
+}
+
 test "each party's hello is answered with a smaller welcome" {
   with_relay(() => {
     for party in [hub("oak"), homeowner("oak"), technician("ann")] {
@@ -47,6 +62,14 @@ test "a stranger, a forged hello and noise get no answer" {
     expect send("a", client.signed(hub("oak").key(), hello[..hello.size - 32])).is_empty()
     expect send("a", hello[..hello.size - 1]).is_empty()
     expect send("a", "GET / HTTP/1.1").is_empty()
+  })
+}
+
+test "a ping is answered, and a request that can't be read is refused" {
+  with_relay(() => {
+    var ann = dial(technician("ann"))
+    expect ask(edit ann, ping) == done
+    for request in ["", "\0", "\u{1}x"] { expect ask(edit ann, request) == refused("malformed") }
   })
 }
 

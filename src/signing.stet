@@ -14,6 +14,10 @@ pub fn SigningKey.from_hex(text: Str) -> SigningKey? {
 
 pub fn SigningKey.tag(self, bytes: [u8]) -> [u8; 32] { sha256.sign(@bytes, bytes).to_send() }
 
+pub fn SigningKey.derive(self, purpose: [u8]) -> SigningKey {
+  SigningKey { bytes: copy @tag(purpose)[..] }
+}
+
 // Returns whether a datagram ends with the tag of all that comes before it.
 pub fn SigningKey.has_signed(self, datagram: [u8]) -> Bool {
   end = datagram.size - tag_size

@@ -25,3 +25,10 @@ pub fn read_party(edit input: Cursor) -> Party fails Malformed | cursor.Error {
     else => fail Malformed {}
   }
 }
+
+pub fn put_text(edit out: List<u8>, text: Str) {
+  require text.size <= 255
+
+  out.push(u8(text.size))
+  out.extend(text)
+}
