@@ -33,13 +33,20 @@ or once it hears another party at that address. So give each party its own socke
 | Request | From | Bytes | Answer |
 |-|-|-|-|
 | ping | anyone | `1` | done |
+| open a visit | homeowner | `2`, technician (name) | done |
+| end a visit | homeowner | `3`, technician (name) | done |
+| show visitors | homeowner | `4` | visitors |
 
 ## Notices
 | Notice | Bytes |
 |-|-|
 | done | `1` |
 | refused | `2`, reason (text) |
+| visitors | `3`, and the name of each technician whose visit is open |
 
 | Reason | Meaning |
 |-|-|
 | `malformed` | The request can't be read |
+| `wrong_role` | That kind of party can't make this request |
+| `unknown_technician` | The installer has no technician of that name |
+| `too_many_visits` | The house has 8 open visits already |

@@ -64,6 +64,10 @@ pub fn Session.notice_in(self, datagram: [u8]) -> List<u8> {
 // ## Requests
 
 pub const ping: List<u8> = [1]
+pub const show_visitors: List<u8> = [4]
+
+pub fn open_visit(name: Str) -> List<u8> { concat([[2], short_text(name)]) }
+pub fn end_visit(name: Str) -> List<u8> { concat([[3], short_text(name)]) }
 
 // ## Notices
 
@@ -71,3 +75,7 @@ pub const silence: List<u8> = []
 pub const done: List<u8> = [1]
 
 pub fn refused(reason: Str) -> List<u8> { concat([[2], short_text(reason)]) }
+
+pub fn visitors(names: [Str]) -> List<u8> {
+  concat([[3], names.flat_map(name => short_text(name))])
+}

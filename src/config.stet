@@ -7,7 +7,7 @@ import ./signing { SigningKey }
 data HomeEntry { hub_key: Text, homeowner_key: Text }
 data ConfigFile is Json { homes: Map<Text, HomeEntry>, technicians: Map<Text, Text> }
 
-pub data Config { keys: Map<Party, SigningKey> }
+pub data Config { homes: List<Name>, technicians: List<Name>, keys: Map<Party, SigningKey> }
 
 pub fn load(path: Path) -> Config fails settings.Invalid {
   validate(settings.json_file<ConfigFile>(path))
@@ -22,7 +22,11 @@ fn validate(file: ConfigFile) -> Config fails settings.Invalid {
 
   for name, key in file.technicians { hex_keys.push((:technician(parse_name(name)), key)) }
 
-  Config { keys: parse_keys(hex_keys) }
+  Config {
+    homes: file.homes.keys().map(name => parse_name(name)),
+    technicians: file.technicians.keys().map(name => parse_name(name)),
+    keys: parse_keys(hex_keys),
+  }
 }
 
 fn parse_name(text: Str) -> Name fails settings.Invalid {

@@ -1,14 +1,17 @@
 // Turns each datagram that arrives into at most one that leaves. Nothing here waits.
 import net
+import ./config { Config }
 import ./messages { Notice }
-import ./parties { Party }
+import ./relay { Relay }
 import ./sessions { Datagram, Sessions }
-import ./signing { SigningKey }
 
-pub type Exchange { sessions: Sessions }
+pub type Exchange { sessions: Sessions, relay: Relay }
 
-pub fn Exchange.new(keys: Map<Party, SigningKey>, take run_id: List<u8>) -> Exchange {
-  Exchange { sessions: Sessions(keys, run_id) }
+pub fn Exchange.new(config: Config, take run_id: List<u8>) -> Exchange {
+  Exchange {
+    sessions: Sessions(config.keys, run_id),
+    relay: Relay(config.homes, config.technicians),
+  }
 }
 
 pub fn Exchange.receive(
@@ -19,12 +22,9 @@ pub fn Exchange.receive(
 ) -> Datagram? {
   if @sessions.welcome(datagram) is some(bytes) { return Datagram { to: sender, bytes } }
   frame = try @sessions.accept(datagram, sender, now)
-  answer = answer_to(frame.message) catch reason { Notice.refused(reason) }
-  @sessions.seal(frame.from, messages.encode_notice(answer, frame.position.frame), now)
-}
-
-fn answer_to(message: [u8]) -> Notice {
-  match messages.parse_request(message) {
-    :ping => :done
+  answer = @relay.handle(frame.from, messages.parse_request(frame.message)) catch reason {
+    Notice.refused(reason)
   }
+
+  @sessions.seal(frame.from, messages.encode_notice(answer, frame.position.frame), now)
 }

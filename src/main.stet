@@ -37,13 +37,13 @@ fn serve(socket: net.Socket, take exchange: Exchange) {
 // The exit code is 2 for a bad option or configuration, and 1 for any other failure.
 fn main() -> u8 {
   options = cli.read<Options>("relay")
-  keys = config.load(options.config.path()).keys
+  configuration = config.load(options.config.path())
   _serving = serving.begin()
   socket = net.listen_udp(options.listen.host, options.listen.port)
   Console.line("listening on {options.listen}")
   was_told_to_stop = tasks.cancel_when(
     () => {
-      serve(socket, Exchange(keys, Random.bytes(sessions.run_id_size)))
+      serve(socket, Exchange(configuration, Random.bytes(sessions.run_id_size)))
       tasks.is_canceled()
     },
     () => { _ = Signal.wait_for_term() },

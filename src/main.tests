@@ -1,6 +1,9 @@
 // These tests run the real main on a simulated network and clock.
 import server/scenarios { checkpoint, send_sigterm, udp_connect_to, write_bytes }
-import ./client { done, homeowner, hub, Identity, ping, refused, Session, silence, technician }
+import ./client {
+  done, end_visit, homeowner, hub, Identity, open_visit, ping, refused, Session, show_visitors,
+  silence, technician, visitors,
+}
 
 with scenarios
 
@@ -70,6 +73,43 @@ test "a ping is answered, and a request that can't be read is refused" {
     var ann = dial(technician("ann"))
     expect ask(edit ann, ping) == done
     for request in ["", "\0", "\u{1}x"] { expect ask(edit ann, request) == refused("malformed") }
+  })
+}
+
+test "homeowners open and end the visits to their own houses" {
+  with_relay(() => {
+    var oak = dial(homeowner("oak")), maple = dial(homeowner("maple"))
+    for name in ["ann", "bob", "ann"] { expect ask(edit oak, open_visit(name)) == done }
+    expect ask(edit maple, end_visit("ann")) == done
+    expect ask(edit maple, show_visitors) == visitors([])
+    expect ask(edit oak, show_visitors) == visitors(["ann", "bob"])
+
+    expect ask(edit oak, end_visit("ann")) == done
+    expect ask(edit oak, end_visit("bobb")) == refused("unknown_technician")
+    expect ask(edit oak, open_visit("eve")) == refused("unknown_technician")
+    expect ask(edit oak, show_visitors) == visitors(["bob"])
+  })
+}
+
+test "neither a hub nor a technician can open a visit" {
+  with_relay(() => {
+    for party in [hub("oak"), technician("ann")] {
+      var session = dial(party)
+      expect ask(edit session, open_visit("ann")) == refused("wrong_role")
+    }
+  })
+}
+
+test "a visit that has ended isn't opened again by a replayed or a late request" {
+  with_relay(() => {
+    var oak = dial(homeowner("oak"))
+    first = oak.frame(open_visit("ann"))
+    expect exchange_frames(oak, first) == done
+    delayed = oak.frame(open_visit("ann"))
+    expect ask(edit oak, end_visit("ann")) == done
+
+    for frame in [first, delayed] { expect exchange_frames(oak, frame) == silence }
+    expect ask(edit oak, show_visitors) == visitors([])
   })
 }
 

@@ -1,11 +1,12 @@
 // What parties ask of the relay, what it tells them, and how both are written (PROTOCOL.md).
 import cursor { Cursor }
+import ./parties { Name }
 import ./refusal { Refusal }
 import ./wire { Malformed }
 
-pub type Request = | ping
+pub type Request = ping | open_visit(technician: Name) | end_visit(technician: Name) | show_visitors
 
-pub type Notice = done | refused(Refusal)
+pub type Notice = done | refused(Refusal) | visitors(List<Name>)
 
 pub fn parse_request(bytes: [u8]) -> Request fails Refusal {
   var input = cursor.new(bytes)
@@ -17,6 +18,9 @@ pub fn parse_request(bytes: [u8]) -> Request fails Refusal {
 fn read_request(edit input: Cursor) -> Request fails Malformed | cursor.Error {
   match input.u8() {
     1 => :ping
+    2 => :open_visit(wire.read_name(edit input))
+    3 => :end_visit(wire.read_name(edit input))
+    4 => :show_visitors
     else => fail Malformed {}
   }
 }
@@ -30,6 +34,10 @@ pub fn encode_notice(notice: Notice, answers: u64) -> List<u8> {
     :refused(reason) => {
       out.push(2)
       wire.put_text(edit out, reason.name)
+    }
+    :visitors(names) => {
+      out.push(3)
+      for name in names { wire.put_text(edit out, name) }
     }
   }
 
