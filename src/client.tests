@@ -1,4 +1,5 @@
 // A client for the tests, which is written from PROTOCOL.md and uses none of the relay's code.
+import addr
 import codec
 import sha256
 
@@ -16,6 +17,11 @@ pub fn technician(name: Str) -> Identity { Identity { role: :technician, name } 
 
 pub fn Identity.key(self) -> [u8; 32] { sha256.sha256("{@role.name} {@name}") }
 pub fn Identity.hex_key(self) -> Text { codec.hex(@key()) }
+
+pub fn ip(text: Str) -> u32 {
+  :v4(address) = addr.parse(text) else panic("{text} isn't an IPv4 address")
+  address
+}
 
 pub fn short_text(text: Str) -> List<u8> { concat([[u8(text.size)], text]) }
 

@@ -2,16 +2,15 @@
 import net
 import ./config { Config }
 import ./messages { Notice }
+import ./parties { Name }
 import ./relay { Relay }
 import ./sessions { Datagram, Sessions }
+import ./stand_ins { Block }
 
 pub type Exchange { sessions: Sessions, relay: Relay }
 
-pub fn Exchange.new(config: Config, take run_id: List<u8>) -> Exchange {
-  Exchange {
-    sessions: Sessions(config.keys, run_id),
-    relay: Relay(config.homes, config.technicians),
-  }
+pub fn Exchange.new(config: Config, blocks: Map<Name, Block>, take run_id: List<u8>) -> Exchange {
+  Exchange { sessions: Sessions(config.keys, run_id), relay: Relay(blocks, config.technicians) }
 }
 
 pub fn Exchange.receive(

@@ -22,7 +22,7 @@ fn config_file() -> Text {
 fn with_relay(scene: fn()) {
   scenarios.run(
     main,
-    settings: ["--listen", "127.0.0.1:8090", "--config", "relay.json"],
+    settings: ["--listen", "127.0.0.1:8090", "--config", "relay.json", "--data", "data"],
     files: [("relay.json", config_file())],
     scene,
   )

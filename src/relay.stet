@@ -3,11 +3,15 @@ import ./house { House }
 import ./messages { Notice, Request }
 import ./parties { Name, Party }
 import ./refusal { Refusal }
+import ./stand_ins { Block }
 
 pub type Relay { houses: Map<Name, House>, technicians: Set<Name> }
 
-pub fn Relay.new(homes: [Name], technicians: [Name]) -> Relay {
-  Relay { houses: Map.of(homes, home => (home, House())), technicians: Set.of(technicians) }
+pub fn Relay.new(blocks: Map<Name, Block>, technicians: [Name]) -> Relay {
+  var houses = Map<Name, House>()
+  for home, block in blocks { houses[home] = House(block) }
+
+  Relay { houses, technicians: Set.of(technicians) }
 }
 
 // A hub or a homeowner never names a house, so neither can act on any but their own.

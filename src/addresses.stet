@@ -1,0 +1,11 @@
+// IPv4 addresses, and the range that stand-ins come from.
+
+pub type Address = u32
+
+// 100.64.0.0/10 is set aside for carriers (RFC 6598), so no home network should be using it.
+pub const first_stand_in: Address = 0x6440_0000
+pub const stand_in_count = 1 << 22
+
+pub fn is_stand_in(address: Address) -> Bool {
+  first_stand_in <= address < first_stand_in + stand_in_count
+}
