@@ -6,6 +6,8 @@ of up to 65,507 bytes to the relay's one port. Numbers are big-endian.
 |-|-|
 | text | a length (1), and that many bytes |
 | name | a text of 1 to 32 of `a-z`, `0-9` and `-` |
+| serial | a text of 1 to 64 printable ASCII characters |
+| address | an IPv4 address (4) |
 | party | a role (1), and a name. The roles are 1 hub, 2 homeowner and 3 technician. A hub and a homeowner use their home's name |
 | tag | the HMAC-SHA-256 (32) of all that comes before it in the datagram |
 
@@ -36,6 +38,11 @@ or once it hears another party at that address. So give each party its own socke
 | open a visit | homeowner | `2`, technician (name) | done |
 | end a visit | homeowner | `3`, technician (name) | done |
 | show visitors | homeowner | `4` | visitors |
+| list devices | hub | `5`, the hub's own address, and for each device its address and serial | done, once every device has a stand-in on disk |
+| show devices | technician | `6`, home (name) | devices |
+
+A list replaces the earlier one at once. A hub sends one in each new session and whenever it changes,
+and repeats it until it's answered.
 
 ## Notices
 | Notice | Bytes |
@@ -43,6 +50,7 @@ or once it hears another party at that address. So give each party its own socke
 | done | `1` |
 | refused | `2`, reason (text) |
 | visitors | `3`, and the name of each technician whose visit is open |
+| devices | `4`, and for each device its stand-in, its address in the house and its serial |
 
 | Reason | Meaning |
 |-|-|
@@ -50,3 +58,8 @@ or once it hears another party at that address. So give each party its own socke
 | `wrong_role` | That kind of party can't make this request |
 | `unknown_technician` | The installer has no technician of that name |
 | `too_many_visits` | The house has 8 open visits already |
+| `no_visit` | This technician has no open visit to that house, or there's no such house |
+| `hub_offline` | The house's hub isn't connected, or has no list in effect |
+| `bad_list` | The list has an address or a serial twice (counting the hub's address), an address that isn't private (RFC 1918), or over 512 devices. The earlier list is dropped too |
+| `no_stand_ins_left` | The home has used all 1,022 of its stand-ins. The list is in effect for the devices that have one |
+| `not_saved` | New stand-ins couldn't be saved, so try again later. The list is in effect for the devices that have one |

@@ -9,3 +9,8 @@ pub const stand_in_count = 1 << 22
 pub fn is_stand_in(address: Address) -> Bool {
   first_stand_in <= address < first_stand_in + stand_in_count
 }
+
+// 10.0.0.0/8, 172.16.0.0/12 or 192.168.0.0/16 (RFC 1918).
+pub fn is_private(address: Address) -> Bool {
+  address is 0x0a00_0000..=0x0aff_ffff | 0xac10_0000..=0xac1f_ffff | 0xc0a8_0000..=0xc0a8_ffff
+}

@@ -74,6 +74,16 @@ pub const show_visitors: List<u8> = [4]
 
 pub fn open_visit(name: Str) -> List<u8> { concat([[2], short_text(name)]) }
 pub fn end_visit(name: Str) -> List<u8> { concat([[3], short_text(name)]) }
+pub fn show_devices(home: Str) -> List<u8> { concat([[6], short_text(home)]) }
+
+pub const hub_address = "192.168.1.2"
+
+// Each device is a serial number and an address.
+pub fn list_devices(devices: [(Str, Str)]) -> List<u8> {
+  entries =
+    devices.flat_map(((serial, address)) => concat([ip(address).be_bytes(), short_text(serial)]))
+  concat([[5], ip(hub_address).be_bytes(), entries])
+}
 
 // ## Notices
 
@@ -84,4 +94,13 @@ pub fn refused(reason: Str) -> List<u8> { concat([[2], short_text(reason)]) }
 
 pub fn visitors(names: [Str]) -> List<u8> {
   concat([[3], names.flat_map(name => short_text(name))])
+}
+
+// Each device is a serial number, an address in the house and a stand-in.
+pub fn devices(shown: [(Str, Str, Str)]) -> List<u8> {
+  entries = shown.flat_map(((serial, address, stand_in)) => {
+    concat([ip(stand_in).be_bytes(), ip(address).be_bytes(), short_text(serial)])
+  })
+
+  concat([[4], entries])
 }

@@ -13,8 +13,9 @@ import tasks
 import server/rules
 import server/saved_state
 import ./config { Config }
-import ./exchange { Exchange }
-import ./sessions
+import ./exchange { Exchange, Save }
+import ./sessions { Datagram }
+import ./stand_ins { Block }
 import ./state { database }
 import ./wire
 
@@ -24,18 +25,45 @@ data Options is cli.Cli {
   data: cli.File,       // the folder that holds the stand-in addresses
 }
 
-// Handles datagrams in the order that they arrive, until it's canceled or the socket fails.
-fn receive_datagrams(socket: net.Socket, take exchange: Exchange) {
+shared port SharedExchange = Exchange { receive, next_save, finish_save }
+
+// Like any datagram, one that can't be sent is lost, and its sender has to ask again.
+fn send_if_any(socket: net.Socket, datagram: Datagram?) {
+  if datagram is some(out) { _ = Udp.reply(socket, out.to, out.bytes) }
+}
+
+// Handles datagrams in the order that they arrive. Returns true if it was canceled, and false if
+// the socket failed.
+fn receive_datagrams(socket: net.Socket) -> Bool {
   var datagram = List<u8>()
   loop {
     datagram.clear()
     match Udp.receive(socket, edit datagram, wire.max_datagram_size) {
-      :ok(_, sender) => if exchange.receive(datagram, sender, Clock.monotonic()) is some(out) {
-        _ = Udp.reply(socket, out.to, out.bytes)
-      }
+      :ok(_, sender) =>
+        send_if_any(socket, SharedExchange.receive(datagram, sender, Clock.monotonic()))
       :refused | :timed_out => {}
-      :closed | :canceled | :malformed => return
+      :closed | :canceled | :malformed => return tasks.is_canceled()
     }
+  }
+}
+
+// Saves new stand-ins in a task of its own, so that no packet waits for the disk. It makes one save
+// at a time, so a home's blocks come back in order.
+fn save_stand_ins(socket: net.Socket) {
+  tasks.workers<Save>(
+    max_tasks: 1,
+    () => exchange.save_added.wait_for_item(() => SharedExchange.next_save()),
+    save => {
+      block = try_to_save(save)
+      send_if_any(socket, SharedExchange.finish_save(save, block, Clock.monotonic()))
+    },
+  )
+}
+
+fn try_to_save(save: Save) -> Block? {
+  database.change(rules.no_caller(), (saved, _) => saved.assign(save.home, save.serials)) catch e {
+    Log.line("can't save the stand-ins of {save.home}: {e}")
+    none
   }
 }
 
@@ -44,14 +72,13 @@ fn serve(address: net.Address, configuration: Config) -> u8 {
   _serving = serving.begin()
   socket = net.listen_udp(address.host, address.port)
   Console.line("listening on {address}")
-  was_told_to_stop = tasks.cancel_when(
-    () => {
-      receive_datagrams(socket, Exchange(configuration, blocks, Random.bytes(sessions.run_id_size)))
-      tasks.is_canceled()
-    },
-    () => { _ = Signal.wait_for_term() },
-  )
-  if was_told_to_stop { 0 } else { io.report(1, "relay: the socket failed") }
+  with SharedExchange = Exchange(configuration, blocks, Random.bytes(sessions.run_id_size)) {
+    was_told_to_stop = tasks.cancel_when(
+      () => tasks.cancel_when(() => receive_datagrams(socket), () => save_stand_ins(socket)),
+      () => { _ = Signal.wait_for_term() },
+    )
+    if was_told_to_stop { 0 } else { io.report(1, "relay: the socket failed") }
+  }
 }
 
 // The exit code is 2 for a bad option or configuration, 3 if the data is in use, 4 if it's damaged,

@@ -1,8 +1,10 @@
 // These tests run the real main on a simulated network and clock.
-import server/scenarios { checkpoint, send_sigterm, udp_connect_to, write_bytes }
+import server/scenarios {
+  checkpoint, power_loss, send_sigterm, set_disk_fault, start, udp_connect_to, write_bytes,
+}
 import ./client {
-  done, end_visit, homeowner, hub, Identity, open_visit, ping, refused, Session, show_visitors,
-  silence, technician, visitors,
+  devices, done, end_visit, homeowner, hub, Identity, list_devices, open_visit, ping, refused,
+  Session, show_devices, show_visitors, silence, technician, visitors,
 }
 
 with scenarios
@@ -31,7 +33,7 @@ fn with_relay(scene: fn()) {
 // Sends a datagram from the named socket, and returns the next one that arrives there, if any.
 fn send(socket: Str, datagram: [u8]) -> List<u8> {
   udp_connect_to(socket, 8090)
-  write_bytes(socket, datagram, 100ms).bytes()
+  write_bytes(socket, datagram, 1s).bytes()
 }
 
 fn socket_of(party: Identity) -> Text { "{party.role.name} {party.name}" }
@@ -110,6 +112,90 @@ test "a visit that has ended isn't opened again by a replayed or a late request"
 
     for frame in [first, delayed] { expect exchange_frames(oak, frame) == silence }
     expect ask(edit oak, show_visitors) == visitors([])
+  })
+}
+
+// Dials in as a home's hub, and lists its devices.
+fn hub_with(home: Str, listed: [(Str, Str)]) -> Session {
+  var session = dial(hub(home))
+  expect ask(edit session, list_devices(listed)) == done
+  session
+}
+
+// Dials in as a technician, whose visit to each of these homes is open.
+fn visitor(name: Str, homes: [Str]) -> Session {
+  for home in homes {
+    var owner = dial(homeowner(home))
+    expect ask(edit owner, open_visit(name)) == done
+  }
+
+  dial(technician(name))
+}
+
+test "devices with the same address and serial number in two houses get different stand-ins" {
+  with_relay(() => {
+    for home in ["maple", "oak"] { _ = hub_with(home, [("lamp", "192.168.1.20")]) }
+    var ann = visitor("ann", ["maple", "oak"])
+    expect ask(edit ann, show_devices("maple")) == devices([("lamp", "192.168.1.20", "100.64.4.1")])
+    expect ask(edit ann, show_devices("oak")) == devices([("lamp", "192.168.1.20", "100.64.8.1")])
+  })
+}
+
+test "without a visit, a technician can't see a home's devices, or tell that it exists" {
+  with_relay(() => {
+    _ = hub_with("oak", [("lamp", "192.168.1.20")])
+    _ = visitor("ann", ["oak"])
+    var bob = visitor("bob", ["maple"])
+    for home in ["oak", "elm"] {
+      expect ask(edit bob, show_devices(home)) == refused("no_visit")
+    }
+  })
+}
+
+test "a hub's list is forgotten when it dials in again, or sends one that's refused" {
+  with_relay(() => {
+    var ann = visitor("ann", ["oak"]), oak = hub_with("oak", [("lamp", "192.168.1.20")])
+    clash = list_devices([("lamp", "192.168.1.20"), ("lock", "192.168.1.20")])
+    expect ask(edit oak, clash) == refused("bad_list")
+    expect ask(edit ann, show_devices("oak")) == refused("hub_offline")
+
+    _ = hub_with("oak", [("lamp", "192.168.1.20")])
+    oak = dial(hub("oak"))
+    expect ask(edit oak, ping) == done
+    expect ask(edit ann, show_devices("oak")) == refused("hub_offline")
+  })
+}
+
+test "a power failure keeps the stand-ins, and ends the sessions and the visits" {
+  with_relay(() => {
+    _ = hub_with("oak", [("lamp", "192.168.1.20"), ("lock", "192.168.1.21")])
+    var ann = visitor("ann", ["oak"])
+    power_loss()
+    start([])
+    expect ask(edit ann, ping) == silence
+    _ = hub_with("oak", [("bell", "192.168.1.21"), ("lock", "192.168.1.20")])
+    ann = dial(technician("ann"))
+    expect ask(edit ann, show_devices("oak")) == refused("no_visit")
+
+    ann = visitor("ann", ["oak"])
+    expect ask(edit ann, show_devices("oak"))
+      == devices([("bell", "192.168.1.21", "100.64.8.3"), ("lock", "192.168.1.20", "100.64.8.2")])
+  })
+}
+
+test "with a full disk, known devices are still followed and visits still end" {
+  with_relay(() => {
+    var ann = visitor("ann", ["oak"]), oak = hub_with("oak", [("lamp", "192.168.1.20")])
+    set_disk_fault(:full)
+    moved = list_devices([("lamp", "192.168.1.21"), ("bell", "192.168.1.20")])
+    expect ask(edit oak, moved) == refused("not_saved")
+    expect ask(edit ann, show_devices("oak")) == devices([("lamp", "192.168.1.21", "100.64.8.1")])
+    var owner = dial(homeowner("oak"))
+    expect ask(edit owner, end_visit("ann")) == done
+    expect ask(edit ann, show_devices("oak")) == refused("no_visit")
+
+    set_disk_fault(:ok)
+    expect ask(edit oak, moved) == done
   })
 }
 

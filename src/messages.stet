@@ -1,12 +1,22 @@
 // What parties ask of the relay, what it tells them, and how both are written (PROTOCOL.md).
 import cursor { Cursor }
+import ./addresses { Address }
+import ./listing { Device }
 import ./parties { Name }
 import ./refusal { Refusal }
 import ./wire { Malformed }
 
-pub type Request = ping | open_visit(technician: Name) | end_visit(technician: Name) | show_visitors
+pub type Request =
+  | ping
+  | open_visit(technician: Name)
+  | end_visit(technician: Name)
+  | show_visitors
+  | list_devices(hub: Address, devices: List<Device>)
+  | show_devices(home: Name)
 
-pub type Notice = done | refused(Refusal) | visitors(List<Name>)
+pub data ShownDevice { stand_in: Address, device: Device }
+
+pub type Notice = done | refused(Refusal) | visitors(List<Name>) | devices(List<ShownDevice>)
 
 pub fn parse_request(bytes: [u8]) -> Request fails Refusal {
   var input = cursor.new(bytes)
@@ -21,8 +31,20 @@ fn read_request(edit input: Cursor) -> Request fails Malformed | cursor.Error {
     2 => :open_visit(wire.read_name(edit input))
     3 => :end_visit(wire.read_name(edit input))
     4 => :show_visitors
+    5 => :list_devices(input.be32(), read_devices(edit input))
+    6 => :show_devices(wire.read_name(edit input))
     else => fail Malformed {}
   }
+}
+
+fn read_devices(edit input: Cursor) -> List<Device> fails Malformed | cursor.Error {
+  var devices = List<Device>()
+  while not input.is_at_end() {
+    address = input.be32()
+    devices.push(Device { address, serial: wire.read_serial(edit input) })
+  }
+
+  devices
 }
 
 // `answers` is the number of the frame that asked for this notice, or else 0.
@@ -38,6 +60,14 @@ pub fn encode_notice(notice: Notice, answers: u64) -> List<u8> {
     :visitors(names) => {
       out.push(3)
       for name in names { wire.put_text(edit out, name) }
+    }
+    :devices(devices) => {
+      out.push(4)
+      for shown in devices {
+        out.put_be32(shown.stand_in)
+        out.put_be32(shown.device.address)
+        wire.put_text(edit out, shown.device.serial)
+      }
     }
   }
 

@@ -1,2 +1,11 @@
 // Why a request was refused. Its sender is told the case's name, which PROTOCOL.md explains.
-pub type Refusal = malformed | wrong_role | unknown_technician | too_many_visits
+pub type Refusal =
+  | malformed
+  | wrong_role
+  | unknown_technician
+  | too_many_visits
+  | no_visit
+  | bad_list
+  | no_stand_ins_left
+  | not_saved
+  | hub_offline

@@ -1,9 +1,15 @@
 // Decides who may ask for what, and which house each request is about.
+import ./addresses { Address }
 import ./house { House }
+import ./listing { Device }
 import ./messages { Notice, Request }
 import ./parties { Name, Party }
 import ./refusal { Refusal }
-import ./stand_ins { Block }
+import ./stand_ins { Block, Serial }
+
+pub type Outcome =
+  | answer(Notice)
+  | save(home: Name, serials: List<Serial>)  // The answer has to wait for new stand-ins.
 
 pub type Relay { houses: Map<Name, House>, technicians: Set<Name> }
 
@@ -15,23 +21,45 @@ pub fn Relay.new(blocks: Map<Name, Block>, technicians: [Name]) -> Relay {
 }
 
 // A hub or a homeowner never names a house, so neither can act on any but their own.
-pub fn Relay.handle(edit self, from: Party, request: Request) -> Notice fails Refusal {
+pub fn Relay.handle(edit self, from: Party, request: Request) -> Outcome fails Refusal {
   match (from, request) {
-    (_, :ping) => :done
+    (_, :ping) => :answer(:done)
     (:homeowner(home), :open_visit(technician)) => {
       @check_is_known(technician)
       @house_to_edit(home).open_visit(technician)
-      :done
+      :answer(:done)
     }
     (:homeowner(home), :end_visit(technician)) => {
       // A misspelled name mustn't be told that its visit has ended.
       @check_is_known(technician)
       @house_to_edit(home).end_visit(technician)
-      :done
+      :answer(:done)
     }
-    (:homeowner(home), :show_visitors) => :visitors(@house_to_edit(home).visitors)
+    (:homeowner(home), :show_visitors) => :answer(:visitors(@house_to_edit(home).visitors))
+    (:hub(home), :list_devices(hub, devices)) => @list_devices(home, hub, devices)
+    (:technician(technician), :show_devices(home)) => {
+      house = @houses.get(home) else fail :no_visit
+      :answer(:devices(house.show_devices(technician)))
+    }
     else => fail :wrong_role
   }
+}
+
+// The list takes effect at once, so a slow or full disk never keeps an old address in use.
+fn Relay.list_devices(edit self, home: Name, hub: Address, devices: [Device]) -> Outcome
+    fails Refusal {
+  edit house = @house_to_edit(home)
+  house.list_devices(hub, devices)
+  serials = devices.map(device => device.serial)
+  if house.block.has_all(serials) { return :answer(:done) }
+  if house.block.is_full() { fail :no_stand_ins_left }
+  :save(home, serials)
+}
+
+pub fn Relay.forget_devices(edit self, home: Name) { @house_to_edit(home).forget_devices() }
+
+pub fn Relay.extend_block(edit self, home: Name, take block: Block) {
+  @house_to_edit(home).extend_block(block)
 }
 
 fn Relay.check_is_known(self, technician: Name) fails Refusal {

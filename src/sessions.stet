@@ -110,6 +110,10 @@ pub fn Sessions.seal(edit self, to: Party, message: [u8], now: MonotonicTime) ->
   Datagram { to: session.peer, bytes }
 }
 
+pub fn Sessions.is_current(self, party: Party, session: u64) -> Bool {
+  @lines.get(party)?.position.session == session
+}
+
 fn session_key(party_key: SigningKey, run_id: [u8], session: u64) -> SigningKey {
   party_key.derive(concat([[Kind.session_key.code], run_id, session.be_bytes()]))
 }

@@ -38,6 +38,10 @@ pub fn Block.serial_at(self, stand_in: Address) -> Serial? {
 
 pub fn Block.is_full(self) -> Bool { @serials.size == max_serials }
 
+pub fn Block.has_all(self, serials: [Serial]) -> Bool {
+  serials.all(serial => @serials.has(serial))
+}
+
 // Gives a stand-in to each of these devices that has none, for as long as there's room.
 pub fn Block.assign(edit self, serials: [Serial]) {
   for serial in serials {

@@ -2,7 +2,7 @@
 import server/saved_state
 import server/store
 import ./parties { Name }
-import ./stand_ins { Block, BlockNumber }
+import ./stand_ins { Block, BlockNumber, Serial }
 
 data BlockIndexes { number: store.Index<Int> }
 
@@ -45,6 +45,14 @@ pub fn State.blocks_for(edit self, homes: [Name]) -> Map<Name, Block> fails TooM
   Map.of(homes, home => (home, @block(home)))
 }
 
-pub fn State.block(self, home: Name) -> Block {
+// Returns the home's block, with stand-ins for as many of these devices as fit.
+pub fn State.assign(edit self, home: Name, serials: [Serial]) -> Block {
+  var block = @block(home)
+  block.assign(serials)
+  @blocks.put(home, block)
+  block
+}
+
+fn State.block(self, home: Name) -> Block {
   @blocks.get(home) else panic("every home is given a block at startup")
 }

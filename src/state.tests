@@ -12,7 +12,7 @@ test "there are blocks for 4,095 homes" {
 }
 
 // Returns whether the store's rules let a block with a lamp and a lock be replaced by this one.
-fn may_become(number: BlockNumber, serials: [stand_ins.Serial]) -> Bool {
+fn may_become(number: BlockNumber, serials: [Serial]) -> Bool {
   var before = State {}, first = Block(1), second = Block(number)
   first.assign(["lamp", "lock"])
   second.assign(serials)

@@ -1,0 +1,24 @@
+// Where a hub last said that it and its devices are, on the house's own network.
+import ./addresses { Address, is_private }
+import ./refusal { Refusal }
+import ./stand_ins { Serial }
+
+// This many fit in one datagram, however long their serial numbers are.
+pub const max_devices = 512
+
+pub data Device { serial: Serial, address: Address }
+
+pub type Listing { pub readonly hub: Address, pub readonly devices: List<Device> }
+
+pub fn Listing.new(hub: Address, devices: [Device]) -> Listing fails Refusal {
+  if devices.size > max_devices or not is_private(hub) { fail :bad_list }
+  var accepted = List<Device>()
+  for device in devices {
+    is_repeat =
+      accepted.any(other => other.address == device.address or other.serial == device.serial)
+    if is_repeat or device.address == hub or not is_private(device.address) { fail :bad_list }
+    accepted.push(device)
+  }
+
+  Listing { hub, devices: accepted }
+}
