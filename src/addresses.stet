@@ -2,6 +2,8 @@
 
 pub type Address = u32
 
+pub data Endpoint { address: Address, port: u16 }
+
 // 100.64.0.0/10 is set aside for carriers (RFC 6598), so no home network should be using it.
 pub const first_stand_in: Address = 0x6440_0000
 pub const stand_in_count = 1 << 22

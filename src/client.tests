@@ -2,6 +2,7 @@
 import addr
 import codec
 import sha256
+import ./addresses { Endpoint }
 
 pub table Role | code: u8 {
   hub          | 1
@@ -21,6 +22,11 @@ pub fn Identity.hex_key(self) -> Text { codec.hex(@key()) }
 pub fn ip(text: Str) -> u32 {
   :v4(address) = addr.parse(text) else panic("{text} isn't an IPv4 address")
   address
+}
+
+pub fn endpoint(text: Str) -> Endpoint {
+  parsed = addr.parse_endpoint(text) else panic("{text} isn't an address and a port")
+  Endpoint { address: ip("{parsed.address}"), port: parsed.port }
 }
 
 pub fn short_text(text: Str) -> List<u8> { concat([[u8(text.size)], text]) }

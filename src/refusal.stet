@@ -9,3 +9,4 @@ pub type Refusal =
   | no_stand_ins_left
   | not_saved
   | hub_offline
+  | bad_packet
