@@ -8,6 +8,9 @@ pub data Endpoint { address: Address, port: u16 }
 pub const first_stand_in: Address = 0x6440_0000
 pub const stand_in_count = 1 << 22
 
+// Every technician's end of the tunnel is 100.64.0.1. Their sessions tell them apart.
+pub const technician_address: Address = first_stand_in + 1
+
 pub fn is_stand_in(address: Address) -> Bool {
   first_stand_in <= address < first_stand_in + stand_in_count
 }

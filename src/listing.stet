@@ -9,11 +9,24 @@ pub const max_devices = 512
 pub data Device { serial: Serial, address: Address }
 
 pub type Listing { pub readonly hub: Address, pub readonly devices: List<Device> }
+  // Each address means one thing, and each device has one address.
+  claim every device in @devices { device.address != @hub }
+  claim are_distinct(@devices)
+
+spec fn are_distinct(devices: [Device]) -> Bool {
+  every i in 0..devices.size {
+    every j in 0..i {
+      devices[i].address != devices[j].address and devices[i].serial != devices[j].serial
+    }
+  }
+}
 
 pub fn Listing.new(hub: Address, devices: [Device]) -> Listing fails Refusal {
   if devices.size > max_devices or not is_private(hub) { fail :bad_list }
   var accepted = List<Device>()
   for device in devices {
+    invariant are_distinct(accepted) and every other in accepted { other.address != hub }
+
     is_repeat =
       accepted.any(other => other.address == device.address or other.serial == device.serial)
     if is_repeat or device.address == hub or not is_private(device.address) { fail :bad_list }
@@ -21,4 +34,12 @@ pub fn Listing.new(hub: Address, devices: [Device]) -> Listing fails Refusal {
   }
 
   Listing { hub, devices: accepted }
+}
+
+pub fn Listing.address_of(self, serial: Serial) -> Address? {
+  @devices.first_where(device => device.serial == serial)?.address
+}
+
+pub fn Listing.serial_at(self, address: Address) -> Serial? {
+  @devices.first_where(device => device.address == address)?.serial
 }

@@ -16,6 +16,10 @@ fn is_serial(text: Str) -> Bool { 1 <= text.size <= 64 and text.bytes.all(c => c
 
 pub type Block { pub readonly number: BlockNumber, pub readonly serials: List<Serial> = [] }
   where serials.size <= max_serials
+  // No device has two stand-ins.
+  claim every i in 0..@serials.size {
+    every j in 0..i { @serials[i] != @serials[j] }
+  }
 
 pub Block is store.Row
 
