@@ -1,0 +1,49 @@
+import tasks
+
+fn Conversations.use(
+  edit self,
+  technician: Str,
+  technician_port: Int,
+  serial: Str = "lamp",
+) -> u16 {
+  conversation = Conversation { technician, technician_port: u16(technician_port), serial }
+  port = @port_for(conversation)
+  @record(port, conversation, Clock.monotonic())
+  port
+}
+
+test "each technician, port and device has its own port on the hub, and keeps it" {
+  var table = Conversations(65_534)
+  for _ in 0..2 {
+    expect table.use("ann", 1) == 65_534
+    expect table.use("bob", 1) == 65_535
+    expect table.use("ann", 2) == 49_152
+    expect table.use("ann", 1, "lock") == 49_153
+  }
+}
+
+test "a port that's freed isn't used again until the others have been, and one in use is skipped" {
+  var table = Conversations(49_152)
+  expect table.use("ann", 1) == 49_152
+  for port in 49_153..=65_535 {
+    expect table.use("bob", 1) == port
+    table.end_all_of("bob")
+  }
+
+  expect table.at(49_153) is none
+  expect table.use("bob", 1) == 49_153
+  expect table.at(49_152)?.technician == "ann"
+}
+
+test "a technician with too many conversations loses their own stalest one" {
+  var table = Conversations(49_152)
+  bobs = table.use("bob", 1)
+  var anns = List<u16>()
+  for n in 0..1024 { anns.push(table.use("ann", n)) }
+  _ = tasks.sleep(1s)
+  _ = table.use("ann", 0)
+
+  _ = table.use("ann", 1024)
+  expect anns.filter(port => table.at(port) is none) == [anns[1]]
+  expect table.at(bobs) is not none
+}
