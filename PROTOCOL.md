@@ -8,6 +8,7 @@ of up to 65,507 bytes to the relay's one port. Numbers are big-endian.
 | name | a text of 1 to 32 of `a-z`, `0-9` and `-` |
 | serial | a text of 1 to 64 printable ASCII characters |
 | address | an IPv4 address (4) |
+| packet | a whole UDP packet in IPv4, of up to 65,000 bytes. It has no IP options, and isn't a fragment |
 | party | a role (1), and a name. The roles are 1 hub, 2 homeowner and 3 technician. A hub and a homeowner use their home's name |
 | tag | the HMAC-SHA-256 (32) of all that comes before it in the datagram |
 
@@ -40,6 +41,8 @@ or once it hears another party at that address. So give each party its own socke
 | show visitors | homeowner | `4` | visitors |
 | list devices | hub | `5`, the hub's own address, and for each device its address and serial | done, once every device has a stand-in on disk |
 | show devices | technician | `6`, home (name) | devices |
+| send | technician | `7`, a packet from 100.64.0.1 to a stand-in | none. The hub gets *to device* |
+| reply | hub | `8`, the serial of the device that sent it, a packet from that device to the hub | none. The technician gets *to technician* |
 
 A list replaces the earlier one at once. A hub sends one in each new session and whenever it changes,
 and repeats it until it's answered.
@@ -51,6 +54,8 @@ and repeats it until it's answered.
 | refused | `2`, reason (text) |
 | visitors | `3`, and the name of each technician whose visit is open |
 | devices | `4`, and for each device its stand-in, its address in the house and its serial |
+| to device | `5`, serial, a packet from the hub's address to that device's |
+| to technician | `6`, a packet from a stand-in to 100.64.0.1 |
 
 | Reason | Meaning |
 |-|-|
@@ -63,3 +68,17 @@ and repeats it until it's answered.
 | `bad_list` | The list has an address or a serial twice (counting the hub's address), an address that isn't private (RFC 1918), or over 512 devices. The earlier list is dropped too |
 | `no_stand_ins_left` | The home has used all 1,022 of its stand-ins. The list is in effect for the devices that have one |
 | `not_saved` | New stand-ins couldn't be saved, so try again later. The list is in effect for the devices that have one |
+| `bad_packet` | The packet is damaged or of another kind, or a technician's isn't from 100.64.0.1 |
+| `unknown_device` | The hub's list doesn't have that device, or has it at another address |
+| `no_conversation` | No technician is talking to that device through that port |
+| `technician_offline` | The technician who asked isn't connected |
+| `untranslatable` | The packet has an address that couldn't be translated back |
+
+## Conversations
+A conversation is one port of one technician's, talking to one device. The relay gives it a port on
+the hub, from 49152 to 65535, so a hub should keep those free. The hub sends a *to device* packet from
+that port, and wraps what arrives there in a *reply*. A device may reply any number of times, and from
+any port.
+
+The relay only knows what a hub tells it, and a list can be lost or late. So a hub must drop a *to
+device* packet unless that serial is still at that address, and must name the true sender in a *reply*.

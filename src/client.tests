@@ -91,6 +91,9 @@ pub fn list_devices(devices: [(Str, Str)]) -> List<u8> {
   concat([[5], ip(hub_address).be_bytes(), entries])
 }
 
+pub fn send_packet(packet: [u8]) -> List<u8> { concat([[7], packet]) }
+pub fn reply(serial: Str, packet: [u8]) -> List<u8> { concat([[8], short_text(serial), packet]) }
+
 // ## Notices
 
 pub const silence: List<u8> = []
@@ -109,4 +112,36 @@ pub fn devices(shown: [(Str, Str, Str)]) -> List<u8> {
   })
 
   concat([[4], entries])
+}
+
+pub fn to_device(serial: Str, packet: [u8]) -> List<u8> {
+  concat([[5], short_text(serial), packet])
+}
+
+pub fn to_technician(packet: [u8]) -> List<u8> { concat([[6], packet]) }
+
+// Returns the source of the packet in a `to_device` notice, which is where its replies go.
+pub fn reply_address(notice: [u8]) -> Text {
+  port = notice.be16(2 + notice[1] + 20) else panic("it has a packet")
+  "{hub_address}:{port}"
+}
+
+// ## Packets
+
+fn checksum(bytes: [u8]) -> [u8; 2] {
+  var sum = 0
+  for at in 0..bytes.size by 2 { sum += Int(bytes[at]) * 256 + (bytes.get(at + 1) else 0) }
+  while sum > 0xffff { sum = (sum & 0xffff) + (sum >> 16) }
+  u16(0xffff - sum).be_bytes()
+}
+
+pub fn udp(from: Str, to: Str, payload: [u8]) -> List<u8> {
+  (source, destination) = (endpoint(from), endpoint(to))
+  both = concat([source.address.be_bytes(), destination.address.be_bytes()])
+  ip_start = concat([[0x45, 0], u16(28 + payload.size).be_bytes(), [0, 9, 0x40, 0, 64, 17]])
+  size = u16(8 + payload.size).be_bytes()
+  udp_start = concat([source.port.be_bytes(), destination.port.be_bytes(), size])
+  sum = checksum(concat([both, [0, 17], size, udp_start, payload]))
+  udp_sum = if sum == [0, 0] { [u8(255), 255] } else { sum }
+  concat([ip_start, checksum(concat([ip_start, both])), both, udp_start, udp_sum, payload])
 }

@@ -2,8 +2,10 @@
 import net
 import tasks
 import ./config { Config }
+import ./conversations { HubPort }
 import ./messages { Notice }
 import ./parties { Name, Party }
+import ./refusal { Refusal }
 import ./relay { Outcome, Relay }
 import ./sessions { Datagram, Position, Sessions }
 import ./stand_ins { Block, Serial }
@@ -19,8 +21,16 @@ pub type Exchange {
   saves: List<Save> = [],  // The oldest is first, and no home has more than one.
 }
 
-pub fn Exchange.new(config: Config, blocks: Map<Name, Block>, take run_id: List<u8>) -> Exchange {
-  Exchange { sessions: Sessions(config.keys, run_id), relay: Relay(blocks, config.technicians) }
+pub fn Exchange.new(
+  config: Config,
+  blocks: Map<Name, Block>,
+  take run_id: List<u8>,
+  first_port: HubPort,
+) -> Exchange {
+  Exchange {
+    sessions: Sessions(config.keys, run_id),
+    relay: Relay(blocks, config.technicians, first_port),
+  }
 }
 
 pub fn Exchange.receive(
@@ -35,12 +45,17 @@ pub fn Exchange.receive(
   // A hub that dials in again may have been off for a long time.
   if frame.starts_session and frame.from is :hub(home) { @relay.forget_devices(home) }
 
-  outcome = @relay.handle(frame.from, messages.parse_request(frame.message)) catch reason {
+  outcome = @relay.handle(frame.from, messages.parse_request(frame.message), now) catch reason {
     Outcome.answer(:refused(reason))
   }
 
   match outcome {
     :answer(notice) => @answer(frame.from, frame.position, notice, now)
+    :forward(to, notice) => {
+      if @sessions.seal(to, messages.encode_notice(notice, 0), now) is some(out) { return out }
+      reason: Refusal = if to is :hub(_) { :hub_offline } else { :technician_offline }
+      @answer(frame.from, frame.position, :refused(reason), now)
+    }
     :save(home, serials) => {
       @add_save(Save { home, serials, request: frame.position })
       none

@@ -1,10 +1,13 @@
 // One house, and who may reach it.
-import ./addresses { Address }
+import ./addresses { Address, technician_address }
+import ./conversations { Conversation, Conversations, HubPort }
 import ./listing { Device, Listing }
 import ./messages { ShownDevice }
+import ./packet { Packet }
 import ./parties { Name }
 import ./refusal { Refusal }
-import ./stand_ins { Block }
+import ./stand_ins { Block, Serial }
+import ./translation { Translator }
 
 pub const max_visitors = 8
 
@@ -12,9 +15,12 @@ pub type House {
   pub readonly block: Block,
   pub readonly listing: Listing? = none,
   pub readonly visitors: List<Name> = [],
+  pub readonly conversations: Conversations,
 }
 
-pub fn House.new(take block: Block) -> House { House { block } }
+pub fn House.new(take block: Block, first_port: HubPort) -> House {
+  House { block, conversations: Conversations(first_port) }
+}
 
 // ## Visits
 
@@ -27,6 +33,7 @@ pub fn House.open_visit(edit self, technician: Name) fails Refusal {
 
 pub fn House.end_visit(edit self, technician: Name) {
   @visitors.retain(visitor => visitor != technician)
+  @conversations.end_all_of(technician)
 }
 
 // ## Devices
@@ -55,4 +62,42 @@ pub fn House.show_devices(self, technician: Name) -> List<ShownDevice> fails Ref
 fn House.listing_for(self, technician: Name) -> read Listing fails Refusal {
   if not @visitors.has(technician) { fail :no_visit }
   @listing else fail :hub_offline
+}
+
+// ## Packets
+
+// Translates a technician's packet, and returns it with the serial number of the device it's for.
+pub fn House.let_in(
+  edit self,
+  technician: Name,
+  packet: Packet,
+  now: MonotonicTime,
+) -> (Serial, Packet) fails Refusal {
+  listing = @listing_for(technician)
+  if packet.source.address != technician_address { fail :bad_packet }
+  serial = @block.serial_at(packet.destination.address) else fail :unknown_device
+  if listing.address_of(serial) is none { fail :unknown_device }
+
+  technician_port = packet.source.port
+  conversation = Conversation { technician, technician_port, serial }
+  hub_port = @conversations.port_for(conversation)
+  translator = Translator { block: @block, listing, technician_port, hub_port }
+  translated = translator.packet(:into_house, packet)
+  @conversations.record(hub_port, conversation, now)
+  (serial, translated)
+}
+
+// Translates a device's reply, and returns it with the name of the technician who asked. `serial`
+// is who the hub says sent it. The hub may know of a change before its new list gets here, so that
+// has to agree with both the conversation and the list.
+pub fn House.let_out(self, serial: Serial, packet: Packet) -> (Name, Packet) fails Refusal {
+  hub_port = packet.destination.port
+  Conversation { technician, technician_port, serial: asked } =
+    @conversations.at(hub_port) else fail :no_conversation
+  listing = @listing_for(technician)
+  if serial != asked or packet.destination.address != listing.hub { fail :no_conversation }
+  if listing.address_of(serial) != packet.source.address { fail :unknown_device }
+
+  translator = Translator { block: @block, listing, technician_port, hub_port }
+  (technician, translator.packet(:out_of_house, packet))
 }

@@ -13,6 +13,7 @@ import tasks
 import server/rules
 import server/saved_state
 import ./config { Config }
+import ./conversations
 import ./exchange { Exchange, Save }
 import ./sessions { Datagram }
 import ./stand_ins { Block }
@@ -72,7 +73,8 @@ fn serve(address: net.Address, configuration: Config) -> u8 {
   _serving = serving.begin()
   socket = net.listen_udp(address.host, address.port)
   Console.line("listening on {address}")
-  with SharedExchange = Exchange(configuration, blocks, Random.bytes(sessions.run_id_size)) {
+  run_id = Random.bytes(sessions.run_id_size)
+  with SharedExchange = Exchange(configuration, blocks, run_id, conversations.random_port()) {
     was_told_to_stop = tasks.cancel_when(
       () => tasks.cancel_when(() => receive_datagrams(socket), () => save_stand_ins(socket)),
       () => { _ = Signal.wait_for_term() },

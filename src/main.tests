@@ -1,10 +1,11 @@
 // These tests run the real main on a simulated network and clock.
 import server/scenarios {
-  checkpoint, power_loss, send_sigterm, set_disk_fault, start, udp_connect_to, write_bytes,
+  checkpoint, power_loss, send_sigterm, set_disk_fault, start, udp_connect_to, wait, write_bytes,
 }
 import ./client {
   devices, done, end_visit, homeowner, hub, Identity, list_devices, open_visit, ping, refused,
-  Session, show_devices, show_visitors, silence, technician, visitors,
+  reply, reply_address, send_packet, Session, show_devices, show_visitors, silence, technician,
+  to_device, to_technician, udp, visitors,
 }
 
 with scenarios
@@ -196,6 +197,85 @@ test "with a full disk, known devices are still followed and visits still end" {
 
     set_disk_fault(:ok)
     expect ask(edit oak, moved) == done
+  })
+}
+
+fn next_notice(session: Session) -> List<u8> { exchange_frames(session, []) }
+
+// Sends a packet that's forwarded, so that its sender hears nothing.
+fn forward(edit session: Session, request: [u8]) { expect ask(edit session, request) == silence }
+
+const laptop = "100.64.0.1:5000"
+
+// Has a technician write to the lamp in the oak house, and returns where its replies go.
+fn ask_lamp(edit from: Session, oak: Session, lamp: Str = "192.168.1.20:80") -> Text {
+  forward(edit from, send_packet(udp(laptop, "100.64.8.1:80", "on?")))
+  notice = next_notice(oak)
+  back = reply_address(notice)
+  expect notice == to_device("lamp", udp(back, lamp, "on?"))
+  back
+}
+
+test "a packet reaches only the house that its stand-in is in, and the reply comes back" {
+  with_relay(() => {
+    maple = hub_with("maple", [("lamp", "192.168.1.20")])
+    var oak = hub_with("oak", [("lamp", "192.168.1.20")]), ann = visitor("ann", ["maple", "oak"])
+    back = ask_lamp(edit ann, oak)
+    expect next_notice(maple) == silence
+
+    forward(edit oak, reply("lamp", udp("192.168.1.20:80", back, "yes")))
+    expect next_notice(ann) == to_technician(udp("100.64.8.1:80", laptop, "yes"))
+  })
+}
+
+test "no packet passes before or after a visit, and a later visit doesn't revive a conversation" {
+  with_relay(() => {
+    var oak = hub_with("oak", [("lamp", "192.168.1.20")]), ann = visitor("ann", ["maple"])
+    question = send_packet(udp(laptop, "100.64.8.1:80", "on?"))
+    expect ask(edit ann, question) == refused("no_visit")
+
+    var owner = dial(homeowner("oak"))
+    expect ask(edit owner, open_visit("ann")) == done
+    answer = reply("lamp", udp("192.168.1.20:80", ask_lamp(edit ann, oak), "yes"))
+    expect ask(edit owner, end_visit("ann")) == done
+    expect ask(edit ann, question) == refused("no_visit")
+    expect ask(edit oak, answer) == refused("no_conversation")
+
+    expect ask(edit owner, open_visit("ann")) == done
+    expect ask(edit oak, answer) == refused("no_conversation")
+    expect next_notice(ann) == silence and next_notice(oak) == silence
+  })
+}
+
+test "a conversation follows its device, and not the one that takes over its address" {
+  with_relay(() => {
+    var oak = hub_with("oak", [("lamp", "192.168.1.20")]), ann = visitor("ann", ["oak"])
+    back = ask_lamp(edit ann, oak)
+    from_old_address = udp("192.168.1.20:80", back, "locked")
+
+    // The hub has noticed the lock, but its new list hasn't arrived yet.
+    expect ask(edit oak, reply("lock", from_old_address)) == refused("no_conversation")
+    expect ask(edit oak, list_devices([("lock", "192.168.1.20")])) == done
+    expect ask(edit oak, reply("lock", from_old_address)) == refused("no_conversation")
+    expect ask(edit oak, reply("lamp", from_old_address)) == refused("unknown_device")
+    expect ask(edit ann, send_packet(udp(laptop, "100.64.8.1:80", "on?")))
+      == refused("unknown_device")
+
+    expect ask(edit oak, list_devices([("lock", "192.168.1.20"), ("lamp", "192.168.1.77")])) == done
+    expect ask_lamp(edit ann, oak, lamp: "192.168.1.77:80") == back
+    forward(edit oak, reply("lamp", udp("192.168.1.77:80", back, "yes")))
+    expect next_notice(ann) == to_technician(udp("100.64.8.1:80", laptop, "yes"))
+  })
+}
+
+test "a packet for a hub or a technician that has gone silent is refused" {
+  with_relay(() => {
+    var oak = hub_with("oak", [("lamp", "192.168.1.20")]), ann = visitor("ann", ["oak"])
+    answer = reply("lamp", udp("192.168.1.20:80", ask_lamp(edit ann, oak), "yes"))
+    wait(3m)
+    expect ask(edit ann, send_packet(udp(laptop, "100.64.8.1:80", "on?"))) == refused("hub_offline")
+    wait(3m)
+    expect ask(edit oak, answer) == refused("technician_offline")
   })
 }
 

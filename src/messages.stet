@@ -2,8 +2,10 @@
 import cursor { Cursor }
 import ./addresses { Address }
 import ./listing { Device }
+import ./packet { Packet }
 import ./parties { Name }
 import ./refusal { Refusal }
+import ./stand_ins { Serial }
 import ./wire { Malformed }
 
 pub type Request =
@@ -13,19 +15,30 @@ pub type Request =
   | show_visitors
   | list_devices(hub: Address, devices: List<Device>)
   | show_devices(home: Name)
+  | send(Packet)
+  | reply(from: Serial, packet: Packet)
 
 pub data ShownDevice { stand_in: Address, device: Device }
 
-pub type Notice = done | refused(Refusal) | visitors(List<Name>) | devices(List<ShownDevice>)
+pub type Notice =
+  | done
+  | refused(Refusal)
+  | visitors(List<Name>)
+  | devices(List<ShownDevice>)
+  | to_device(serial: Serial, packet: Packet)
+  | to_technician(Packet)
 
 pub fn parse_request(bytes: [u8]) -> Request fails Refusal {
   var input = cursor.new(bytes)
-  request = read_request(edit input) catch _ { fail :malformed }
+  request = read_request(edit input) catch e {
+    fail if e is Refusal(reason) { reason } else { :malformed }
+  }
+
   if not input.is_at_end() { fail :malformed }
   request
 }
 
-fn read_request(edit input: Cursor) -> Request fails Malformed | cursor.Error {
+fn read_request(edit input: Cursor) -> Request fails Refusal | Malformed | cursor.Error {
   match input.u8() {
     1 => :ping
     2 => :open_visit(wire.read_name(edit input))
@@ -33,6 +46,8 @@ fn read_request(edit input: Cursor) -> Request fails Malformed | cursor.Error {
     4 => :show_visitors
     5 => :list_devices(input.be32(), read_devices(edit input))
     6 => :show_devices(wire.read_name(edit input))
+    7 => :send(read_packet(edit input))
+    8 => :reply(wire.read_serial(edit input), read_packet(edit input))
     else => fail Malformed {}
   }
 }
@@ -45,6 +60,10 @@ fn read_devices(edit input: Cursor) -> List<Device> fails Malformed | cursor.Err
   }
 
   devices
+}
+
+fn read_packet(edit input: Cursor) -> Packet fails Refusal | cursor.Error {
+  packet.parse(input.bytes(input.remaining()))
 }
 
 // `answers` is the number of the frame that asked for this notice, or else 0.
@@ -68,6 +87,15 @@ pub fn encode_notice(notice: Notice, answers: u64) -> List<u8> {
         out.put_be32(shown.device.address)
         wire.put_text(edit out, shown.device.serial)
       }
+    }
+    :to_device(serial, wrapped) => {
+      out.push(5)
+      wire.put_text(edit out, serial)
+      out.append(wrapped.encode())
+    }
+    :to_technician(wrapped) => {
+      out.push(6)
+      out.append(wrapped.encode())
     }
   }
 

@@ -10,3 +10,7 @@ pub type Refusal =
   | not_saved
   | hub_offline
   | bad_packet
+  | technician_offline
+  | unknown_device
+  | no_conversation
+  | untranslatable

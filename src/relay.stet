@@ -1,27 +1,38 @@
 // Decides who may ask for what, and which house each request is about.
 import ./addresses { Address }
+import ./conversations { HubPort }
 import ./house { House }
 import ./listing { Device }
 import ./messages { Notice, Request }
 import ./parties { Name, Party }
 import ./refusal { Refusal }
-import ./stand_ins { Block, Serial }
+import ./stand_ins { Block, BlockNumber, Serial }
 
 pub type Outcome =
   | answer(Notice)
+  | forward(to: Party, notice: Notice)
   | save(home: Name, serials: List<Serial>)  // The answer has to wait for new stand-ins.
 
-pub type Relay { houses: Map<Name, House>, technicians: Set<Name> }
+pub type Relay {
+  houses: Map<Name, House>,
+  homes_by_block: Map<BlockNumber, Name>,
+  technicians: Set<Name>,
+}
 
-pub fn Relay.new(blocks: Map<Name, Block>, technicians: [Name]) -> Relay {
-  var houses = Map<Name, House>()
-  for home, block in blocks { houses[home] = House(block) }
+pub fn Relay.new(blocks: Map<Name, Block>, technicians: [Name], first_port: HubPort) -> Relay {
+  var houses = Map<Name, House>(), homes_by_block = Map<BlockNumber, Name>()
+  for home, block in blocks {
+    if homes_by_block.has(block.number) { panic("the store gives each home its own block") }
+    homes_by_block[block.number] = home
+    houses[home] = House(block, first_port)
+  }
 
-  Relay { houses, technicians: Set.of(technicians) }
+  Relay { houses, homes_by_block, technicians: Set.of(technicians) }
 }
 
 // A hub or a homeowner never names a house, so neither can act on any but their own.
-pub fn Relay.handle(edit self, from: Party, request: Request) -> Outcome fails Refusal {
+pub fn Relay.handle(edit self, from: Party, request: Request, now: MonotonicTime) -> Outcome
+    fails Refusal {
   match (from, request) {
     (_, :ping) => :answer(:done)
     (:homeowner(home), :open_visit(technician)) => {
@@ -40,6 +51,16 @@ pub fn Relay.handle(edit self, from: Party, request: Request) -> Outcome fails R
     (:technician(technician), :show_devices(home)) => {
       house = @houses.get(home) else fail :no_visit
       :answer(:devices(house.show_devices(technician)))
+    }
+    (:technician(technician), :send(packet)) => {
+      number = stand_ins.block_of(packet.destination.address) else fail :no_visit
+      home = @homes_by_block.get(number) else fail :no_visit
+      (serial, translated) = @house_to_edit(home).let_in(technician, packet, now)
+      :forward(:hub(home), :to_device(serial, translated))
+    }
+    (:hub(home), :reply(serial, packet)) => {
+      (technician, translated) = @house_to_edit(home).let_out(serial, packet)
+      :forward(:technician(technician), :to_technician(translated))
     }
     else => fail :wrong_role
   }
@@ -67,6 +88,6 @@ fn Relay.check_is_known(self, technician: Name) fails Refusal {
 }
 
 fn Relay.house_to_edit(edit self, home: Name) -> edit House {
-  edit found = @houses.get(home) else panic("every hub and homeowner has a house")
+  edit found = @houses.get(home) else panic("every home that's known has a house")
   found
 }

@@ -4,6 +4,8 @@
 // But one that would come back as something else is refused, so translation can always be undone.
 import ./addresses { Address, Endpoint, is_stand_in, technician_address }
 import ./listing { Listing }
+import ./packet { Packet }
+import ./refusal { Refusal }
 import ./stand_ins { Block }
 
 pub type Direction = into_house | out_of_house
@@ -55,6 +57,14 @@ pub fn Translator.endpoint(self, direction: Direction, endpoint: Endpoint) -> En
   }
 
   Endpoint { address: try @address(direction, endpoint.address), port: endpoint.port }
+}
+
+pub fn Translator.packet(self, direction: Direction, packet: Packet) -> Packet fails Refusal {
+  Packet {
+    ..packet,
+    source: @endpoint(direction, packet.source) else fail :untranslatable,
+    destination: @endpoint(direction, packet.destination) else fail :untranslatable,
+  }
 }
 
 // **Round trip.** Whichever way it goes first, an address comes back as it was.
