@@ -73,6 +73,7 @@ and repeats it until it's answered.
 | `no_conversation` | No technician is talking to that device through that port |
 | `technician_offline` | The technician who asked isn't connected |
 | `untranslatable` | The packet has an address that couldn't be translated back |
+| `short_message` | The packet's message ends before one of its declared fields does |
 
 ## Conversations
 A conversation is one port of one technician's, talking to one device. The relay gives it a port on
@@ -82,3 +83,17 @@ any port.
 
 The relay only knows what a hub tells it, and a list can be lost or late. So a hub must drop a *to
 device* packet unless that serial is still at that address, and must name the true sender in a *reply*.
+
+## Translation
+A packet's source and destination, and the fields that the installer has declared, are all translated
+like this. The checksums are made again, and nothing else changes.
+
+| The technician sees | The house sees |
+|-|-|
+| A stand-in from this house's block | The address that the device is listed at |
+| 100.64.0.1 | The hub's address |
+| 100.64.0.1 with the conversation's own port | The hub's address with the conversation's port on the hub |
+| Any other address that's neither in 100.64.0.0/10 nor in the hub's list | The same |
+
+A packet with anything else is refused as `untranslatable`. That includes another house's stand-in, a
+listed address that a technician writes as the house sees it, and any other port of 100.64.0.1 or the hub.

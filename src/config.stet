@@ -1,13 +1,32 @@
 // The installer's configuration file.
+import codec
 import json { Json }
 import settings
+import ./layouts { Field, Layout, Layouts }
 import ./parties { Name, Party }
 import ./signing { SigningKey }
 
 data HomeEntry { hub_key: Text, homeowner_key: Text }
-data ConfigFile is Json { homes: Map<Text, HomeEntry>, technicians: Map<Text, Text> }
 
-pub data Config { homes: List<Name>, technicians: List<Name>, keys: Map<Party, SigningKey> }
+data MessageEntry {
+  port: u16,
+  starts_with: Text = "",
+  addresses: List<u16> = [],
+  endpoints: List<u16> = [],
+}
+
+data ConfigFile is Json {
+  homes: Map<Text, HomeEntry>,
+  technicians: Map<Text, Text>,
+  messages: List<MessageEntry> = [],
+}
+
+pub data Config {
+  homes: List<Name>,
+  technicians: List<Name>,
+  keys: Map<Party, SigningKey>,
+  layouts: Layouts,
+}
 
 pub fn load(path: Path) -> Config fails settings.Invalid {
   validate(settings.json_file<ConfigFile>(path))
@@ -26,6 +45,7 @@ fn validate(file: ConfigFile) -> Config fails settings.Invalid {
     homes: file.homes.keys().map(name => parse_name(name)),
     technicians: file.technicians.keys().map(name => parse_name(name)),
     keys: parse_keys(hex_keys),
+    layouts: parse_layouts(file.messages),
   }
 }
 
@@ -46,4 +66,16 @@ fn parse_keys(hex_keys: [(Party, Text)]) -> Map<Party, SigningKey> fails setting
   }
 
   keys
+}
+
+fn parse_layouts(entries: [MessageEntry]) -> Layouts fails settings.Invalid {
+  layouts = entries.map(entry => Layout {
+    port: entry.port,
+    prefix: codec.from_hex(entry.starts_with)
+      else fail settings.invalid("--config", "starts_with for port {entry.port} must be hex"),
+    fields: entry.addresses.map(offset => Field { kind: :address, offset })
+      + entry.endpoints.map(offset => Field { kind: :endpoint, offset }),
+  })
+
+  Layouts(layouts) catch e { fail settings.invalid("--config", "{e}") }
 }

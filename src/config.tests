@@ -16,3 +16,16 @@ test "names and keys are checked" {
 test "two parties can't share a key, however it's spelled" {
   expect problem_with("oak", "a".repeat(64), "A".repeat(64)).contains("also someone else's")
 }
+
+test "declared messages are checked" {
+  (entry, problem) = each(
+    (MessageEntry { port: 7, starts_with: "0g" }, "must be hex"),
+    (MessageEntry { port: 7, addresses: [5], endpoints: [0] }, "overlaps"),
+  )
+  _ = parse_layouts([entry]) catch e {
+    expect "{e}".contains(problem)
+    return
+  }
+
+  panic("it was accepted")
+}

@@ -29,7 +29,7 @@ pub fn Exchange.new(
 ) -> Exchange {
   Exchange {
     sessions: Sessions(config.keys, run_id),
-    relay: Relay(blocks, config.technicians, first_port),
+    relay: Relay(blocks, config.technicians, config.layouts, first_port),
   }
 }
 

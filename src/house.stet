@@ -1,6 +1,7 @@
 // One house, and who may reach it.
 import ./addresses { Address, technician_address }
 import ./conversations { Conversation, Conversations, HubPort }
+import ./layouts { Layouts }
 import ./listing { Device, Listing }
 import ./messages { ShownDevice }
 import ./packet { Packet }
@@ -71,6 +72,7 @@ pub fn House.let_in(
   edit self,
   technician: Name,
   packet: Packet,
+  layouts: Layouts,
   now: MonotonicTime,
 ) -> (Serial, Packet) fails Refusal {
   listing = @listing_for(technician)
@@ -82,7 +84,7 @@ pub fn House.let_in(
   conversation = Conversation { technician, technician_port, serial }
   hub_port = @conversations.port_for(conversation)
   translator = Translator { block: @block, listing, technician_port, hub_port }
-  translated = translator.packet(:into_house, packet)
+  translated = translator.packet(:into_house, packet, layouts)
   @conversations.record(hub_port, conversation, now)
   (serial, translated)
 }
@@ -90,7 +92,8 @@ pub fn House.let_in(
 // Translates a device's reply, and returns it with the name of the technician who asked. `serial`
 // is who the hub says sent it. The hub may know of a change before its new list gets here, so that
 // has to agree with both the conversation and the list.
-pub fn House.let_out(self, serial: Serial, packet: Packet) -> (Name, Packet) fails Refusal {
+pub fn House.let_out(self, serial: Serial, packet: Packet, layouts: Layouts) -> (Name, Packet)
+    fails Refusal {
   hub_port = packet.destination.port
   Conversation { technician, technician_port, serial: asked } =
     @conversations.at(hub_port) else fail :no_conversation
@@ -99,5 +102,5 @@ pub fn House.let_out(self, serial: Serial, packet: Packet) -> (Name, Packet) fai
   if listing.address_of(serial) != packet.source.address { fail :unknown_device }
 
   translator = Translator { block: @block, listing, technician_port, hub_port }
-  (technician, translator.packet(:out_of_house, packet))
+  (technician, translator.packet(:out_of_house, packet, layouts))
 }

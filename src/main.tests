@@ -19,7 +19,13 @@ fn config_file() -> Text {
   })
 
   technicians = ["ann", "bob"].map(name => "\"{name}\": \"{technician(name).hex_key()}\"")
-  "\{\"homes\": \{{homes.join(",")}}, \"technicians\": \{{technicians.join(",")}}}"
+  """
+    \{
+      "homes": \{{homes.join(",")}},
+      "technicians": \{{technicians.join(",")}},
+      "messages": [\{"port": 3671, "starts_with": "0610", "addresses": [2], "endpoints": [6]}]
+    }
+    """
 }
 
 fn with_relay(scene: fn()) {
@@ -276,6 +282,32 @@ test "a packet for a hub or a technician that has gone silent is refused" {
     expect ask(edit ann, send_packet(udp(laptop, "100.64.8.1:80", "on?"))) == refused("hub_offline")
     wait(3m)
     expect ask(edit oak, answer) == refused("technician_offline")
+  })
+}
+
+fn declared(address: Str, target: Str) -> List<u8> {
+  parsed = client.endpoint(target)
+  concat([
+    [6, 16],
+    client.ip(address).be_bytes(),
+    parsed.address.be_bytes(),
+    parsed.port.be_bytes(),
+  ])
+}
+
+test "the fields that the configuration declares are rewritten both ways" {
+  with_relay(() => {
+    var oak = hub_with("oak", [("lamp", "192.168.1.20"), ("switch", "192.168.1.21")])
+    var ann = visitor("ann", ["oak"])
+    outside = declared("100.64.8.2", laptop)
+    forward(edit ann, send_packet(udp(laptop, "100.64.8.1:3671", outside)))
+    notice = next_notice(oak)
+    back = reply_address(notice)
+    inside = declared("192.168.1.21", back)
+    expect notice == to_device("lamp", udp(back, "192.168.1.20:3671", inside))
+
+    forward(edit oak, reply("lamp", udp("192.168.1.20:3671", back, inside)))
+    expect next_notice(ann) == to_technician(udp("100.64.8.1:3671", laptop, outside))
   })
 }
 

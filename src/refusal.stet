@@ -14,3 +14,4 @@ pub type Refusal =
   | unknown_device
   | no_conversation
   | untranslatable
+  | short_message

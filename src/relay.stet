@@ -2,6 +2,7 @@
 import ./addresses { Address }
 import ./conversations { HubPort }
 import ./house { House }
+import ./layouts { Layouts }
 import ./listing { Device }
 import ./messages { Notice, Request }
 import ./parties { Name, Party }
@@ -17,9 +18,15 @@ pub type Relay {
   houses: Map<Name, House>,
   homes_by_block: Map<BlockNumber, Name>,
   technicians: Set<Name>,
+  layouts: Layouts,
 }
 
-pub fn Relay.new(blocks: Map<Name, Block>, technicians: [Name], first_port: HubPort) -> Relay {
+pub fn Relay.new(
+  blocks: Map<Name, Block>,
+  technicians: [Name],
+  take layouts: Layouts,
+  first_port: HubPort,
+) -> Relay {
   var houses = Map<Name, House>(), homes_by_block = Map<BlockNumber, Name>()
   for home, block in blocks {
     if homes_by_block.has(block.number) { panic("the store gives each home its own block") }
@@ -27,7 +34,7 @@ pub fn Relay.new(blocks: Map<Name, Block>, technicians: [Name], first_port: HubP
     houses[home] = House(block, first_port)
   }
 
-  Relay { houses, homes_by_block, technicians: Set.of(technicians) }
+  Relay { houses, homes_by_block, technicians: Set.of(technicians), layouts }
 }
 
 // A hub or a homeowner never names a house, so neither can act on any but their own.
@@ -46,7 +53,7 @@ pub fn Relay.handle(edit self, from: Party, request: Request, now: MonotonicTime
       @house_to_edit(home).end_visit(technician)
       :answer(:done)
     }
-    (:homeowner(home), :show_visitors) => :answer(:visitors(@house_to_edit(home).visitors))
+    (:homeowner(home), :show_visitors) => :answer(:visitors(@house(home).visitors))
     (:hub(home), :list_devices(hub, devices)) => @list_devices(home, hub, devices)
     (:technician(technician), :show_devices(home)) => {
       house = @houses.get(home) else fail :no_visit
@@ -55,11 +62,12 @@ pub fn Relay.handle(edit self, from: Party, request: Request, now: MonotonicTime
     (:technician(technician), :send(packet)) => {
       number = stand_ins.block_of(packet.destination.address) else fail :no_visit
       home = @homes_by_block.get(number) else fail :no_visit
-      (serial, translated) = @house_to_edit(home).let_in(technician, packet, now)
+      edit house = @houses.get(home) else panic("every block is a house's")
+      (serial, translated) = house.let_in(technician, packet, @layouts, now)
       :forward(:hub(home), :to_device(serial, translated))
     }
     (:hub(home), :reply(serial, packet)) => {
-      (technician, translated) = @house_to_edit(home).let_out(serial, packet)
+      (technician, translated) = @house(home).let_out(serial, packet, @layouts)
       :forward(:technician(technician), :to_technician(translated))
     }
     else => fail :wrong_role
@@ -87,7 +95,11 @@ fn Relay.check_is_known(self, technician: Name) fails Refusal {
   if not @technicians.has(technician) { fail :unknown_technician }
 }
 
+fn Relay.house(self, home: Name) -> read House {
+  @houses.get(home) else panic("every hub and homeowner has a house")
+}
+
 fn Relay.house_to_edit(edit self, home: Name) -> edit House {
-  edit found = @houses.get(home) else panic("every home that's known has a house")
+  edit found = @houses.get(home) else panic("every hub and homeowner has a house")
   found
 }

@@ -3,6 +3,7 @@
 // An address that means nothing to the relay, such as 0.0.0.0 or a time server's, passes unchanged.
 // But one that would come back as something else is refused, so translation can always be undone.
 import ./addresses { Address, Endpoint, is_stand_in, technician_address }
+import ./layouts { FieldKind, Layouts }
 import ./listing { Listing }
 import ./packet { Packet }
 import ./refusal { Refusal }
@@ -59,11 +60,43 @@ pub fn Translator.endpoint(self, direction: Direction, endpoint: Endpoint) -> En
   Endpoint { address: try @address(direction, endpoint.address), port: endpoint.port }
 }
 
-pub fn Translator.packet(self, direction: Direction, packet: Packet) -> Packet fails Refusal {
+// Translates a packet's header and its message's declared fields, or refuses the whole packet.
+pub fn Translator.packet(self, direction: Direction, packet: Packet, layouts: Layouts) -> Packet
+    fails Refusal {
+  device_port = match direction {
+    :into_house => packet.destination.port
+    :out_of_house => packet.source.port
+  }
+
+  var payload = packet.payload
+  for field in layouts.fields_of(device_port, packet.payload) {
+    if field.end() > payload.size { fail :short_message }
+    @rewrite(direction, field.kind, edit payload[field.offset..field.end()])
+  }
+
   Packet {
-    ..packet,
+    handling: packet.handling,
     source: @endpoint(direction, packet.source) else fail :untranslatable,
     destination: @endpoint(direction, packet.destination) else fail :untranslatable,
+    payload,
+  }
+}
+
+fn Translator.rewrite(self, direction: Direction, kind: FieldKind, edit field: [u8]) fails Refusal {
+  require field.size == kind.size
+
+  address = field.be32(0) else panic("every field starts with an address")
+  match kind {
+    :address => {
+      translated = @address(direction, address) else fail :untranslatable
+      field.copy_from(translated.be_bytes())
+    }
+    :endpoint => {
+      port = field.be16(4) else panic("an endpoint ends with a port")
+      translated = @endpoint(direction, Endpoint { address, port }) else fail :untranslatable
+      field[..4].copy_from(translated.address.be_bytes())
+      field[4..].copy_from(translated.port.be_bytes())
+    }
   }
 }
 

@@ -1,4 +1,5 @@
-import ./client { endpoint, ip }
+import ./client { endpoint, ip, udp }
+import ./layouts { Field, Layout }
 import ./listing { Device }
 
 // The lamp is 100.64.4.1. The fan, which is 100.64.4.2, has left, and the bell has no stand-in yet.
@@ -39,5 +40,56 @@ test "what couldn't be translated back is refused" {
   )
   with_translator(translator => {
     expect translator.endpoint(direction, endpoint(text)) is none
+  })
+}
+
+// A message for port 7 that starts with "go" has an address, one other byte and an endpoint.
+fn go_layouts() -> Layouts {
+  fields: List<Field> = [Field { kind: :address, offset: 2 }, Field { kind: :endpoint, offset: 7 }]
+  Layouts([Layout { port: 7, prefix: ['g', 'o'], fields }]) catch e { panic("{e}") }
+}
+
+fn go(address: Str, target: Str, rest: [u8] = []) -> List<u8> {
+  Endpoint { address: host, port } = endpoint(target)
+  concat(["go", ip(address).be_bytes(), "-", host.be_bytes(), port.be_bytes(), rest])
+}
+
+fn to_lamp(port: Int, message: [u8]) -> Packet {
+  packet.parse(udp("100.64.0.1:5000", "100.64.4.1:{port}", message)) catch e { panic("{e}") }
+}
+
+test "only the declared fields of a message are rewritten" {
+  lookalike = ip("100.64.4.1").be_bytes()
+  message = go("100.64.4.1", "100.64.0.1:5000", lookalike)
+  with_translator(translator => {
+    expect translator.packet(:into_house, to_lamp(7, message), go_layouts()).payload
+      == go("192.168.1.20", "192.168.1.2:50000", lookalike)
+    expect translator.packet(:into_house, to_lamp(8, message), go_layouts()).payload == message
+  })
+}
+
+test "a message is refused if a field is cut off, or names a device in another house" {
+  message = go("100.64.4.1", "100.64.8.1:80")
+  with_translator(translator => {
+    expect translator.packet(:into_house, to_lamp(7, message), go_layouts()) fails :untranslatable
+    expect translator.packet(
+      :into_house,
+      to_lamp(7, message[..12]),
+      go_layouts(),
+    ) fails :short_message
+  })
+}
+
+fn Packet.echo(self) -> Packet {
+  Packet { ..self, source: @destination, destination: @source }
+}
+
+test "a message that a device echoes comes back as it was sent" (rest: List<u8>) {
+  address = each("100.64.4.1", "100.64.0.1", "192.168.1.1", "224.0.23.12")
+  target = each("100.64.4.1:7", "100.64.0.1:5000", "0.0.0.0:0")
+  sent = to_lamp(7, go(address, target, rest))
+  with_translator(translator => {
+    arrived = translator.packet(:into_house, sent, go_layouts())
+    expect translator.packet(:out_of_house, arrived.echo(), go_layouts()) == sent.echo()
   })
 }
