@@ -5,9 +5,10 @@ import ./config { Config }
 import ./conversations { HubPort }
 import ./messages { Notice }
 import ./parties { Name, Party }
+import ./quotas { Quotas }
 import ./refusal { Refusal }
 import ./relay { Outcome, Relay }
-import ./sessions { Datagram, Position, Sessions }
+import ./sessions { Datagram, Frame, Position, Sessions }
 import ./stand_ins { Block, Serial }
 
 pub const save_added = tasks.Notify.new()
@@ -18,6 +19,7 @@ pub data Save { home: Name, serials: List<Serial>, request: Position }
 pub type Exchange {
   sessions: Sessions,
   relay: Relay,
+  quotas: Quotas = Quotas(),
   saves: List<Save> = [],  // The oldest is first, and no home has more than one.
 }
 
@@ -45,9 +47,7 @@ pub fn Exchange.receive(
   // A hub that dials in again may have been off for a long time.
   if frame.starts_session and frame.from is :hub(home) { @relay.forget_devices(home) }
 
-  outcome = @relay.handle(frame.from, messages.parse_request(frame.message), now) catch reason {
-    Outcome.answer(:refused(reason))
-  }
+  outcome = @handle(frame, now) catch reason { Outcome.answer(:refused(reason)) }
 
   match outcome {
     :answer(notice) => @answer(frame.from, frame.position, notice, now)
@@ -61,6 +61,13 @@ pub fn Exchange.receive(
       none
     }
   }
+}
+
+fn Exchange.handle(edit self, frame: Frame, now: MonotonicTime) -> Outcome fails Refusal {
+  @quotas.charge_for_request(frame.from, frame.message.size, now)
+  request = messages.parse_request(frame.message)
+  if request is :list_devices(_, _) | :show_devices(_) { @quotas.charge_for_list(frame.from, now) }
+  @relay.handle(frame.from, request, now)
 }
 
 // A frame's number only means something in its own session, so an answer isn't sent in a later one.
