@@ -77,6 +77,8 @@ pub fn Packet.encode(self) -> List<u8> {
 }
 
 fn set_be16(edit bytes: [u8], at: Size, value: u16) {
+  require at + 2 <= bytes.size
+
   bytes[at] = u8(value >> 8)
   bytes[at + 1] = u8(value & 0xff)
 }
@@ -84,16 +86,27 @@ fn set_be16(edit bytes: [u8], at: Size, value: u16) {
 // ## Checksums
 // Each takes a whole packet, and returns 0 if the checksum that's in it is right.
 
-fn ip_checksum(packet: [u8]) -> u16 { complement(sum_words(packet[..ip_header_size])) }
+fn ip_checksum(packet: [u8]) -> u16 {
+  require packet.size >= ip_header_size
+
+  complement(sum_words(packet[..ip_header_size]))
+}
 
 // This also covers the two addresses, which end the IP header, and the protocol and UDP's length.
 fn udp_checksum(packet: [u8]) -> u16 {
+  require ip_header_size <= packet.size <= max_packet_size
+
   complement(sum_words(packet[ip_header_size - 8..]) + udp_protocol + packet.size - ip_header_size)
 }
 
 fn sum_words(bytes: [u8]) -> Int {
+  require bytes.size <= max_packet_size
+  claim 0 <= result <= bytes.size * 0xffff
+
   var sum = 0
   for at, byte in bytes {
+    invariant 0 <= sum <= at * 0xffff
+
     sum += if at % 2 == 0 { Int(byte) * 256 } else { Int(byte) }
   }
 
@@ -101,4 +114,4 @@ fn sum_words(bytes: [u8]) -> Int {
 }
 
 // Adding each carry back in, as RFC 1071 does, is the same as working modulo 65,535.
-fn complement(sum: Int) -> u16 { u16((-sum).floor_mod(0xffff)) }
+fn complement(sum: Size) -> u16 { u16((-sum).floor_mod(0xffff)) }

@@ -72,6 +72,20 @@ pub fn Sessions.welcome(edit self, datagram: [u8]) -> List<u8>? {
 // Accepts a frame only if it comes after all that its sender has had accepted. So neither a replay
 // nor a late datagram can undo a later one, as an "open" would after an "end".
 pub fn Sessions.accept(edit self, datagram: [u8], sender: net.Peer, now: MonotonicTime) -> Frame? {
+  // **Replays.** Each party's position only moves forward, and only by a frame that's accepted.
+  claim if result is some(frame) {
+    (old @lines).get(frame.from) is some(before) and frame.position.is_after(before.position)
+  }
+
+  claim every party: Party {
+    @lines.get(party)?.position
+      == if result is some(frame) and frame.from == party {
+        some(frame.position)
+      } else {
+        (old @lines).get(party)?.position
+      }
+  }
+
   (from, position, message) = try (parse_frame(datagram) catch _ { none })
   edit line = try @lines.get(from)
   if not position.is_after(line.position) { return none }

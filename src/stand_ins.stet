@@ -48,6 +48,9 @@ pub fn Block.has_all(self, serials: [Serial]) -> Bool {
 
 // Gives a stand-in to each of these devices that has none, for as long as there's room.
 pub fn Block.assign(edit self, serials: [Serial]) {
+  claim @extends(old self)
+  claim @is_full() or @has_all(serials)
+
   for serial in serials {
     if not @is_full() and not @serials.has(serial) { @serials.push(serial) }
   }
@@ -56,4 +59,10 @@ pub fn Block.assign(edit self, serials: [Serial]) {
 // Returns whether every stand-in in `earlier` means the same here.
 pub fn Block.extends(self, earlier: Block) -> Bool {
   @number == earlier.number and @serials.first_items(earlier.serials.size) == earlier.serials
+}
+
+pub proof fn stand_ins_are_kept(earlier: Block, later: Block, serial: Serial) {
+  require later.extends(earlier)
+
+  claim if earlier.stand_in_of(serial) is some(stand_in) { later.stand_in_of(serial) == stand_in }
 }

@@ -22,7 +22,8 @@ pub State is saved_state.Stored {
       earlier is none or (earlier is some(was) and later is some(now) and now.extends(was))
     })
 
-    tx.guard_rule("a stand-in is never changed or taken back", only_added)
+    kept_only_added = tx.keeps_rule("a stand-in is never changed or taken back", only_added)
+    proved require kept_only_added
   }
 }
 
@@ -37,6 +38,10 @@ TooManyHomes is Shown {
 // Returns each home's block, and gives a new home the next one.
 pub fn State.blocks_for(edit self, homes: [Name]) -> Map<Name, Block> fails TooManyHomes {
   for home in homes {
+    invariant every known: Name {
+      (old @blocks).row(known) is none or identical(@blocks.row(known), (old @blocks).row(known))
+    }
+
     if @blocks.has(home) { continue }
     number = BlockNumber.of(@blocks.size() + 1) else fail TooManyHomes {}
     @blocks.insert(home, Block(number))
