@@ -1,4 +1,5 @@
 // These tests run the real main on a simulated network and clock.
+import tasks
 import server/scenarios {
   checkpoint, power_loss, send_sigterm, set_disk_fault, start, udp_connect_to, wait, write_bytes,
 }
@@ -308,6 +309,65 @@ test "the fields that the configuration declares are rewritten both ways" {
 
     forward(edit oak, reply("lamp", udp("192.168.1.20:3671", back, inside)))
     expect next_notice(ann) == to_technician(udp("100.64.8.1:3671", laptop, outside))
+  })
+}
+
+test "technicians who ask one device at the same time each get their own reply" {
+  with_relay(() => {
+    var oak = hub_with("oak", [("lamp", "192.168.1.20")])
+    visitors_now = ["ann", "bob"].map(name => visitor(name, ["oak"]))
+    _ = simulate(only: [], () => tasks.map(visitors_now, session => {
+      var sender = copy session
+      forward(edit sender, send_packet(udp(laptop, "100.64.8.1:80", sender.party.name)))
+    }))
+
+    // The lamp echoes each name, in the other order.
+    (first, second) = (next_notice(oak), next_notice(oak))
+    for notice in [second, first] {
+      echo = udp("192.168.1.20:80", reply_address(notice), notice.last_items(3))
+      forward(edit oak, reply("lamp", echo))
+    }
+
+    for session in visitors_now {
+      expect next_notice(session) == to_technician(udp("100.64.8.1:80", laptop, session.party.name))
+    }
+  })
+}
+
+test "whatever fails while two hubs list new devices, a confirmed stand-in is kept" {
+  with_relay(() => {
+    homes = ["maple", "oak"]
+    hubs = homes.map(home => hub_with(home, [("lamp", "192.168.1.20")]))
+    answers = simulate(() => tasks.map(hubs, session => {
+      var sender = copy session
+      ask(edit sender, list_devices([("lock", "192.168.1.21")]))
+    }))
+
+    // If the lock's stand-in was lost, the bell takes it.
+    power_loss()
+    start([])
+    var ann = visitor("ann", homes)
+    for at, home in homes {
+      _ = hub_with(home, [("bell", "192.168.1.22"), ("lamp", "192.168.1.20")])
+      shown = ask(edit ann, show_devices(home))
+      block = "100.64.{4 + 4 * at}"
+      lamp: (Str, Str, Str) = ("lamp", "192.168.1.20", "{block}.1")
+      was_kept = shown == devices([("bell", "192.168.1.22", "{block}.3"), lamp])
+      was_lost = shown == devices([("bell", "192.168.1.22", "{block}.2"), lamp])
+      expect was_kept or (was_lost and answers[at] != done)
+    }
+  })
+}
+
+test "a slow disk holds up no packet" {
+  with_relay(() => {
+    var oak = hub_with("oak", [("lamp", "192.168.1.20")]), ann = visitor("ann", ["oak"])
+    set_disk_fault(:slow(4s))
+    expect ask(edit oak, list_devices([("lamp", "192.168.1.21"), ("lock", "192.168.1.20")]))
+      == silence
+    _ = ask_lamp(edit ann, oak, lamp: "192.168.1.21:80")
+    wait(10s)
+    expect next_notice(oak) == done
   })
 }
 

@@ -1,0 +1,173 @@
+// Compares the relay with a plain model, in a world that's small enough for everything to collide.
+import ./client { ip }
+import ./packet { Handling, Packet }
+
+type Home = oak | maple
+type Person = ann | bob
+type Gadget = lamp | lock
+type Spot = u8 where it < 3  // Every house uses 192.168.1.10 to 192.168.1.12.
+
+// A reply goes to the port of a question that was asked earlier, in any house.
+type Step =
+  | open(Home, Person)
+  | end(Home, Person)
+  | list(Home, lamp: Spot?, lock: Spot?)
+  | ask(Person, Home, Gadget, from_other_port: Bool)
+  | reply(Home, Gadget, Spot, question: u8)
+
+data Question {
+  home: Home,
+  person: Person,
+  gadget: Gadget,
+  port: u16,
+  hub_port: u16,
+  is_live: Bool = true,
+}
+
+type Model {
+  visits: Set<(Home, Person)> = Set(),
+  spots: Map<(Home, Gadget), Spot> = Map(),
+  questions: List<Question> = [],
+}
+
+fn at_spot(spot: Spot) -> Endpoint { Endpoint { address: ip("192.168.1.{10 + spot}"), port: 80 } }
+fn at_hub(port: u16) -> Endpoint { Endpoint { address: ip("192.168.1.2"), port } }
+fn at_laptop(port: u16) -> Endpoint { Endpoint { address: ip("100.64.0.1"), port } }
+
+fn at_stand_in(home: Home, gadget: Gadget) -> Endpoint {
+  Endpoint { address: ip("100.64.{4 + 4 * Int(home)}.{1 + Int(gadget)}"), port: 80 }
+}
+
+fn between(source: Endpoint, destination: Endpoint) -> Packet {
+  handling = Handling { service_type: 0, id: 1, flags: 0, time_to_live: 64 }
+  Packet { handling, source, destination, payload: [1, 2, 3] }
+}
+
+fn new_relay() -> Relay {
+  var blocks = Map<Name, Block>()
+  for home in Home.all {
+    var block = Block(1 + Int(home))
+    block.assign(["lamp", "lock"])
+    blocks[home.name] = block
+  }
+
+  Relay(blocks, ["ann", "bob"], Layouts([]) catch e { panic("{e}") }, 49_152)
+}
+
+// Returns what's passed on to another party, if anything is.
+fn Relay.forwarded(edit self, from: Party, request: Request) -> (Party, Notice)? {
+  outcome = @handle(from, request, Clock.monotonic()) catch _ { return none }
+  if outcome is :forward(to, notice) { (to, notice) } else { none }
+}
+
+fn Model.take_step(edit self, edit relay: Relay, step: Step) {
+  match step {
+    :open(home, person) => {
+      expect relay.forwarded(:homeowner(home.name), :open_visit(person.name)) is none
+      @visits.add((home, person))
+    }
+    :end(home, person) => {
+      expect relay.forwarded(:homeowner(home.name), :end_visit(person.name)) is none
+      @visits.swap_remove((home, person))
+      for edit question in @questions {
+        if (question.home, question.person) == (home, person) { question.is_live = false }
+      }
+    }
+    :list(home, lamp, lock) => @list(edit relay, home, lamp, lock)
+    :ask(person, home, gadget, from_other_port) =>
+      @ask(edit relay, person, home, gadget, if from_other_port { 5001 } else { 5000 })
+    :reply(home, gadget, spot, question) => if not @questions.is_empty() {
+      @reply(edit relay, home, gadget, spot, @questions[question % @questions.size].hub_port)
+    }
+  }
+}
+
+fn Model.list(edit self, edit relay: Relay, home: Home, lamp: Spot?, lock: Spot?) {
+  @spots.retain((key, _) => key.0 != home)
+  var devices = List<Device>()
+  for (gadget, place) in [(Gadget.lamp, lamp), (Gadget.lock, lock)] {
+    spot = place else continue
+    devices.push(Device { serial: gadget.name, address: at_spot(spot).address })
+    if lamp != lock { @spots[(home, gadget)] = spot }
+  }
+
+  expect relay.forwarded(:hub(home.name), :list_devices(ip("192.168.1.2"), devices)) is none
+}
+
+fn Model.ask(edit self, edit relay: Relay, person: Person, home: Home, gadget: Gadget, port: u16) {
+  sent = between(at_laptop(port), at_stand_in(home, gadget))
+  got = relay.forwarded(:technician(person.name), :send(sent))
+  expect (got is not none) == (@visits.has((home, person)) and @spots.has((home, gadget)))
+  (to, notice) = got else return
+  :to_device(serial, delivered) = notice else panic("a hub gets a packet for a device")
+  hub_port = delivered.source.port
+  expect to == :hub(home.name) and serial == gadget.name
+  expect delivered == between(at_hub(hub_port), at_spot(@spots[(home, gadget)]))
+
+  // It shares a port with an earlier question just when it continues the same conversation.
+  for earlier in @questions.filter(question => question.home == home) {
+    is_same = (earlier.person, earlier.gadget, earlier.port) == (person, gadget, port)
+    expect (earlier.hub_port == hub_port) == (is_same and earlier.is_live)
+  }
+
+  @questions.push(Question { home, person, gadget, port, hub_port })
+}
+
+fn Model.reply(self, edit relay: Relay, home: Home, gadget: Gadget, spot: Spot, hub_port: u16) {
+  sent = between(at_spot(spot), at_hub(hub_port))
+  got = relay.forwarded(:hub(home.name), :reply(gadget.name, sent))
+  asked = @questions.first_where(question => {
+    question.is_live
+      and (question.home, question.gadget, question.hub_port) == (home, gadget, hub_port)
+  })
+
+  if asked is some(question) and @spots.get((home, gadget)) == spot {
+    expected = between(at_stand_in(home, gadget), at_laptop(question.port))
+    expect got == (Party.technician(question.person.name), Notice.to_technician(expected))
+  } else {
+    expect got is none
+  }
+}
+
+test "the relay forwards just what a plain model does" (is_busy: Bool, steps: List<Step>) {
+  var relay = new_relay(), model = Model {}
+
+  // Random steps seldom get as far as a reply, so half of the runs start in mid-conversation.
+  if is_busy {
+    for home in Home.all {
+      model.take_step(edit relay, :list(home, 0, 1))
+      for person in Person.all {
+        model.take_step(edit relay, :open(home, person))
+        for gadget in Gadget.all {
+          model.take_step(edit relay, :ask(person, home, gadget, false))
+        }
+      }
+    }
+  }
+
+  for step in steps { model.take_step(edit relay, step) }
+
+  // Then each device tries each port from each address.
+  for question in model.questions {
+    for gadget in Gadget.all {
+      for spot in 0..3 {
+        model.reply(edit relay, question.home, gadget, Spot(spot), question.hub_port)
+      }
+    }
+  }
+}
+
+test "a packet has to be from the technician's address, or to the hub's" {
+  var relay = new_relay(), model = Model {}
+  for step in [Step.list(:oak, 0, 1), :open(:oak, :ann), :ask(:ann, :oak, :lamp, false)] {
+    model.take_step(edit relay, step)
+  }
+
+  now = Clock.monotonic()
+  posing_as_lock = between(at_stand_in(:oak, :lock), at_stand_in(:oak, :lamp))
+  expect relay.handle(:technician("ann"), :send(posing_as_lock), now) fails :bad_packet
+  unwrapped = between(at_laptop(5000), at_spot(0))
+  expect relay.handle(:technician("ann"), :send(unwrapped), now) fails :no_visit
+  to_lock = between(at_spot(0), Endpoint { ..at_spot(1), port: model.questions[0].hub_port })
+  expect relay.handle(:hub("oak"), :reply("lamp", to_lock), now) fails :no_conversation
+}
