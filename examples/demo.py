@@ -1,0 +1,73 @@
+"""Starts a relay, and plays out a visit to two houses: demo.py PROGRAM [PORT]"""
+import json
+import secrets
+import subprocess
+import sys
+import tempfile
+from socket import inet_aton, inet_ntoa
+
+from tunnel import Refused, Session
+
+HOMES = ["maple", "oak"]
+
+
+def new_key():
+    return secrets.token_hex(32)
+
+
+CONFIG = {
+    "homes": {home: {"hub_key": new_key(), "homeowner_key": new_key()} for home in HOMES},
+    "technicians": {"ann": new_key()},
+    "messages": [{"port": 4000, "starts_with": b"I am ".hex(), "addresses": [5]}],
+}
+
+
+def play(relay):
+    keys = CONFIG["homes"]
+    hubs = {home: Session(relay, "hub", home, keys[home]["hub_key"]) for home in HOMES}
+    owners = {home: Session(relay, "homeowner", home, keys[home]["homeowner_key"]) for home in HOMES}
+    ann = Session(relay, "technician", "ann", CONFIG["technicians"]["ann"])
+
+    def ask_lamp(home, stand_in):
+        ann.send(5000, (stand_in, 4000), b"who?")
+        serial, hub, lamp, _ = hubs[home].next_for_device()
+        hubs[home].reply(serial, lamp, hub, b"I am " + inet_aton(lamp[0]))
+        _, _, answer = ann.next_reply()
+        print(f"{home}'s lamp says that it's {lamp[0]}, and Ann hears {inet_ntoa(answer[5:])}")
+
+    lamps = {}
+    for home in HOMES:
+        hubs[home].list_devices("192.168.1.2", {"lamp": "192.168.1.20"})
+        owners[home].open_visit("ann")
+        lamps[home] = ann.stand_ins(home)["lamp"]
+        ask_lamp(home, lamps[home])
+
+    print("oak's lamp moves, and a lock takes its address")
+    hubs["oak"].list_devices("192.168.1.2", {"lamp": "192.168.1.77", "lock": "192.168.1.20"})
+    ask_lamp("oak", lamps["oak"])
+
+    owners["oak"].end_visit("ann")
+    ann.send(5000, (lamps["oak"], 4000), b"who?")
+    try:
+        ann.next_reply()
+    except Refused as reason:
+        print(f"oak's owner ends the visit, and Ann's next packet is refused: {reason}")
+
+
+def main(program, port="7400"):
+    with tempfile.TemporaryDirectory() as folder:
+        with open(f"{folder}/relay.json", "w") as file:
+            json.dump(CONFIG, file)
+        options = ["--config", f"{folder}/relay.json", "--data", f"{folder}/data"]
+        command = [program, "--listen", f"127.0.0.1:{port}", *options]
+        with subprocess.Popen(command, stdout=subprocess.PIPE) as relay:
+            try:
+                if not relay.stdout.readline():
+                    sys.exit("the relay didn't start")
+                play(("127.0.0.1", int(port)))
+            finally:
+                relay.terminate()
+
+
+if __name__ == "__main__":
+    main(*sys.argv[1:])
