@@ -1,0 +1,112 @@
+#!/usr/bin/env python3
+"""Takes the built relay to each of its limits, and then kills and restarts it."""
+import hashlib
+import json
+import os
+import socket
+import subprocess
+import sys
+import time
+
+sys.dont_write_bytecode = True
+sys.path.insert(0, os.path.join(os.path.dirname(os.path.abspath(__file__)), "..", "examples"))
+from tunnel import Refused, Session
+
+RELAY = ("127.0.0.1", int(os.environ["PORT"]))
+HOMES = [f"{n:032}" for n in range(4095)]
+HOME = HOMES[-1]
+TECHNICIANS = [f"t{n}" for n in range(8)]
+HUB = "10.0.0.1"
+
+
+def key(role, name):
+    return hashlib.sha256(f"{role} {name}".encode()).hexdigest()
+
+
+def dial(role, name):
+    return Session(RELAY, role, name, key(role, name))
+
+
+def command(homes, data="data"):
+    keys = {home: {"hub_key": key("hub", home), "homeowner_key": key("homeowner", home)} for home in homes}
+    with open("relay.json", "w") as file:
+        json.dump({"homes": keys, "technicians": {name: key("technician", name) for name in TECHNICIANS}}, file)
+    return [os.environ["PROGRAM"], "--listen", "%s:%d" % RELAY, "--config", "relay.json", "--data", data]
+
+
+def exit_code(homes, data):
+    return subprocess.run(command(homes, data), stderr=subprocess.DEVNULL, timeout=60).returncode
+
+
+def with_relay(check, stop):
+    """Runs `check` against a relay, and returns its exit code after `stop`."""
+    with subprocess.Popen(command(HOMES), stdout=subprocess.PIPE) as relay:
+        try:
+            assert relay.stdout.readline().startswith(b"listening")
+            check()
+        finally:
+            stop(relay)
+    return relay.returncode
+
+
+def devices(numbers):
+    """The serial numbers are as long and as alike as they can be."""
+    return {f"{n:064}": f"10.1.{at // 256}.{at % 256}" for at, n in enumerate(numbers)}
+
+
+def refusal(call):
+    try:
+        call()
+    except Refused as reason:
+        return str(reason)
+
+
+def round_trip(hub, technician, port, stand_in, payload):
+    technician.send(port, (stand_in, 80), payload)
+    serial, back, device, arrived = hub.next_for_device()
+    assert arrived == payload
+    hub.reply(serial, device, back, payload)
+    assert technician.next_reply() == ((stand_in, 80), ("100.64.0.1", port), payload)
+    return back
+
+
+def fill_a_house():
+    assert exit_code(HOMES, "data") == 3, "a second relay can't share the data"
+    hub, owner = dial("hub", HOME), dial("homeowner", HOME)
+    hub.list_devices(HUB, devices(range(512)))
+    assert refusal(lambda: hub.list_devices(HUB, devices(range(511, 1023)))) == "no_stand_ins_left"
+
+    hub_ports = set()
+    began = time.monotonic()
+    for name in TECHNICIANS:
+        owner.open_visit(name)
+        technician = dial("technician", name)
+        stand_ins = technician.stand_ins(HOME)
+        assert len(stand_ins) == 511 and stand_ins[f"{1021:064}"] == "100.127.255.254"
+        for port in range(1, 1101):
+            hub_ports.add(round_trip(hub, technician, port, "100.127.255.254", b"x"))
+    assert len(hub_ports) == 8800
+    print(f"8,800 conversations took {time.monotonic() - began:.1f} s")
+
+    round_trip(hub, technician, 1, "100.127.255.254", os.urandom(65_000 - 28))
+    technician.send(1, ("100.127.255.254", 80), bytes(65_000 - 27))
+    assert refusal(technician.next_reply) == "bad_packet"
+
+    with socket.socket(socket.AF_INET, socket.SOCK_DGRAM) as stranger:
+        for size in [0, 1, 65_507]:
+            stranger.sendto(b"\3" * size, RELAY)
+    hub.ping()
+
+
+def find_the_same_stand_ins():
+    dial("hub", HOME).list_devices(HUB, devices([1021, 0]))
+    technician = dial("technician", "t0")
+    assert refusal(lambda: technician.stand_ins(HOME)) == "no_visit"
+    dial("homeowner", HOME).open_visit("t0")
+    assert list(technician.stand_ins(HOME).values()) == ["100.127.255.254", "100.127.252.1"]
+
+
+with_relay(fill_a_house, subprocess.Popen.kill)
+assert with_relay(find_the_same_stand_ins, subprocess.Popen.terminate) == 0
+assert exit_code(["one-more"], "data") == 1, "there's no block for a 4,096th home"
+assert exit_code(["Bad Name"], "other") == 2
