@@ -74,7 +74,9 @@ pub fn Sessions.welcome(edit self, datagram: [u8]) -> List<u8>? {
 pub fn Sessions.accept(edit self, datagram: [u8], sender: net.Peer, now: MonotonicTime) -> Frame? {
   // **Replays.** Each party's position only moves forward, and only by a frame that's accepted.
   claim if result is some(frame) {
-    (old @lines).get(frame.from) is some(before) and frame.position.is_after(before.position)
+    (old @lines).get(frame.from) is some(before)
+      and (frame.position.session, frame.position.frame)
+        > (before.position.session, before.position.frame)
   }
 
   claim every party: Party {
