@@ -18,3 +18,22 @@
 5. A reply goes only to the technician who asked.
 6. A device keeps its stand-in address for good, and no other device is ever given it.
 7. Nobody can speak for me without my key, even by sending again what I once sent.
+
+## Other rules
+- A visit is for one technician at one house, and covers all of its devices.
+- A home's block is a /22, given in the order that homes first appear in the configuration. Its devices
+  take addresses in the order that they're first listed.
+- Nothing is ever freed, so there's room for 4,095 homes and 1,022 serial numbers in each, over the life
+  of the data folder. With more homes, the relay doesn't start.
+- A home is its name. One that's removed and added again gets its old stand-ins, and a renamed one
+  starts afresh.
+- A serial number is compared exactly, and only within its home.
+- A conversation lasts until its visit ends, even while its device is off the list or either side dials
+  in again. But a technician's 1,025th in a house replaces the one that they wrote to least recently.
+- A hub's ports are used in turn from a random start, so a port that's freed rests until the turn comes
+  round to it again, or the relay restarts.
+- If a device moves between a translation out and the one back, its stand-in comes back as its new address.
+- A hub can't list itself as a device at the address that it gives as its own.
+- A packet's time to live isn't counted down.
+- The relay exits with 2 for a bad option or configuration, 3 if its data is in use, 4 if that's damaged,
+  and 1 for any other failure.
