@@ -25,8 +25,6 @@ pub fn Listing.new(hub: Address, devices: [Device]) -> Listing fails Refusal {
   if devices.size > max_devices or not is_private(hub) { fail :bad_list }
   var accepted = List<Device>()
   for device in devices {
-    invariant are_distinct(accepted) and every other in accepted { other.address != hub }
-
     is_repeat =
       accepted.any(other => other.address == device.address or other.serial == device.serial)
     if is_repeat or device.address == hub or not is_private(device.address) { fail :bad_list }

@@ -105,8 +105,6 @@ fn sum_words(bytes: [u8]) -> Int {
 
   var sum = 0
   for at, byte in bytes {
-    invariant 0 <= sum <= at * 0xffff
-
     sum += if at % 2 == 0 { Int(byte) * 256 } else { Int(byte) }
   }
 

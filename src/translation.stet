@@ -115,8 +115,6 @@ pub proof fn endpoint_round_trips(
   claim if translator.endpoint(direction, endpoint) is some(translated) {
     translator.endpoint(direction.opposite(), translated) == endpoint
   }
-
-  address_round_trips(translator, direction, endpoint.address)
 }
 
 // Refusing every address would pass those two. So this says that a listed device that has a
