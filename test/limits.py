@@ -74,7 +74,8 @@ def fill_a_house():
     assert exit_code(HOMES, "data") == 3, "a second relay can't share the data"
     hub, owner = dial("hub", HOME), dial("homeowner", HOME)
     hub.list_devices(HUB, devices(range(512)))
-    assert refusal(lambda: hub.list_devices(HUB, devices(range(511, 1023)))) == "no_stand_ins_left"
+    for _ in range(2):  # The first fills the block, and the second finds it full.
+        assert refusal(lambda: hub.list_devices(HUB, devices(range(511, 1023)))) == "no_stand_ins_left"
 
     hub_ports = set()
     began = time.monotonic()
