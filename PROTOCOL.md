@@ -45,7 +45,8 @@ or once it hears another party at that address. So give each party its own socke
 | reply | hub | `8`, the serial of the device that sent it, a packet from that device to the hub | none. The technician gets *to technician* |
 
 A list replaces the earlier one at once. A hub sends one in each new session and whenever it changes,
-and repeats it until it's answered.
+and repeats it until it's answered. One that's refused as `malformed`, `too_fast` or `bad_list` still
+drops the earlier one, so no packet passes until the hub has sent another.
 
 ## Notices
 | Notice | Bytes |
@@ -66,7 +67,7 @@ and repeats it until it's answered.
 | `too_many_visits` | The house has 8 open visits already |
 | `no_visit` | This technician has no open visit to that house, or there's no such house |
 | `hub_offline` | The house's hub isn't connected, or has no list in effect |
-| `bad_list` | The list has an address or a serial twice (counting the hub's address), an address that isn't private (RFC 1918), or over 512 devices. The earlier list is dropped too |
+| `bad_list` | The list has an address or a serial twice (counting the hub's address), an address that isn't private (RFC 1918), or over 512 devices |
 | `no_stand_ins_left` | The home has used all 1,022 of its stand-ins. The list is in effect for the devices that have one |
 | `not_saved` | New stand-ins couldn't be saved, so try again later. The list is in effect for the devices that have one |
 | `bad_packet` | The packet is damaged or of another kind, or a technician's isn't from 100.64.0.1 |

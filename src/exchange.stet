@@ -44,8 +44,11 @@ pub fn Exchange.receive(
   if @sessions.welcome(datagram) is some(bytes) { return Datagram { to: sender, bytes } }
   frame = try @sessions.accept(datagram, sender, now)
 
-  // A hub that dials in again may have been off for a long time.
-  if frame.starts_session and frame.from is :hub(home) { @relay.forget_devices(home) }
+  // A hub that dials in again may have been off for a long time. And a new list shows that the
+  // earlier one is out of date, so this comes before anything that could refuse it.
+  if frame.from is :hub(home) and (frame.starts_session or messages.is_list(frame.message)) {
+    @relay.forget_devices(home)
+  }
 
   outcome = @handle(frame, now) catch reason { Outcome.answer(:refused(reason)) }
 

@@ -1,17 +1,26 @@
 import net { fake_sender }
-import ./client { done, hub, Identity, list_devices, ping, refused, Session }
+import ./client {
+  devices, done, homeowner, hub, Identity, list_devices, open_visit, ping, refused, Session,
+  show_devices, technician,
+}
 import ./layouts { Layouts }
 import ./signing { SigningKey }
+
+fn key_of(party: Identity) -> SigningKey {
+  SigningKey.from_hex(party.hex_key()) else panic("it's a key")
+}
 
 fn new_exchange() -> Exchange {
   var keys = Map<Party, SigningKey>(), blocks = Map<Name, Block>()
   for at, home in ["oak", "maple"] {
-    keys[:hub(home)] = SigningKey.from_hex(hub(home).hex_key()) else panic("it's a key")
+    keys[:hub(home)] = key_of(hub(home))
+    keys[:homeowner(home)] = key_of(homeowner(home))
     blocks[home] = Block(at + 1)
   }
 
+  keys[:technician("ann")] = key_of(technician("ann"))
   layouts = Layouts([]) catch e { panic("{e}") }
-  config = Config { homes: blocks.keys(), technicians: [], keys, layouts }
+  config = Config { homes: blocks.keys(), technicians: ["ann"], keys, layouts }
   Exchange(config, blocks, List.filled(sessions.run_id_size, u8(0)), 49_152)
 }
 
@@ -41,6 +50,42 @@ test "a hub that sends lists too fast is refused" {
   var oak = exchange.dial(hub("oak"))
   for _ in 0..19 { expect exchange.ask(edit oak, list_devices([])) == done }
   expect exchange.ask(edit oak, list_devices([])) == refused("too_fast")
+}
+
+// Returns the sessions of oak's hub, which has an empty list in effect, and of its visitor.
+fn Exchange.visit_oak(edit self) -> (Session, Session) {
+  var oak = @dial(hub("oak")), owner = @dial(homeowner("oak"))
+  expect @ask(edit oak, list_devices([])) == done
+  expect @ask(edit owner, open_visit("ann")) == done
+  (oak, @dial(technician("ann")))
+}
+
+test "a list that comes too fast drops the earlier one" {
+  var exchange = new_exchange()
+  var (oak, ann) = exchange.visit_oak()
+  for _ in 0..18 { expect exchange.ask(edit oak, list_devices([])) == done }
+
+  // What's left is too little for a list, and after the pings it's too little for any request.
+  for _ in 0..each(0, 981) { expect exchange.ask(edit oak, ping) == done }
+  expect exchange.ask(edit ann, show_devices("oak")) == devices([])
+  expect exchange.ask(edit oak, list_devices([("lock", "192.168.1.20")])) == refused("too_fast")
+  expect exchange.ask(edit ann, show_devices("oak")) == refused("hub_offline")
+}
+
+test "a list outlasts its hub's other refused requests, and a list from anyone else" {
+  var exchange = new_exchange()
+  var (oak, ann) = exchange.visit_oak()
+  for request in ["", "\u{8}"] {
+    expect exchange.ask(edit oak, request) == refused("malformed")
+  }
+
+  for party in [homeowner("oak"), hub("maple")] {
+    var other = exchange.dial(party)
+    expect exchange.ask(edit other, list_devices([("", "192.168.1.20")])) == refused("malformed")
+  }
+
+  expect exchange.ask(edit ann, list_devices([])) == refused("wrong_role")
+  expect exchange.ask(edit ann, show_devices("oak")) == devices([])
 }
 
 test "a hub that keeps changing its list has one place in the line for the disk" {

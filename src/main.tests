@@ -275,6 +275,21 @@ test "a conversation follows its device, and not the one that takes over its add
   })
 }
 
+test "after a list that can't be read, no packet goes to an address from the earlier one" {
+  with_relay(() => {
+    var ann = visitor("ann", ["oak"])
+    swapped = list_devices([("lock", "192.168.1.20"), ("", "192.168.1.21")])
+    for size in [swapped.size, swapped.size - 2, 1] {
+      var oak = hub_with("oak", [("lamp", "192.168.1.20")])
+      answer = reply("lamp", udp("192.168.1.20:80", ask_lamp(edit ann, oak), "yes"))
+      expect ask(edit oak, swapped[..size]) == refused("malformed")
+      expect ask(edit ann, send_packet(udp(laptop, "100.64.8.1:80", "on?")))
+        == refused("hub_offline")
+      expect ask(edit oak, answer) == refused("hub_offline")
+    }
+  })
+}
+
 test "a packet for a hub or a technician that has gone silent is refused" {
   with_relay(() => {
     var oak = hub_with("oak", [("lamp", "192.168.1.20")]), ann = visitor("ann", ["oak"])

@@ -28,6 +28,11 @@ pub type Notice =
   | to_device(serial: Serial, packet: Packet)
   | to_technician(Packet)
 
+const list_devices_code: u8 = 5
+
+// Returns whether these bytes were meant as a list of devices, even if the rest can't be read.
+pub fn is_list(bytes: [u8]) -> Bool { bytes.first() == list_devices_code }
+
 pub fn parse_request(bytes: [u8]) -> Request fails Refusal {
   var input = cursor.new(bytes)
   request = read_request(edit input) catch e {
@@ -44,7 +49,7 @@ fn read_request(edit input: Cursor) -> Request fails Refusal | Malformed | curso
     2 => :open_visit(wire.read_name(edit input))
     3 => :end_visit(wire.read_name(edit input))
     4 => :show_visitors
-    5 => :list_devices(input.be32(), read_devices(edit input))
+    messages.list_devices_code => :list_devices(input.be32(), read_devices(edit input))
     6 => :show_devices(wire.read_name(edit input))
     7 => :send(read_packet(edit input))
     8 => :reply(wire.read_serial(edit input), read_packet(edit input))
