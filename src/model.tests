@@ -1,0 +1,451 @@
+// Compares every datagram that the exchange sends with a plain model of PROTOCOL.md and NOTES.md,
+// which says who gets it, at which socket, under which key and with which bytes.
+import net { fake_sender }
+import ./client { done, endpoint, hub_address, Identity, ip, refused, Session, udp }
+import ./config { Config }
+import ./exchange { Exchange }
+import ./layouts { Field, Layout, Layouts }
+import ./parties { Name, Party }
+import ./sessions { Datagram }
+import ./signing { SigningKey }
+import ./stand_ins { Block }
+
+// ## A world that's small enough for everything to collide
+
+type Home = oak | maple
+type Person = ann | bob
+type Who = hub(Home) | homeowner(Home) | technician(Person)
+type Gadget = lamp | lock | bell
+type Spot = u8 where it < 3  // Every house uses 192.168.1.10 to 192.168.1.12.
+type Slot = u8 where it < 3  // A place in a home's block.
+type Socket = u8 where it < 9
+type Listed = List<(Gadget, Spot)> where it.size <= 3
+
+// What a declared field holds. The `sender` is the conversation's port on the laptop or the hub.
+type Mention = sender | stand_in(Home, Slot) | spot(Spot) | laptop | hub | elsewhere
+
+// A message for the declared port has two fields, and one for any other port only seems to.
+data Message { is_declared: Bool = true, address: Mention = :sender, target: Mention = :sender }
+
+type Step =
+  | open(Home, Person)
+  | end(Home, Person)
+  | list(Home, Listed)
+  | garbled_list(Home)
+  | save(works: Bool)
+  | show(Person, Home)
+  | ask(Person, Home, Slot, from_other_port: Bool, Message)
+  | reply(Home, Gadget, Spot, conversation: u8, Message)
+  | dial(Who, Socket)
+  | replay(frame: u8)
+  | wait
+
+const everyone: List<Who> = [
+  :hub(:oak),
+  :hub(:maple),
+  :homeowner(:oak),
+  :homeowner(:maple),
+  :technician(:ann),
+  :technician(:bob),
+]
+
+const every_spot: List<Spot> = [0, 1, 2]
+const multicast = "224.0.23.12"
+const laptop = "100.64.0.1"
+const declared_port = 3671
+const first_port = 49_152
+
+fn at_spot(spot: Spot) -> Text { "192.168.1.{10 + spot}" }
+fn at_slot(home: Home, slot: Int) -> Text { "100.64.{4 + 4 * Int(home)}.{1 + slot}" }
+fn peer(socket: Socket) -> net.Peer { fake_sender([203, 0, 113, 1], 1000 + u16(socket)) }
+
+fn Who.identity(self) -> Identity {
+  match self {
+    :hub(home) => client.hub(home.name)
+    :homeowner(home) => client.homeowner(home.name)
+    :technician(person) => client.technician(person.name)
+  }
+}
+
+data Place { address: Text, port: Int }
+
+fn Place.text(self) -> Text { "{@address}:{@port}" }
+
+fn mentioned(address: Str) -> Place { Place { address, port: 9 } }
+
+fn Mention.place(self, sender: Place) -> Place {
+  match self {
+    :sender => sender
+    :stand_in(home, slot) => mentioned(at_slot(home, slot))
+    :spot(spot) => mentioned(at_spot(spot))
+    :laptop => mentioned(laptop)
+    :hub => mentioned(hub_address)
+    :elsewhere => mentioned(multicast)
+  }
+}
+
+fn Message.port(self) -> Int {
+  if @is_declared { declared_port } else { 80 }
+}
+
+// It ends with two addresses that aren't declared, and so mustn't change.
+fn payload(first: Place, second: Place) -> List<u8> {
+  fields = [first.address, second.address].flat_map(address => copy ip(address).be_bytes()[..])
+  lookalikes = concat([ip(laptop).be_bytes(), ip(hub_address).be_bytes()])
+  concat(["go", fields, u16(second.port).be_bytes(), lookalikes])
+}
+
+// ## The model
+
+data Conversation { person: Person, port: Int, gadget: Gadget, is_live: Bool = true }
+
+type House {
+  visitors: List<Person> = [],
+  listed: Listed? = none,
+  slots: List<Gadget> = [],
+  conversations: List<Conversation> = [],  // They take the hub's ports in this order.
+}
+
+data Line { session: Session, socket: Socket, last_heard: MonotonicTime }
+data WaitingList { home: Home, listed: Listed, sent_in: Session }
+
+type Model {
+  exchange: Exchange,
+  disk: Map<Name, Block>,
+  now: MonotonicTime,
+  houses: [House; 2] = [House {}, House {}],
+  lines: Map<Who, Line> = Map(),
+  last_heard_at: Map<Socket, Who> = Map(),
+  waiting: List<WaitingList> = [],
+  frames: List<List<u8>> = [],
+}
+
+fn Model.new() -> Model {
+  var keys = Map<Party, SigningKey>(), disk = Map<Name, Block>()
+  for home in Home.all { disk[home.name] = Block(1 + Int(home)) }
+
+  for who in everyone {
+    party: Party = match who {
+      :hub(home) => :hub(home.name)
+      :homeowner(home) => :homeowner(home.name)
+      :technician(person) => :technician(person.name)
+    }
+
+    keys[party] = SigningKey.from_hex(who.identity().hex_key()) else panic("it's a key")
+  }
+
+  fields: List<Field> = [Field { kind: :endpoint, offset: 6 }, Field { kind: :address, offset: 2 }]
+  declared = Layouts([Layout { port: declared_port, prefix: ['g', 'o'], fields }])
+  settings = Config {
+    homes: ["oak", "maple"],
+    technicians: ["ann", "bob"],
+    keys,
+    layouts: declared,
+  }
+
+  real = Exchange(settings, disk, List.filled(16, u8(0)), first_port)
+
+  var model = Model { exchange: real, disk, now: Clock.monotonic() }
+  for socket, who in everyone { model.dial(who, Socket(socket)) }
+
+  model
+}
+
+fn Model.house(self, home: Home) -> edit House { @houses[Int(home)] }
+
+fn House.spot_of(self, gadget: Gadget) -> Spot? {
+  (try @listed).first_where(entry => entry.0 == gadget)?.1
+}
+
+// Returns each listed device that has a stand-in, with its address and its stand-in.
+fn House.reachable(self, home: Home) -> List<(Text, Text, Text)> {
+  listed = @listed else return []
+  listed.filter_map(((gadget, spot)) => {
+    (Text(gadget.name), at_spot(spot), at_slot(home, try @slots.find(gadget)))
+  })
+}
+
+// The table under "Translation" in PROTOCOL.md. Each row is what the technician sees, and what the
+// house sees.
+fn House.counterparts(self, home: Home, technician: Place, hub: Place) -> List<(Place, Place)> {
+  var pairs = @reachable(home).map(((_, address, stand_in)) => (stand_in, address))
+  pairs.push((multicast, multicast))
+  for spot in every_spot {
+    if Gadget.all.all(gadget => @spot_of(gadget) != spot) {
+      pairs.push((at_spot(spot), at_spot(spot)))
+    }
+  }
+
+  rows = pairs.map(((outside, inside)) => (mentioned(outside), mentioned(inside)))
+  rows + [(technician, hub)]
+}
+
+fn Message.as_sent(self, sender: Place) -> List<u8> {
+  payload(@address.place(sender), @target.place(sender))
+}
+
+// Returns none if a declared field isn't on the left of any row.
+fn Message.as_delivered(self, sender: Place, rows: [(Place, Place)]) -> List<u8>? {
+  if not @is_declared { return @as_sent(sender) }
+  first = try rows.first_where(row => row.0.address == @address.place(sender).address)
+  second = try rows.first_where(row => row.0 == @target.place(sender))
+  payload(first.1, second.1)
+}
+
+// ## Datagrams
+
+fn Model.send(edit self, from: Who, request: [u8]) -> Datagram? {
+  edit line = @lines.get(from) else panic("everyone has dialed in")
+  frame = line.session.frame(request)
+  line.last_heard = @now
+  @last_heard_at[line.socket] = from
+  @frames.push(frame)
+  @exchange.receive(frame, peer(line.socket), @now)
+}
+
+fn Model.expect_notice(self, got: Datagram?, to: Who, answers: u64, notice: [u8]) {
+  line = @lines[to]
+  out = got else panic("{to} was sent nothing")
+  expect out.to == peer(line.socket)
+  expect out.bytes.be64(9) == answers
+  expect Session { ..line.session, frames_sent: answers }.notice_in(out.bytes) == notice
+}
+
+fn Model.expect_answer(self, got: Datagram?, to: Who, notice: [u8]) {
+  @expect_notice(got, to, @lines[to].session.frames_sent, notice)
+}
+
+fn Model.expect_refusal(self, got: Datagram?, to: Who, reason: Str) {
+  @expect_answer(got, to, refused(reason))
+}
+
+fn Model.is_online(self, who: Who) -> Bool {
+  @now - @lines[who].last_heard <= 2m and @last_heard_at[@lines[who].socket] == who
+}
+
+// ## Steps
+
+fn Model.take_step(edit self, step: Step) {
+  @now += 100ms  // At this pace, nobody is too fast.
+  match step {
+    :open(home, person) => {
+      @tell(:homeowner(home), client.open_visit(person.name))
+      _ = @house(home).visitors.push_unique(person)
+    }
+    :end(home, person) => {
+      @tell(:homeowner(home), client.end_visit(person.name))
+      @house(home).visitors.retain(visitor => visitor != person)
+      for edit conversation in @house(home).conversations {
+        if conversation.person == person { conversation.is_live = false }
+      }
+    }
+    :list(home, listed) => @list(home, listed)
+    :garbled_list(home) => {
+      got = @send(:hub(home), client.list_devices([("", at_spot(0))]))
+      @expect_answer(got, :hub(home), refused("malformed"))
+      @house(home).listed = none
+    }
+    :save(works) => @save(works)
+    :show(person, home) => @show(person, home)
+    :ask(person, home, slot, from_other_port, message) =>
+      @ask(person, home, slot, if from_other_port { 5001 } else { 5000 }, message)
+    :reply(home, gadget, spot, conversation, message) =>
+      @reply(home, gadget, spot, conversation % (@house(home).conversations.size + 1), message)
+    :dial(who, socket) => @dial(who, socket)
+    :replay(frame) => {
+      expect @exchange.receive(@frames[@frames.size - 1 - frame % @frames.size], peer(0), @now)
+        is none
+    }
+    :wait => @now += 70s
+  }
+}
+
+fn Model.tell(edit self, from: Who, request: [u8]) {
+  got = @send(from, request)
+  @expect_answer(got, from, done)
+}
+
+fn Model.dial(edit self, who: Who, socket: Socket) {
+  welcome = @exchange.receive(who.identity().hello(), peer(socket), @now) else panic("it's known")
+  expect welcome.to == peer(socket)
+  @lines[who] = Line { session: who.identity().session(welcome.bytes), socket, last_heard: @now }
+  @tell(who, client.ping)
+  if who is :hub(home) { @house(home).listed = none }
+}
+
+fn Model.list(edit self, home: Home, listed: Listed) {
+  entries = listed.map(((gadget, spot)) => (gadget.name, at_spot(spot)))
+  got = @send(:hub(home), client.list_devices(entries.map(entry => (entry.0, entry.1[..]))))
+  if listed.any(a => listed.count(b => a.0 == b.0 or a.1 == b.1) > 1) {
+    @house(home).listed = none
+    return @expect_answer(got, :hub(home), refused("bad_list"))
+  }
+
+  @house(home).listed = listed
+  if listed.all(entry => @house(home).slots.has(entry.0)) {
+    return @expect_answer(got, :hub(home), done)
+  }
+
+  expect got is none
+  waiting = WaitingList { home, listed, sent_in: @lines[:hub(home)].session }
+  match @waiting.find_where(earlier => earlier.home == home) {
+    some(at) => @waiting[at] = waiting
+    none => @waiting.push(waiting)
+  }
+}
+
+fn Model.save(edit self, works: Bool) {
+  next = @exchange.next_save()
+  expect (next is none) == @waiting.is_empty()
+  save = next else return
+  if works { @disk[save.home].assign(save.serials) }
+  block = if works { @disk.get(save.home) } else { none }
+  got = @exchange.finish_save(save, block, @now)
+
+  WaitingList { home, listed, sent_in } = @waiting.remove(0)
+  if works {
+    for (gadget, _) in listed { _ = @house(home).slots.push_unique(gadget) }
+  }
+
+  if @is_online(:hub(home)) and @lines[:hub(home)].session.number == sent_in.number {
+    @expect_notice(
+      got,
+      :hub(home),
+      sent_in.frames_sent,
+      if works { done } else { refused("not_saved") },
+    )
+  } else {
+    expect got is none
+  }
+}
+
+fn Model.show(edit self, person: Person, home: Home) {
+  got = @send(:technician(person), client.show_devices(home.name))
+  house = @house(home)
+  shown = house.reachable(home)
+  notice = if not house.visitors.has(person) {
+    refused("no_visit")
+  } else if house.listed is none {
+    refused("hub_offline")
+  } else {
+    client.devices(shown.map(entry => (entry.0[..], entry.1[..], entry.2[..])))
+  }
+
+  @expect_answer(got, :technician(person), notice)
+}
+
+fn Model.ask(edit self, person: Person, home: Home, slot: Slot, port: Int, message: Message) {
+  from = Who.technician(person)
+  technician = Place { address: laptop, port }
+  sent =
+    udp(technician.text(), "{at_slot(home, slot)}:{message.port()}", message.as_sent(technician))
+  got = @send(from, client.send_packet(sent))
+
+  house = @house(home)
+  if not house.visitors.has(person) { return @expect_refusal(got, from, "no_visit") }
+  if house.listed is none { return @expect_refusal(got, from, "hub_offline") }
+  gadget = house.slots.get(slot) else return @expect_refusal(got, from, "unknown_device")
+  spot = house.spot_of(gadget) else return @expect_refusal(got, from, "unknown_device")
+
+  conversation = Conversation { person, port, gadget }
+  turn = house.conversations.find(conversation) else house.conversations.size
+  hub = Place { address: hub_address, port: first_port + turn }
+  bytes = message.as_delivered(technician, house.counterparts(home, technician, hub))
+    else return @expect_refusal(got, from, "untranslatable")
+  _ = @house(home).conversations.push_unique(conversation)
+
+  if not @is_online(:hub(home)) { return @expect_refusal(got, from, "hub_offline") }
+  delivered = udp(hub.text(), "{at_spot(spot)}:{message.port()}", bytes)
+  @expect_notice(got, :hub(home), 0, client.to_device(gadget.name, delivered))
+}
+
+fn Model.reply(edit self, home: Home, gadget: Gadget, spot: Spot, turn: Int, message: Message) {
+  from = Who.hub(home)
+  hub = Place { address: hub_address, port: first_port + turn }
+  sent = udp("{at_spot(spot)}:{message.port()}", hub.text(), message.as_sent(hub))
+  got = @send(from, client.reply(gadget.name, sent))
+
+  house = @house(home)
+  asked = house.conversations.get(turn) else return @expect_refusal(got, from, "no_conversation")
+  if not asked.is_live { return @expect_refusal(got, from, "no_conversation") }
+  if house.listed is none { return @expect_refusal(got, from, "hub_offline") }
+  if asked.gadget != gadget { return @expect_refusal(got, from, "no_conversation") }
+  if house.spot_of(gadget) != spot { return @expect_refusal(got, from, "unknown_device") }
+
+  technician = Place { address: laptop, port: asked.port }
+  rows = house.counterparts(home, technician, hub).map(((outside, inside)) => (inside, outside))
+  bytes = message.as_delivered(hub, rows) else return @expect_refusal(got, from, "untranslatable")
+
+  to = Who.technician(asked.person)
+  if not @is_online(to) { return @expect_refusal(got, from, "technician_offline") }
+  slot = house.slots.find(gadget) else panic("it was asked at its stand-in")
+  delivered = udp("{at_slot(home, slot)}:{message.port()}", technician.text(), bytes)
+  @expect_notice(got, to, 0, client.to_technician(delivered))
+}
+
+// Each technician tries each stand-in, and each device tries each port from each address.
+fn Model.try_everything(edit self, home: Home) {
+  for person in Person.all {
+    @show(person, home)
+    for slot in 0..3 { @ask(person, home, Slot(slot), 5000, Message {}) }
+  }
+
+  for turn in 0..@house(home).conversations.size {
+    for gadget in Gadget.all {
+      for spot in every_spot { @reply(home, gadget, spot, turn, Message {}) }
+    }
+  }
+}
+
+// Both technicians are talking to a lamp and a lock in both houses. No bell has been seen yet.
+fn busy_model() -> Model {
+  var model = Model()
+  for home in Home.all {
+    model.list(home, [(:lamp, 0), (:lock, 1)])
+    model.save(works: true)
+    for person in Person.all {
+      model.take_step(:open(home, person))
+      for slot in 0..2 { model.ask(person, home, Slot(slot), 5000, Message {}) }
+    }
+  }
+
+  model
+}
+
+// Random steps seldom get as far as a reply, so half of the runs start in mid-conversation.
+test "the exchange sends just what a plain model does" (is_busy: Bool, steps: List<Step>) {
+  var model = if is_busy { busy_model() } else { Model() }
+  for step in steps { model.take_step(step) }
+
+  for home in Home.all { model.try_everything(home) }
+}
+
+test "it does so in every order of events as a new device takes over an address" {
+  events: List<Step> = [
+    :list(:oak, [(:bell, 0), (:lamp, 2)]),
+    :garbled_list(:oak),
+    :save(true),
+    :save(false),
+    :dial(:hub(:oak), 8),
+  ]
+
+  var model = busy_model()
+  for _ in 0..3 { model.take_step(each(events)) }
+
+  model.try_everything(:oak)
+}
+
+test "it does so for whatever a message's fields hold" {
+  var model = busy_model()
+  model.list(:oak, [(:lamp, 0), (:bell, 1)])  // The lock has left, and the bell has no stand-in.
+  var mentions: List<Mention> = [:sender, :laptop, :hub, :elsewhere, :stand_in(:maple, 0)]
+  for n in every_spot { mentions.extend([:spot(n), :stand_in(:oak, n)]) }
+
+  is_declared = each(true, false)
+  for address in mentions {
+    for target in mentions {
+      model.ask(:ann, :oak, 0, 5000, Message { is_declared, address, target })
+      model.reply(:oak, :lamp, 0, 0, Message { is_declared, address, target })
+    }
+  }
+}
