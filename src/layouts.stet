@@ -27,6 +27,29 @@ LayoutError is Shown {
 }
 
 pub type Layouts { by_port: Map<u16, List<Layout>> }
+  claim every _, layouts in @by_port {
+    are_unambiguous(layouts) and every layout in layouts { layout.is_well_formed() }
+  }
+
+pub spec fn are_apart(fields: [Field]) -> Bool {
+  every i in 0..fields.size {
+    every j in 0..i {
+      fields[i].end() <= fields[j].offset or fields[j].end() <= fields[i].offset
+    }
+  }
+}
+
+spec fn Layout.is_well_formed(self) -> Bool {
+  are_apart(@fields) and every field in @fields { field.offset >= @prefix.size }
+}
+
+spec fn are_unambiguous(layouts: [Layout]) -> Bool {
+  every i in 0..layouts.size {
+    every j in 0..layouts.size {
+      i == j or not layouts[i].prefix.is_prefix_of(layouts[j].prefix)
+    }
+  }
+}
 
 pub fn Layouts.new(layouts: [Layout]) -> Layouts fails LayoutError {
   var by_port = Map<u16, List<Layout>>()
@@ -41,8 +64,16 @@ pub fn Layouts.new(layouts: [Layout]) -> Layouts fails LayoutError {
 }
 
 fn Layout.has_overlap(self) -> Bool {
+  claim result or @is_well_formed()
+
   var free_from = @prefix.size
-  for field in @fields.sorted_by(field => field.offset) {
+  in_order = @fields.sorted_by(field => field.offset)
+  for at, field in in_order {
+    invariant free_from >= @prefix.size and are_apart(in_order[..at])
+    invariant every done in in_order[..at] {
+      @prefix.size <= done.offset and done.end() <= free_from
+    }
+
     if field.offset < free_from { return true }
     free_from = field.end()
   }
@@ -55,7 +86,22 @@ fn Layout.could_match_with(self, other: Layout) -> Bool {
 }
 
 pub fn Layouts.fields_of(self, device_port: u16, message: [u8]) -> [Field] {
+  claim are_apart(result)
+
   candidates = @by_port.get(device_port) else return []
   layout = candidates.first_where(layout => message.starts_with(layout.prefix)) else return []
   layout.fields
+}
+
+pub spec fn differ_only_in(fields: [Field], message: [u8], other: [u8]) -> Bool {
+  message.size == other.size and every at in 0..message.size {
+    message[at] == other[at] or any field in fields { field.offset <= at < field.end() }
+  }
+}
+
+// A message has the same fields after they've been rewritten.
+pub proof fn rewriting_keeps_the_layout(layouts: Layouts, port: u16, message: [u8], other: [u8]) {
+  require differ_only_in(layouts.fields_of(port, message), message, other)
+
+  claim layouts.fields_of(port, other) == layouts.fields_of(port, message)
 }

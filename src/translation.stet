@@ -3,7 +3,7 @@
 // An address that means nothing to the relay, such as 0.0.0.0 or a time server's, passes unchanged.
 // But one that would come back as something else is refused, so translation can always be undone.
 import ./addresses { Address, Endpoint, is_stand_in, technician_address }
-import ./layouts { FieldKind, Layouts }
+import ./layouts { differ_only_in, Field, FieldKind, Layouts, rewriting_keeps_the_layout }
 import ./listing { Listing }
 import ./packet { Packet }
 import ./refusal { Refusal }
@@ -63,13 +63,20 @@ pub fn Translator.endpoint(self, direction: Direction, endpoint: Endpoint) -> En
 // Translates a packet's header and its message's declared fields, or refuses the whole packet.
 pub fn Translator.packet(self, direction: Direction, packet: Packet, layouts: Layouts) -> Packet
     fails Refusal {
+  claim succeeds == @can_translate(direction, packet, layouts)
+  claim if succeeds { @is_translation(direction, packet, result, layouts) }
+
   device_port = match direction {
     :into_house => packet.destination.port
     :out_of_house => packet.source.port
   }
 
   var payload = packet.payload
-  for field in layouts.fields_of(device_port, packet.payload) {
+  fields = layouts.fields_of(device_port, packet.payload)
+  for at, field in fields {
+    invariant differ_only_in(fields[..at], packet.payload, payload)
+    invariant every done in fields[..at] { @is_rewritten(direction, done, packet.payload, payload) }
+
     if field.end() > payload.size { fail :short_message }
     @rewrite(direction, field.kind, edit payload[field.offset..field.end()])
   }
@@ -100,6 +107,78 @@ fn Translator.rewrite(self, direction: Direction, kind: FieldKind, edit field: [
   }
 }
 
+// ## Terms for the claims
+
+spec fn declared_fields(layouts: Layouts, direction: Direction, packet: Packet) -> [Field] {
+  layouts.fields_of(device_end(direction, packet).port, packet.payload)
+}
+
+spec fn device_end(direction: Direction, packet: Packet) -> Endpoint {
+  if direction is :into_house { packet.destination } else { packet.source }
+}
+
+type FieldValue = address(Address) | endpoint(Endpoint)
+
+// Returns none if the message ends before the field does.
+spec fn value_in(message: [u8], field: Field) -> FieldValue? {
+  address = try message.be32(field.offset)
+  match field.kind {
+    :address => :address(address)
+    :endpoint => :endpoint(Endpoint { address, port: try message.be16(field.offset + 4) })
+  }
+}
+
+spec fn Translator.field(self, direction: Direction, message: [u8], field: Field) -> FieldValue? {
+  match try value_in(message, field) {
+    :address(address) => :address(try @address(direction, address))
+    :endpoint(endpoint) => :endpoint(try @endpoint(direction, endpoint))
+  }
+}
+
+spec fn Translator.is_rewritten(
+  self,
+  direction: Direction,
+  field: Field,
+  before: [u8],
+  after: [u8],
+) -> Bool {
+  @field(direction, before, field) is some(value) and value_in(after, field) == value
+}
+
+// Both ends of the packet, and all of its declared fields, have counterparts on the other side.
+pub spec fn Translator.can_translate(
+  self,
+  direction: Direction,
+  packet: Packet,
+  layouts: Layouts,
+) -> Bool {
+  @endpoint(direction, packet.source) is not none
+    and @endpoint(direction, packet.destination) is not none
+    and every field in declared_fields(layouts, direction, packet) {
+      @field(direction, packet.payload, field) is not none
+    }
+}
+
+// `after` has those counterparts, and is otherwise the same as `before`, byte for byte.
+pub spec fn Translator.is_translation(
+  self,
+  direction: Direction,
+  before: Packet,
+  after: Packet,
+  layouts: Layouts,
+) -> Bool {
+  fields = declared_fields(layouts, direction, before)
+  after.handling == before.handling
+    and @endpoint(direction, before.source) == after.source
+    and @endpoint(direction, before.destination) == after.destination
+    and differ_only_in(fields, before.payload, after.payload)
+    and every field in fields {
+      @is_rewritten(direction, field, before.payload, after.payload)
+    }
+}
+
+// ## Round trips
+
 // **Round trip.** Whichever way it goes first, an address comes back as it was.
 pub proof fn address_round_trips(translator: Translator, direction: Direction, address: Address) {
   claim if translator.address(direction, address) is some(translated) {
@@ -117,7 +196,48 @@ pub proof fn endpoint_round_trips(
   }
 }
 
-// Refusing every address would pass those two. So this says that a listed device that has a
+// The packet that goes back if this one's receiver echoes it.
+spec fn echo_of(packet: Packet) -> Packet {
+  Packet { ..packet, source: packet.destination, destination: packet.source }
+}
+
+// **Round trip.** A whole packet that's translated either way, and echoed, comes back as it was.
+// Its device's port, which selects the layout, has to be the same on both sides, as it is for every
+// packet that's forwarded.
+pub proof fn packet_round_trips(
+  translator: Translator,
+  direction: Direction,
+  sent: Packet,
+  arrived: Packet,
+  layouts: Layouts,
+) {
+  require translator.is_translation(direction, sent, arrived, layouts)
+  require device_end(direction, arrived).port == device_end(direction, sent).port
+
+  claim translator.packet(direction.opposite(), echo_of(arrived), layouts) == echo_of(sent)
+
+  rewriting_keeps_the_layout(
+    layouts,
+    device_end(direction, sent).port,
+    sent.payload,
+    arrived.payload,
+  )
+  back = translator.packet(direction.opposite(), echo_of(arrived), layouts)
+  prove every field in declared_fields(layouts, direction, sent) {
+    every at in field.offset..field.end() { back.payload.get(at) == sent.payload.get(at) }
+  } by {
+    prove value_in(back.payload, field) == value_in(sent.payload, field)
+    equal_values_have_equal_bytes(field, back.payload, sent.payload)
+  }
+}
+
+proof fn equal_values_have_equal_bytes(field: Field, message: [u8], other: [u8]) {
+  require value_in(message, field) is some(value) and value_in(other, field) == value
+
+  claim every at in field.offset..field.end() { message.get(at) == other.get(at) }
+}
+
+// Refusing every address would pass those. So this says that a listed device that has a
 // stand-in is translated, both ways.
 pub proof fn devices_are_translated(translator: Translator, device: listing.Device) {
   require translator.listing.devices.has(device)
