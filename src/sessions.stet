@@ -49,8 +49,28 @@ pub type Sessions {
   lines: Map<Party, Line>,
   last_heard_at: Map<net.Peer, Party> = Map(),
 }
+  // The key that's kept for a session is always the one that its party's own key gives.
+  claim every _, line in @lines {
+    if line.session is some(session) {
+      session.key == session_key(line.key, @run_id, line.position.session)
+    }
+  }
+  claim every method {
+    @run_id == old @run_id and every party: Party { @key_of(party) == (old self).key_of(party) }
+  }
+  // Only a frame that's accepted moves a party's position or its socket.
+  claim every method except [accept] {
+    every party: Party {
+      @position_of(party) == (old self).position_of(party)
+        and @socket_of(party) == (old self).socket_of(party)
+    }
+  }
 
 pub fn Sessions.new(keys: Map<Party, SigningKey>, take run_id: List<u8>) -> Sessions {
+  claim every party: Party {
+    result.key_of(party) == keys.get(party) and result.socket_of(party) is none
+  }
+
   var lines = Map<Party, Line>()
   for party, key in keys { lines[party] = Line { key } }
 
@@ -88,6 +108,16 @@ pub fn Sessions.accept(edit self, datagram: [u8], sender: net.Peer, now: Monoton
       }
   }
 
+  // **Signatures.** A frame is accepted if it's new and its sender signed it, and not otherwise.
+  claim result == (old self).genuine_frame(datagram)
+  claim if result is none { identical(self, old self) }
+
+  // A party's socket is the one that its latest frame came from.
+  claim every party: Party {
+    @socket_of(party)
+      == if result?.from == party { some(sender) } else { (old self).socket_of(party) }
+  }
+
   (from, position, message) = try (parse_frame(datagram) catch _ { none })
   edit line = try @lines.get(from)
   if not position.is_after(line.position) { return none }
@@ -114,6 +144,9 @@ pub fn Sessions.accept(edit self, datagram: [u8], sender: net.Peer, now: Monoton
 // Signs a message for a party. Returns none if it has gone silent, or if another party has since
 // been heard at its address.
 pub fn Sessions.seal(edit self, to: Party, message: [u8], now: MonotonicTime) -> Datagram? {
+  claim (result is not none) == (old self).is_online(to, now)
+  claim if result is some(out) { @is_sealed_for(to, message, out) }
+
   edit line = try @lines.get(to)
   edit session = try line.session
   if now - session.last_heard > max_silence or @last_heard_at.get(session.peer) != to {
@@ -148,4 +181,50 @@ fn parse_frame(datagram: [u8]) -> (Party, Position, [u8])? fails wire.Malformed 
   party = wire.read_party(edit input)
   position = Position { session: input.be64(), frame: input.be64() }
   (party, position, input.bytes(input.remaining() - tag_size))
+}
+
+// ## Terms for the claims
+
+pub spec fn Sessions.key_of(self, party: Party) -> SigningKey? { @lines.get(party)?.key }
+
+pub spec fn Sessions.position_of(self, party: Party) -> Position? { @lines.get(party)?.position }
+
+pub spec fn Sessions.socket_of(self, party: Party) -> net.Peer? {
+  (try @lines.get(party)).session?.peer
+}
+
+// The party was heard in the last two minutes, and nobody else has been at its socket since.
+pub spec fn Sessions.is_online(self, party: Party, now: MonotonicTime) -> Bool {
+  @lines.get(party) is some(line)
+    and line.session is some(session)
+    and now - session.last_heard <= 2m
+    and @last_heard_at.get(session.peer) == party
+}
+
+// This works the key out from the party's own, and doesn't trust the one that's kept.
+spec fn Sessions.is_signed(self, datagram: [u8], party: Party, session: u64) -> Bool {
+  @key_of(party) is some(key) and session_key(key, @run_id, session).is_signer_of(datagram)
+}
+
+// Returns the frame in a datagram, if it's signed by the party that it names, for a session that
+// they were offered, and comes after their last one.
+pub spec fn Sessions.genuine_frame(self, datagram: [u8]) -> Frame? {
+  (from, position, message) = try (parse_frame(datagram) catch _ { none })
+  line = try @lines.get(from)
+  is_new = (position.session, position.frame) > (line.position.session, line.position.frame)
+  was_offered = 1 <= position.session <= line.sessions_offered
+  if not (is_new and was_offered and @is_signed(datagram, from, position.session)) { return none }
+  Frame { from, position, starts_session: position.session > line.position.session, message }
+}
+
+// The datagram goes to this party's socket, where nobody else has been heard since. It's a frame
+// that holds just this message, and is signed for the party's current session.
+pub spec fn Sessions.is_sealed_for(self, party: Party, message: [u8], out: Datagram) -> Bool {
+  @socket_of(party) == out.to
+    and @last_heard_at.get(out.to) == party
+    and out.bytes.size == 9 + message.size + 32
+    and out.bytes[0] == 4
+    and out.bytes[9..9 + message.size] == message
+    and @position_of(party) is some(position)
+    and @is_signed(out.bytes, party, position.session)
 }

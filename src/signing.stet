@@ -20,6 +20,14 @@ pub fn SigningKey.derive(self, purpose: [u8]) -> SigningKey {
 
 // Returns whether a datagram ends with the tag of all that comes before it.
 pub fn SigningKey.has_signed(self, datagram: [u8]) -> Bool {
+  claim result == @is_signer_of(datagram)
+
   end = datagram.size - tag_size
   end >= 0 and sha256.verify(@bytes, datagram[..end], datagram[end..])
+}
+
+// The datagram's last 32 bytes are this key's HMAC-SHA-256 of all the others.
+pub spec fn SigningKey.is_signer_of(self, datagram: [u8]) -> Bool {
+  end = datagram.size - 32
+  end >= 0 and datagram[end..] == sha256.sign(@bytes, datagram[..end]).to_send()
 }
