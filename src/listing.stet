@@ -21,10 +21,22 @@ spec fn are_distinct(devices: [Device]) -> Bool {
   }
 }
 
+pub spec fn is_good_list(hub: Address, devices: [Device]) -> Bool {
+  devices.size <= 512
+    and are_distinct(devices)
+    and is_private(hub)
+    and every device in devices { device.address != hub and is_private(device.address) }
+}
+
 pub fn Listing.new(hub: Address, devices: [Device]) -> Listing fails Refusal {
+  claim succeeds == is_good_list(hub, devices)
+  claim if succeeds { result.hub == hub and result.devices == devices }
+
   if devices.size > max_devices or not is_private(hub) { fail :bad_list }
   var accepted = List<Device>()
-  for device in devices {
+  for at, device in devices {
+    invariant accepted == devices[..at]
+
     is_repeat =
       accepted.any(other => other.address == device.address or other.serial == device.serial)
     if is_repeat or device.address == hub or not is_private(device.address) { fail :bad_list }

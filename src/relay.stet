@@ -1,9 +1,11 @@
 // Decides who may ask for what, and which house each request is about.
+part relay_rules
+
 import ./addresses { Address, Endpoint }
 import ./conversations { Conversation, HubPort }
 import ./house { House }
 import ./layouts { Layouts }
-import ./listing { Device }
+import ./listing { Device, Listing }
 import ./messages { Notice, Request }
 import ./parties { Name, Party }
 import ./refusal { Refusal }
@@ -22,6 +24,7 @@ pub type Relay {
 }
   // No two houses have the same block.
   claim every home, house in @houses { @homes_by_block.get(house.block.number) == home }
+  claim every pub method { keeps_stand_ins(old self, self) }
 
 pub fn Relay.new(
   blocks: Map<Name, Block>,
@@ -29,6 +32,8 @@ pub fn Relay.new(
   take layouts: Layouts,
   first_port: HubPort,
 ) -> Relay {
+  claim result.is_closed()
+
   var houses = Map<Name, House>(), homes_by_block = Map<BlockNumber, Name>()
   for home, block in blocks {
     if homes_by_block.has(block.number) { panic("the store gives each home its own block") }
@@ -42,53 +47,22 @@ pub fn Relay.new(
 // A hub or a homeowner never names a house, so neither can act on any but their own.
 pub fn Relay.handle(edit self, from: Party, request: Request, now: MonotonicTime) -> Outcome
     fails Refusal {
-  // **Packets.** One is passed on only from a technician to a hub or back, on these terms.
   claim if succeeds and result is :forward(to, notice) {
-    match (from, request, to, notice) {
-      (
-        :technician(technician),
-        :send(sent),
-        :hub(home),
-        :to_device(serial, delivered),
-      ) => (old self).is_visiting(technician, home)
-        and @is_device(home, serial, sent.destination, delivered.destination)
-        and @conversation_at(home, delivered.source.port)
-          == Conversation { technician, technician_port: sent.source.port, serial }
-      (
-        :hub(home),
-        :reply(serial, sent),
-        :technician(technician),
-        :to_technician(delivered),
-      ) => (old self).is_visiting(technician, home)
-        and @is_device(home, serial, delivered.source, sent.source)
-        and (old self).conversation_at(home, sent.destination.port)
-          == Conversation { technician, technician_port: delivered.destination.port, serial }
-      else => false
-    }
+    may_forward(old self, self, from, request, to, notice)
   }
 
-  // **Visits.** Only a house's own homeowner opens one, and one that they end is over.
-  claim every home: Name, technician: Name {
-    if @is_visiting(technician, home) and not (old self).is_visiting(technician, home) {
-      from == :homeowner(home) and request is :open_visit(named) and named == technician
-    }
-  }
-
+  claim keeps_visits(old self, self, from, request)
+  claim keeps_conversations(old self, self, from, request)
   claim if succeeds and from is :homeowner(home) and request is :end_visit(technician) {
-    not @is_visiting(technician, home)
-      and every port: u16 { @conversation_at(home, port)?.technician != technician }
+    @has_left(technician, home)
   }
 
-  // **Conversations.** One never changes its device or its technician. Only that technician can
-  // start it, by writing to that device's stand-in.
-  claim every home: Name, port: u16 {
-    if @conversation_at(home, port) is some(after) {
-      match (old self).conversation_at(home, port) {
-        some(before) => after == before
-        none => from == :technician(after.technician)
-          and request is :send(sent)
-          and @stand_in_of(home, after.serial) == sent.destination.address
-      }
+  // **Lists.** A house holds the latest list from its own hub, or none if that one was bad.
+  claim every home: Name {
+    if from == :hub(home) and request is :list_devices(hub, devices) {
+      @has_taken_list(home, hub, devices)
+    } else {
+      @listing_of(home) == (old self).listing_of(home)
     }
   }
 
@@ -154,46 +128,4 @@ fn Relay.house(self, home: Name) -> read House {
 fn Relay.house_to_edit(edit self, home: Name) -> edit House {
   edit found = @houses.get(home) else panic("every hub and homeowner has a house")
   found
-}
-
-// ## Terms for the claims
-
-spec fn Relay.is_visiting(self, technician: Name, home: Name) -> Bool {
-  @houses.get(home) is some(house) and house.visitors.has(technician)
-}
-
-spec fn Relay.stand_in_of(self, home: Name, serial: Serial) -> Address? {
-  (try @houses.get(home)).block.stand_in_of(serial)
-}
-
-spec fn Relay.conversation_at(self, home: Name, port: u16) -> Conversation? {
-  (try @houses.get(home)).conversations.at(port)
-}
-
-spec fn Relay.is_device(
-  self,
-  home: Name,
-  serial: Serial,
-  outside: Endpoint,
-  inside: Endpoint,
-) -> Bool {
-  @stand_in_of(home, serial) == outside.address
-    and outside.port == inside.port
-    and @houses.get(home) is some(house)
-    and house.listing is some(listing)
-    and listing.devices.any(device => device.serial == serial and device.address == inside.address)
-}
-
-// **The right house.** A stand-in belongs to one device, in one house.
-pub proof fn stand_ins_are_unique(
-  relay: Relay,
-  home: Name,
-  serial: Serial,
-  other_home: Name,
-  other_serial: Serial,
-) {
-  claim if relay.stand_in_of(home, serial) is some(stand_in)
-      and relay.stand_in_of(other_home, other_serial) == stand_in {
-    home == other_home and serial == other_serial
-  }
 }

@@ -1,0 +1,144 @@
+// The relay's rules. `Relay.handle` claims them of each request, and `Exchange.receive` claims them
+// again of each datagram. Nothing here runs.
+part of relay
+
+// ## Terms
+
+pub spec fn Relay.is_visiting(self, technician: Name, home: Name) -> Bool {
+  @houses.get(home) is some(house) and house.visitors.has(technician)
+}
+
+spec fn Relay.stand_in_of(self, home: Name, serial: Serial) -> Address? {
+  (try @houses.get(home)).block.stand_in_of(serial)
+}
+
+spec fn Relay.conversation_at(self, home: Name, port: u16) -> Conversation? {
+  (try @houses.get(home)).conversations.at(port)
+}
+
+pub spec fn Relay.listing_of(self, home: Name) -> Listing? { (try @houses.get(home)).listing }
+
+spec fn Relay.is_device(
+  self,
+  home: Name,
+  serial: Serial,
+  outside: Endpoint,
+  inside: Endpoint,
+) -> Bool {
+  @stand_in_of(home, serial) == outside.address
+    and outside.port == inside.port
+    and @listing_of(home) is some(listing)
+    and listing.devices.any(device => device.serial == serial and device.address == inside.address)
+}
+
+// ## Rules
+
+// **The start.** No house has a visit, a list or a conversation.
+pub spec fn Relay.is_closed(self) -> Bool {
+  every _, house in @houses {
+    house.visitors.is_empty()
+      and house.listing is none
+      and every port: u16 { house.conversations.at(port) is none }
+  }
+}
+
+// **Packets.** One is passed on only from a technician to a hub or back, on these terms.
+pub spec fn may_forward(
+  before: Relay,
+  after: Relay,
+  from: Party,
+  request: Request,
+  to: Party,
+  notice: Notice,
+) -> Bool {
+  match (from, request, to, notice) {
+    (
+      :technician(technician),
+      :send(sent),
+      :hub(home),
+      :to_device(serial, delivered),
+    ) => before.is_visiting(technician, home)
+      and after.is_device(home, serial, sent.destination, delivered.destination)
+      and after.conversation_at(home, delivered.source.port)
+        == Conversation { technician, technician_port: sent.source.port, serial }
+    (
+      :hub(home),
+      :reply(serial, sent),
+      :technician(technician),
+      :to_technician(delivered),
+    ) => before.is_visiting(technician, home)
+      and after.is_device(home, serial, delivered.source, sent.source)
+      and before.conversation_at(home, sent.destination.port)
+        == Conversation { technician, technician_port: delivered.destination.port, serial }
+    else => false
+  }
+}
+
+// **Visits.** Only a house's own homeowner opens or ends one.
+pub spec fn keeps_visits(before: Relay, after: Relay, from: Party, request: Request?) -> Bool {
+  every home: Name, technician: Name {
+    match (before.is_visiting(technician, home), after.is_visiting(technician, home)) {
+      (false, true) => from == :homeowner(home) and request == Request.open_visit(technician)
+      (true, false) => from == :homeowner(home) and request == Request.end_visit(technician)
+      else => true
+    }
+  }
+}
+
+// A visit that has ended leaves no conversation behind.
+pub spec fn Relay.has_left(self, technician: Name, home: Name) -> Bool {
+  not @is_visiting(technician, home)
+    and every port: u16 { @conversation_at(home, port)?.technician != technician }
+}
+
+// **Conversations.** One never changes its device or its technician. Only that technician can
+// start it, by writing to that device's stand-in.
+pub spec fn keeps_conversations(
+  before: Relay,
+  after: Relay,
+  from: Party,
+  request: Request?,
+) -> Bool {
+  every home: Name, port: u16 {
+    if after.conversation_at(home, port) is some(conversation) {
+      match before.conversation_at(home, port) {
+        some(earlier) => conversation == earlier
+        none => from == :technician(conversation.technician)
+          and request is some(:send(sent))
+          and after.stand_in_of(home, conversation.serial) == sent.destination.address
+      }
+    }
+  }
+}
+
+// **Lists.** The house holds just this list if it's a good one, and otherwise none at all.
+pub spec fn Relay.has_taken_list(self, home: Name, hub: Address, devices: [Device]) -> Bool {
+  if listing.is_good_list(hub, devices) {
+    @listing_of(home) is some(held) and held.hub == hub and held.devices == devices
+  } else {
+    @listing_of(home) is none
+  }
+}
+
+// **Stand-ins.** A device keeps the one that it has.
+pub spec fn keeps_stand_ins(before: Relay, after: Relay) -> Bool {
+  every home: Name, serial: Serial {
+    if before.stand_in_of(home, serial) is some(stand_in) {
+      after.stand_in_of(home, serial) == stand_in
+    }
+  }
+}
+
+// **The right house.** A stand-in belongs to one device, in one house.
+pub proof fn stand_ins_are_unique(
+  relay: Relay,
+  home: Name,
+  serial: Serial,
+  other_home: Name,
+  other_serial: Serial,
+) {
+  claim if relay.stand_in_of(home, serial) is some(stand_in)
+      and relay.stand_in_of(other_home, other_serial) == stand_in {
+    home == other_home and serial == other_serial
+  }
+}
