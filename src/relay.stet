@@ -7,9 +7,11 @@ import ./house { House }
 import ./layouts { Layouts }
 import ./listing { Device, Listing }
 import ./messages { Notice, Request }
+import ./packet { Packet }
 import ./parties { Name, Party }
 import ./refusal { Refusal }
 import ./stand_ins { Block, BlockNumber, Serial }
+import ./translation { Translator }
 
 pub type Outcome =
   | answer(Notice)
@@ -25,6 +27,9 @@ pub type Relay {
   // No two houses have the same block.
   claim every home, house in @houses { @homes_by_block.get(house.block.number) == home }
   claim every pub method { keeps_stand_ins(old self, self) }
+  claim every pub method {
+    identical(@technicians, old @technicians) and identical(@layouts, old @layouts)
+  }
 
 pub fn Relay.new(
   blocks: Map<Name, Block>,
@@ -51,10 +56,25 @@ pub fn Relay.handle(edit self, from: Party, request: Request, now: MonotonicTime
     may_forward(old self, self, from, request, to, notice)
   }
 
+  claim every to: Party {
+    if (old self).must_forward(from, request, to) {
+      succeeds and result is :forward(chosen, _) and chosen == to
+    }
+  }
+
   claim keeps_visits(old self, self, from, request)
   claim keeps_conversations(old self, self, from, request)
-  claim if succeeds and from is :homeowner(home) and request is :end_visit(technician) {
-    @has_left(technician, home)
+  claim spares_conversations(old self, self, from, request)
+
+  // **Homeowners.** They can always end a visit, and open one if the house has room for it.
+  claim if from is :homeowner(home) and request is :end_visit(technician) {
+    succeeds == @knows(technician) and (fails or @has_left(technician, home))
+  }
+
+  claim if from is :homeowner(home) and request is :open_visit(technician) {
+    if @knows(technician) and (old self).has_room(home) {
+      succeeds and @is_visiting(technician, home)
+    }
   }
 
   // **Lists.** A house holds the latest list from its own hub, or none if that one was bad.

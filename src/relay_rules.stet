@@ -8,6 +8,12 @@ pub spec fn Relay.is_visiting(self, technician: Name, home: Name) -> Bool {
   @houses.get(home) is some(house) and house.visitors.has(technician)
 }
 
+pub spec fn Relay.knows(self, technician: Name) -> Bool { @technicians.has(technician) }
+
+spec fn Relay.has_room(self, home: Name) -> Bool {
+  @houses.get(home) is some(house) and house.visitors.size < 8
+}
+
 spec fn Relay.stand_in_of(self, home: Name, serial: Serial) -> Address? {
   (try @houses.get(home)).block.stand_in_of(serial)
 }
@@ -31,6 +37,11 @@ spec fn Relay.is_device(
     and listing.devices.any(device => device.serial == serial and device.address == inside.address)
 }
 
+spec fn Relay.translator(self, home: Name, technician_port: u16, hub_port: u16) -> Translator? {
+  house = try @houses.get(home)
+  Translator { block: house.block, listing: try house.listing, technician_port, hub_port }
+}
+
 // ## Rules
 
 // **The start.** No house has a visit, a list or a conversation.
@@ -52,26 +63,62 @@ pub spec fn may_forward(
   notice: Notice,
 ) -> Bool {
   match (from, request, to, notice) {
-    (
-      :technician(technician),
-      :send(sent),
-      :hub(home),
-      :to_device(serial, delivered),
-    ) => before.is_visiting(technician, home)
-      and after.is_device(home, serial, sent.destination, delivered.destination)
-      and after.conversation_at(home, delivered.source.port)
-        == Conversation { technician, technician_port: sent.source.port, serial }
-    (
-      :hub(home),
-      :reply(serial, sent),
-      :technician(technician),
-      :to_technician(delivered),
-    ) => before.is_visiting(technician, home)
-      and after.is_device(home, serial, delivered.source, sent.source)
-      and before.conversation_at(home, sent.destination.port)
-        == Conversation { technician, technician_port: delivered.destination.port, serial }
+    (:technician(technician), :send(sent), :hub(home), :to_device(serial, delivered)) =>
+      before.is_visiting(technician, home)
+        and after.is_device(home, serial, sent.destination, delivered.destination)
+        and after.conversation_at(home, delivered.source.port)
+          == Conversation { technician, technician_port: sent.source.port, serial }
+        and after.translator(home, sent.source.port, delivered.source.port) is some(translator)
+        and translator.is_translation(:into_house, sent, delivered, after.layouts)
+    (:hub(home), :reply(serial, sent), :technician(technician), :to_technician(delivered)) =>
+      before.is_visiting(technician, home)
+        and after.is_device(home, serial, delivered.source, sent.source)
+        and before.conversation_at(home, sent.destination.port)
+          == Conversation { technician, technician_port: delivered.destination.port, serial }
+        and after.translator(home, delivered.destination.port, sent.destination.port)
+          is some(translator)
+        and translator.is_translation(:out_of_house, sent, delivered, after.layouts)
     else => false
   }
+}
+
+// **Delivery.** Refusing every packet would meet those terms, so these ones have to be passed on.
+pub spec fn Relay.must_forward(self, from: Party, request: Request, to: Party) -> Bool {
+  match (from, request, to) {
+    (:technician(technician), :send(sent), :hub(home)) => @is_fair_question(technician, home, sent)
+    (:hub(home), :reply(serial, sent), :technician(technician)) =>
+      @is_fair_reply(technician, home, serial, sent)
+    else => false
+  }
+}
+
+// A visitor writes to a listed device. The hub's port isn't chosen yet, and makes no difference.
+spec fn Relay.is_fair_question(self, technician: Name, home: Name, sent: Packet) -> Bool {
+  @is_visiting(technician, home)
+    and sent.source.address == addresses.technician_address
+    and @translator(home, sent.source.port, hub_port: 0) is some(translator)
+    and translator.can_translate_fields(:into_house, sent, @layouts)
+    and any device in translator.listing.devices {
+      @stand_in_of(home, device.serial) == sent.destination.address
+    }
+}
+
+// A device writes from its listed address to the port of its own conversation with a visitor.
+spec fn Relay.is_fair_reply(
+  self,
+  technician: Name,
+  home: Name,
+  serial: Serial,
+  sent: Packet,
+) -> Bool {
+  @is_visiting(technician, home)
+    and @conversation_at(home, sent.destination.port) is some(asked)
+    and (asked.technician, asked.serial) == (technician, serial)
+    and @stand_in_of(home, serial) is not none
+    and @translator(home, asked.technician_port, sent.destination.port) is some(translator)
+    and translator.can_translate_fields(:out_of_house, sent, @layouts)
+    and translator.listing.hub == sent.destination.address
+    and translator.listing.devices.has(Device { serial, address: sent.source.address })
 }
 
 // **Visits.** Only a house's own homeowner opens or ends one.
@@ -107,6 +154,22 @@ pub spec fn keeps_conversations(
           and request is some(:send(sent))
           and after.stand_in_of(home, conversation.serial) == sent.destination.address
       }
+    }
+  }
+}
+
+// A conversation lasts until its visit ends, or its own technician's packet takes its room.
+pub spec fn spares_conversations(
+  before: Relay,
+  after: Relay,
+  from: Party,
+  request: Request?,
+) -> Bool {
+  every home: Name, port: u16 {
+    if before.conversation_at(home, port) is some(earlier)
+        and after.conversation_at(home, port) is none {
+      not after.is_visiting(earlier.technician, home)
+        or (from == :technician(earlier.technician) and request is some(:send(_)))
     }
   }
 }

@@ -154,9 +154,18 @@ pub spec fn Translator.can_translate(
 ) -> Bool {
   @endpoint(direction, packet.source) is not none
     and @endpoint(direction, packet.destination) is not none
-    and every field in declared_fields(layouts, direction, packet) {
-      @field(direction, packet.payload, field) is not none
-    }
+    and @can_translate_fields(direction, packet, layouts)
+}
+
+pub spec fn Translator.can_translate_fields(
+  self,
+  direction: Direction,
+  packet: Packet,
+  layouts: Layouts,
+) -> Bool {
+  every field in declared_fields(layouts, direction, packet) {
+    @field(direction, packet.payload, field) is not none
+  }
 }
 
 // `after` has those counterparts, and is otherwise the same as `before`, byte for byte.
@@ -245,5 +254,19 @@ pub proof fn devices_are_translated(translator: Translator, device: listing.Devi
   claim if translator.block.stand_in_of(device.serial) is some(stand_in) {
     translator.address(:into_house, stand_in) == device.address
       and translator.address(:out_of_house, device.address) == stand_in
+  }
+}
+
+// So is the technician's end. And an address that means nothing to the relay is left as it is.
+pub proof fn others_are_translated(translator: Translator, direction: Direction, address: Address) {
+  claim translator.endpoint(:into_house, Endpoint {
+    address: technician_address,
+    port: translator.technician_port,
+  }) == Endpoint { address: translator.listing.hub, port: translator.hub_port }
+
+  claim if not is_stand_in(address)
+      and address != translator.listing.hub
+      and translator.listing.devices.all(device => device.address != address) {
+    translator.address(direction, address) == address
   }
 }
