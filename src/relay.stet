@@ -1,12 +1,12 @@
 // Decides who may ask for what, and which house each request is about.
-part relay_rules
+part relay_rules, relay_privacy
 
 import ./addresses { Address, Endpoint }
 import ./conversations { Conversation, HubPort }
 import ./house { House }
 import ./layouts { Layouts }
 import ./listing { Device, Listing }
-import ./messages { Notice, Request }
+import ./messages { Notice, Request, ShownDevice }
 import ./packet { Packet }
 import ./parties { Name, Party }
 import ./refusal { Refusal }
@@ -26,6 +26,7 @@ pub type Relay {
 }
   // No two houses have the same block.
   claim every home, house in @houses { @homes_by_block.get(house.block.number) == home }
+  claim every number, home in @homes_by_block { @houses.get(home)?.block.number == number }
   claim every pub method { keeps_stand_ins(old self, self) }
   claim every pub method {
     identical(@technicians, old @technicians) and identical(@layouts, old @layouts)
@@ -41,6 +42,9 @@ pub fn Relay.new(
 
   var houses = Map<Name, House>(), homes_by_block = Map<BlockNumber, Name>()
   for home, block in blocks {
+    invariant every known, _ in houses { not _rest.has(known) }
+    invariant every number, known in homes_by_block { houses.get(known)?.block.number == number }
+
     if homes_by_block.has(block.number) { panic("the store gives each home its own block") }
     homes_by_block[block.number] = home
     houses[home] = House(block, first_port)
@@ -60,6 +64,12 @@ pub fn Relay.handle(edit self, from: Party, request: Request, now: MonotonicTime
     if (old self).must_forward(from, request, to) {
       succeeds and result is :forward(chosen, _) and chosen == to
     }
+  }
+
+  claim if succeeds and result is :answer(notice) { @may_answer(from, request, notice) }
+  claim if from is :technician(technician) and request is :show_devices(home) {
+    (succeeds and result is :answer(:devices(_)))
+      == (@is_visiting(technician, home) and @listing_of(home) is not none)
   }
 
   claim keeps_visits(old self, self, from, request)

@@ -121,6 +121,29 @@ spec fn Relay.is_fair_reply(
     and translator.listing.devices.has(Device { serial, address: sent.source.address })
 }
 
+// **Answers.** One never holds a packet. Only a homeowner is shown their visitors, and only a
+// visitor is shown the devices.
+pub spec fn Relay.may_answer(self, from: Party, request: Request?, notice: Notice) -> Bool {
+  match (from, request, notice) {
+    (_, _, :done | :refused(_)) => true
+    (:homeowner(home), some(:show_visitors), :visitors(names)) =>
+      @houses.get(home)?.visitors == names
+    (:technician(technician), some(:show_devices(home)), :devices(shown)) =>
+      @is_visiting(technician, home) and @are_devices_of(home, shown)
+    else => false
+  }
+}
+
+// These are all of the house's listed devices that have a stand-in, and no others.
+spec fn Relay.are_devices_of(self, home: Name, shown: [ShownDevice]) -> Bool {
+  held = @listing_of(home) else return false
+  every entry: ShownDevice {
+    shown.has(entry)
+      == (held.devices.has(entry.device)
+        and @stand_in_of(home, entry.device.serial) == entry.stand_in)
+  }
+}
+
 // **Visits.** Only a house's own homeowner opens or ends one.
 pub spec fn keeps_visits(before: Relay, after: Relay, from: Party, request: Request?) -> Bool {
   every home: Name, technician: Name {
