@@ -1,14 +1,16 @@
 // Turns each datagram that arrives into at most one that leaves. Nothing here waits.
+part exchange_rules
+
 import net
 import tasks
 import ./config { Config }
 import ./conversations { HubPort }
-import ./messages { Notice }
+import ./messages { Notice, Request }
 import ./parties { Name, Party }
 import ./quotas { Quotas }
 import ./refusal { Refusal }
 import ./relay { Outcome, Relay }
-import ./sessions { Datagram, Frame, Position, Sessions }
+import ./sessions { Datagram, Frame, Position, RunId, Sessions }
 import ./stand_ins { Block, Serial }
 
 pub const save_added = tasks.Notify.new()
@@ -22,13 +24,24 @@ pub type Exchange {
   quotas: Quotas = Quotas(),
   saves: List<Save> = [],  // The oldest is first, and no home has more than one.
 }
+  claim every pub method { relay.keeps_stand_ins(old @relay, @relay) }
+  claim every pub method { @sessions.has_keys_of(old @sessions) }
+  // Only a datagram changes a visit, a conversation, a list or a party's socket.
+  claim every pub method except [receive] {
+    relay.leaves_visits_alone(old @relay, @relay)
+      and relay.leaves_lists_alone(old @relay, @relay)
+      and @sessions.has_places_of(old @sessions)
+  }
 
 pub fn Exchange.new(
   config: Config,
   blocks: Map<Name, Block>,
-  take run_id: List<u8>,
+  take run_id: RunId,
   first_port: HubPort,
 ) -> Exchange {
+  claim result.relay.is_closed()
+  claim every party: Party { result.sessions.key_of(party) == config.keys.get(party) }
+
   Exchange {
     sessions: Sessions(config.keys, run_id),
     relay: Relay(blocks, config.technicians, config.layouts, first_port),
@@ -41,8 +54,48 @@ pub fn Exchange.receive(
   sender: net.Peer,
   now: MonotonicTime,
 ) -> Datagram? {
+  spec genuine = (old @sessions).genuine_frame(datagram)
+
+  // **Forgeries and replays.** They change no house, and only a signed hello gets an answer.
+  claim if genuine is none {
+    identical(@relay, old @relay)
+      and if result is some(out) {
+        @sessions.is_genuine_hello(datagram) and out.to == sender and out.bytes.first() == 2
+      }
+  }
+
+  claim follows_senders(old @sessions, @sessions, genuine, sender)
+
+  // **What leaves** is a packet that may be forwarded, or an answer that its sender may have.
+  claim if genuine is some(got) and result is some(out) {
+    @is_answer(got, out) or any to: Party { is_forward(old self, self, got, to, out) }
+  }
+
+  // **Visits, conversations and lists** change only as the frame's signer may change them.
+  claim if genuine is some(got) { keeps_houses(old @relay, @relay, got) }
+
+  // **Service.** Unless it's too fast, a request takes effect, and a fair packet leaves if its
+  // receiver is online.
+  claim if genuine is some(got) and Quotas.charge never failed {
+    takes_effect(old @relay, @relay, got) and every to: Party {
+      if is_owed_to(to, old @relay, got) and @sessions.is_online(to, now) {
+        result is some(out) and is_forward(old self, self, got, to, out)
+      }
+    }
+  }
+
   if @sessions.welcome(datagram) is some(bytes) { return Datagram { to: sender, bytes } }
   frame = try @sessions.accept(datagram, sender, now)
+  outcome = @decide(frame, now)
+  @carry_out(frame, outcome, now)
+}
+
+fn Exchange.decide(edit self, frame: Frame, now: MonotonicTime) -> Outcome {
+  claim identical(@sessions, old @sessions)
+  claim relay.keeps_stand_ins(old @relay, @relay)
+  claim keeps_houses(old @relay, @relay, frame)
+  claim is_allowed(old @relay, @relay, frame, result)
+  claim if Quotas.charge never failed { is_served(old @relay, @relay, frame, result) }
 
   // A hub that dials in again may have been off for a long time. And a new list shows that the
   // earlier one is out of date, so this comes before anything that could refuse it.
@@ -50,14 +103,36 @@ pub fn Exchange.receive(
     @relay.forget_devices(home)
   }
 
-  outcome = @handle(frame, now) catch reason { Outcome.answer(:refused(reason)) }
+  @handle(frame, now) catch reason { Outcome.answer(:refused(reason)) }
+}
+
+fn Exchange.handle(edit self, frame: Frame, now: MonotonicTime) -> Outcome fails Refusal {
+  @quotas.charge_for_request(frame.from, frame.message.size, now)
+  request = messages.parse_request(frame.message)
+  if request is :list_devices(_, _) | :show_devices(_) { @quotas.charge_for_list(frame.from, now) }
+  @relay.handle(frame.from, request, now)
+}
+
+fn Exchange.carry_out(edit self, frame: Frame, outcome: Outcome, now: MonotonicTime) -> Datagram? {
+  claim identical(@relay, old @relay)
+  claim @sessions.has_keys_of(old @sessions) and @sessions.has_places_of(old @sessions)
+  claim match outcome {
+    :answer(notice) => if result is some(out) {
+      @carries(out, frame.from, notice, frame.position.frame)
+    }
+    :forward(to, notice) => if @sessions.is_online(to, now) {
+      result is some(out) and @carries(out, to, notice, 0)
+    } else {
+      if result is some(out) { @carries(out, frame.from, offline(to), frame.position.frame) }
+    }
+    :save(_, _) => result is none
+  }
 
   match outcome {
     :answer(notice) => @answer(frame.from, frame.position, notice, now)
     :forward(to, notice) => {
-      if @sessions.seal(to, messages.encode_notice(notice, 0), now) is some(out) { return out }
-      reason: Refusal = if to is :hub(_) { :hub_offline } else { :technician_offline }
-      @answer(frame.from, frame.position, :refused(reason), now)
+      if @seal(to, notice, 0, now) is some(out) { return out }
+      @answer(frame.from, frame.position, offline(to), now)
     }
     :save(home, serials) => {
       @add_save(Save { home, serials, request: frame.position })
@@ -66,11 +141,8 @@ pub fn Exchange.receive(
   }
 }
 
-fn Exchange.handle(edit self, frame: Frame, now: MonotonicTime) -> Outcome fails Refusal {
-  @quotas.charge_for_request(frame.from, frame.message.size, now)
-  request = messages.parse_request(frame.message)
-  if request is :list_devices(_, _) | :show_devices(_) { @quotas.charge_for_list(frame.from, now) }
-  @relay.handle(frame.from, request, now)
+fn offline(party: Party) -> Notice {
+  :refused(if party is :hub(_) { :hub_offline } else { :technician_offline })
 }
 
 // A frame's number only means something in its own session, so an answer isn't sent in a later one.
@@ -81,8 +153,23 @@ fn Exchange.answer(
   notice: Notice,
   now: MonotonicTime,
 ) -> Datagram? {
+  claim if result is some(out) { @carries(out, to, notice, request.frame) }
+
   if not @sessions.is_current(to, request.session) { return none }
-  @sessions.seal(to, messages.encode_notice(notice, request.frame), now)
+  @seal(to, notice, request.frame, now)
+}
+
+fn Exchange.seal(
+  edit self,
+  to: Party,
+  notice: Notice,
+  answers: u64,
+  now: MonotonicTime,
+) -> Datagram? {
+  claim (result is not none) == @sessions.is_online(to, now)
+  claim if result is some(out) { @carries(out, to, notice, answers) }
+
+  @sessions.seal(to, messages.encode_notice(notice, answers), now)
 }
 
 // ## Saving stand-ins
@@ -104,6 +191,13 @@ pub fn Exchange.next_save(edit self) -> Save? {
 // `saved` is the home's block as it now is on disk, or none if the save failed. A stand-in isn't
 // used until it's there, so a crash can't give it to another device.
 pub fn Exchange.finish_save(edit self, save: Save, saved: Block?, now: MonotonicTime) -> Datagram? {
+  // All that leaves is a yes or a no, for that home's own hub.
+  claim if result is some(out) {
+    any said: Notice {
+      said is :done | :refused(_) and @carries(out, :hub(save.home), said, save.request.frame)
+    }
+  }
+
   block = saved else return @answer(:hub(save.home), save.request, :refused(:not_saved), now)
   @relay.extend_block(save.home, block)
   notice: Notice = if block.has_all(save.serials) { :done } else { :refused(:no_stand_ins_left) }

@@ -66,6 +66,7 @@ pub fn Relay.handle(edit self, from: Party, request: Request, now: MonotonicTime
     }
   }
 
+  claim if succeeds and result is :save(home, _) { from == :hub(home) }
   claim if succeeds and result is :answer(notice) { @may_answer(from, request, notice) }
   claim if from is :technician(technician) and request is :show_devices(home) {
     (succeeds and result is :answer(:devices(_)))
@@ -141,7 +142,14 @@ fn Relay.list_devices(edit self, home: Name, hub: Address, devices: [Device]) ->
   :save(home, serials)
 }
 
-pub fn Relay.forget_devices(edit self, home: Name) { @house_to_edit(home).forget_devices() }
+pub fn Relay.forget_devices(edit self, home: Name) {
+  claim leaves_visits_alone(old self, self)
+  claim every other: Name {
+    @listing_of(other) == if other == home { none } else { (old self).listing_of(other) }
+  }
+
+  @house_to_edit(home).forget_devices()
+}
 
 pub fn Relay.extend_block(edit self, home: Name, take block: Block) {
   @house_to_edit(home).extend_block(block)

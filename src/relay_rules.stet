@@ -10,7 +10,7 @@ pub spec fn Relay.is_visiting(self, technician: Name, home: Name) -> Bool {
 
 pub spec fn Relay.knows(self, technician: Name) -> Bool { @technicians.has(technician) }
 
-spec fn Relay.has_room(self, home: Name) -> Bool {
+pub spec fn Relay.has_room(self, home: Name) -> Bool {
   @houses.get(home) is some(house) and house.visitors.size < 8
 }
 
@@ -204,6 +204,20 @@ pub spec fn Relay.has_taken_list(self, home: Name, hub: Address, devices: [Devic
   } else {
     @listing_of(home) is none
   }
+}
+
+// No visit or conversation has changed.
+pub spec fn leaves_visits_alone(before: Relay, after: Relay) -> Bool {
+  (every home: Name, technician: Name {
+    after.is_visiting(technician, home) == before.is_visiting(technician, home)
+  })
+    and every home: Name, port: u16 {
+      after.conversation_at(home, port) == before.conversation_at(home, port)
+    }
+}
+
+pub spec fn leaves_lists_alone(before: Relay, after: Relay) -> Bool {
+  every home: Name { after.listing_of(home) == before.listing_of(home) }
 }
 
 // **Stand-ins.** A device keeps the one that it has.

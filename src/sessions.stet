@@ -21,6 +21,8 @@ table Kind    | code: u8 {
   from_relay  | 4
 }
 
+pub type RunId = List<u8> where it.size == run_id_size
+
 // How far a party has got in what it sends.
 pub data Position { session: u64, frame: u64 }
 
@@ -45,7 +47,7 @@ type Line {
 }
 
 pub type Sessions {
-  run_id: List<u8>,  // This is random, so no frame from before a restart is valid after it.
+  run_id: RunId,  // This is random, so no frame from before a restart is valid after it.
   lines: Map<Party, Line>,
   last_heard_at: Map<net.Peer, Party> = Map(),
 }
@@ -55,18 +57,11 @@ pub type Sessions {
       session.key == session_key(line.key, @run_id, line.position.session)
     }
   }
-  claim every method {
-    @run_id == old @run_id and every party: Party { @key_of(party) == (old self).key_of(party) }
-  }
+  claim every method { @has_keys_of(old self) }
   // Only a frame that's accepted moves a party's position or its socket.
-  claim every method except [accept] {
-    every party: Party {
-      @position_of(party) == (old self).position_of(party)
-        and @socket_of(party) == (old self).socket_of(party)
-    }
-  }
+  claim every method except [accept] { @has_places_of(old self) }
 
-pub fn Sessions.new(keys: Map<Party, SigningKey>, take run_id: List<u8>) -> Sessions {
+pub fn Sessions.new(keys: Map<Party, SigningKey>, take run_id: RunId) -> Sessions {
   claim every party: Party {
     result.key_of(party) == keys.get(party) and result.socket_of(party) is none
   }
@@ -80,6 +75,9 @@ pub fn Sessions.new(keys: Map<Party, SigningKey>, take run_id: List<u8>) -> Sess
 // Answers a hello with the number of a new session. The answer is smaller than the hello, so it's
 // no use for flooding a forged sender.
 pub fn Sessions.welcome(edit self, datagram: [u8]) -> List<u8>? {
+  claim if result is some(bytes) { @is_genuine_hello(datagram) and bytes.first() == 2 }
+  claim if result is none { identical(self, old self) }
+
   (party, nonce) = try (parse_hello(datagram) catch _ { none })
   edit line = try @lines.get(party)
   if not line.key.has_signed(datagram) { return none }
@@ -163,7 +161,7 @@ pub fn Sessions.is_current(self, party: Party, session: u64) -> Bool {
   @lines.get(party)?.position.session == session
 }
 
-fn session_key(party_key: SigningKey, run_id: [u8], session: u64) -> SigningKey {
+fn session_key(party_key: SigningKey, run_id: RunId, session: u64) -> SigningKey {
   party_key.derive(concat([[Kind.session_key.code], run_id, session.be_bytes()]))
 }
 
@@ -193,6 +191,17 @@ pub spec fn Sessions.socket_of(self, party: Party) -> net.Peer? {
   (try @lines.get(party)).session?.peer
 }
 
+pub spec fn Sessions.has_keys_of(self, earlier: Sessions) -> Bool {
+  @run_id == earlier.run_id and every party: Party { @key_of(party) == earlier.key_of(party) }
+}
+
+pub spec fn Sessions.has_places_of(self, earlier: Sessions) -> Bool {
+  every party: Party {
+    @position_of(party) == earlier.position_of(party)
+      and @socket_of(party) == earlier.socket_of(party)
+  }
+}
+
 // The party was heard in the last two minutes, and nobody else has been at its socket since.
 pub spec fn Sessions.is_online(self, party: Party, now: MonotonicTime) -> Bool {
   @lines.get(party) is some(line)
@@ -204,6 +213,11 @@ pub spec fn Sessions.is_online(self, party: Party, now: MonotonicTime) -> Bool {
 // This works the key out from the party's own, and doesn't trust the one that's kept.
 spec fn Sessions.is_signed(self, datagram: [u8], party: Party, session: u64) -> Bool {
   @key_of(party) is some(key) and session_key(key, @run_id, session).is_signer_of(datagram)
+}
+
+pub spec fn Sessions.is_genuine_hello(self, datagram: [u8]) -> Bool {
+  (party, _) = (parse_hello(datagram) catch _ { none }) else return false
+  @key_of(party) is some(key) and key.is_signer_of(datagram)
 }
 
 // Returns the frame in a datagram, if it's signed by the party that it names, for a session that

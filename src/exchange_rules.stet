@@ -1,0 +1,111 @@
+// Terms that carry the relay's rules out to the bytes that arrive and leave. Nothing here runs.
+part of exchange
+
+spec fn request_in(frame: Frame) -> Request? {
+  messages.parse_request(frame.message) catch _ { none }
+}
+
+// The datagram holds this notice, and goes to this party's socket under this party's key.
+spec fn Exchange.carries(self, out: Datagram, to: Party, notice: Notice, answers: u64) -> Bool {
+  messages.encode_notice(notice, answers) returns _
+    and @sessions.is_sealed_for(to, messages.encode_notice(notice, answers), out)
+}
+
+spec fn Exchange.is_answer(self, frame: Frame, out: Datagram) -> Bool {
+  any notice: Notice {
+    @carries(out, frame.from, notice, frame.position.frame)
+      and @relay.may_answer(frame.from, request_in(frame), notice)
+  }
+}
+
+spec fn is_forward(
+  before: Exchange,
+  after: Exchange,
+  frame: Frame,
+  to: Party,
+  out: Datagram,
+) -> Bool {
+  request = request_in(frame) else return false
+  any notice: Notice {
+    after.carries(out, to, notice, 0)
+      and relay.may_forward(before.relay, after.relay, frame.from, request, to, notice)
+  }
+}
+
+// Only a party's own frame moves its socket or its position. That frame is then no longer new.
+spec fn follows_senders(
+  before: Sessions,
+  after: Sessions,
+  genuine: Frame?,
+  sender: net.Peer,
+) -> Bool {
+  every party: Party {
+    if genuine is some(frame) and frame.from == party {
+      after.socket_of(party) == sender and after.position_of(party) == frame.position
+    } else {
+      after.socket_of(party) == before.socket_of(party)
+        and after.position_of(party) == before.position_of(party)
+    }
+  }
+}
+
+// A hub's first frame in a session, or one that starts as a list does, whatever follows.
+spec fn drops_list(frame: Frame) -> Bool {
+  frame.from is :hub(_) and (frame.starts_session or frame.message.first() == 5)
+}
+
+// **Lists.** After such a frame, its house holds the list that's in it or none at all. No other
+// frame changes that house's list.
+spec fn keeps_lists(before: Relay, after: Relay, frame: Frame) -> Bool {
+  every home: Name {
+    if frame.from == :hub(home) and drops_list(frame) {
+      after.listing_of(home) is none
+        or (request_in(frame) is some(:list_devices(hub, devices))
+          and after.has_taken_list(home, hub, devices))
+    } else {
+      after.listing_of(home) == before.listing_of(home)
+    }
+  }
+}
+
+spec fn keeps_houses(before: Relay, after: Relay, frame: Frame) -> Bool {
+  relay.keeps_visits(before, after, frame.from, request_in(frame))
+    and relay.keeps_conversations(before, after, frame.from, request_in(frame))
+    and relay.spares_conversations(before, after, frame.from, request_in(frame))
+    and keeps_lists(before, after, frame)
+}
+
+spec fn is_allowed(before: Relay, after: Relay, frame: Frame, outcome: Outcome) -> Bool {
+  match outcome {
+    :answer(notice) => after.may_answer(frame.from, request_in(frame), notice)
+    :forward(to, notice) => request_in(frame) is some(request)
+      and relay.may_forward(before, after, frame.from, request, to, notice)
+    :save(home, _) => frame.from == :hub(home)
+  }
+}
+
+spec fn takes_effect(before: Relay, after: Relay, frame: Frame) -> Bool {
+  match (frame.from, request_in(frame)) {
+    (:homeowner(home), some(:open_visit(technician))) => if before.knows(technician)
+        and before.has_room(home) {
+      after.is_visiting(technician, home)
+    }
+    (:homeowner(home), some(:end_visit(technician))) => if before.knows(technician) {
+      after.has_left(technician, home)
+    }
+    (:hub(home), some(:list_devices(hub, devices))) => after.has_taken_list(home, hub, devices)
+    else => true
+  }
+}
+
+spec fn is_owed_to(to: Party, before: Relay, frame: Frame) -> Bool {
+  not drops_list(frame)
+    and request_in(frame) is some(request)
+    and before.must_forward(frame.from, request, to)
+}
+
+spec fn is_served(before: Relay, after: Relay, frame: Frame, outcome: Outcome) -> Bool {
+  takes_effect(before, after, frame) and every to: Party {
+    if is_owed_to(to, before, frame) { outcome is :forward(chosen, _) and chosen == to }
+  }
+}
