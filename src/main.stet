@@ -28,6 +28,15 @@ data Options is cli.Cli {
 
 shared port SharedExchange = Exchange { receive, next_save, finish_save }
 
+// Only these two functions send, and each sends just what the exchange last gave it.
+claim never uses Udp except [net.listen_udp, Udp.receive, Udp.reply, Udp.close]
+claim never uses Udp.reply_all
+claim never uses Udp.reply except [receive_datagrams, save_and_answer]
+
+spec fn is_datagram(datagram: Datagram?, to: net.Peer, bytes: [u8]) -> Bool {
+  datagram is some(out) and out.to == to and out.bytes == bytes
+}
+
 // Like any datagram, one that can't be sent is lost, and its sender has to ask again.
 fn send_if_any(socket: net.Socket, datagram: Datagram?) {
   if datagram is some(out) { _ = Udp.reply(socket, out.to, out.bytes) }
@@ -36,6 +45,14 @@ fn send_if_any(socket: net.Socket, datagram: Datagram?) {
 // Handles datagrams in the order that they arrive. Returns true if it was canceled, and false if
 // the socket failed.
 fn receive_datagrams(socket: net.Socket) -> Bool {
+  claim before SharedExchange.receive(_, from, _) {
+    last Udp.receive returned :ok(_, peer) and peer == from
+  }
+
+  claim before Udp.reply(_, to, bytes) {
+    last SharedExchange.receive returned out and is_datagram(out, to, bytes)
+  }
+
   var datagram = List<u8>()
   loop {
     datagram.clear()
@@ -54,11 +71,17 @@ fn save_stand_ins(socket: net.Socket) {
   tasks.workers<Save>(
     max_tasks: 1,
     () => exchange.save_added.wait_for_item(() => SharedExchange.next_save()),
-    save => {
-      block = try_to_save(save)
-      send_if_any(socket, SharedExchange.finish_save(save, block, Clock.monotonic()))
-    },
+    save => save_and_answer(socket, save),
   )
+}
+
+fn save_and_answer(socket: net.Socket, save: Save) {
+  claim before Udp.reply(_, to, bytes) {
+    last SharedExchange.finish_save returned out and is_datagram(out, to, bytes)
+  }
+
+  block = try_to_save(save)
+  send_if_any(socket, SharedExchange.finish_save(save, block, Clock.monotonic()))
 }
 
 fn try_to_save(save: Save) -> Block? {
