@@ -20,8 +20,28 @@ pub data Handling { service_type: u8, id: u16, flags: u16, time_to_live: u8 }
 
 pub data Packet { handling: Handling, source: Endpoint, destination: Endpoint, payload: Payload }
 
+// The bytes spell this packet. That settles each of them but the two checksums.
+spec fn spells(bytes: [u8], packet: Packet) -> Bool {
+  bytes.size == 28 + packet.payload.size
+    and bytes[0] == 0x45
+    and bytes[1] == packet.handling.service_type
+    and bytes.be16(2) == u16(bytes.size)
+    and bytes.be16(4) == packet.handling.id
+    and bytes.be16(6) == packet.handling.flags
+    and bytes[8] == packet.handling.time_to_live
+    and bytes[9] == 17
+    and bytes.be32(12) == packet.source.address
+    and bytes.be32(16) == packet.destination.address
+    and bytes.be16(20) == packet.source.port
+    and bytes.be16(22) == packet.destination.port
+    and bytes.be16(24) == u16(bytes.size - 20)
+    and bytes[28..] == packet.payload
+}
+
 // Checksums are tested here, since `encode` would otherwise put good ones on a damaged packet.
 pub fn parse(bytes: [u8]) -> Packet fails Refusal {
+  claim if succeeds { spells(bytes, result) }
+
   packet = read_packet(bytes) catch _ { none }
   packet else fail :bad_packet
 }
@@ -53,6 +73,8 @@ fn read_packet(bytes: [u8]) -> Packet? fails cursor.Error {
 }
 
 pub fn Packet.encode(self) -> List<u8> {
+  claim spells(result, self)
+
   udp_size = udp_header_size + @payload.size
   var out: List<u8> = [version_and_header_size, @handling.service_type]
   out.put_be16(u16(ip_header_size + udp_size))
