@@ -72,6 +72,21 @@ test "a list that comes too fast drops the earlier one" {
   expect exchange.ask(edit ann, show_devices("oak")) == refused("hub_offline")
 }
 
+test "showing devices costs as much as listing them, and a large request costs by its size" {
+  var exchange = new_exchange()
+  var (_, ann) = exchange.visit_oak()
+  for _ in 0..19 {
+    expect exchange.ask(edit ann, show_devices("oak")) == devices([])
+  }
+
+  expect exchange.ask(edit ann, show_devices("oak")) == refused("too_fast")
+
+  // That leaves 980 units, and each of these costs 49.
+  large = List.filled(48 * 1024, u8(0))
+  for _ in 0..20 { expect exchange.ask(edit ann, large) == refused("malformed") }
+  expect exchange.ask(edit ann, ping) == refused("too_fast")
+}
+
 test "a list outlasts its hub's other refused requests, and a list from anyone else" {
   var exchange = new_exchange()
   var (oak, ann) = exchange.visit_oak()
@@ -98,6 +113,19 @@ test "a hub that keeps changing its list has one place in the line for the disk"
 
   answer = exchange.save_next(1) else panic("the hub is answered")
   expect oak.notice_in(answer.bytes) == done
+}
+
+test "a hub is told if its block fills up before each device in its list has a stand-in" {
+  var exchange = new_exchange()
+  var oak = exchange.dial(hub("oak"))
+  expect exchange.ask(edit oak, list_devices([("a", "192.168.1.20"), ("b", "192.168.1.21")]))
+    is none
+  save = exchange.next_save() else panic("a save is waiting")
+  var block = Block(1)
+  block.assign(List.filled_by(1021, n => Serial("d{n}")) + save.serials)
+
+  answer = exchange.finish_save(save, block, Clock.monotonic()) else panic("the hub is answered")
+  expect oak.notice_in(answer.bytes) == refused("no_stand_ins_left")
 }
 
 test "a list from an earlier session isn't answered in a later one" {

@@ -14,11 +14,16 @@ test "a list can't have an address or a serial number twice" {
 }
 
 test "a list can have only private addresses" {
-  for address in ["10.0.0.0", "10.255.255.255", "172.16.0.0", "172.31.255.255", "192.168.0.0"] {
+  for address in [
+    "10.0.0.0", "10.255.255.255", "172.16.0.0", "172.31.255.255", "192.168.0.0", "192.168.255.255",
+  ] {
     expect accepts("192.168.1.2", [("lamp", address)]) and accepts(address, [])
   }
 
-  for address in ["11.0.0.0", "172.15.255.255", "172.32.0.0", "192.169.0.0", "100.64.4.1"] {
+  for address in [
+    "9.255.255.255", "192.167.255.255", "11.0.0.0", "172.15.255.255", "172.32.0.0", "192.169.0.0",
+    "100.64.4.1",
+  ] {
     expect not accepts("192.168.1.2", [("lamp", address)]) and not accepts(address, [])
   }
 }

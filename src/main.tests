@@ -123,6 +123,21 @@ test "a visit that has ended isn't opened again by a replayed or a late request"
   })
 }
 
+test "a visit isn't opened by replaying a homeowner's hello and request after a restart" {
+  with_relay(() => {
+    var oak = dial(homeowner("oak"))
+    recorded = oak.frame(open_visit("ann"))
+    expect exchange_frames(oak, recorded) == done
+    power_loss()
+    start([])
+
+    expect not send("eve", homeowner("oak").hello()).is_empty()
+    expect send("eve", recorded).is_empty()
+    oak = dial(homeowner("oak"))
+    expect ask(edit oak, show_visitors) == visitors([])
+  })
+}
+
 // Dials in as a home's hub, and lists its devices.
 fn hub_with(home: Str, listed: [(Str, Str)]) -> Session {
   var session = dial(hub(home))
@@ -272,6 +287,20 @@ test "a conversation follows its device, and not the one that takes over its add
     expect ask_lamp(edit ann, oak, lamp: "192.168.1.77:80") == back
     forward(edit oak, reply("lamp", udp("192.168.1.77:80", back, "yes")))
     expect next_notice(ann) == to_technician(udp("100.64.8.1:80", laptop, "yes"))
+  })
+}
+
+test "a hub's ports don't start from the same one after each restart" {
+  with_relay(() => {
+    var first_ports = Set<Text>()
+    for _ in 0..3 {
+      var ann = visitor("ann", ["oak"])
+      first_ports.add(ask_lamp(edit ann, hub_with("oak", [("lamp", "192.168.1.20")])))
+      power_loss()
+      start([])
+    }
+
+    expect first_ports.size > 1
   })
 }
 

@@ -106,7 +106,7 @@ type House {
   conversations: List<Conversation> = [],  // They take the hub's ports in this order.
 }
 
-data Line { session: Session, socket: Socket, last_heard: MonotonicTime }
+data Line { session: Session, socket: Socket, last_heard: MonotonicTime, frames_received: u64 = 0 }
 data WaitingList { home: Home, listed: Listed, sent_in: Session }
 
 type Model {
@@ -203,19 +203,21 @@ fn Model.send(edit self, from: Who, request: [u8]) -> Datagram? {
   @exchange.receive(frame, peer(line.socket), @now)
 }
 
-fn Model.expect_notice(self, got: Datagram?, to: Who, answers: u64, notice: [u8]) {
-  line = @lines[to]
+fn Model.expect_notice(edit self, got: Datagram?, to: Who, answers: u64, notice: [u8]) {
+  edit line = @lines[to]
+  line.frames_received += 1
   out = got else panic("{to} was sent nothing")
   expect out.to == peer(line.socket)
+  expect out.bytes.be64(1) == line.frames_received
   expect out.bytes.be64(9) == answers
   expect Session { ..line.session, frames_sent: answers }.notice_in(out.bytes) == notice
 }
 
-fn Model.expect_answer(self, got: Datagram?, to: Who, notice: [u8]) {
+fn Model.expect_answer(edit self, got: Datagram?, to: Who, notice: [u8]) {
   @expect_notice(got, to, @lines[to].session.frames_sent, notice)
 }
 
-fn Model.expect_refusal(self, got: Datagram?, to: Who, reason: Str) {
+fn Model.expect_refusal(edit self, got: Datagram?, to: Who, reason: Str) {
   @expect_answer(got, to, refused(reason))
 }
 
