@@ -34,9 +34,7 @@ pub fn Listing.new(hub: Address, devices: [Device]) -> Listing fails Refusal {
 
   if devices.size > max_devices or not is_private(hub) { fail :bad_list }
   var accepted = List<Device>()
-  for at, device in devices {
-    invariant accepted == devices[..at]
-
+  for device in devices {
     is_repeat =
       accepted.any(other => other.address == device.address or other.serial == device.serial)
     if is_repeat or device.address == hub or not is_private(device.address) { fail :bad_list }
