@@ -84,6 +84,7 @@ spec fn is_allowed(before: Relay, after: Relay, frame: Frame, outcome: Outcome) 
   }
 }
 
+// A homeowner's request and a hub's list are carried out.
 spec fn takes_effect(before: Relay, after: Relay, frame: Frame) -> Bool {
   match (frame.from, request_in(frame)) {
     (:homeowner(home), some(:open_visit(technician))) => if before.knows(technician)
@@ -98,6 +99,7 @@ spec fn takes_effect(before: Relay, after: Relay, frame: Frame) -> Bool {
   }
 }
 
+// The frame holds a packet that has to reach this party.
 spec fn is_owed_to(to: Party, before: Relay, frame: Frame) -> Bool {
   not drops_list(frame)
     and request_in(frame) is some(request)

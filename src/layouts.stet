@@ -51,9 +51,24 @@ spec fn are_unambiguous(layouts: [Layout]) -> Bool {
   }
 }
 
+spec fn Layouts.declares(self, port: u16, layout: Layout) -> Bool {
+  @by_port.get(port) is some(layouts) and layouts.has(layout)
+}
+
 pub fn Layouts.new(layouts: [Layout]) -> Layouts fails LayoutError {
+  claim if succeeds {
+    every port: u16, one: Layout {
+      result.declares(port, one) == (layouts.has(one) and one.port == port)
+    }
+  }
+
   var by_port = Map<u16, List<Layout>>()
-  for layout in layouts {
+  for at, layout in layouts {
+    invariant every port: u16, one: Layout {
+      (by_port.get(port) is some(kept) and kept.has(one))
+        == (layouts[..at].has(one) and one.port == port)
+    }
+
     if layout.has_overlap() { fail :fields_overlap(layout.port) }
     edit others = by_port.get_or_insert(layout.port, [])
     if others.any(other => other.could_match_with(layout)) { fail :ambiguous(layout.port) }
@@ -87,6 +102,16 @@ fn Layout.could_match_with(self, other: Layout) -> Bool {
 
 pub fn Layouts.fields_of(self, device_port: u16, message: [u8]) -> [Field] {
   claim are_apart(result)
+
+  // They're the fields of the layout that the message matches, and there are none if it matches
+  // none.
+  claim every one: Layout {
+    if @declares(device_port, one) and one.prefix.is_prefix_of(message) { result == one.fields }
+  }
+
+  claim result.is_empty() or any one: Layout {
+    @declares(device_port, one) and one.prefix.is_prefix_of(message)
+  }
 
   candidates = @by_port.get(device_port) else return []
   layout = candidates.first_where(layout => message.starts_with(layout.prefix)) else return []

@@ -122,9 +122,10 @@ spec fn Relay.is_fair_reply(
 }
 
 // **Answers.** One never holds a packet. Only a homeowner is shown their visitors, and only a
-// visitor is shown the devices.
+// visitor is shown the devices. A homeowner is never told that a visit has ended when it hasn't.
 pub spec fn Relay.may_answer(self, from: Party, request: Request?, notice: Notice) -> Bool {
   match (from, request, notice) {
+    (:homeowner(home), some(:end_visit(technician)), :done) => @has_left(technician, home)
     (_, _, :done | :refused(_)) => true
     (:homeowner(home), some(:show_visitors), :visitors(names)) =>
       @houses.get(home)?.visitors == names

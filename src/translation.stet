@@ -211,8 +211,8 @@ spec fn echo_of(packet: Packet) -> Packet {
 }
 
 // **Round trip.** A whole packet that's translated either way, and echoed, comes back as it was.
-// Its device's port, which selects the layout, has to be the same on both sides, as it is for every
-// packet that's forwarded.
+// Its device's port, which selects the layout, has to be the same on both sides. `may_forward` in
+// relay_rules.stet says that every forwarded packet meets both conditions.
 pub proof fn packet_round_trips(
   translator: Translator,
   direction: Direction,
