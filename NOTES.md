@@ -18,6 +18,10 @@
 5. A reply goes only to the technician who asked.
 6. A device keeps its stand-in address for good, and no other device is ever given it.
 7. Nobody can speak for me without my key, even by sending again what I once sent.
+8. Only my own hub says where my devices are, and once it sends a new list the old one is never used.
+9. A technician without a visit learns nothing of my house.
+10. A packet that these rules allow gets through, with only its addresses, ports and checksums changed,
+    unless PROTOCOL.md gives a reason to refuse it.
 
 ## Other rules
 - A visit is for one technician at one house, and covers all of its devices.
@@ -33,6 +37,8 @@
 - A hub's ports are used in turn from a random start, so a port that's freed rests until the turn comes
   round to it again, or the relay restarts.
 - If a device moves between a translation out and the one back, its stand-in comes back as its new address.
+- Ending a visit counts toward a homeowner's pace. If it's refused as `too_fast`, the visit stays open.
+- A packet that's refused only because its hub has gone silent still starts its conversation.
 - A hub can't list itself as a device at the address that it gives as its own.
 - A packet's time to live isn't counted down.
 - The relay exits with 2 for a bad option or configuration, 3 if its data is in use, 4 if that's damaged,

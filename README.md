@@ -45,27 +45,64 @@ and `endpoints` are the offsets of addresses that a 2-byte port follows. The one
 connect request. Fields can't overlap each other or `starts_with`, and no message may match two entries.
 
 ## What's proved
-- A technician's packet is routed only to the house that its stand-in belongs to, at the address that's
-  listed for that device, and only while that technician's visit there is open. No stand-in belongs to
-  two devices.
-- A reply is routed only during the visit, only to the technician whose conversation it's in, and only
-  if the hub names that conversation's device and the packet is from its listed address.
-- No request opens a visit, except that house's homeowner's for that technician. Ending one ends its
-  conversations.
+These hold for every datagram that arrives. src/relay_rules.stet and src/exchange_rules.stet have most
+of the exact wording.
+
+**Who is speaking**
+- A frame is accepted only if it's signed with a key that comes from its sender's own, and follows their
+  last accepted one. A forged, replayed or overtaken frame changes no house, and gets no answer.
+- Apart from a welcome for a signed hello, all that the relay sends is a packet that the rules below
+  allow, an answer to the party that asked, or a save's result to that home's hub. Each goes to the
+  socket of that party's latest frame, where nobody else has been heard since, under that party's key.
+
+**Packets**
+- A technician's packet goes only to the hub of the house that its stand-in belongs to, at the address
+  that's listed for that device, and only while that technician's visit there is open. No stand-in
+  belongs to two devices.
+- A reply is passed on only during the visit, only to the technician whose conversation it's in, and
+  only if the hub names that conversation's device and the packet is from its listed address.
+- Such a packet, from 100.64.0.1 or to the hub's address, *is* passed on. The exceptions are that its
+  sender is too fast, its receiver is offline, or a declared field is cut off or can't be translated.
+
+**Visits, lists and conversations**
+- The relay starts with none of these. Only a house's homeowner opens or ends a visit. Unless they're too
+  fast, they can always end a known technician's, and open one if fewer than eight are open. Once
+  they're told that it has ended, it has, and so have its conversations.
+- A house holds the latest list that has arrived in order from its own hub, or none if that was
+  malformed, too fast or bad, or the hub has since begun another session. Nothing else changes it.
 - No request changes a conversation's device or technician, and only a packet from that technician to
-  that device starts one. So a device that takes over an address inherits none.
-- An address, or an address and port, that's translated either way and back is the original, as long as
-  the hub's list is the same. Every listed device that has a stand-in is translated.
-- A saved stand-in is never changed or taken back.
-- A party's frame is accepted only if it comes after the last one that was, so a replayed or overtaken
-  one is dropped.
+  that device starts one. So a device that takes over an address inherits none. Nothing ends one but
+  the end of its visit, or another packet from its own technician.
+- A stand-in that's saved or in use is never changed or taken back.
 
-**Checked as it runs:** that no two homes have the same block of stand-ins, and that the stand-ins in
-use are only ever added to.
+**Translation**
+- An address, an address and port, or a whole forwarded packet with its declared fields, that's
+  translated either way and back is the original, as long as the hub's list is the same.
+- A packet's two ends and each of its declared fields are translated. No other byte of it changes,
+  apart from the two checksums.
+- The technician's end and every listed device that has a stand-in can be translated.
 
-**Only tested:** signatures, and so who a datagram is from; that a routed packet is then sent to that
-party's socket; reading and writing the bytes; finding and rewriting the declared fields in a message;
-that allowed packets do get through, which is compared with a plain model; how soon a hub's port is
-used again; the quotas; and that stand-ins survive crashes and disk faults.
+**Privacy**
+- Only a visitor is shown a house's devices, and they're shown just the listed ones that have a
+  stand-in. Only its homeowner is shown its visitors.
+- What the relay decides about a technician's request, even a refusal's reason, doesn't depend on any
+  house that they aren't visiting, or on whether it exists. This proof stops at `Relay.handle`, so it
+  leaves out the quota, whether a receiver is online, and timing.
 
-**Taken on trust:** that a hub tells the truth about its own house.
+**Checked as it runs:** that no two homes have the same block of stand-ins, and that a block that comes
+back from the disk only adds to the one in use.
+
+**Only tested:**
+- Reading the configuration, and the bytes around a packet: a frame's header, a request, a notice and a
+  welcome. The proofs call the same readers and writers as the code, and derive a session's key in the
+  same way. A client that's written from PROTOCOL.md checks those.
+- Checksums, and that a sound packet isn't refused as damaged.
+- That a frame from before a restart is dropped, which needs each run's id to be random.
+- That each request is answered, with the right reason for a refusal, and the numbers of the relay's
+  own frames. src/model.tests compares every datagram with a plain model.
+- The quotas, which conversation makes room for a new one and when, and how soon a hub's port is used again.
+- That a stand-in is on disk before it's used, and survives crashes and disk faults.
+
+**Taken on trust:** that a hub tells the truth about its own house, that nobody can forge HMAC-SHA-256,
+and that Stet's store works as it says. A datagram's source address isn't signed, so someone on the
+path who gets a copy of a frame in first has that party's traffic sent to them, until its next frame.
