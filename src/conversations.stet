@@ -57,6 +57,14 @@ pub fn Conversations.record(
 ) {
   proved require @at(port) is none or @at(port) == conversation
 
+  // It can only take the room of one of the same technician's.
+  claim @at(port) == conversation
+  claim every other: u16 {
+    other == port
+      or @at(other) == (old self).at(other)
+      or (@at(other) is none and (old self).at(other)?.technician == conversation.technician)
+  }
+
   if not @by_port.has(port) {
     @make_room_for(conversation.technician)
     @next_port = following(port)
