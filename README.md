@@ -45,8 +45,9 @@ and `endpoints` are the offsets of addresses that a 2-byte port follows. The one
 connect request. Fields can't overlap each other or `starts_with`, and no message may match two entries.
 
 ## What's proved
-These hold for every datagram that arrives. src/relay_rules.stet and src/exchange_rules.stet have most
-of the exact wording.
+These hold for every datagram that the relay finishes handling. That it does finish, without reaching
+one of its own `panic` calls, is only tested. src/relay_rules.stet and src/exchange_rules.stet have
+most of the exact wording.
 
 **Who is speaking**
 - A frame is accepted only if it's signed with a key that comes from its sender's own, and follows their
@@ -87,7 +88,8 @@ of the exact wording.
   stand-in. Only its homeowner is shown its visitors.
 - What the relay decides about a technician's request, even a refusal's reason, doesn't depend on any
   house that they aren't visiting, or on whether it exists. This proof stops at `Relay.handle`, so it
-  leaves out the quota, whether a receiver is online, and timing.
+  leaves out the quota, whether a receiver is online, and timing. A visited home's stand-ins do show
+  how many homes were added before it.
 
 **Checked as it runs:** that no two homes have the same block of stand-ins, and that a block that comes
 back from the disk only adds to the one in use.
