@@ -171,3 +171,24 @@ test "a packet has to be from the technician's address, or to the hub's" {
   to_lock = between(at_spot(0), Endpoint { ..at_spot(1), port: model.questions[0].hub_port })
   expect relay.handle(:hub("oak"), :reply("lamp", to_lock), now) fails :no_conversation
 }
+
+test "a reply to an earlier visitor doesn't reach one who has since made many conversations" {
+  var relay = new_relay(), model = Model {}
+  steps: List<Step> = [
+    :list(:oak, 0, 1),
+    :open(:oak, :ann),
+    :ask(:ann, :oak, :lamp, false),
+    :end(:oak, :ann),
+    :open(:oak, :bob),
+  ]
+
+  for step in steps { model.take_step(edit relay, step) }
+
+  for port in 1..=16_384 {
+    question = between(at_laptop(u16(port)), at_stand_in(:oak, :lamp))
+    expect relay.forwarded(:technician("bob"), :send(question)) is not none
+  }
+
+  for_ann = between(at_spot(0), at_hub(model.questions[0].hub_port))
+  expect relay.forwarded(:hub("oak"), :reply("lamp", for_ann)) is none
+}
