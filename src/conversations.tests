@@ -1,3 +1,4 @@
+import random
 import tasks
 
 fn Conversations.use(
@@ -46,4 +47,21 @@ test "a technician with too many conversations loses their own stalest one" {
   _ = table.use("ann", 1024)
   expect anns.filter(port => table.at(port) is none) == [anns[1]]
   expect table.at(bobs) is not none
+}
+
+// A device can't tell that a conversation has ended, and may write to its port at any later time.
+test "however eight technicians come, go and talk, no port passes from one to another" {
+  var rng = random.new(each(1..=4))
+  var table = Conversations(HubPort(49_152 + rng.below(16_384)))
+  var holders = Map<u16, Text>(), started = 0
+  while started < 20_000 {
+    technician = "t{rng.below(8)}"
+    for _ in 0..rng.below(1 << rng.between(1, 12)) {
+      started += 1
+      port = table.use(technician, started)
+      expect holders.get_or_insert(port, technician) == technician
+    }
+
+    if rng.chance(0.7) { table.end_all_of(technician) }
+  }
 }
