@@ -34,8 +34,9 @@
 - A serial number is compared exactly, and only within its home.
 - A conversation lasts until its visit ends, even while its device is off the list or either side dials
   in again. But a technician's 1,025th in a house replaces the one that they wrote to least recently.
-- A hub's ports are used in turn from a random start, so a port that's freed rests until the turn comes
-  round to it again, or the relay restarts.
+- Each technician has a range of 2,048 of a hub's ports, keeps it between visits, and uses its ports in
+  turn from a random start. There are eight, so a ninth technician takes over the range of the one who
+  left longest ago.
 - If a device moves between a translation out and the one back, its stand-in comes back as its new address.
 - Ending a visit counts toward a homeowner's pace. If it's refused as `too_fast`, the visit stays open.
 - A packet that's refused only because its hub has gone silent still starts its conversation.

@@ -102,7 +102,7 @@ back from the disk only adds to the one in use.
 - That a frame from before a restart is dropped, which needs each run's id to be random.
 - That each request is answered, with the right reason for a refusal, and the numbers of the relay's
   own frames. src/model.tests compares every datagram with a plain model.
-- The quotas, which conversation makes room for a new one and when, and how soon a hub's port is used again.
+- The quotas, which conversation makes room for a new one and when, and that technicians don't share a hub's ports.
 - That a stand-in is on disk before it's used, and survives crashes and disk faults.
 
 **Taken on trust:** that a hub tells the truth about its own house, that nobody can forge HMAC-SHA-256,

@@ -6,7 +6,8 @@ import ./stand_ins { Serial }
 const first_port = 49_152
 const port_count = 16_384
 
-// With `house.max_visitors`, this leaves half of the ports free.
+// There's a range for each of `house.max_visitors`, and half of its ports are always free.
+const range_size = 2048
 const max_per_technician = 1024
 
 pub type HubPort = u16 where it >= first_port
@@ -17,17 +18,36 @@ pub data Conversation { technician_port: u16, serial: Serial, technician: Name }
 
 data Entry { conversation: Conversation, last_used: MonotonicTime }
 
-// Ports are taken in turn, so that one rests for as long as it can before it's used again. A device
-// may still be sending to it.
-pub type Conversations { by_port: Map<HubPort, Entry> = Map(), next_port: HubPort }
+// A device may go on sending to a port after its conversation has ended. So each technician has a
+// range of their own, which they keep between visits, and takes its ports in turn.
+data PortRange { next_port: HubPort, holder: Name? = none, is_in_use: Bool = false }
 
-pub fn Conversations.new(next_port: HubPort) -> Conversations { Conversations { next_port } }
+pub type Conversations {
+  by_port: Map<HubPort, Entry> = Map(),
+  ranges: List<PortRange>,  // Of those that aren't in use, the first has rested longest.
+}
+
+pub fn Conversations.new(start: HubPort) -> Conversations {
+  ranges = List.filled_by(port_count / range_size, n => {
+    PortRange { next_port: HubPort(first_port + (start + n * range_size) % port_count) }
+  })
+
+  Conversations { ranges }
+}
 
 // Each run starts at a random port, since devices may remember the ones from before a restart.
 pub fn random_port() -> HubPort { HubPort(first_port + Random.below(port_count)) }
 
+// Goes round within the port's own range.
 fn following(port: HubPort) -> HubPort {
-  if port == 65_535 { first_port } else { port + 1 }
+  if port % range_size == range_size - 1 { port - (range_size - 1) } else { port + 1 }
+}
+
+// Returns the position of the range that this technician has, or else the one that they would get.
+fn Conversations.range_for(self, technician: Name) -> Size {
+  @ranges.find_where(range => range.holder == technician)
+    else @ranges.find_where(range => not range.is_in_use)
+    else panic("only visitors have conversations, and there's a range for each")
 }
 
 pub fn Conversations.at(self, port: u16) -> read Conversation? {
@@ -42,7 +62,7 @@ pub fn Conversations.port_for(self, conversation: Conversation) -> HubPort {
     if entry.conversation == conversation { return port }
   }
 
-  var port = @next_port
+  var port = @ranges[@range_for(conversation.technician)].next_port
   while @by_port.has(port) { port = following(port) }
 
   port
@@ -67,7 +87,11 @@ pub fn Conversations.record(
 
   if not @by_port.has(port) {
     @make_room_for(conversation.technician)
-    @next_port = following(port)
+    @ranges[@range_for(conversation.technician)] = PortRange {
+      next_port: following(port),
+      holder: conversation.technician,
+      is_in_use: true,
+    }
   }
 
   @by_port[port] = Entry { conversation, last_used: now }
@@ -86,4 +110,7 @@ fn Conversations.make_room_for(edit self, technician: Name) {
 
 pub fn Conversations.end_all_of(edit self, technician: Name) {
   @by_port.retain((_, entry) => entry.conversation.technician != technician)
+  at = @ranges.find_where(range => range.is_in_use and range.holder == technician) else return
+  freed = @ranges.remove(at)
+  @ranges.push(PortRange { ..freed, is_in_use: false })
 }

@@ -1,5 +1,6 @@
 import random
 import tasks
+import ./house
 
 fn Conversations.use(
   edit self,
@@ -17,23 +18,43 @@ test "each technician, port and device has its own port on the hub, and keeps it
   var table = Conversations(65_534)
   for _ in 0..2 {
     expect table.use("ann", 1) == 65_534
-    expect table.use("bob", 1) == 65_535
-    expect table.use("ann", 2) == 49_152
-    expect table.use("ann", 1, "lock") == 49_153
+    expect table.use("bob", 1) == 51_198
+    expect table.use("ann", 2) == 65_535
+    expect table.use("ann", 1, "lock") == 63_488
   }
 }
 
-test "a port that's freed isn't used again until the others have been, and one in use is skipped" {
+test "a port that's freed isn't used again until the rest of its range has been" {
   var table = Conversations(49_152)
-  expect table.use("ann", 1) == 49_152
-  for port in 49_153..=65_535 {
+  for port in 49_152..51_200 {
     expect table.use("bob", 1) == port
     table.end_all_of("bob")
   }
 
-  expect table.at(49_153) is none
-  expect table.use("bob", 1) == 49_153
-  expect table.at(49_152)?.technician == "ann"
+  expect table.at(49_152) is none
+  expect table.use("bob", 1) == 49_152
+}
+
+test "a port that's in use is skipped when its turn comes round" {
+  var table = Conversations(49_152)
+  for n in 1..2048 {
+    _ = tasks.sleep(1ms)
+    expect table.use("ann", 0) == 49_152
+    expect table.use("ann", n) == 49_152 + n
+  }
+
+  expect table.use("ann", 2048) == 49_153
+  expect table.at(49_152)?.technician_port == 0
+}
+
+test "a ninth technician carries on in the range of the one who left longest ago" {
+  var table = Conversations(49_152)
+  ports = List.filled_by(house.max_visitors, n => table.use("t{n}", 1))
+  for name in ["t5", "t2", "t7", "t5"] { table.end_all_of(name) }
+
+  expect table.use("ann", 1) == ports[5] + 1
+  expect table.use("t7", 1) == ports[7] + 1
+  expect table.use("t5", 1) == ports[2] + 1
 }
 
 test "a technician with too many conversations loses their own stalest one" {

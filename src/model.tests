@@ -103,7 +103,7 @@ type House {
   visitors: List<Person> = [],
   listed: Listed? = none,
   slots: List<Gadget> = [],
-  conversations: List<Conversation> = [],  // They take the hub's ports in this order.
+  conversations: List<Conversation> = [],  // A conversation's turn is its position here.
 }
 
 data Line { session: Session, socket: Socket, last_heard: MonotonicTime, frames_received: u64 = 0 }
@@ -155,6 +155,14 @@ fn Model.house(self, home: Home) -> edit House { @houses[Int(home)] }
 
 fn House.spot_of(self, gadget: Gadget) -> Spot? {
   (try @listed).first_where(entry => entry.0 == gadget)?.1
+}
+
+// People take ranges in the order that they first talk, and each takes their range's ports in
+// order.
+fn House.hub_port(self, person: Person, turn: Int) -> Int {
+  earlier = @conversations[..turn]
+  is_first = earlier.is_empty() or earlier[0].person == person
+  first_port + (if is_first { 0 } else { 2048 }) + earlier.count(other => other.person == person)
 }
 
 // Returns each listed device that has a stand-in, with its address and its stand-in.
@@ -351,7 +359,7 @@ fn Model.ask(edit self, person: Person, home: Home, slot: Slot, port: Int, messa
 
   conversation = Conversation { person, port, gadget }
   turn = house.conversations.find(conversation) else house.conversations.size
-  hub = Place { address: hub_address, port: first_port + turn }
+  hub = Place { address: hub_address, port: house.hub_port(person, turn) }
   bytes = message.as_delivered(technician, house.counterparts(home, technician, hub))
     else return @expect_refusal(got, from, "untranslatable")
   _ = @house(home).conversations.push_unique(conversation)
@@ -363,7 +371,8 @@ fn Model.ask(edit self, person: Person, home: Home, slot: Slot, port: Int, messa
 
 fn Model.reply(edit self, home: Home, gadget: Gadget, spot: Spot, turn: Int, message: Message) {
   from = Who.hub(home)
-  hub = Place { address: hub_address, port: first_port + turn }
+  person = @house(home).conversations.get(turn)?.person else Person.ann
+  hub = Place { address: hub_address, port: @house(home).hub_port(person, turn) }
   sent = udp("{at_spot(spot)}:{message.port()}", hub.text(), message.as_sent(hub))
   got = @send(from, client.reply(gadget.name, sent))
 
