@@ -330,6 +330,36 @@ test "a packet for a hub or a technician that has gone silent is refused" {
   })
 }
 
+test "a packet that's refused for a silent hub neither starts a conversation nor ends one" {
+  with_relay(() => {
+    var oak = hub_with("oak", [("lamp", "192.168.1.20")]), ann = visitor("ann", ["oak"])
+    answer = reply("lamp", udp("192.168.1.20:80", ask_lamp(edit ann, oak), "yes"))
+    wait(3m)
+    for port in 1..=1024 {
+      retry = send_packet(udp("100.64.0.1:{port}", "100.64.8.1:80", "on?"))
+      expect ask(edit ann, retry) == refused("hub_offline")
+    }
+
+    forward(edit oak, answer)
+    expect next_notice(ann) == to_technician(udp("100.64.8.1:80", laptop, "yes"))
+  })
+}
+
+test "a silent hub's list isn't shown until it's heard again, and only a visitor is told why" {
+  with_relay(() => {
+    var oak = hub_with("oak", [("lamp", "192.168.1.20")]), ann = visitor("ann", ["oak"])
+    wait(3m)
+    expect ask(edit ann, show_devices("oak")) == refused("hub_offline")
+    var bob = dial(technician("bob"))
+    for request in [show_devices("oak"), send_packet(udp(laptop, "100.64.8.1:80", "on?"))] {
+      expect ask(edit bob, request) == refused("no_visit")
+    }
+
+    expect ask(edit oak, ping) == done
+    expect ask(edit ann, show_devices("oak")) == devices([("lamp", "192.168.1.20", "100.64.8.1")])
+  })
+}
+
 fn declared(address: Str, target: Str) -> List<u8> {
   parsed = client.endpoint(target)
   concat([
