@@ -74,6 +74,12 @@ pub fn Exchange.receive(
   // **Visits, conversations and lists** change only as the frame's signer may change them.
   claim if genuine is some(got) { keeps_houses(old @relay, @relay, got) }
 
+  // A technician's request starts or ends no conversation unless its packet leaves.
+  claim if genuine is some(got) and got.from is :technician(_) {
+    relay.leaves_visits_alone(old @relay, @relay)
+      or (result is some(out) and any to: Party { is_forward(old self, self, got, to, out) })
+  }
+
   // **Service.** Unless it's too fast, a request takes effect, and a fair packet leaves if its
   // receiver is online.
   claim if genuine is some(got) and Quotas.charge never failed {

@@ -335,7 +335,7 @@ fn Model.show(edit self, person: Person, home: Home) {
   shown = house.reachable(home)
   notice = if not house.visitors.has(person) {
     refused("no_visit")
-  } else if house.listed is none {
+  } else if house.listed is none or not @is_online(:hub(home)) {
     refused("hub_offline")
   } else {
     client.devices(shown.map(entry => (entry.0[..], entry.1[..], entry.2[..])))
@@ -353,7 +353,10 @@ fn Model.ask(edit self, person: Person, home: Home, slot: Slot, port: Int, messa
 
   house = @house(home)
   if not house.visitors.has(person) { return @expect_refusal(got, from, "no_visit") }
-  if house.listed is none { return @expect_refusal(got, from, "hub_offline") }
+  if house.listed is none or not @is_online(:hub(home)) {
+    return @expect_refusal(got, from, "hub_offline")
+  }
+
   gadget = house.slots.get(slot) else return @expect_refusal(got, from, "unknown_device")
   spot = house.spot_of(gadget) else return @expect_refusal(got, from, "unknown_device")
 
@@ -364,7 +367,6 @@ fn Model.ask(edit self, person: Person, home: Home, slot: Slot, port: Int, messa
     else return @expect_refusal(got, from, "untranslatable")
   _ = @house(home).conversations.push_unique(conversation)
 
-  if not @is_online(:hub(home)) { return @expect_refusal(got, from, "hub_offline") }
   delivered = udp(hub.text(), "{at_spot(spot)}:{message.port()}", bytes)
   @expect_notice(got, :hub(home), 0, client.to_device(gadget.name, delivered))
 }
