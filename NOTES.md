@@ -39,7 +39,7 @@
   left longest ago.
 - If a device moves between a translation out and the one back, its stand-in comes back as its new address.
 - Ending a visit counts toward a homeowner's pace. If it's refused as `too_fast`, the visit stays open.
-- A packet that's refused only because its hub has gone silent still starts its conversation.
+- A silent hub's list isn't shown or used, but it's in effect again if the hub carries on in the same session.
 - A hub can't list itself as a device at the address that it gives as its own.
 - A packet's time to live isn't counted down.
 - The relay exits with 2 for a bad option or configuration, 3 if its data is in use, 4 if that's damaged,

@@ -73,7 +73,8 @@ most of the exact wording.
   malformed, too fast or bad, or the hub has since begun another session. Nothing else changes it.
 - No request changes a conversation's device or technician, and only a packet from that technician to
   that device starts one. So a device that takes over an address inherits none. Nothing ends one but
-  the end of its visit, or another packet from its own technician.
+  the end of its visit, or another packet from its own technician. A packet that's refused neither
+  starts nor ends one.
 - A stand-in that's saved or in use is never changed or taken back.
 
 **Translation**

@@ -101,7 +101,11 @@ fn Exchange.decide(edit self, frame: Frame, now: MonotonicTime) -> Outcome {
   claim relay.keeps_stand_ins(old @relay, @relay)
   claim keeps_houses(old @relay, @relay, frame)
   claim is_allowed(old @relay, @relay, frame, result)
-  claim if Quotas.charge never failed { is_served(old @relay, @relay, frame, result) }
+  claim if Quotas.charge never failed { is_served(old self, self, frame, result, now) }
+  claim if frame.from is :technician(_) {
+    relay.leaves_visits_alone(old @relay, @relay)
+      or (result is :forward(to, _) and @sessions.is_online(to, now))
+  }
 
   // A hub that dials in again may have been off for a long time. And a new list shows that the
   // earlier one is out of date, so this comes before anything that could refuse it.
@@ -116,12 +120,23 @@ fn Exchange.handle(edit self, frame: Frame, now: MonotonicTime) -> Outcome fails
   @quotas.charge_for_request(frame.from, frame.message.size, now)
   request = messages.parse_request(frame.message)
   if request is :list_devices(_, _) | :show_devices(_) { @quotas.charge_for_list(frame.from, now) }
+
+  // This comes first, so that a packet that can't leave doesn't start a conversation.
+  if @relay.visited_home(frame.from, request) is some(home)
+      and not @sessions.can_reach(:hub(home), now) {
+    fail :hub_offline
+  }
+
   @relay.handle(frame.from, request, now)
 }
 
 fn Exchange.carry_out(edit self, frame: Frame, outcome: Outcome, now: MonotonicTime) -> Datagram? {
   claim identical(@relay, old @relay)
   claim @sessions.has_keys_of(old @sessions) and @sessions.has_places_of(old @sessions)
+  claim every party: Party {
+    @sessions.is_online(party, now) == (old @sessions).is_online(party, now)
+  }
+
   claim match outcome {
     :answer(notice) => if result is some(out) {
       @carries(out, frame.from, notice, frame.position.frame)

@@ -25,7 +25,8 @@ fn new_exchange() -> Exchange {
 }
 
 fn Exchange.deliver(edit self, from: Identity, datagram: [u8]) -> List<u8>? {
-  @receive(datagram, fake_sender([203, 0, 113, from.name[0]], 1), Clock.monotonic())?.bytes
+  socket = fake_sender([203, 0, 113, from.name[0]], from.role.code)
+  @receive(datagram, socket, Clock.monotonic())?.bytes
 }
 
 fn Exchange.dial(edit self, party: Identity) -> Session {

@@ -106,8 +106,16 @@ spec fn is_owed_to(to: Party, before: Relay, frame: Frame) -> Bool {
     and before.must_forward(frame.from, request, to)
 }
 
-spec fn is_served(before: Relay, after: Relay, frame: Frame, outcome: Outcome) -> Bool {
-  takes_effect(before, after, frame) and every to: Party {
-    if is_owed_to(to, before, frame) { outcome is :forward(chosen, _) and chosen == to }
+spec fn is_served(
+  before: Exchange,
+  after: Exchange,
+  frame: Frame,
+  outcome: Outcome,
+  now: MonotonicTime,
+) -> Bool {
+  takes_effect(before.relay, after.relay, frame) and every to: Party {
+    if is_owed_to(to, before.relay, frame) and after.sessions.is_online(to, now) {
+      outcome is :forward(chosen, _) and chosen == to
+    }
   }
 }

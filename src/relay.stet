@@ -76,6 +76,12 @@ pub fn Relay.handle(edit self, from: Party, request: Request, now: MonotonicTime
   claim keeps_visits(old self, self, from, request)
   claim keeps_conversations(old self, self, from, request)
   claim spares_conversations(old self, self, from, request)
+  claim if from is :technician(_) {
+    leaves_visits_alone(old self, self)
+      or (succeeds
+        and result is :forward(:hub(home), _)
+        and (old self).visited_home(from, request) == home)
+  }
 
   // **Homeowners.** They can always end a visit, and open one if the house has room for it.
   claim if from is :homeowner(home) and request is :end_visit(technician) {
@@ -129,6 +135,20 @@ pub fn Relay.handle(edit self, from: Party, request: Request, now: MonotonicTime
     }
     else => fail :wrong_role
   }
+}
+
+// Returns the home that a technician's request is about, but only if they're visiting it.
+pub fn Relay.visited_home(self, from: Party, request: Request) -> Name? {
+  claim if result is some(home) { from is :technician(visitor) and @is_visiting(visitor, home) }
+
+  :technician(technician) = from else return none
+  home = match request {
+    :show_devices(named) => named
+    :send(packet) => try @homes_by_block.get(try stand_ins.block_of(packet.destination.address))
+    else => return none
+  }
+
+  if (try @houses.get(home)).visitors.has(technician) { home } else { none }
 }
 
 // The list takes effect at once, so a slow or full disk never keeps an old address in use.

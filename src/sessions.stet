@@ -139,18 +139,22 @@ pub fn Sessions.accept(edit self, datagram: [u8], sender: net.Peer, now: Monoton
   Frame { from, position, starts_session, message }
 }
 
-// Signs a message for a party. Returns none if it has gone silent, or if another party has since
-// been heard at its address.
+// Returns false if the party has gone silent, or if another has since been heard at its address.
+pub fn Sessions.can_reach(self, party: Party, now: MonotonicTime) -> Bool {
+  claim result == @is_online(party, now)
+
+  session = @lines.get(party)?.session else return false
+  now - session.last_heard <= max_silence and @last_heard_at.get(session.peer) == party
+}
+
+// Signs a message for a party. Returns none if it can't be reached.
 pub fn Sessions.seal(edit self, to: Party, message: [u8], now: MonotonicTime) -> Datagram? {
   claim (result is not none) == (old self).is_online(to, now)
   claim if result is some(out) { @is_sealed_for(to, message, out) }
 
+  if not @can_reach(to, now) { return none }
   edit line = try @lines.get(to)
   edit session = try line.session
-  if now - session.last_heard > max_silence or @last_heard_at.get(session.peer) != to {
-    return none
-  }
-
   session.frames_sent += 1
   var bytes = concat([[Kind.from_relay.code], session.frames_sent.be_bytes(), message])
   bytes.extend(session.key.tag(bytes))
