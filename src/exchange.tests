@@ -1,7 +1,7 @@
 import net { fake_sender }
 import ./client {
-  devices, done, homeowner, hub, Identity, list_devices, open_visit, ping, refused, Session,
-  show_devices, technician,
+  devices, done, end_visit, homeowner, hub, Identity, list_devices, open_visit, ping, refused,
+  Session, show_devices, technician,
 }
 import ./layouts { Layouts }
 import ./signing { SigningKey }
@@ -86,6 +86,22 @@ test "showing devices costs as much as listing them, and a large request costs b
   large = List.filled(48 * 1024, u8(0))
   for _ in 0..20 { expect exchange.ask(edit ann, large) == refused("malformed") }
   expect exchange.ask(edit ann, ping) == refused("too_fast")
+}
+
+test "a homeowner who has used up their allowance can still end a visit" {
+  var exchange = new_exchange()
+  var (_, ann) = exchange.visit_oak()
+  var owner = exchange.dial(homeowner("oak"))
+  for _ in 0..19_999 { expect exchange.ask(edit owner, ping) == done }
+  expect exchange.ask(edit owner, ping) == refused("too_fast")
+
+  expect exchange.ask(edit owner, end_visit("ann")) == done
+  expect exchange.ask(edit ann, show_devices("oak")) == refused("no_visit")
+
+  // That gives nobody else a way around the limit, and no other request.
+  expect exchange.ask(edit owner, open_visit("ann")) == refused("too_fast")
+  for _ in 0..18_999 { expect exchange.ask(edit ann, ping) == done }
+  expect exchange.ask(edit ann, end_visit("ann")) == refused("too_fast")
 }
 
 test "a list outlasts its hub's other refused requests, and a list from anyone else" {
