@@ -74,6 +74,9 @@ pub fn Exchange.receive(
   // **Visits, conversations and lists** change only as the frame's signer may change them.
   claim if genuine is some(got) { keeps_houses(old @relay, @relay, got) }
 
+  // Nothing keeps a homeowner from ending a visit.
+  claim if genuine is some(got) { obeys_end(old @relay, @relay, got) }
+
   // A technician's request starts or ends no conversation unless its packet leaves.
   claim if genuine is some(got) and got.from is :technician(_) {
     relay.leaves_visits_alone(old @relay, @relay)

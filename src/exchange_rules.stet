@@ -84,15 +84,20 @@ spec fn is_allowed(before: Relay, after: Relay, frame: Frame, outcome: Outcome) 
   }
 }
 
-// A homeowner's request and a hub's list are carried out.
+spec fn obeys_end(before: Relay, after: Relay, frame: Frame) -> Bool {
+  if frame.from is :homeowner(home)
+      and request_in(frame) is some(:end_visit(technician))
+      and before.knows(technician) {
+    after.has_left(technician, home)
+  }
+}
+
+// A visit is opened, and a hub's list is taken.
 spec fn takes_effect(before: Relay, after: Relay, frame: Frame) -> Bool {
   match (frame.from, request_in(frame)) {
     (:homeowner(home), some(:open_visit(technician))) => if before.knows(technician)
         and before.has_room(home) {
       after.is_visiting(technician, home)
-    }
-    (:homeowner(home), some(:end_visit(technician))) => if before.knows(technician) {
-      after.has_left(technician, home)
     }
     (:hub(home), some(:list_devices(hub, devices))) => after.has_taken_list(home, hub, devices)
     else => true
