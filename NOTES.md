@@ -38,7 +38,6 @@
   turn from a random start. There are eight, so a ninth technician takes over the range of the one who
   left longest ago.
 - If a device moves between a translation out and the one back, its stand-in comes back as its new address.
-- Ending a visit counts toward a homeowner's pace. If it's refused as `too_fast`, the visit stays open.
 - A silent hub's list isn't shown or used, but it's in effect again if the hub carries on in the same session.
 - A hub can't list itself as a device at the address that it gives as its own.
 - A packet's time to live isn't counted down.

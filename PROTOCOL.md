@@ -61,7 +61,7 @@ drops the earlier one, so no packet passes until the hub has sent another.
 | Reason | Meaning |
 |-|-|
 | `malformed` | The request can't be read |
-| `too_fast` | The party has used its 20,000 units for this second. A request costs 1, and 1 more for each whole KiB. Listing or showing devices costs another 1,000 |
+| `too_fast` | The party has used its 20,000 units for this second. A request costs 1, and 1 more for each whole KiB. Listing or showing devices costs another 1,000. A homeowner's ending a visit is free |
 | `wrong_role` | That kind of party can't make this request |
 | `unknown_technician` | The installer has no technician of that name |
 | `too_many_visits` | The house has 8 open visits already |

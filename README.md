@@ -66,9 +66,9 @@ most of the exact wording.
   sender is too fast, its receiver is offline, or a declared field is cut off or can't be translated.
 
 **Visits, lists and conversations**
-- The relay starts with none of these. Only a house's homeowner opens or ends a visit. Unless they're too
-  fast, they can always end a known technician's, and open one if fewer than eight are open. Once
-  they're told that it has ended, it has, and so have its conversations.
+- The relay starts with none of these. Only a house's homeowner opens or ends a visit. They can always
+  end a known technician's. Unless they're too fast, they can open one if fewer than eight are open.
+  Once they're told that it has ended, it has, and so have its conversations.
 - A house holds the latest list that has arrived in order from its own hub, or none if that was
   malformed, too fast or bad, or the hub has since begun another session. Nothing else changes it.
 - No request changes a conversation's device or technician, and only a packet from that technician to

@@ -103,6 +103,7 @@ fn Exchange.decide(edit self, frame: Frame, now: MonotonicTime) -> Outcome {
   claim identical(@sessions, old @sessions)
   claim relay.keeps_stand_ins(old @relay, @relay)
   claim keeps_houses(old @relay, @relay, frame)
+  claim obeys_end(old @relay, @relay, frame)
   claim is_allowed(old @relay, @relay, frame, result)
   claim if Quotas.charge never failed { is_served(old self, self, frame, result, now) }
   claim if frame.from is :technician(_) {
@@ -120,7 +121,11 @@ fn Exchange.decide(edit self, frame: Frame, now: MonotonicTime) -> Outcome {
 }
 
 fn Exchange.handle(edit self, frame: Frame, now: MonotonicTime) -> Outcome fails Refusal {
-  @quotas.charge_for_request(frame.from, frame.message.size, now)
+  // Ending a visit is free, since refusing it would leave the house open.
+  if not (frame.from is :homeowner(_) and messages.is_end_of_visit(frame.message)) {
+    @quotas.charge_for_request(frame.from, frame.message.size, now)
+  }
+
   request = messages.parse_request(frame.message)
   if request is :list_devices(_, _) | :show_devices(_) { @quotas.charge_for_list(frame.from, now) }
 

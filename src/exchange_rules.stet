@@ -86,7 +86,8 @@ spec fn is_allowed(before: Relay, after: Relay, frame: Frame, outcome: Outcome) 
 
 spec fn obeys_end(before: Relay, after: Relay, frame: Frame) -> Bool {
   if frame.from is :homeowner(home)
-      and request_in(frame) is some(:end_visit(technician))
+      and messages.parse_request(frame.message) returns request
+      and request is :end_visit(technician)
       and before.knows(technician) {
     after.has_left(technician, home)
   }

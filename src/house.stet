@@ -18,6 +18,10 @@ pub type House {
   pub readonly visitors: List<Name> = [],
   pub readonly conversations: Conversations,
 }
+  // Only visitors have conversations.
+  claim every port: u16 {
+    if @conversations.at(port) is some(conversation) { @visitors.has(conversation.technician) }
+  }
 
 pub fn House.new(take block: Block, first_port: HubPort) -> House {
   House { block, conversations: Conversations(first_port) }
@@ -33,6 +37,8 @@ pub fn House.open_visit(edit self, technician: Name) fails Refusal {
 }
 
 pub fn House.end_visit(edit self, technician: Name) {
+  // A repeat costs the homeowner nothing, so it mustn't cost a search of the conversations.
+  if not @visitors.has(technician) { return }
   @visitors.retain(visitor => visitor != technician)
   @conversations.end_all_of(technician)
 }

@@ -28,12 +28,17 @@ pub type Notice =
   | to_device(serial: Serial, packet: Packet)
   | to_technician(Packet)
 
+const end_visit_code: u8 = 3
 const list_devices_code: u8 = 5
 
 // Returns whether these bytes were meant as a list of devices, even if the rest can't be read.
 pub fn is_list(bytes: [u8]) -> Bool { bytes.first() == list_devices_code }
 
+pub fn is_end_of_visit(bytes: [u8]) -> Bool { bytes.first() == end_visit_code }
+
 pub fn parse_request(bytes: [u8]) -> Request fails Refusal {
+  claim if succeeds and result is :end_visit(_) { is_end_of_visit(bytes) }
+
   var input = cursor.new(bytes)
   request = read_request(edit input) catch e {
     fail if e is Refusal(reason) { reason } else { :malformed }
@@ -47,7 +52,7 @@ fn read_request(edit input: Cursor) -> Request fails Refusal | Malformed | curso
   match input.u8() {
     1 => :ping
     2 => :open_visit(wire.read_name(edit input))
-    3 => :end_visit(wire.read_name(edit input))
+    messages.end_visit_code => :end_visit(wire.read_name(edit input))
     4 => :show_visitors
     messages.list_devices_code => :list_devices(input.be32(), read_devices(edit input))
     6 => :show_devices(wire.read_name(edit input))
