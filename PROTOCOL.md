@@ -26,7 +26,8 @@ one session at a time, which begins with its first frame and replaces any earlie
 Each side numbers its frames from 1, and drops a frame unless its number is higher than any that it
 has accepted in that session. A datagram that's dropped, or isn't properly signed, gets no answer.
 The relay never sends anything twice, so if no answer comes, repeat the request in a new frame. If
-that gets none either, dial in again, since the relay may have restarted.
+that gets none either, dial in again, since the relay may have restarted. A packet or a late answer may
+arrive first, so go by the number of the frame that a notice answers.
 
 The relay writes to the address of a party's latest frame. It stops after two minutes of silence,
 or once it hears another party at that address. So give each party its own socket, and ping every

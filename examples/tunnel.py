@@ -3,6 +3,7 @@ import hmac
 import os
 import socket
 import struct
+from collections import deque
 from socket import inet_aton, inet_ntoa
 
 ROLES = {"hub": 1, "homeowner": 2, "technician": 3}
@@ -51,6 +52,15 @@ def unwrap(packet):
     return (inet_ntoa(packet[12:16]), ports[0]), (inet_ntoa(packet[16:20]), ports[1]), packet[28:]
 
 
+def _body(notice, kind):
+    """Returns the body of a notice, which has to be of this kind."""
+    if notice[0] == 2:
+        raise Refused(_split_text(notice[1:])[0])
+    if notice[0] != kind:
+        raise ValueError(f"expected notice {kind}, but got {notice[0]}")
+    return notice[1:]
+
+
 class Session:
     def __init__(self, relay, role, name, hex_key):
         self._socket = socket.socket(socket.AF_INET, socket.SOCK_DGRAM)
@@ -67,14 +77,16 @@ class Session:
         self._key = _tag(key, b"\0" + welcome[1:25])
         self._header = b"\3" + party + welcome[17:25]
         self._sent = self._received = 0
+        self._unanswered = set()  # The frame numbers of requests, including those that timed out.
+        self._inbox = deque()  # Packets that have arrived, and refusals of those that were sent.
 
     def _send(self, request):
         self._sent += 1
         frame = self._header + struct.pack("!Q", self._sent) + request
         self._socket.send(frame + _tag(self._key, frame))
 
-    def _receive(self, kind):
-        """Returns the body of the next notice, which has to be of this kind."""
+    def _receive(self):
+        """Waits for a notice, and returns it if it answers the latest frame's request."""
         while True:
             datagram = self._socket.recv(65536)
             frame, tag = datagram[:-32], datagram[-32:]
@@ -84,15 +96,24 @@ class Session:
                 break
 
         self._received = number
-        if frame[17] == 2:
-            raise Refused(_split_text(frame[18:])[0])
-        if frame[17] != kind:
-            raise ValueError(f"expected notice {kind}, but got {frame[17]}")
-        return frame[18:]
+        answers, notice = int.from_bytes(frame[9:17], "big"), frame[17:]
+        if answers not in self._unanswered:
+            self._inbox.append(notice)
+            return None
+        self._unanswered.remove(answers)
+        return notice if answers == self._sent else None
 
     def _ask(self, request, answer=1):
         self._send(request)
-        return self._receive(answer)
+        self._unanswered.add(self._sent)
+        while (notice := self._receive()) is None:
+            pass
+        return _body(notice, answer)
+
+    def _next_in_inbox(self, kind):
+        while not self._inbox:
+            self._receive()
+        return _body(self._inbox.popleft(), kind)
 
     def ping(self):
         self._ask(b"\1")
@@ -113,7 +134,7 @@ class Session:
 
     def next_for_device(self):
         """Returns a serial number, and the source, destination and payload of a packet for it."""
-        serial, packet = _split_text(self._receive(5))
+        serial, packet = _split_text(self._next_in_inbox(5))
         return serial, *unwrap(packet)
 
     def reply(self, serial, source, destination, payload):
@@ -135,4 +156,4 @@ class Session:
 
     def next_reply(self):
         """Returns the source, destination and payload of the next packet from a device."""
-        return unwrap(self._receive(6))
+        return unwrap(self._next_in_inbox(6))
