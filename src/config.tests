@@ -29,3 +29,14 @@ test "declared messages are checked" {
 
   panic("it was accepted")
 }
+
+test "a key that's written in place of a technician's name isn't repeated in the error" {
+  key = "ab".repeat(32)
+  swapped = ConfigFile { homes: Map(), technicians: Map.of_pairs([(key, Text("ann"))]) }
+  _ = validate(swapped) catch e {
+    expect "{e}".contains("must be 1 to 32") and not "{e}".contains("abababab")
+    return
+  }
+
+  panic("it was accepted")
+}
