@@ -40,3 +40,16 @@ test "a key that's written in place of a technician's name isn't repeated in the
 
   panic("it was accepted")
 }
+
+test "wherever a key is put, and however it's mistyped, no error repeats it" {
+  key = "ab".repeat(32)
+  var texts: List<Text> = ["oak", key, "c".repeat(64), "ann", "d".repeat(64), ""]
+  texts[each(0..texts.size)] = each(key, "{key} ", "0x{key}", key.upper_ascii(), copy key[1..])
+  file = ConfigFile {
+    homes: Map.of_pairs([(texts[0], HomeEntry { hub_key: texts[1], homeowner_key: texts[2] })]),
+    technicians: Map.of_pairs([(texts[3], texts[4])]),
+    messages: [MessageEntry { port: 7, starts_with: texts[5] }],
+  }
+
+  _ = validate(file) catch e { expect not "{e}".lower_ascii().contains("abababab") }
+}
