@@ -50,8 +50,10 @@ fn validate(file: ConfigFile) -> Config fails settings.Invalid {
 }
 
 fn parse_name(text: Str) -> Name fails settings.Invalid {
+  // One that's too long may be a key in the wrong place, so the error shows only how it starts.
+  shown = if text.size > 32 { "{text.first_bytes(4)}..." } else { Text(text) }
   Name.of(text)
-    else fail settings.invalid("--config", "the name {text} must be 1 to 32 of a-z, 0-9 and -")
+    else fail settings.invalid("--config", "the name {shown} must be 1 to 32 of a-z, 0-9 and -")
 }
 
 // Two parties with one key could speak for each other, so that's refused.
