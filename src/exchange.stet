@@ -141,10 +141,6 @@ fn Exchange.handle(edit self, frame: Frame, now: MonotonicTime) -> Outcome fails
 fn Exchange.carry_out(edit self, frame: Frame, outcome: Outcome, now: MonotonicTime) -> Datagram? {
   claim identical(@relay, old @relay)
   claim @sessions.has_keys_of(old @sessions) and @sessions.has_places_of(old @sessions)
-  claim every party: Party {
-    @sessions.is_online(party, now) == (old @sessions).is_online(party, now)
-  }
-
   claim match outcome {
     :answer(notice) => if result is some(out) {
       @carries(out, frame.from, notice, frame.position.frame)

@@ -58,7 +58,7 @@ pub type Sessions {
     }
   }
   claim every method { @has_keys_of(old self) }
-  // Only a frame that's accepted moves a party's position or its socket.
+  // Only a frame that's accepted moves a party's position or its socket, or brings it online.
   claim every method except [accept] { @has_places_of(old self) }
 
 pub fn Sessions.new(keys: Map<Party, SigningKey>, take run_id: RunId) -> Sessions {
@@ -203,6 +203,7 @@ pub spec fn Sessions.has_places_of(self, earlier: Sessions) -> Bool {
   every party: Party {
     @position_of(party) == earlier.position_of(party)
       and @socket_of(party) == earlier.socket_of(party)
+      and every now: MonotonicTime { @is_online(party, now) == earlier.is_online(party, now) }
   }
 }
 
