@@ -37,7 +37,8 @@ After the relay's own log lines, that prints:
     tmp/main --listen 127.0.0.1:7400 --config relay.json --data data
 
 Give each party its own key. To add or remove a party, or to change a key, edit the file and restart.
-The data folder holds the stand-ins, so back it up.
+The data folder holds the stand-ins, so back it up. After the first run, set `DATA_THERE=1`, so that the
+relay won't start if that data is missing. Otherwise it warns, and gives the stand-ins out afresh.
 
 Each of the `messages` declares the address fields in messages that go to or come from `port` on a
 device, and begin with the hex bytes in `starts_with`. `addresses` are the offsets of 4-byte addresses,
@@ -79,7 +80,8 @@ most of the exact wording.
 
 **Translation**
 - An address, an address and port, or a whole forwarded packet with its declared fields, that's
-  translated either way and back is the original, as long as the hub's list is the same.
+  translated either way and back is the original, as long as the hub's list is the same. A packet
+  has to come back from the port that it went to, since the device's port selects the declared fields.
 - A packet's two ends and each of its declared fields are translated. No other byte of it changes,
   apart from the two checksums.
 - The technician's end and every listed device that has a stand-in can be translated.
@@ -89,7 +91,7 @@ most of the exact wording.
   stand-in. Only its homeowner is shown its visitors.
 - What the relay decides about a technician's request, even a refusal's reason, doesn't depend on any
   house that they aren't visiting, or on whether it exists. This proof stops at `Relay.handle`, so it
-  leaves out the quota, whether a receiver is online, and timing. A visited home's stand-ins do show
+  leaves out the quota, whether the other side is online, and timing. A visited home's stand-ins do show
   how many homes were added before it.
 
 **Checked as it runs:** that no two homes have the same block of stand-ins, and that a block that comes
@@ -103,9 +105,11 @@ back from the disk only adds to the one in use.
 - That a frame from before a restart is dropped, which needs each run's id to be random.
 - That each request is answered, with the right reason for a refusal, and the numbers of the relay's
   own frames. src/model.tests compares every datagram with a plain model.
-- The quotas, which conversation makes room for a new one and when, and that technicians don't share a hub's ports.
+- The quotas, which conversation makes room for a new one and when, and that each technician keeps to
+  their own range of a hub's ports. That's what stops a late reply from reaching a later visitor.
 - That a stand-in is on disk before it's used, and survives crashes and disk faults.
 
 **Taken on trust:** that a hub tells the truth about its own house, that nobody can forge HMAC-SHA-256,
 and that Stet's store works as it says. A datagram's source address isn't signed, so someone on the
 path who gets a copy of a frame in first has that party's traffic sent to them, until its next frame.
+NOTES.md lists that and the other known gaps, as questions for the owner.
