@@ -11,8 +11,8 @@ import ./client {
 
 with scenarios
 
-fn config_file() -> Text {
-  homes = ["maple", "oak"].map(name => {
+fn config_file(home_names: [Str], messages: Str) -> Text {
+  homes = home_names.map(name => {
     keys = `"hub_key": "HUB", "homeowner_key": "OWNER"`
       .replace("HUB", hub(name).hex_key())
       .replace("OWNER", homeowner(name).hex_key())
@@ -24,16 +24,21 @@ fn config_file() -> Text {
     \{
       "homes": \{{homes.join(",")}},
       "technicians": \{{technicians.join(",")}},
-      "messages": [\{"port": 3671, "starts_with": "0610", "addresses": [2], "endpoints": [6]}]
+      "messages": [{messages}]
     }
     """
 }
 
 fn with_relay(scene: fn()) {
+  messages = `{"port": 3671, "starts_with": "0610", "addresses": [2], "endpoints": [6]}`
+  with_config(config_file(["maple", "oak"], messages), scene)
+}
+
+fn with_config(file: Str, scene: fn()) {
   scenarios.run(
     main,
     settings: ["--listen", "127.0.0.1:8090", "--config", "relay.json", "--data", "data"],
-    files: [("relay.json", config_file())],
+    files: [("relay.json", file)],
     scene,
   )
 }
@@ -357,6 +362,74 @@ test "a silent hub's list isn't shown until it's heard again, and only a visitor
 
     expect ask(edit oak, ping) == done
     expect ask(edit ann, show_devices("oak")) == devices([("lamp", "192.168.1.20", "100.64.8.1")])
+  })
+}
+
+// Oak is the first home here, so its lamp is 100.64.4.1.
+fn with_oak_and_elm(scene: fn()) { with_config(config_file(["oak", "elm"], ""), scene) }
+
+test "after two silent minutes, a homeowner opens no visit until they dial in again" {
+  with_oak_and_elm(() => {
+    var elm = dial(homeowner("elm"))
+    expect ask(edit elm, ping) == done
+    wait(125s)
+    expect ask(edit elm, open_visit("ann")) == refused("stale_session")
+    expect ask(edit elm, ping) == done
+    for name in ["ann", "eve"] {
+      expect ask(edit elm, open_visit(name)) == refused("stale_session")
+    }
+
+    expect ask(edit elm, show_visitors) == visitors([])
+    elm = dial(homeowner("elm"))
+    expect ask(edit elm, open_visit("ann")) == done
+  })
+}
+
+test "a first frame is timed from its own welcome, and not from a copy of the hello" {
+  (copied_at, asked_at, answer) = each((100s, 125s, refused("stale_session")), (1s, 2s, done))
+  with_oak_and_elm(() => {
+    var elm = dial(homeowner("elm"))
+    wait(copied_at)
+    expect elm.party.is_welcome(send("eve", elm.party.hello()))
+    wait(asked_at - copied_at)
+    expect ask(edit elm, open_visit("ann")) == answer
+  })
+}
+
+test "a homeowner who keeps pinging can open a visit ten minutes later" {
+  with_oak_and_elm(() => {
+    var elm = dial(homeowner("elm"))
+    for _ in 0..24 {
+      expect ask(edit elm, ping) == done
+      wait(25s)
+    }
+
+    expect ask(edit elm, open_visit("ann")) == done
+  })
+}
+
+test "a visit stays open while its homeowner is silent, and their stale session can end it" {
+  with_oak_and_elm(() => {
+    var oak = hub_with("oak", [("lamp", "192.168.1.20")]), ann = dial(technician("ann"))
+    var owner = dial(homeowner("oak"))
+    expect ask(edit owner, open_visit("ann")) == done
+    for _ in 0..5 {
+      wait(25s)
+      expect ask(edit oak, ping) == done and ask(edit ann, ping) == done
+    }
+
+    question = send_packet(udp(laptop, "100.64.4.1:80", "on?"))
+    forward(edit ann, question)
+    notice = next_notice(oak)
+    expect notice == to_device("lamp", udp(reply_address(notice), "192.168.1.20:80", "on?"))
+
+    for name in ["bob", "ann"] {
+      expect ask(edit owner, open_visit(name)) == refused("stale_session")
+    }
+
+    expect ask(edit owner, show_visitors) == visitors(["ann"])
+    expect ask(edit owner, end_visit("ann")) == done
+    expect ask(edit ann, question) == refused("no_visit")
   })
 }
 
