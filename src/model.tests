@@ -37,6 +37,9 @@ type Step =
   | ask(Person, Home, Slot, from_other_port: Bool, Message)
   | reply(Home, Gadget, Spot, conversation: u8, Message)
   | dial(Who, Socket)
+  | hello(Home)               // It's the homeowner's, or a copy of it.
+  | take_up(Home, offer: u8)  // The homeowner's next frame is their first in that session.
+  | ping(Home)
   | replay(frame: u8)
   | wait
 
@@ -106,7 +109,21 @@ type House {
   conversations: List<Conversation> = [],  // A conversation's turn is its position here.
 }
 
-data Line { session: Session, socket: Socket, last_heard: MonotonicTime, frames_received: u64 = 0 }
+data Line {
+  session: Session,
+  socket: Socket,
+  times: List<MonotonicTime>,  // when the session's welcome was sent, and then each of its frames
+  frames_received: u64 = 0,
+}
+
+fn Line.is_stale(self) -> Bool {
+  for at in 1..@times.size {
+    if @times[at] - @times[at - 1] > 2m { return true }
+  }
+
+  false
+}
+
 data WaitingList { home: Home, listed: Listed, sent_in: Session }
 
 type Model {
@@ -115,6 +132,7 @@ type Model {
   now: MonotonicTime,
   houses: [House; 2] = [House {}, House {}],
   lines: Map<Who, Line> = Map(),
+  offers: List<Line> = [],
   last_heard_at: Map<Socket, Who> = Map(),
   waiting: List<WaitingList> = [],
   frames: List<List<u8>> = [],
@@ -205,7 +223,7 @@ fn Message.as_delivered(self, sender: Place, rows: [(Place, Place)]) -> List<u8>
 fn Model.send(edit self, from: Who, request: [u8]) -> Datagram? {
   edit line = @lines.get(from) else panic("everyone has dialed in")
   frame = line.session.frame(request)
-  line.last_heard = @now
+  line.times.push(@now)
   @last_heard_at[line.socket] = from
   @frames.push(frame)
   @exchange.receive(frame, peer(line.socket), @now)
@@ -230,18 +248,17 @@ fn Model.expect_refusal(edit self, got: Datagram?, to: Who, reason: Str) {
 }
 
 fn Model.is_online(self, who: Who) -> Bool {
-  @now - @lines[who].last_heard <= 2m and @last_heard_at[@lines[who].socket] == who
+  line = @lines[who]
+  line.times.any(time => @now - time <= 2m) and @last_heard_at[line.socket] == who
 }
 
 // ## Steps
 
-fn Model.take_step(edit self, step: Step) {
-  @now += 100ms  // At this pace, nobody is too fast.
+// At the usual pace, nobody is too fast.
+fn Model.take_step(edit self, step: Step, after: Duration = 100ms) {
+  @now += after
   match step {
-    :open(home, person) => {
-      @tell(:homeowner(home), client.open_visit(person.name))
-      _ = @house(home).visitors.push_unique(person)
-    }
+    :open(home, person) => @open(home, person)
     :end(home, person) => {
       @tell(:homeowner(home), client.end_visit(person.name))
       @house(home).visitors.retain(visitor => visitor != person)
@@ -262,6 +279,19 @@ fn Model.take_step(edit self, step: Step) {
     :reply(home, gadget, spot, conversation, message) =>
       @reply(home, gadget, spot, conversation % (@house(home).conversations.size + 1), message)
     :dial(who, socket) => @dial(who, socket)
+    :hello(home) => {
+      offer = @greet(:homeowner(home), @lines[:homeowner(home)].socket)
+      @offers.push(offer)
+    }
+    :take_up(home, offer) => {
+      current = @lines[:homeowner(home)].session
+      later = @offers.filter(line => {
+        line.session.party == current.party and line.session.number > current.number
+      })
+
+      if not later.is_empty() { @lines[:homeowner(home)] = later[offer % later.size] }
+    }
+    :ping(home) => @tell(:homeowner(home), client.ping)
     :replay(frame) => {
       expect @exchange.receive(@frames[@frames.size - 1 - frame % @frames.size], peer(0), @now)
         is none
@@ -275,12 +305,25 @@ fn Model.tell(edit self, from: Who, request: [u8]) {
   @expect_answer(got, from, done)
 }
 
-fn Model.dial(edit self, who: Who, socket: Socket) {
+fn Model.greet(edit self, who: Who, socket: Socket) -> Line {
   welcome = @exchange.receive(who.identity().hello(), peer(socket), @now) else panic("it's known")
   expect welcome.to == peer(socket)
-  @lines[who] = Line { session: who.identity().session(welcome.bytes), socket, last_heard: @now }
+  Line { session: who.identity().session(welcome.bytes), socket, times: [@now] }
+}
+
+fn Model.dial(edit self, who: Who, socket: Socket) {
+  line = @greet(who, socket)
+  @lines[who] = line
   @tell(who, client.ping)
   if who is :hub(home) { @house(home).listed = none }
+}
+
+fn Model.open(edit self, home: Home, person: Person) {
+  from = Who.homeowner(home)
+  got = @send(from, client.open_visit(person.name))
+  if @lines[from].is_stale() { return @expect_refusal(got, from, "stale_session") }
+  @expect_answer(got, from, done)
+  _ = @house(home).visitors.push_unique(person)
 }
 
 fn Model.list(edit self, home: Home, listed: Listed) {
@@ -431,6 +474,47 @@ test "the exchange sends just what a plain model does" (is_busy: Bool, steps: Li
   for step in steps { model.take_step(step) }
 
   for home in Home.all { model.try_everything(home) }
+}
+
+// Two minutes is in time, and a microsecond more isn't, whether that's one pause or several.
+table Pause | length: Duration {
+  no_time   | 0s
+  instant   | 1us
+  minute    | 1m
+  limit     | 2m
+}
+
+type Move = hello | take_up(offer: u8) | ping | open | end
+
+test "it does so however a homeowner's hellos and frames are spaced" (
+  moves: List<(Pause, Home, Move)>,
+) {
+  var model = Model()
+  for (pause, home, move) in moves {
+    step: Step = match move {
+      :hello => :hello(home)
+      :take_up(offer) => :take_up(home, offer)
+      :ping => :ping(home)
+      :open => :open(home, :ann)
+      :end => :end(home, :ann)
+    }
+
+    model.take_step(step, after: pause.length)
+  }
+
+  for home in Home.all {
+    model.open(home, :bob)
+    for person in Person.all { model.show(person, home) }
+  }
+}
+
+test "it does so for each of three welcomes, however they and a first frame are spaced" {
+  var model = Model()
+  for _ in 0..3 { model.take_step(:hello(:oak), after: each(Pause.all).length) }
+
+  model.take_step(:take_up(:oak, each(0, 1, 2)), after: each(Pause.all).length)
+  model.open(:oak, :ann)
+  model.show(:ann, :oak)
 }
 
 test "it does so in every order of events as a new device takes over an address" {
