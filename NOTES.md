@@ -10,9 +10,7 @@
 - **Is UDP over IPv4 enough?** It's all that a wrapped packet may be. TCP, ping, fragments and IP
   options are refused.
 - **Should a visit outlast a restart of the relay, or end by itself?** It does neither. Visits are
-  kept in memory, so that ending one never depends on the disk. A forgotten visit stays open. Nor does
-  a session expire, so an "open" that's held up on the way works whenever it arrives, unless a later frame
-  of that homeowner's got there first.
+  kept in memory, so that ending one never depends on the disk. A forgotten visit stays open.
 - **Who declares the address fields?** The installer does, in the relay's configuration.
 - **Should a reply from another port have its fields translated?** The device's port selects the
   declaration. So if a device that's asked at a declared port answers from an undeclared one, the
@@ -40,6 +38,8 @@
 9. A technician without a visit learns nothing of my house.
 10. A packet that these rules allow gets through, with only its addresses, ports and checksums changed,
     unless PROTOCOL.md gives a reason to refuse it.
+11. A session that has once gone stale never opens a visit. PROTOCOL.md says when a homeowner's does.
+12. I can always end a visit, however long I've been silent.
 
 ## Other rules
 - A visit is for one technician at one house, and covers all of its devices.

@@ -45,6 +45,14 @@ device, and begin with the hex bytes in `starts_with`. `addresses` are the offse
 and `endpoints` are the offsets of addresses that a 2-byte port follows. The one above is KNXnet/IP's
 connect request. Fields can't overlap each other or `starts_with`, and no message may match two entries.
 
+## How late an approval can be
+A homeowner's session goes stale after more than two minutes without a frame, and then opens no visit.
+So an "open" that's held up on the way still works for up to two minutes after the session's last
+accepted frame, or after its welcome if it's the first. Someone on the path who holds back the frames
+before it too, and lets one through every two minutes, gains up to two more minutes for each of them.
+A homeowner who gets no answer can make sure by ending the visit: once that's answered, no earlier
+request can open it.
+
 ## What's proved
 These hold for every datagram that the relay finishes handling. That it does finish, without reaching
 one of its own `panic` calls, is only tested. src/relay_rules.stet and src/exchange_rules.stet have
@@ -68,8 +76,8 @@ most of the exact wording.
 
 **Visits, lists and conversations**
 - The relay starts with none of these. Only a house's homeowner opens or ends a visit. They can always
-  end a known technician's. Unless they're too fast, they can open one if fewer than eight are open.
-  Once they're told that it has ended, it has, and so have its conversations.
+  end a known technician's. Unless they're too fast or their session is stale, they can open one if
+  fewer than eight are open. Once they're told that it has ended, it has, and so have its conversations.
 - A house holds the latest list that has arrived in order from its own hub, or none if that was
   malformed, too fast or bad, or the hub has since begun another session. Nothing else changes it.
 - No request changes a conversation's device or technician, and only a packet from that technician to

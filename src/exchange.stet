@@ -54,7 +54,7 @@ pub fn Exchange.receive(
   sender: net.Peer,
   now: MonotonicTime,
 ) -> Datagram? {
-  spec genuine = (old @sessions).genuine_frame(datagram)
+  spec genuine = (old @sessions).genuine_frame(datagram, now)
 
   // **Forgeries and replays.** They change no house, and only a signed hello gets an answer.
   claim if genuine is none {
@@ -93,7 +93,7 @@ pub fn Exchange.receive(
     }
   }
 
-  if @sessions.welcome(datagram) is some(bytes) { return Datagram { to: sender, bytes } }
+  if @sessions.welcome(datagram, now) is some(bytes) { return Datagram { to: sender, bytes } }
   frame = try @sessions.accept(datagram, sender, now)
   outcome = @decide(frame, now)
   @carry_out(frame, outcome, now)
@@ -128,6 +128,9 @@ fn Exchange.handle(edit self, frame: Frame, now: MonotonicTime) -> Outcome fails
 
   request = messages.parse_request(frame.message)
   if request is :list_devices(_, _) | :show_devices(_) { @quotas.charge_for_list(frame.from, now) }
+
+  // The homeowner may have given up on this request, and believe that their house is shut.
+  if request is :open_visit(_) and frame.is_stale { fail :stale_session }
 
   // This comes first, so that a packet that can't leave doesn't start a conversation.
   if @relay.visited_home(frame.from, request) is some(home)

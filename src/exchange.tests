@@ -1,4 +1,5 @@
 import net { fake_sender }
+import tasks
 import ./client {
   devices, done, end_visit, homeowner, hub, Identity, list_devices, open_visit, ping, refused,
   Session, show_devices, technician,
@@ -10,7 +11,7 @@ fn key_of(party: Identity) -> SigningKey {
   SigningKey.from_hex(party.hex_key()) else panic("it's a key")
 }
 
-fn new_exchange() -> Exchange {
+fn new_exchange(technicians: [Name] = ["ann"]) -> Exchange {
   var keys = Map<Party, SigningKey>(), blocks = Map<Name, Block>()
   for at, home in ["oak", "maple"] {
     keys[:hub(home)] = key_of(hub(home))
@@ -20,7 +21,7 @@ fn new_exchange() -> Exchange {
 
   keys[:technician("ann")] = key_of(technician("ann"))
   layouts = Layouts([]) catch e { panic("{e}") }
-  config = Config { homes: blocks.keys(), technicians: ["ann"], keys, layouts }
+  config = Config { homes: blocks.keys(), technicians, keys, layouts }
   Exchange(config, blocks, List.filled(sessions.run_id_size, u8(0)), 49_152)
 }
 
@@ -102,6 +103,46 @@ test "a homeowner who has used up their allowance can still end a visit" {
   expect exchange.ask(edit owner, open_visit("ann")) == refused("too_fast")
   for _ in 0..18_999 { expect exchange.ask(edit ann, ping) == done }
   expect exchange.ask(edit ann, end_visit("ann")) == refused("too_fast")
+}
+
+test "stale_session comes after too_fast and malformed, and before the visit's own reasons" {
+  names = List.filled_by(9, n => Name("t{n}"))
+  var exchange = new_exchange(technicians: names)
+  var owner = exchange.dial(homeowner("oak"))
+  for name in names[..8] { expect exchange.ask(edit owner, open_visit(name)) == done }
+  expect exchange.ask(edit owner, open_visit("t8")) == refused("too_many_visits")
+
+  _ = tasks.sleep(121s)
+  for name in ["t0", "t8", "eve"] {
+    expect exchange.ask(edit owner, open_visit(name)) == refused("stale_session")
+  }
+
+  expect exchange.ask(edit owner, open_visit("")) == refused("malformed")
+  for _ in 0..19_996 { expect exchange.ask(edit owner, ping) == done }
+  expect exchange.ask(edit owner, open_visit("t0")) == refused("too_fast")
+  expect exchange.ask(edit owner, end_visit("t0")) == done
+}
+
+test "a refused request keeps a session fresh, and a dropped frame doesn't" {
+  var exchange = new_exchange()
+  var oak = exchange.dial(homeowner("oak")), maple = exchange.dial(homeowner("maple"))
+  first = maple.frame(ping)
+  expect exchange.deliver(maple.party, first) is not none
+
+  _ = tasks.sleep(100s)
+  expect exchange.ask(edit oak, "") == refused("malformed")
+  expect exchange.deliver(maple.party, first) is none
+
+  _ = tasks.sleep(100s)
+  expect exchange.ask(edit oak, open_visit("ann")) == done
+  expect exchange.ask(edit maple, open_visit("ann")) == refused("stale_session")
+}
+
+test "a hub's or a technician's session doesn't go stale" {
+  var exchange = new_exchange()
+  var session = exchange.dial(each(hub("oak"), technician("ann")))
+  _ = tasks.sleep(121s)
+  expect exchange.ask(edit session, open_visit("ann")) == refused("wrong_role")
 }
 
 test "a list outlasts its hub's other refused requests, and a list from anyone else" {

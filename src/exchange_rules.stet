@@ -93,11 +93,12 @@ spec fn obeys_end(before: Relay, after: Relay, frame: Frame) -> Bool {
   }
 }
 
-// A visit is opened, and a hub's list is taken.
+// A visit is opened unless its session is stale, and a hub's list is taken.
 spec fn takes_effect(before: Relay, after: Relay, frame: Frame) -> Bool {
   match (frame.from, request_in(frame)) {
     (:homeowner(home), some(:open_visit(technician))) => if before.knows(technician)
-        and before.has_room(home) {
+        and before.has_room(home)
+        and not frame.is_stale {
       after.is_visiting(technician, home)
     }
     (:hub(home), some(:list_devices(hub, devices))) => after.has_taken_list(home, hub, devices)

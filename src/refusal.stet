@@ -3,6 +3,7 @@ pub type Refusal =
   | malformed
   | too_fast
   | wrong_role
+  | stale_session
   | unknown_technician
   | too_many_visits
   | no_visit

@@ -2,8 +2,9 @@
 // party gets no answer.
 import cursor
 import net
-import ./parties { Party }
+import ./parties { Name, Party }
 import ./signing { SigningKey, tag_size }
+import ./welcomes { max_gap, Welcomes }
 import ./wire
 
 pub const run_id_size = 16
@@ -31,11 +32,23 @@ fn Position.is_after(self, other: Position) -> Bool {
 }
 
 // A message from a party, whose signature has been checked.
-pub data Frame { from: Party, position: Position, starts_session: Bool, message: [u8] }
+pub data Frame {
+  from: Party,
+  position: Position,
+  starts_session: Bool,
+  is_stale: Bool,  // Only a homeowner's session goes stale.
+  message: [u8],
+}
 
 pub data Datagram { to: net.Peer, bytes: List<u8> }
 
-type Session { key: SigningKey, peer: net.Peer, last_heard: MonotonicTime, frames_sent: u64 }
+type Session {
+  key: SigningKey,
+  peer: net.Peer,
+  last_heard: MonotonicTime,
+  is_stale: Bool,
+  frames_sent: u64,
+}
 
 // What the relay knows about one party. A hello only counts an offer, and a session begins with its
 // first frame, so a hello that's replayed disturbs nothing.
@@ -50,6 +63,7 @@ pub type Sessions {
   run_id: RunId,  // This is random, so no frame from before a restart is valid after it.
   lines: Map<Party, Line>,
   last_heard_at: Map<net.Peer, Party> = Map(),
+  welcomes: Welcomes = Welcomes(),
 }
   // The key that's kept for a session is always the one that its party's own key gives.
   claim every _, line in @lines {
@@ -57,6 +71,7 @@ pub type Sessions {
       session.key == session_key(line.key, @run_id, line.position.session)
     }
   }
+  claim every _, line in @lines { line.session is not none or line.position.session == 0 }
   claim every method { @has_keys_of(old self) }
   // Only a frame that's accepted moves a party's position or its socket, or brings it online.
   claim every method except [accept] { @has_places_of(old self) }
@@ -74,7 +89,7 @@ pub fn Sessions.new(keys: Map<Party, SigningKey>, take run_id: RunId) -> Session
 
 // Answers a hello with the number of a new session. The answer is smaller than the hello, so it's
 // no use for flooding a forged sender.
-pub fn Sessions.welcome(edit self, datagram: [u8]) -> List<u8>? {
+pub fn Sessions.welcome(edit self, datagram: [u8], now: MonotonicTime) -> List<u8>? {
   claim if result is some(bytes) { @is_genuine_hello(datagram) and bytes.first() == 2 }
   claim if result is none { identical(self, old self) }
 
@@ -82,6 +97,7 @@ pub fn Sessions.welcome(edit self, datagram: [u8]) -> List<u8>? {
   edit line = try @lines.get(party)
   if not line.key.has_signed(datagram) { return none }
   line.sessions_offered += 1
+  if party is :homeowner(home) { @welcomes.record(home, now) }
 
   offer = concat([[Kind.welcome.code], @run_id, line.sessions_offered.be_bytes()])
   concat([offer, line.key.tag(concat([offer, nonce]))])
@@ -107,7 +123,7 @@ pub fn Sessions.accept(edit self, datagram: [u8], sender: net.Peer, now: Monoton
   }
 
   // **Signatures.** A frame is accepted if it's new and its sender signed it, and not otherwise.
-  claim result == (old self).genuine_frame(datagram)
+  claim result == (old self).genuine_frame(datagram, now)
   claim if result is none { identical(self, old self) }
 
   // A party's socket is the one that its latest frame came from.
@@ -129,14 +145,19 @@ pub fn Sessions.accept(edit self, datagram: [u8], sender: net.Peer, now: Monoton
 
   if not key.has_signed(datagram) { return none }
 
+  is_stale = from is :homeowner(home) and match line.session {
+    some(session) if not starts_session => session.is_stale or now - session.last_heard > max_gap
+    else => not @welcomes.is_recent(home, back: line.sessions_offered - position.session, now)
+  }
+
   if line.session is some(earlier) and @last_heard_at.get(earlier.peer) == from {
     _ = @last_heard_at.swap_remove(earlier.peer)
   }
 
   @last_heard_at[sender] = from
   line.position = position
-  line.session = Session { key, peer: sender, last_heard: now, frames_sent }
-  Frame { from, position, starts_session, message }
+  line.session = Session { key, peer: sender, last_heard: now, is_stale, frames_sent }
+  Frame { from, position, starts_session, is_stale, message }
 }
 
 // Returns false if the party has gone silent, or if another has since been heard at its address.
@@ -215,6 +236,17 @@ pub spec fn Sessions.is_online(self, party: Party, now: MonotonicTime) -> Bool {
     and @last_heard_at.get(session.peer) == party
 }
 
+// A frame that arrived now in this session of the homeowner's would be in time.
+pub spec fn Sessions.is_fresh(self, home: Name, session: u64, now: MonotonicTime) -> Bool {
+  line = @lines.get(:homeowner(home)) else return false
+  if session == line.position.session {
+    line.session is some(current) and not current.is_stale and now - current.last_heard <= 2m
+  } else {
+    line.position.session < session <= line.sessions_offered
+      and @welcomes.is_recent(home, line.sessions_offered - session, now)
+  }
+}
+
 // This works the key out from the party's own, and doesn't trust the one that's kept.
 spec fn Sessions.is_signed(self, datagram: [u8], party: Party, session: u64) -> Bool {
   @key_of(party) is some(key) and session_key(key, @run_id, session).is_signer_of(datagram)
@@ -227,13 +259,15 @@ pub spec fn Sessions.is_genuine_hello(self, datagram: [u8]) -> Bool {
 
 // Returns the frame in a datagram, if it's signed by the party that it names, for a session that
 // they were offered, and comes after their last one.
-pub spec fn Sessions.genuine_frame(self, datagram: [u8]) -> Frame? {
+pub spec fn Sessions.genuine_frame(self, datagram: [u8], now: MonotonicTime) -> Frame? {
   (from, position, message) = try (parse_frame(datagram) catch _ { none })
   line = try @lines.get(from)
   is_new = (position.session, position.frame) > (line.position.session, line.position.frame)
   was_offered = 1 <= position.session <= line.sessions_offered
   if not (is_new and was_offered and @is_signed(datagram, from, position.session)) { return none }
-  Frame { from, position, starts_session: position.session > line.position.session, message }
+  starts_session = position.session > line.position.session
+  is_stale = from is :homeowner(home) and not @is_fresh(home, position.session, now)
+  Frame { from, position, starts_session, is_stale, message }
 }
 
 // The datagram goes to this party's socket, where nobody else has been heard since. It's a frame

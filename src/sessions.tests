@@ -13,7 +13,7 @@ fn new_sessions(run: u8 = 0) -> Sessions {
 fn peer(port: u16) -> net.Peer { fake_sender([203, 0, 113, 1], port) }
 
 fn Sessions.dial(edit self, party: Identity) -> client.Session {
-  party.session(@welcome(party.hello()) else panic("the party is known"))
+  party.session(@welcome(party.hello(), Clock.monotonic()) else panic("the party is known"))
 }
 
 fn Sessions.accepts(edit self, datagram: [u8], port: u16 = 1) -> Bool {

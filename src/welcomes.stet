@@ -1,0 +1,42 @@
+// When each homeowner's recent welcomes were sent, since a first frame is timed from its own.
+//
+// Anyone can replay a hello, so a limit on how many are kept would let a stranger push out a real
+// one. They're kept in two batches instead, and the older is dropped whole once it's too old to
+// use.
+import ./parties { Name }
+
+// A homeowner's session goes stale after a longer gap than this.
+pub const max_gap = 2m
+
+pub type Welcomes {
+  older: Map<Name, List<MonotonicTime>> = Map(),
+  newer: Map<Name, List<MonotonicTime>> = Map(),
+  newer_since: MonotonicTime = MonotonicTime.distant_past(),
+}
+
+pub fn Welcomes.new() -> Welcomes { Welcomes {} }
+
+pub fn Welcomes.record(edit self, home: Name, now: MonotonicTime) {
+  if now - @newer_since > max_gap {
+    @older = replace(edit @newer, Map())
+    @newer_since = now
+  }
+
+  @newer.get_or_insert(home, []).push(now)
+}
+
+// `back` is how many welcomes the homeowner has been sent since the one in question.
+pub fn Welcomes.is_recent(self, home: Name, back: u64, now: MonotonicTime) -> Bool {
+  @sent_at(home, back) is some(sent) and now - sent <= max_gap
+}
+
+fn Welcomes.sent_at(self, home: Name, back: u64) -> MonotonicTime? {
+  var left = back
+  if @newer.get(home) is some(times) {
+    if left < times.size { return times[times.size - 1 - Int(left)] }
+    left -= u64(times.size)
+  }
+
+  times = try @older.get(home)
+  if left < times.size { times[times.size - 1 - Int(left)] } else { none }
+}
