@@ -76,8 +76,12 @@ most of the exact wording.
 
 **Visits, lists and conversations**
 - The relay starts with none of these. Only a house's homeowner opens or ends a visit. They can always
-  end a known technician's. Unless they're too fast or their session is stale, they can open one if
-  fewer than eight are open. Once they're told that it has ended, it has, and so have its conversations.
+  end a known technician's, however long they've been silent. Unless they're too fast or their session is
+  stale, they can open one if fewer than eight are open. Once they're told that it has ended, it has, and
+  so have its conversations.
+- Only a fresh session opens a visit, and one that has gone stale is never fresh again. A session is
+  fresh for two minutes after it's offered, and after each frame of it that comes in time, unless a later
+  session begins. Nothing else, such as another hello, makes that longer or shorter.
 - A house holds the latest list that has arrived in order from its own hub, or none if that was
   malformed, too fast or bad, or the hub has since begun another session. Nothing else changes it.
 - No request changes a conversation's device or technician, and only a packet from that technician to
@@ -111,6 +115,8 @@ back from the disk only adds to the one in use.
   same way. A client that's written from PROTOCOL.md checks those.
 - Checksums, and that a sound packet isn't refused as damaged.
 - That a frame from before a restart is dropped, which needs each run's id to be random.
+- That a welcome names the session that has just been offered, and that old welcomes are forgotten. The
+  proofs take each datagram's time as given, so reading the clock is only tested too.
 - That each request is answered, with the right reason for a refusal, and the numbers of the relay's
   own frames. src/model.tests compares every datagram with a plain model.
 - The quotas, which conversation makes room for a new one and when, and that each technician keeps to

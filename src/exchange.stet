@@ -26,11 +26,12 @@ pub type Exchange {
 }
   claim every pub method { relay.keeps_stand_ins(old @relay, @relay) }
   claim every pub method { @sessions.has_keys_of(old @sessions) }
-  // Only a datagram changes a visit, a conversation, a list or a party's socket.
+  // Only a datagram changes a visit, a conversation, a list, a party's socket or a session's time.
   claim every pub method except [receive] {
     relay.leaves_visits_alone(old @relay, @relay)
       and relay.leaves_lists_alone(old @relay, @relay)
       and @sessions.has_places_of(old @sessions)
+      and @sessions.has_times_of(old @sessions)
   }
 
 pub fn Exchange.new(
@@ -74,6 +75,11 @@ pub fn Exchange.receive(
   // **Visits, conversations and lists** change only as the frame's signer may change them.
   claim if genuine is some(got) { keeps_houses(old @relay, @relay, got) }
 
+  // **Late approvals.** Only a fresh session opens a visit, and a stale one is never fresh again.
+  claim opens_only_in_time(old self, self, genuine, now)
+  claim stays_stale(old @sessions, @sessions, now)
+  claim sessions.keeps_time(old @sessions, @sessions, genuine, now)
+
   // Nothing keeps a homeowner from ending a visit.
   claim if genuine is some(got) { obeys_end(old @relay, @relay, got) }
 
@@ -104,6 +110,10 @@ fn Exchange.decide(edit self, frame: Frame, now: MonotonicTime) -> Outcome {
   claim relay.keeps_stand_ins(old @relay, @relay)
   claim keeps_houses(old @relay, @relay, frame)
   claim obeys_end(old @relay, @relay, frame)
+  claim if frame.is_stale and request_in(frame) is some(:open_visit(_)) {
+    relay.leaves_visits_alone(old @relay, @relay)
+  }
+
   claim is_allowed(old @relay, @relay, frame, result)
   claim if Quotas.charge never failed { is_served(old self, self, frame, result, now) }
   claim if frame.from is :technician(_) {
@@ -144,6 +154,7 @@ fn Exchange.handle(edit self, frame: Frame, now: MonotonicTime) -> Outcome fails
 fn Exchange.carry_out(edit self, frame: Frame, outcome: Outcome, now: MonotonicTime) -> Datagram? {
   claim identical(@relay, old @relay)
   claim @sessions.has_keys_of(old @sessions) and @sessions.has_places_of(old @sessions)
+  claim @sessions.has_times_of(old @sessions)
   claim match outcome {
     :answer(notice) => if result is some(out) {
       @carries(out, frame.from, notice, frame.position.frame)

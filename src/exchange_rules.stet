@@ -93,6 +93,31 @@ spec fn obeys_end(before: Relay, after: Relay, frame: Frame) -> Bool {
   }
 }
 
+spec fn opens_only_in_time(
+  before: Exchange,
+  after: Exchange,
+  genuine: Frame?,
+  now: MonotonicTime,
+) -> Bool {
+  every home: Name, technician: Name {
+    if after.relay.is_visiting(technician, home)
+        and not before.relay.is_visiting(technician, home) {
+      genuine is some(frame) and before.sessions.is_fresh(home, frame.position.session, now)
+    }
+  }
+}
+
+spec fn stays_stale(before: Sessions, after: Sessions, now: MonotonicTime) -> Bool {
+  every home: Name, session: u64, later: MonotonicTime {
+    if before.was_offered(home, session) {
+      after.was_offered(home, session)
+        and if later >= now and not before.is_fresh(home, session, now) {
+          not after.is_fresh(home, session, later)
+        }
+    }
+  }
+}
+
 // A visit is opened unless its session is stale, and a hub's list is taken.
 spec fn takes_effect(before: Relay, after: Relay, frame: Frame) -> Bool {
   match (frame.from, request_in(frame)) {

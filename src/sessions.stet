@@ -71,10 +71,12 @@ pub type Sessions {
       session.key == session_key(line.key, @run_id, line.position.session)
     }
   }
-  claim every _, line in @lines { line.session is not none or line.position.session == 0 }
+  claim every _, line in @lines { (line.session is none) == (line.position.session == 0) }
+  claim every _, line in @lines { line.position.session <= line.sessions_offered }
   claim every method { @has_keys_of(old self) }
   // Only a frame that's accepted moves a party's position or its socket, or brings it online.
   claim every method except [accept] { @has_places_of(old self) }
+  claim every method except [accept, welcome] { @has_times_of(old self) }
 
 pub fn Sessions.new(keys: Map<Party, SigningKey>, take run_id: RunId) -> Sessions {
   claim every party: Party {
@@ -92,6 +94,7 @@ pub fn Sessions.new(keys: Map<Party, SigningKey>, take run_id: RunId) -> Session
 pub fn Sessions.welcome(edit self, datagram: [u8], now: MonotonicTime) -> List<u8>? {
   claim if result is some(bytes) { @is_genuine_hello(datagram) and bytes.first() == 2 }
   claim if result is none { identical(self, old self) }
+  claim keeps_time(old self, self, none, now)
 
   (party, nonce) = try (parse_hello(datagram) catch _ { none })
   edit line = try @lines.get(party)
@@ -125,6 +128,8 @@ pub fn Sessions.accept(edit self, datagram: [u8], sender: net.Peer, now: Monoton
   // **Signatures.** A frame is accepted if it's new and its sender signed it, and not otherwise.
   claim result == (old self).genuine_frame(datagram, now)
   claim if result is none { identical(self, old self) }
+
+  claim keeps_time(old self, self, result, now)
 
   // A party's socket is the one that its latest frame came from.
   claim every party: Party {
@@ -244,6 +249,43 @@ pub spec fn Sessions.is_fresh(self, home: Name, session: u64, now: MonotonicTime
   } else {
     line.position.session < session <= line.sessions_offered
       and @welcomes.is_recent(home, line.sessions_offered - session, now)
+  }
+}
+
+pub spec fn Sessions.was_offered(self, home: Name, session: u64) -> Bool {
+  @lines.get(:homeowner(home)) is some(line) and 1 <= session <= line.sessions_offered
+}
+
+pub spec fn Sessions.has_times_of(self, earlier: Sessions) -> Bool {
+  every home: Name, session: u64, now: MonotonicTime {
+    @was_offered(home, session) == earlier.was_offered(home, session)
+      and @is_fresh(home, session, now) == earlier.is_fresh(home, session, now)
+  }
+}
+
+// A session is fresh for two minutes after its welcome, and after each frame of it that's in time,
+// unless a later session begins. Nothing else makes that any longer or shorter.
+pub spec fn keeps_time(
+  before: Sessions,
+  after: Sessions,
+  accepted: Frame?,
+  now: MonotonicTime,
+) -> Bool {
+  every home: Name, session: u64, later: MonotonicTime {
+    if later >= now {
+      after.is_fresh(home, session, later)
+        == if accepted is some(frame)
+            and frame.from == :homeowner(home)
+            and frame.position.session >= session {
+              frame.position.session == session
+                and before.is_fresh(home, session, now)
+                and later - now <= 2m
+            } else if before.was_offered(home, session) {
+              before.is_fresh(home, session, later)
+            } else {
+              after.was_offered(home, session) and later - now <= 2m
+            }
+    }
   }
 }
 

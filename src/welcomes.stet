@@ -13,10 +13,30 @@ pub type Welcomes {
   newer: Map<Name, List<MonotonicTime>> = Map(),
   newer_since: MonotonicTime = MonotonicTime.distant_past(),
 }
+  claim every _, times in @older {
+    every sent in times { sent <= @newer_since }
+  }
+  claim every _, times in @newer {
+    every sent in times { sent - @newer_since <= max_gap }
+  }
 
 pub fn Welcomes.new() -> Welcomes { Welcomes {} }
 
 pub fn Welcomes.record(edit self, home: Name, now: MonotonicTime) {
+  // This welcome is recent for two minutes, and every other for just as long as it would have been.
+  claim every whose: Name, back: u64, later: MonotonicTime {
+    if later >= now {
+      @is_recent(whose, back, later)
+        == if whose != home {
+          (old self).is_recent(whose, back, later)
+        } else if back > 0 {
+          (old self).is_recent(whose, back - 1, later)
+        } else {
+          later - now <= 2m
+        }
+    }
+  }
+
   if now - @newer_since > max_gap {
     @older = replace(edit @newer, Map())
     @newer_since = now
