@@ -1,28 +1,7 @@
 # Notes
 
 ## Open questions
-- **Should the tunnel be encrypted?** SPEC.md doesn't say. Every datagram is signed, so it can't be
-  forged, changed or replayed, but anyone on its path can read it.
-- **Should a party have to prove its address?** The relay believes a frame's source address. Someone on
-  the path who gets a copy of a frame in first is sent that party's traffic. And any party that can forge
-  a hub's source address takes that hub offline. Each lasts until the victim's next frame. A challenge to
-  each new address would cost a round trip, and a change to every client.
-- **Is UDP over IPv4 enough?** It's all that a wrapped packet may be. TCP, ping, fragments and IP
-  options are refused.
-- **Should a visit outlast a restart of the relay, or end by itself?** It does neither. Visits are
-  kept in memory, so that ending one never depends on the disk. A forgotten visit stays open.
-- **Who declares the address fields?** The installer does, in the relay's configuration.
-- **Should a reply from another port have its fields translated?** The device's port selects the
-  declaration. So if a device that's asked at a declared port answers from an undeclared one, the
-  technician sees the house's own addresses. The port that was asked could select it instead.
-- **Should a hub's ports stay with one technician across restarts, and beyond eight technicians?** They
-  don't. If a device is still writing to an old port, and a new visitor's conversation with that device is
-  given it, they get those replies. Ruling that out means saving the ranges, and turning a ninth away.
-- **Does the relay have to stand up to a flood?** It has one core and one socket. A stranger's flood
-  crowds out others' requests, even one to end a visit, which then has to be repeated. In a house that's
-  at every limit, one visitor can also fill the core within their quota.
-- **May a technician tell how many homes were added before one that they visit?** Its stand-ins show that.
-  Blocks could be given at random instead.
+None. README.md has the known limits, which the owner has accepted.
 
 ## Rules that must always hold
 1. A packet never reaches the wrong house.
@@ -30,7 +9,7 @@
 3. Translating an address out and back always restores the original.
 4. When a different device takes over an old address, it never inherits the earlier device's
    conversations.
-5. A reply goes only to the technician who asked (but see the question about a hub's ports).
+5. A reply goes only to the technician who asked (but see README.md's limit on a hub's ports).
 6. A device keeps its stand-in address for good, and no other device is ever given it.
 7. Nobody can speak for me without my key, even by sending again what I once sent.
 8. Only my own hub says where my devices are, and once its new list arrives in order the old one is never
@@ -40,6 +19,8 @@
     unless PROTOCOL.md gives a reason to refuse it.
 11. A session that has once gone stale never opens a visit. PROTOCOL.md says when a homeowner's does.
 12. I can always end a visit, however long I've been silent.
+13. A message that matches an "any" entry, translated out and back, is the original, whichever port it
+    comes back from.
 
 ## Other rules
 - A visit is for one technician at one house, and covers all of its devices.

@@ -45,6 +45,17 @@ device, and begin with the hex bytes in `starts_with`. `addresses` are the offse
 and `endpoints` are the offsets of addresses that a 2-byte port follows. The one above is KNXnet/IP's
 connect request. Fields can't overlap each other or `starts_with`, and no message may match two entries.
 
+## Known limits
+- The tunnel is signed and not encrypted, and source addresses are believed, so someone on the path can
+  read a party's traffic, or divert or cut it off until that party's next frame.
+- Wrapped packets are UDP over IPv4, for now, so TCP, ping, fragments and IP options are refused.
+- A visit lasts until its homeowner ends it or the relay restarts, so a forgotten one stays open.
+- The installer declares the address fields, and an address anywhere else in a message isn't translated.
+- A hub's port may pass to another visitor after a restart, or to a ninth technician, who could then get
+  what a device still sends to it.
+- Floods are for the installer's firewall, since one can crowd out any request, even one to end a visit.
+- Stand-ins show the order in which homes were added.
+
 ## How late an approval can be
 A homeowner's session goes stale after more than two minutes without a frame, and then opens no visit.
 So an "open" that's held up on the way still works for up to two minutes after the session's last
@@ -126,4 +137,3 @@ back from the disk only adds to the one in use.
 **Taken on trust:** that a hub tells the truth about its own house, that nobody can forge HMAC-SHA-256,
 and that Stet's store works as it says. A datagram's source address isn't signed, so someone on the
 path who gets a copy of a frame in first has that party's traffic sent to them, until its next frame.
-NOTES.md lists that and the other known gaps, as questions for the owner.
