@@ -72,7 +72,7 @@ fn parse_keys(hex_keys: [(Party, Text)]) -> Map<Party, SigningKey> fails setting
 
 fn parse_layouts(entries: [MessageEntry]) -> Layouts fails settings.Invalid {
   layouts = entries.map(entry => Layout {
-    port: entry.port,
+    port: :number(entry.port),
     prefix: codec.from_hex(entry.starts_with)
       else fail settings.invalid("--config", "starts_with for port {entry.port} must be hex"),
     fields: entry.addresses.map(offset => Field { kind: :address, offset })

@@ -10,25 +10,45 @@ pub data Field { kind: FieldKind, offset: u16 }
 
 pub fn Field.end(self) -> Size { @offset + @kind.size }
 
-// Describes the messages that start with `prefix`, and go to or come from `port` on a device.
-pub data Layout { port: u16, prefix: List<u8>, fields: List<Field> }
+pub type DevicePort = any_port | number(u16)
 
-// Rewriting a field mustn't change another field, or which layout the message has. Otherwise it
-// couldn't be undone.
-pub type LayoutError = fields_overlap(port: u16) | ambiguous(port: u16)
-
-LayoutError is Shown {
+DevicePort is Shown {
   fn text(self) -> LogLine {
     match self {
-      :fields_overlap(port) => "a field for port {port} overlaps another, or its starts_with"
-      :ambiguous(port) => "one message for port {port} could match two declarations"
+      :any_port => "any port"
+      :number(port) => "port {port}"
     }
   }
 }
 
-pub type Layouts { by_port: Map<u16, List<Layout>> }
+// Describes the messages that start with `prefix`, and go to or come from `port` on a device.
+pub data Layout { port: DevicePort, prefix: List<u8>, fields: List<Field> }
+
+// Rewriting a field mustn't change another field, or which layout the message has. Otherwise it
+// couldn't be undone.
+pub type LayoutError = fields_overlap(DevicePort) | ambiguous(DevicePort) | matches_everything
+
+LayoutError is Shown {
+  fn text(self) -> LogLine {
+    match self {
+      :fields_overlap(port) => "a field for {port} overlaps another, or its starts_with"
+      :ambiguous(port) => "one message for {port} could match two declarations"
+      :matches_everything => "a declaration for any port needs a starts_with"
+    }
+  }
+}
+
+pub type Layouts { by_port: Map<u16, List<Layout>>, for_any_port: List<Layout> }
   claim every _, layouts in @by_port {
     are_unambiguous(layouts) and every layout in layouts { layout.is_well_formed() }
+  }
+  claim are_unambiguous(@for_any_port) and every layout in @for_any_port { layout.is_well_formed() }
+  claim every _, layouts in @by_port {
+    every one in layouts {
+      every other in @for_any_port {
+        not one.prefix.is_prefix_of(other.prefix) and not other.prefix.is_prefix_of(one.prefix)
+      }
+    }
   }
 
 pub spec fn are_apart(fields: [Field]) -> Bool {
@@ -52,30 +72,55 @@ spec fn are_unambiguous(layouts: [Layout]) -> Bool {
 }
 
 spec fn Layouts.declares(self, port: u16, layout: Layout) -> Bool {
-  @by_port.get(port) is some(layouts) and layouts.has(layout)
+  @for_any_port.has(layout) or (@by_port.get(port) is some(layouts) and layouts.has(layout))
+}
+
+pub spec fn Layouts.matches_on_any_port(self, message: [u8]) -> Bool {
+  any layout in @for_any_port { layout.prefix.is_prefix_of(message) }
 }
 
 pub fn Layouts.new(layouts: [Layout]) -> Layouts fails LayoutError {
   claim if succeeds {
     every port: u16, one: Layout {
-      result.declares(port, one) == (layouts.has(one) and one.port == port)
+      result.declares(port, one)
+        == (layouts.has(one) and (one.port is :any_port or one.port == :number(port)))
     }
   }
 
-  var by_port = Map<u16, List<Layout>>()
+  claim if succeeds {
+    every one: Layout {
+      result.for_any_port.has(one) == (layouts.has(one) and one.port is :any_port)
+    }
+  }
+
+  var by_port = Map<u16, List<Layout>>(), for_any_port = List<Layout>()
   for at, layout in layouts {
     invariant every port: u16, one: Layout {
       (by_port.get(port) is some(kept) and kept.has(one))
-        == (layouts[..at].has(one) and one.port == port)
+        == (layouts[..at].has(one) and one.port == :number(port))
+    }
+
+    invariant every one: Layout {
+      for_any_port.has(one) == (layouts[..at].has(one) and one.port is :any_port)
     }
 
     if layout.has_overlap() { fail :fields_overlap(layout.port) }
-    edit others = by_port.get_or_insert(layout.port, [])
-    if others.any(other => other.could_match_with(layout)) { fail :ambiguous(layout.port) }
-    others.push(layout)
+    match layout.port {
+      :any_port => {
+        if layout.prefix.is_empty() { fail :matches_everything }
+        layout.check_differs_from(layouts[..at])
+        for_any_port.push(layout)
+      }
+      :number(port) => {
+        edit others = by_port.get_or_insert(port, [])
+        layout.check_differs_from(others)
+        layout.check_differs_from(for_any_port)
+        others.push(layout)
+      }
+    }
   }
 
-  Layouts { by_port }
+  Layouts { by_port, for_any_port }
 }
 
 fn Layout.has_overlap(self) -> Bool {
@@ -96,6 +141,10 @@ fn Layout.has_overlap(self) -> Bool {
   false
 }
 
+fn Layout.check_differs_from(self, others: [Layout]) fails LayoutError {
+  if others.any(other => other.could_match_with(self)) { fail :ambiguous(@port) }
+}
+
 fn Layout.could_match_with(self, other: Layout) -> Bool {
   @prefix.starts_with(other.prefix) or other.prefix.starts_with(@prefix)
 }
@@ -111,6 +160,10 @@ pub fn Layouts.fields_of(self, device_port: u16, message: [u8]) -> [Field] {
 
   claim result.is_empty() or any one: Layout {
     @declares(device_port, one) and one.prefix.is_prefix_of(message)
+  }
+
+  if @for_any_port.first_where(layout => message.starts_with(layout.prefix)) is some(layout) {
+    return layout.fields
   }
 
   candidates = @by_port.get(device_port) else return []
@@ -129,4 +182,19 @@ pub proof fn rewriting_keeps_the_layout(layouts: Layouts, port: u16, message: [u
   require differ_only_in(layouts.fields_of(port, message), message, other)
 
   claim layouts.fields_of(port, other) == layouts.fields_of(port, message)
+}
+
+// If it matches a layout for any port, it has them at every other port too.
+pub proof fn any_port_keeps_the_layout(
+  layouts: Layouts,
+  port: u16,
+  other_port: u16,
+  message: [u8],
+  other: [u8],
+) {
+  require differ_only_in(layouts.fields_of(port, message), message, other)
+
+  claim if layouts.matches_on_any_port(message) {
+    layouts.fields_of(other_port, other) == layouts.fields_of(port, message)
+  }
 }

@@ -24,8 +24,16 @@ type Listed = List<(Gadget, Spot)> where it.size <= 3
 // What a declared field holds. The `sender` is the conversation's port on the laptop or the hub.
 type Mention = sender | stand_in(Home, Slot) | spot(Spot) | laptop | hub | elsewhere
 
-// A message for the declared port has two fields, and one for any other port only seems to.
-data Message { is_declared: Bool = true, address: Mention = :sender, target: Mention = :sender }
+// A message that starts with "hi" has two fields at any port. One that starts with "go" has them at
+// the declared port, and only seems to at any other.
+type Opening = go | hi
+
+data Message {
+  opening: Opening = :go,
+  is_at_declared_port: Bool = true,
+  address: Mention = :sender,
+  target: Mention = :sender,
+}
 
 type Step =
   | open(Home, Person)
@@ -88,14 +96,14 @@ fn Mention.place(self, sender: Place) -> Place {
 }
 
 fn Message.port(self) -> Int {
-  if @is_declared { declared_port } else { 80 }
+  if @is_at_declared_port { declared_port } else { 80 }
 }
 
 // It ends with two addresses that aren't declared, and so mustn't change.
-fn payload(first: Place, second: Place) -> List<u8> {
+fn payload(opening: Opening, first: Place, second: Place) -> List<u8> {
   fields = [first.address, second.address].flat_map(address => copy ip(address).be_bytes()[..])
   lookalikes = concat([ip(laptop).be_bytes(), ip(hub_address).be_bytes()])
-  concat(["go", fields, u16(second.port).be_bytes(), lookalikes])
+  concat([opening.name, fields, u16(second.port).be_bytes(), lookalikes])
 }
 
 // ## The model
@@ -153,7 +161,10 @@ fn Model.new() -> Model {
   }
 
   fields: List<Field> = [Field { kind: :endpoint, offset: 6 }, Field { kind: :address, offset: 2 }]
-  declared = Layouts([Layout { port: declared_port, prefix: ['g', 'o'], fields }])
+  declared = Layouts([
+    Layout { port: :number(declared_port), prefix: ['g', 'o'], fields },
+    Layout { port: :any_port, prefix: ['h', 'i'], fields },
+  ])
   settings = Config {
     homes: ["oak", "maple"],
     technicians: ["ann", "bob"],
@@ -207,15 +218,15 @@ fn House.counterparts(self, home: Home, technician: Place, hub: Place) -> List<(
 }
 
 fn Message.as_sent(self, sender: Place) -> List<u8> {
-  payload(@address.place(sender), @target.place(sender))
+  payload(@opening, @address.place(sender), @target.place(sender))
 }
 
 // Returns none if a declared field isn't on the left of any row.
 fn Message.as_delivered(self, sender: Place, rows: [(Place, Place)]) -> List<u8>? {
-  if not @is_declared { return @as_sent(sender) }
+  if @opening is :go and not @is_at_declared_port { return @as_sent(sender) }
   first = try rows.first_where(row => row.0.address == @address.place(sender).address)
   second = try rows.first_where(row => row.0 == @target.place(sender))
-  payload(first.1, second.1)
+  payload(@opening, first.1, second.1)
 }
 
 // ## Datagrams
@@ -538,11 +549,12 @@ test "it does so for whatever a message's fields hold" {
   var mentions: List<Mention> = [:sender, :laptop, :hub, :elsewhere, :stand_in(:maple, 0)]
   for n in every_spot { mentions.extend([:spot(n), :stand_in(:oak, n)]) }
 
-  is_declared = each(true, false)
+  (opening, is_at_declared_port) = (each(Opening.all), each(true, false))
   for address in mentions {
     for target in mentions {
-      model.ask(:ann, :oak, 0, 5000, Message { is_declared, address, target })
-      model.reply(:oak, :lamp, 0, 0, Message { is_declared, address, target })
+      message = Message { opening, is_at_declared_port, address, target }
+      model.ask(:ann, :oak, 0, 5000, message)
+      model.reply(:oak, :lamp, 0, 0, message)
     }
   }
 }

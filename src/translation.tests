@@ -46,7 +46,7 @@ test "what couldn't be translated back is refused" {
 // A message for port 7 that starts with "go" has an address, one other byte and an endpoint.
 fn go_layouts() -> Layouts {
   fields: List<Field> = [Field { kind: :address, offset: 2 }, Field { kind: :endpoint, offset: 7 }]
-  Layouts([Layout { port: 7, prefix: ['g', 'o'], fields }]) catch e { panic("{e}") }
+  Layouts([Layout { port: :number(7), prefix: ['g', 'o'], fields }]) catch e { panic("{e}") }
 }
 
 fn go(address: Str, target: Str, rest: [u8] = []) -> List<u8> {
