@@ -45,6 +45,10 @@ device, and begin with the hex bytes in `starts_with`. `addresses` are the offse
 and `endpoints` are the offsets of addresses that a 2-byte port follows. The one above is KNXnet/IP's
 connect request. Fields can't overlap each other or `starts_with`, and no message may match two entries.
 
+Some devices answer from a port that they pick each time. For those, write `"port": "any"`, and the entry
+applies to or from every port of a device. It needs a `starts_with` of at least one byte, which may not
+begin, or begin with, that of any other entry, whatever that entry's port.
+
 ## Known limits
 - The tunnel is signed and not encrypted, and source addresses are believed, so someone on the path can
   read a party's traffic, or divert or cut it off until that party's next frame.

@@ -2,14 +2,18 @@
 import codec
 import json { Json }
 import settings
-import ./layouts { Field, Layout, Layouts }
+import ./layouts { DevicePort, Field, Layout, Layouts }
 import ./parties { Name, Party }
 import ./signing { SigningKey }
 
 data HomeEntry { hub_key: Text, homeowner_key: Text }
 
+type PortEntry = number(u16) | word(Text)
+
+PortEntry is Json { tag = :untagged }
+
 data MessageEntry {
-  port: u16,
+  port: PortEntry,
   starts_with: Text = "",
   addresses: List<u16> = [],
   endpoints: List<u16> = [],
@@ -71,13 +75,22 @@ fn parse_keys(hex_keys: [(Party, Text)]) -> Map<Party, SigningKey> fails setting
 }
 
 fn parse_layouts(entries: [MessageEntry]) -> Layouts fails settings.Invalid {
-  layouts = entries.map(entry => Layout {
-    port: :number(entry.port),
+  layouts = entries.map(entry => parse_layout(entry))
+  Layouts(layouts) catch e { fail settings.invalid("--config", "{e}") }
+}
+
+fn parse_layout(entry: MessageEntry) -> Layout fails settings.Invalid {
+  port: DevicePort = match entry.port {
+    :number(number) => :number(number)
+    :word("any") => :any_port
+    :word(_) => fail settings.invalid("--config", "a port must be a number or \"any\"")
+  }
+
+  Layout {
+    port,
     prefix: codec.from_hex(entry.starts_with)
-      else fail settings.invalid("--config", "starts_with for port {entry.port} must be hex"),
+      else fail settings.invalid("--config", "starts_with for {port} must be hex"),
     fields: entry.addresses.map(offset => Field { kind: :address, offset })
       + entry.endpoints.map(offset => Field { kind: :endpoint, offset }),
-  })
-
-  Layouts(layouts) catch e { fail settings.invalid("--config", "{e}") }
+  }
 }

@@ -19,8 +19,10 @@ test "two parties can't share a key, however it's spelled" {
 
 test "declared messages are checked" {
   (entry, problem) = each(
-    (MessageEntry { port: 7, starts_with: "0g" }, "must be hex"),
-    (MessageEntry { port: 7, addresses: [5], endpoints: [0] }, "overlaps"),
+    (MessageEntry { port: :number(7), starts_with: "0g" }, "must be hex"),
+    (MessageEntry { port: :word("any"), addresses: [1] }, "needs a starts_with"),
+    (MessageEntry { port: :word("all"), starts_with: "01" }, "must be a number or"),
+    (MessageEntry { port: :number(7), addresses: [5], endpoints: [0] }, "overlaps"),
   )
   _ = parse_layouts([entry]) catch e {
     expect "{e}".contains(problem)
@@ -43,12 +45,15 @@ test "a key that's written in place of a technician's name isn't repeated in the
 
 test "wherever a key is put, and however it's mistyped, no error repeats it" {
   key = "ab".repeat(32)
-  var texts: List<Text> = ["oak", key, "c".repeat(64), "ann", "d".repeat(64), ""]
+  var texts: List<Text> = ["oak", key, "c".repeat(64), "ann", "d".repeat(64), "", "any"]
   texts[each(0..texts.size)] = each(key, "{key} ", "0x{key}", key.upper_ascii(), copy key[1..])
   file = ConfigFile {
     homes: Map.of_pairs([(texts[0], HomeEntry { hub_key: texts[1], homeowner_key: texts[2] })]),
     technicians: Map.of_pairs([(texts[3], texts[4])]),
-    messages: [MessageEntry { port: 7, starts_with: texts[5] }],
+    messages: [
+      MessageEntry { port: :number(7), starts_with: texts[5] },
+      MessageEntry { port: :word(texts[6]), starts_with: "01" },
+    ],
   }
 
   _ = validate(file) catch e { expect not "{e}".lower_ascii().contains("abababab") }

@@ -34,9 +34,10 @@ fn with_relay(scene: fn()) {
   with_config(config_file(["maple", "oak"], messages), scene)
 }
 
-fn with_config(file: Str, scene: fn()) {
+fn with_config(file: Str, autostart: Bool = true, scene: fn()) {
   scenarios.run(
     main,
+    autostart,
     settings: ["--listen", "127.0.0.1:8090", "--config", "relay.json", "--data", "data"],
     files: [("relay.json", file)],
     scene,
@@ -456,6 +457,66 @@ test "the fields that the configuration declares are rewritten both ways" {
 
     forward(edit oak, reply("lamp", udp("192.168.1.20:3671", back, inside)))
     expect next_notice(ann) == to_technician(udp("100.64.8.1:3671", laptop, outside))
+  })
+}
+
+const any_entry = `{"port": "any", "starts_with": "01", "addresses": [1]}`
+
+test "a reply from another port is translated if its entry is for any port, and not otherwise" {
+  outside: List<u8> = [0x01, 0x64, 0x40, 0x04, 0x01]
+  inside: List<u8> = [0x01, 0xc0, 0xa8, 0x01, 0x14]
+  undeclared: List<u8> = [0x02, 0xc0, 0xa8, 0x01, 0x14]
+  is_any = each(true, false)
+  entry = any_entry.replace(`"any"`, if is_any { `"any"` } else { "4000" })
+  with_config(config_file(["oak"], entry), () => {
+    var oak = hub_with("oak", [("lamp", "192.168.1.20")]), ann = visitor("ann", ["oak"])
+    forward(edit ann, send_packet(udp(laptop, "100.64.4.1:4000", outside)))
+    notice = next_notice(oak)
+    back = reply_address(notice)
+    expect notice == to_device("lamp", udp(back, "192.168.1.20:4000", inside))
+
+    for (said, heard) in [
+      (inside, if is_any { outside } else { inside }),
+      (undeclared, undeclared),
+    ] {
+      forward(edit oak, reply("lamp", udp("192.168.1.20:50123", back, said)))
+      expect next_notice(ann) == to_technician(udp("100.64.4.1:50123", laptop, heard))
+    }
+
+    cut_off = reply("lamp", udp("192.168.1.20:50123", back, [0x01, 0xc0]))
+    expect ask(edit oak, cut_off) == if is_any { refused("short_message") } else { silence }
+  })
+}
+
+test "the relay exits with 2 for a bad port, or an entry for any port that's too wide" {
+  longer = `{"port": 4000, "starts_with": "0102", "addresses": [2]}`
+  bare = `{"port": 4000, "addresses": [0]}`
+  messages = each(
+    Text(`{"port": "any", "addresses": [1]}`),
+    `{"port": "any", "starts_with": "", "addresses": [1]}`,
+    any_entry.replace(`"any"`, `"all"`),
+    any_entry.replace(`"any"`, `"Any"`),
+    any_entry.replace(`"any"`, `"4000"`),
+    any_entry.replace(`"any"`, "65536"),
+    any_entry.replace(`"any"`, "null"),
+    "{any_entry}, {longer}",
+    "{longer}, {any_entry}",
+    "{any_entry}, {bare}",
+    "{bare}, {any_entry}",
+    "{any_entry}, {any_entry}",
+  )
+  with_config(config_file(["oak"], messages), autostart: false, () => {
+    since = checkpoint()
+    start([])
+    expect since.exit_codes() == [2]
+  })
+}
+
+test "the relay starts with an entry for any port beside one that begins differently" {
+  other = `{"port": 4000, "starts_with": "02", "addresses": [1]}`
+  with_config(config_file(["oak"], "{any_entry}, {other}"), () => {
+    var ann = dial(technician("ann"))
+    expect ask(edit ann, ping) == done
   })
 }
 
