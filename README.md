@@ -107,8 +107,9 @@ most of the exact wording.
 
 **Translation**
 - An address, an address and port, or a whole forwarded packet with its declared fields, that's
-  translated either way and back is the original, as long as the hub's list is the same. A packet
-  has to come back from the port that it went to, since the device's port selects the declared fields.
+  translated either way and back is the original, as long as the hub's list is the same. A message
+  that matches an `"any"` entry may come back from any of the device's ports. Any other has to come back
+  from the port that it went to, since that port selects its declared fields.
 - A packet's two ends and each of its declared fields are translated. No other byte of it changes,
   apart from the two checksums.
 - The technician's end and every listed device that has a stand-in can be translated.

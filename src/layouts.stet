@@ -184,17 +184,9 @@ pub proof fn rewriting_keeps_the_layout(layouts: Layouts, port: u16, message: [u
   claim layouts.fields_of(port, other) == layouts.fields_of(port, message)
 }
 
-// If it matches a layout for any port, it has them at every other port too.
-pub proof fn any_port_keeps_the_layout(
-  layouts: Layouts,
-  port: u16,
-  other_port: u16,
-  message: [u8],
-  other: [u8],
-) {
-  require differ_only_in(layouts.fields_of(port, message), message, other)
+// A message that matches a layout for any port has the same fields at every port.
+pub proof fn ports_make_no_difference(layouts: Layouts, message: [u8], port: u16, other: u16) {
+  require layouts.matches_on_any_port(message)
 
-  claim if layouts.matches_on_any_port(message) {
-    layouts.fields_of(other_port, other) == layouts.fields_of(port, message)
-  }
+  claim layouts.fields_of(other, message) == layouts.fields_of(port, message)
 }

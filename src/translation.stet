@@ -3,7 +3,9 @@
 // An address that means nothing to the relay, such as 0.0.0.0 or a time server's, passes unchanged.
 // But one that would come back as something else is refused, so translation can always be undone.
 import ./addresses { Address, Endpoint, is_stand_in, technician_address }
-import ./layouts { differ_only_in, Field, FieldKind, Layouts, rewriting_keeps_the_layout }
+import ./layouts {
+  differ_only_in, Field, FieldKind, Layouts, ports_make_no_difference, rewriting_keeps_the_layout,
+}
 import ./listing { Listing }
 import ./packet { Packet }
 import ./refusal { Refusal }
@@ -238,6 +240,44 @@ pub proof fn packet_round_trips(
     prove value_in(back.payload, field) == value_in(sent.payload, field)
     equal_values_have_equal_bytes(field, back.payload, sent.payload)
   }
+}
+
+spec fn with_device_port(direction: Direction, packet: Packet, port: u16) -> Packet {
+  match direction {
+    :into_house => Packet { ..packet, destination: Endpoint { ..packet.destination, port } }
+    :out_of_house => Packet { ..packet, source: Endpoint { ..packet.source, port } }
+  }
+}
+
+// **Round trip.** A message that's declared for any port comes back as it was, whichever of the
+// device's ports the echo uses. In a forwarded packet, the device's end is never the hub's address.
+pub proof fn any_port_round_trips(
+  translator: Translator,
+  direction: Direction,
+  sent: Packet,
+  arrived: Packet,
+  layouts: Layouts,
+  port: u16,
+) {
+  require translator.is_translation(direction, sent, arrived, layouts)
+  require layouts.matches_on_any_port(sent.payload)
+  require device_end(direction, if direction is :into_house { arrived } else { sent }).address
+    != translator.listing.hub
+
+  claim translator.packet(
+    direction.opposite(),
+    echo_of(with_device_port(direction, arrived, port)),
+    layouts,
+  ) == echo_of(with_device_port(direction, sent, port))
+
+  ports_make_no_difference(layouts, sent.payload, device_end(direction, sent).port, port)
+  packet_round_trips(
+    translator,
+    direction,
+    with_device_port(direction, sent, port),
+    with_device_port(direction, arrived, port),
+    layouts,
+  )
 }
 
 proof fn equal_values_have_equal_bytes(field: Field, message: [u8], other: [u8]) {

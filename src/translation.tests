@@ -44,9 +44,9 @@ test "what couldn't be translated back is refused" {
 }
 
 // A message for port 7 that starts with "go" has an address, one other byte and an endpoint.
-fn go_layouts() -> Layouts {
+fn go_layouts(port: layouts.DevicePort = :number(7)) -> Layouts {
   fields: List<Field> = [Field { kind: :address, offset: 2 }, Field { kind: :endpoint, offset: 7 }]
-  Layouts([Layout { port: :number(7), prefix: ['g', 'o'], fields }]) catch e { panic("{e}") }
+  Layouts([Layout { port, prefix: ['g', 'o'], fields }]) catch e { panic("{e}") }
 }
 
 fn go(address: Str, target: Str, rest: [u8] = []) -> List<u8> {
@@ -91,5 +91,19 @@ test "a message that a device echoes comes back as it was sent" (rest: List<u8>)
   with_translator(translator => {
     arrived = translator.packet(:into_house, sent, go_layouts())
     expect translator.packet(:out_of_house, arrived.echo(), go_layouts()) == sent.echo()
+  })
+}
+
+test "one that's declared for any port does so whichever port it comes back from" (
+  asked_at: u16,
+  answered_from: u16,
+) {
+  declared = go_layouts(:any_port)
+  sent = to_lamp(asked_at, go("100.64.4.1", "100.64.0.1:5000"))
+  with_translator(translator => {
+    var echo = translator.packet(:into_house, sent, declared).echo()
+    expect echo.payload == go("192.168.1.20", "192.168.1.2:50000")
+    echo.source.port = answered_from
+    expect translator.packet(:out_of_house, echo, declared).payload == sent.payload
   })
 }
