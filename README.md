@@ -57,7 +57,8 @@ begin, or begin with, that of any other entry, whatever that entry's port.
 - The installer declares the address fields, and an address anywhere else in a message isn't translated.
 - A hub's port may pass to another visitor after a restart, or to a ninth technician, who could then get
   what a device still sends to it.
-- Floods are for the installer's firewall, since one can crowd out any request, even one to end a visit.
+- Floods are for the installer's firewall, since one can crowd out any request, even one to end a visit,
+  and copies of a homeowner's hello take 8 bytes each, of which the relay keeps up to four minutes' worth.
 - Stand-ins show the order in which homes were added.
 
 ## How late an approval can be

@@ -18,6 +18,11 @@ HOME = HOMES[-1]
 TECHNICIANS = [f"t{n}" for n in range(8)]
 HUB = "10.0.0.1"
 
+# The largest message, with as many address fields as fit in it.
+OPENING = b"all fields: "
+FIELDS = range(len(OPENING), 65_000 - 28, 4)
+MESSAGES = [{"port": "any", "starts_with": OPENING.hex(), "addresses": list(FIELDS)}]
+
 
 def key(role, name):
     return hashlib.sha256(f"{role} {name}".encode()).hexdigest()
@@ -29,8 +34,9 @@ def dial(role, name):
 
 def command(homes, data="data"):
     keys = {home: {"hub_key": key("hub", home), "homeowner_key": key("homeowner", home)} for home in homes}
+    technicians = {name: key("technician", name) for name in TECHNICIANS}
     with open("relay.json", "w") as file:
-        json.dump({"homes": keys, "technicians": {name: key("technician", name) for name in TECHNICIANS}}, file)
+        json.dump({"homes": keys, "technicians": technicians, "messages": MESSAGES}, file)
     return [os.environ["PROGRAM"], "--listen", "%s:%d" % RELAY, "--config", "relay.json", "--data", data]
 
 
@@ -70,6 +76,15 @@ def round_trip(hub, technician, port, stand_in, payload):
     return back
 
 
+def echo_from_another_port(hub, technician, stand_in):
+    message = OPENING + socket.inet_aton(stand_in) * len(FIELDS)
+    technician.send(1, (stand_in, 4000), message)
+    serial, back, (address, _), arrived = hub.next_for_device()
+    assert arrived == OPENING + socket.inet_aton(address) * len(FIELDS)
+    hub.reply(serial, (address, 50123), back, arrived)
+    assert technician.next_reply() == ((stand_in, 50123), ("100.64.0.1", 1), message)
+
+
 def fill_a_house():
     assert exit_code(HOMES, "data") == 3, "a second relay can't share the data"
     hub, owner = dial("hub", HOME), dial("homeowner", HOME)
@@ -90,6 +105,7 @@ def fill_a_house():
     print(f"8,800 conversations took {time.monotonic() - began:.1f} s")
 
     round_trip(hub, technician, 1, "100.127.255.254", os.urandom(65_000 - 28))
+    echo_from_another_port(hub, technician, "100.127.255.254")
     technician.send(1, ("100.127.255.254", 80), bytes(65_000 - 27))
     assert refusal(technician.next_reply) == "bad_packet"
 
