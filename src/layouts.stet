@@ -183,10 +183,3 @@ pub proof fn rewriting_keeps_the_layout(layouts: Layouts, port: u16, message: [u
 
   claim layouts.fields_of(port, other) == layouts.fields_of(port, message)
 }
-
-// A message that matches a layout for any port has the same fields at every port.
-pub proof fn ports_make_no_difference(layouts: Layouts, message: [u8], port: u16, other: u16) {
-  require layouts.matches_on_any_port(message)
-
-  claim layouts.fields_of(other, message) == layouts.fields_of(port, message)
-}

@@ -3,9 +3,7 @@
 // An address that means nothing to the relay, such as 0.0.0.0 or a time server's, passes unchanged.
 // But one that would come back as something else is refused, so translation can always be undone.
 import ./addresses { Address, Endpoint, is_stand_in, technician_address }
-import ./layouts {
-  differ_only_in, Field, FieldKind, Layouts, ports_make_no_difference, rewriting_keeps_the_layout,
-}
+import ./layouts { differ_only_in, Field, FieldKind, Layouts, rewriting_keeps_the_layout }
 import ./listing { Listing }
 import ./packet { Packet }
 import ./refusal { Refusal }
@@ -270,7 +268,6 @@ pub proof fn any_port_round_trips(
     layouts,
   ) == echo_of(with_device_port(direction, sent, port))
 
-  ports_make_no_difference(layouts, sent.payload, device_end(direction, sent).port, port)
   packet_round_trips(
     translator,
     direction,
