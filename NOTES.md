@@ -15,12 +15,17 @@ None. README.md has the known limits, which the owner has accepted.
 8. Only my own hub says where my devices are, and once its new list arrives in order the old one is never
    used. A list that's lost or overtaken has to be repeated.
 9. A technician without a visit learns nothing of my house.
-10. A packet that these rules allow gets through, with only its addresses, ports and checksums changed,
-    unless PROTOCOL.md gives a reason to refuse it.
+10. A packet that these rules allow gets through, with only its addresses, ports, ping identifier and
+    checksums changed, unless PROTOCOL.md gives a reason to refuse it.
 11. A session that has once gone stale never opens a visit. PROTOCOL.md says when a homeowner's does.
 12. I can always end a visit, however long I've been silent.
-13. A message that matches an "any" entry, translated out and back, is the original, whichever port it
-    comes back from.
+13. A UDP message that matches an "any" entry, translated out and back, is the original, whichever port
+    it comes back from.
+14. Nothing from a house reaches my machine by TCP, except in a connection that I started to that port of
+    that device during this visit.
+15. Traffic of one kind (UDP, TCP or ping) never enters or ends a conversation of another kind.
+16. My live connection is never dropped to make room while I have one in that house that isn't live.
+17. A refused packet changes no conversation, even if it's only refused because its receiver is offline.
 
 ## Other rules
 - A visit is for one technician at one house, and covers all of its devices.
@@ -32,10 +37,14 @@ None. README.md has the known limits, which the owner has accepted.
   starts afresh.
 - A serial number is compared exactly, and only within its home.
 - A conversation lasts until its visit ends, even while its device is off the list or either side dials
-  in again. But a technician's 1,025th in a house replaces the one that they wrote to least recently.
-- Each technician has a range of 2,048 of a hub's ports, keeps it between visits, and uses its ports in
-  turn from a random start. There are eight, so a ninth technician takes over the range of the one who
-  left longest ago.
+  in again. But a technician's 1,025th of one kind in a house replaces the one of that kind that they
+  wrote to least recently. For TCP that's one that isn't live, unless all are.
+- A connection has no time limit, so one that's abandoned with no reset or FINs stays live.
+- Each technician has a range of 2,048 of a hub's ports, and keeps it between visits. Each kind of
+  conversation uses its ports in turn, from a random start. There are eight ranges, so a ninth technician
+  takes over that of the one who left longest ago.
+- An echo reply in a *send*, or an echo request in a *reply*, gets `bad_packet` as a damaged packet does,
+  whether or not there's a visit.
 - If a device moves between a translation out and the one back, its stand-in comes back as its new address.
 - A silent hub's list isn't shown or used, but it's in effect again if the hub carries on in the same session.
 - A hub can't list itself as a device at the address that it gives as its own.
