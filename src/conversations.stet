@@ -1,14 +1,17 @@
-// A house's conversations. Each has its own port on the hub, so that a reply's destination says
-// who asked.
+// A house's conversations. Each has its own port on the hub among those of its kind, so that a
+// reply's kind and destination say who asked.
+import ./packet { Kind }
 import ./parties { Name }
 import ./stand_ins { Serial }
 
 const first_port = 49_152
 const port_count = 16_384
 
-// There's a range for each of `house.max_visitors`, and half of its ports are always free.
+// There's a range for each of `house.max_visitors`, and half of its ports are always free for each
+// kind.
 const range_size = 2048
-const max_per_technician = 1024
+const max_per_technician = 1024  // of each kind
+const kind_count = 3
 
 pub type HubPort = u16 where it >= first_port
 
@@ -19,17 +22,19 @@ pub data Conversation { technician_port: u16, serial: Serial, technician: Name }
 data Entry { conversation: Conversation, last_used: MonotonicTime }
 
 // A device may go on sending to a port after its conversation has ended. So each technician has a
-// range of their own, which they keep between visits, and takes its ports in turn.
-data PortRange { next_port: HubPort, holder: Name? = none, is_in_use: Bool = false }
+// range of their own, which they keep between visits, and each kind takes its ports in turn.
+data PortRange { next_ports: [HubPort; kind_count], holder: Name? = none, is_in_use: Bool = false }
 
 pub type Conversations {
-  by_port: Map<HubPort, Entry> = Map(),
+  by_kind: [Map<HubPort, Entry>; kind_count] = [Map(), Map(), Map()],
   ranges: List<PortRange>,  // Of those that aren't in use, the first has rested longest.
 }
 
 pub fn Conversations.new(start: HubPort) -> Conversations {
   ranges = List.filled_by(port_count / range_size, n => {
-    PortRange { next_port: HubPort(first_port + (start + n * range_size) % port_count) }
+    PortRange {
+      next_ports: [HubPort(first_port + (start + n * range_size) % port_count); kind_count],
+    }
   })
 
   Conversations { ranges }
@@ -50,20 +55,22 @@ fn Conversations.range_for(self, technician: Name) -> Size {
     else panic("only visitors have conversations, and there's a range for each")
 }
 
-pub fn Conversations.at(self, port: u16) -> read Conversation? {
-  @by_port.get(try HubPort.of(port))?.conversation
+fn Conversations.by_port(self, kind: Kind) -> edit Map<HubPort, Entry> { @by_kind[Int(kind)] }
+
+pub fn Conversations.at(self, kind: Kind, port: u16) -> read Conversation? {
+  @by_port(kind).get(try HubPort.of(port))?.conversation
 }
 
 // Returns the port that this conversation has, or else the one that it would get.
-pub fn Conversations.port_for(self, conversation: Conversation) -> HubPort {
-  claim @at(result) is none or @at(result) == conversation
+pub fn Conversations.port_for(self, kind: Kind, conversation: Conversation) -> HubPort {
+  claim @at(kind, result) is none or @at(kind, result) == conversation
 
-  for port, entry in @by_port {
+  for port, entry in @by_port(kind) {
     if entry.conversation == conversation { return port }
   }
 
-  var port = @ranges[@range_for(conversation.technician)].next_port
-  while @by_port.has(port) { port = following(port) }
+  var port = @ranges[@range_for(conversation.technician)].next_ports[Int(kind)]
+  while @by_port(kind).has(port) { port = following(port) }
 
   port
 }
@@ -71,45 +78,50 @@ pub fn Conversations.port_for(self, conversation: Conversation) -> HubPort {
 // Starts or continues a conversation, at the port that `port_for` gave.
 pub fn Conversations.record(
   edit self,
+  kind: Kind,
   port: HubPort,
   conversation: Conversation,
   now: MonotonicTime,
 ) {
-  proved require @at(port) is none or @at(port) == conversation
+  proved require @at(kind, port) is none or @at(kind, port) == conversation
 
-  // It can only take the room of one of the same technician's.
-  claim @at(port) == conversation
-  claim every other: u16 {
-    other == port
-      or @at(other) == (old self).at(other)
-      or (@at(other) is none and (old self).at(other)?.technician == conversation.technician)
+  // It can only take the room of one of the same technician's, of the same kind.
+  claim @at(kind, port) == conversation
+  claim every other_kind: Kind, other: u16 {
+    (other_kind == kind and other == port)
+      or @at(other_kind, other) == (old self).at(other_kind, other)
+      or (other_kind == kind
+        and @at(kind, other) is none
+        and (old self).at(kind, other)?.technician == conversation.technician)
   }
 
-  if not @by_port.has(port) {
-    @make_room_for(conversation.technician)
-    @ranges[@range_for(conversation.technician)] = PortRange {
-      next_port: following(port),
-      holder: conversation.technician,
-      is_in_use: true,
-    }
+  if not @by_port(kind).has(port) {
+    @make_room_for(kind, conversation.technician)
+    edit range = @ranges[@range_for(conversation.technician)]
+    range.next_ports[Int(kind)] = following(port)
+    range.holder = conversation.technician
+    range.is_in_use = true
   }
 
-  @by_port[port] = Entry { conversation, last_used: now }
+  @by_port(kind)[port] = Entry { conversation, last_used: now }
 }
 
-// A technician who has too many loses the one that they used least recently.
-fn Conversations.make_room_for(edit self, technician: Name) {
-  theirs = @by_port.filter_map((port, entry) => {
+// A technician who has too many of a kind loses the one that they used least recently.
+fn Conversations.make_room_for(edit self, kind: Kind, technician: Name) {
+  theirs = @by_port(kind).filter_map((port, entry) => {
     if entry.conversation.technician == technician { (entry.last_used, port) } else { none }
   })
 
   if theirs.size >= max_per_technician and theirs.min() is some((_, port)) {
-    _ = @by_port.swap_remove(port)
+    _ = @by_port(kind).swap_remove(port)
   }
 }
 
 pub fn Conversations.end_all_of(edit self, technician: Name) {
-  @by_port.retain((_, entry) => entry.conversation.technician != technician)
+  for edit entries in @by_kind {
+    entries.retain((_, entry) => entry.conversation.technician != technician)
+  }
+
   at = @ranges.find_where(range => range.is_in_use and range.holder == technician) else return
   freed = @ranges.remove(at)
   @ranges.push(PortRange { ..freed, is_in_use: false })

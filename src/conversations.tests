@@ -7,10 +7,11 @@ fn Conversations.use(
   technician: Str,
   technician_port: Int,
   serial: Str = "lamp",
+  kind: Kind = :udp,
 ) -> u16 {
   conversation = Conversation { technician, technician_port: u16(technician_port), serial }
-  port = @port_for(conversation)
-  @record(port, conversation, Clock.monotonic())
+  port = @port_for(kind, conversation)
+  @record(kind, port, conversation, Clock.monotonic())
   port
 }
 
@@ -31,7 +32,7 @@ test "a port that's freed isn't used again until the rest of its range has been"
     table.end_all_of("bob")
   }
 
-  expect table.at(49_152) is none
+  expect table.at(:udp, 49_152) is none
   expect table.use("bob", 1) == 49_152
 }
 
@@ -44,7 +45,7 @@ test "a port that's in use is skipped when its turn comes round" {
   }
 
   expect table.use("ann", 2048) == 49_153
-  expect table.at(49_152)?.technician_port == 0
+  expect table.at(:udp, 49_152)?.technician_port == 0
 }
 
 test "a ninth technician carries on in the range of the one who left longest ago" {
@@ -66,8 +67,29 @@ test "a technician with too many conversations loses their own stalest one" {
   _ = table.use("ann", 0)
 
   _ = table.use("ann", 1024)
-  expect anns.filter(port => table.at(port) is none) == [anns[1]]
-  expect table.at(bobs) is not none
+  expect anns.filter(port => table.at(:udp, port) is none) == [anns[1]]
+  expect table.at(:udp, bobs) is not none
+}
+
+test "each kind takes the ports of the technician's one range in turn, and all end together" {
+  var table = Conversations(49_152)
+  (first, second) = (each(Kind.all), each(Kind.all))
+  expect table.use("ann", 1, kind: first) == 49_152
+  expect table.use("bob", 1, kind: second) == 51_200
+  expect table.use("ann", 2, kind: second) == if first == second { 49_153 } else { 49_152 }
+
+  table.end_all_of("ann")
+  expect Kind.all.all(kind => table.at(kind, 49_152) is none and table.at(kind, 49_153) is none)
+  expect Kind.all.filter(kind => table.at(kind, 51_200) is not none) == [second]
+}
+
+test "too many conversations of one kind take the room of no other kind" {
+  var table = Conversations(49_152)
+  for kind in Kind.all { expect table.use("ann", 0, kind: kind) == 49_152 }
+
+  busy = each(Kind.all)
+  for n in 1..=1024 { _ = table.use("ann", n, kind: busy) }
+  expect Kind.all.filter(kind => table.at(kind, 49_152) is none) == [busy]
 }
 
 // A device can't tell that a conversation has ended, and may write to its port at any later time.

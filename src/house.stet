@@ -4,7 +4,7 @@ import ./conversations { Conversation, Conversations, HubPort }
 import ./layouts { Layouts }
 import ./listing { Device, Listing }
 import ./messages { ShownDevice }
-import ./packet { Packet }
+import ./packet { Kind, Packet }
 import ./parties { Name }
 import ./refusal { Refusal }
 import ./stand_ins { Block, Serial }
@@ -19,8 +19,10 @@ pub type House {
   pub readonly conversations: Conversations,
 }
   // Only visitors have conversations.
-  claim every port: u16 {
-    if @conversations.at(port) is some(conversation) { @visitors.has(conversation.technician) }
+  claim every kind: Kind, port: u16 {
+    if @conversations.at(kind, port) is some(conversation) {
+      @visitors.has(conversation.technician)
+    }
   }
 
 pub fn House.new(take block: Block, first_port: HubPort) -> House {
@@ -88,10 +90,10 @@ pub fn House.let_in(
 
   technician_port = packet.source.port
   conversation = Conversation { technician, technician_port, serial }
-  hub_port = @conversations.port_for(conversation)
+  hub_port = @conversations.port_for(packet.kind(), conversation)
   translator = Translator { block: @block, listing, technician_port, hub_port }
   translated = translator.packet(:into_house, packet, layouts)
-  @conversations.record(hub_port, conversation, now)
+  @conversations.record(packet.kind(), hub_port, conversation, now)
   (serial, translated)
 }
 
@@ -102,7 +104,7 @@ pub fn House.let_out(self, serial: Serial, packet: Packet, layouts: Layouts) -> 
     fails Refusal {
   hub_port = packet.destination.port
   Conversation { technician, technician_port, serial: asked } =
-    @conversations.at(hub_port) else fail :no_conversation
+    @conversations.at(packet.kind(), hub_port) else fail :no_conversation
   listing = @listing_for(technician)
   if serial != asked or packet.destination.address != listing.hub { fail :no_conversation }
   if listing.address_of(serial) != packet.source.address { fail :unknown_device }

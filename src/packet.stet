@@ -20,6 +20,10 @@ pub data Handling { service_type: u8, id: u16, flags: u16, time_to_live: u8 }
 
 pub data Packet { handling: Handling, source: Endpoint, destination: Endpoint, payload: Payload }
 
+pub type Kind = udp | tcp | ping
+
+pub fn Packet.kind(self) -> Kind { :udp }
+
 // The bytes spell this packet. That settles each of them but the two checksums.
 spec fn spells(bytes: [u8], packet: Packet) -> Bool {
   bytes.size == 28 + packet.payload.size

@@ -7,7 +7,7 @@ import ./house { House }
 import ./layouts { Layouts }
 import ./listing { Device, Listing }
 import ./messages { Notice, Request, ShownDevice }
-import ./packet { Packet }
+import ./packet { Kind, Packet }
 import ./parties { Name, Party }
 import ./refusal { Refusal }
 import ./stand_ins { Block, BlockNumber, Serial }

@@ -18,8 +18,8 @@ spec fn Relay.stand_in_of(self, home: Name, serial: Serial) -> Address? {
   (try @houses.get(home)).block.stand_in_of(serial)
 }
 
-spec fn Relay.conversation_at(self, home: Name, port: u16) -> Conversation? {
-  (try @houses.get(home)).conversations.at(port)
+spec fn Relay.conversation_at(self, home: Name, kind: Kind, port: u16) -> Conversation? {
+  (try @houses.get(home)).conversations.at(kind, port)
 }
 
 pub spec fn Relay.listing_of(self, home: Name) -> Listing? { (try @houses.get(home)).listing }
@@ -49,7 +49,7 @@ pub spec fn Relay.is_closed(self) -> Bool {
   every _, house in @houses {
     house.visitors.is_empty()
       and house.listing is none
-      and every port: u16 { house.conversations.at(port) is none }
+      and every kind: Kind, port: u16 { house.conversations.at(kind, port) is none }
   }
 }
 
@@ -66,14 +66,14 @@ pub spec fn may_forward(
     (:technician(technician), :send(sent), :hub(home), :to_device(serial, delivered)) =>
       before.is_visiting(technician, home)
         and after.is_device(home, serial, sent.destination, delivered.destination)
-        and after.conversation_at(home, delivered.source.port)
+        and after.conversation_at(home, sent.kind(), delivered.source.port)
           == Conversation { technician, technician_port: sent.source.port, serial }
         and after.translator(home, sent.source.port, delivered.source.port) is some(translator)
         and translator.is_translation(:into_house, sent, delivered, after.layouts)
     (:hub(home), :reply(serial, sent), :technician(technician), :to_technician(delivered)) =>
       before.is_visiting(technician, home)
         and after.is_device(home, serial, delivered.source, sent.source)
-        and before.conversation_at(home, sent.destination.port)
+        and before.conversation_at(home, sent.kind(), sent.destination.port)
           == Conversation { technician, technician_port: delivered.destination.port, serial }
         and after.translator(home, delivered.destination.port, sent.destination.port)
           is some(translator)
@@ -112,7 +112,7 @@ spec fn Relay.is_fair_reply(
   sent: Packet,
 ) -> Bool {
   @is_visiting(technician, home)
-    and @conversation_at(home, sent.destination.port) is some(asked)
+    and @conversation_at(home, sent.kind(), sent.destination.port) is some(asked)
     and (asked.technician, asked.serial) == (technician, serial)
     and @stand_in_of(home, serial) is not none
     and @translator(home, asked.technician_port, sent.destination.port) is some(translator)
@@ -159,41 +159,45 @@ pub spec fn keeps_visits(before: Relay, after: Relay, from: Party, request: Requ
 // A visit that has ended leaves no conversation behind.
 pub spec fn Relay.has_left(self, technician: Name, home: Name) -> Bool {
   not @is_visiting(technician, home)
-    and every port: u16 { @conversation_at(home, port)?.technician != technician }
+    and every kind: Kind, port: u16 { @conversation_at(home, kind, port)?.technician != technician }
 }
 
 // **Conversations.** One never changes its device or its technician. Only that technician can
-// start it, by writing to that device's stand-in.
+// start it, by writing a packet of its kind to that device's stand-in.
 pub spec fn keeps_conversations(
   before: Relay,
   after: Relay,
   from: Party,
   request: Request?,
 ) -> Bool {
-  every home: Name, port: u16 {
-    if after.conversation_at(home, port) is some(conversation) {
-      match before.conversation_at(home, port) {
+  every home: Name, kind: Kind, port: u16 {
+    if after.conversation_at(home, kind, port) is some(conversation) {
+      match before.conversation_at(home, kind, port) {
         some(earlier) => conversation == earlier
         none => from == :technician(conversation.technician)
           and request is some(:send(sent))
+          and sent.kind() == kind
           and after.stand_in_of(home, conversation.serial) == sent.destination.address
       }
     }
   }
 }
 
-// A conversation lasts until its visit ends, or its own technician's packet takes its room.
+// A conversation lasts until its visit ends, or its own technician's packet of the same kind takes
+// its room.
 pub spec fn spares_conversations(
   before: Relay,
   after: Relay,
   from: Party,
   request: Request?,
 ) -> Bool {
-  every home: Name, port: u16 {
-    if before.conversation_at(home, port) is some(earlier)
-        and after.conversation_at(home, port) is none {
+  every home: Name, kind: Kind, port: u16 {
+    if before.conversation_at(home, kind, port) is some(earlier)
+        and after.conversation_at(home, kind, port) is none {
       not after.is_visiting(earlier.technician, home)
-        or (from == :technician(earlier.technician) and request is some(:send(_)))
+        or (from == :technician(earlier.technician)
+          and request is some(:send(sent))
+          and sent.kind() == kind)
     }
   }
 }
@@ -212,8 +216,8 @@ pub spec fn leaves_visits_alone(before: Relay, after: Relay) -> Bool {
   (every home: Name, technician: Name {
     after.is_visiting(technician, home) == before.is_visiting(technician, home)
   })
-    and every home: Name, port: u16 {
-      after.conversation_at(home, port) == before.conversation_at(home, port)
+    and every home: Name, kind: Kind, port: u16 {
+      after.conversation_at(home, kind, port) == before.conversation_at(home, kind, port)
     }
 }
 
