@@ -8,7 +8,7 @@ of up to 65,507 bytes to the relay's one port. Numbers are big-endian.
 | name | a text of 1 to 32 of `a-z`, `0-9` and `-` |
 | serial | a text of 1 to 64 printable ASCII characters |
 | address | an IPv4 address (4) |
-| packet | a whole UDP packet in IPv4, of up to 65,000 bytes. It has no IP options, and isn't a fragment |
+| packet | a whole UDP or ping packet in IPv4, of up to 65,000 bytes. It has no IP options, and isn't a fragment |
 | party | a role (1), and a name. The roles are 1 hub, 2 homeowner and 3 technician. A hub and a homeowner use their home's name |
 | tag | the HMAC-SHA-256 (32) of all that comes before it in the datagram |
 
@@ -85,17 +85,29 @@ drops the earlier one, so no packet passes until the hub has sent another.
 | `short_message` | The packet's message ends before one of its declared fields does |
 
 ## Conversations
-A conversation is one port of one technician's, talking to one device. The relay gives it a port on
-the hub, from 49152 to 65535, so a hub should keep those free. The hub sends a *to device* packet from
-that port, and wraps what arrives there in a *reply*. A device may reply any number of times, and from
-any port.
+Every conversation is of one kind, and only packets of that kind enter it. The relay gives it a port on
+the hub, from 49152 to 65535, so a hub should keep those free. One number may serve a conversation of
+each kind. The hub sends a *to device* packet from that port, and wraps what arrives there in a *reply*.
+A conversation follows its device's serial number, survives dialing in again, and ends with the visit.
+The relay makes no packets of its own.
 
 The relay only knows what a hub tells it, and a list can be lost or late. So a hub must drop a *to
 device* packet unless that serial is still at that address, and must name the true sender in a *reply*.
 
+### UDP
+A conversation is one port of one technician's, talking to one device. The device may reply any number
+of times, and from any port.
+
+### Ping
+A technician may send an ICMP echo request, and a hub an echo reply, each with code 0. Any other ICMP, a
+header that's cut short or a wrong checksum is `bad_packet`.
+
+The identifier plays the part of a port. A conversation is one identifier of one technician's, talking to
+one device. The house sees the hub's port as the identifier, and the technician gets their own back.
+
 ## Translation
-A packet's source and destination, and the fields that the installer has declared, are all translated
-like this. The checksums are made again, and nothing else changes.
+A packet's source and destination, and the fields that the installer has declared in a UDP message, are
+all translated like this. The checksums are made again, and nothing else changes.
 
 | The technician sees | The house sees |
 |-|-|

@@ -120,11 +120,14 @@ pub fn to_device(serial: Str, packet: [u8]) -> List<u8> {
 
 pub fn to_technician(packet: [u8]) -> List<u8> { concat([[6], packet]) }
 
-// Returns the source of the packet in a `to_device` notice, which is where its replies go.
-pub fn reply_address(notice: [u8]) -> Text {
-  port = notice.be16(2 + notice[1] + 20) else panic("it has a packet")
-  "{hub_address}:{port}"
+// Returns the source port of the packet in a `to_device` notice, or a ping's identifier.
+pub fn hub_port(notice: [u8]) -> u16 {
+  packet = notice[2 + notice[1]..]
+  packet.be16(if packet[9] == 1 { 24 } else { 20 }) else panic("it has a packet")
 }
+
+// Returns the source of the packet in a `to_device` notice, which is where its replies go.
+pub fn reply_address(notice: [u8]) -> Text { "{hub_address}:{hub_port(notice)}" }
 
 // ## Packets
 
@@ -135,13 +138,33 @@ fn checksum(bytes: [u8]) -> [u8; 2] {
   u16(0xffff - sum).be_bytes()
 }
 
+fn addresses(from: Str, to: Str) -> List<u8> { concat([ip(from).be_bytes(), ip(to).be_bytes()]) }
+
+fn in_ip(protocol: u8, both: [u8], body: [u8]) -> List<u8> {
+  start = concat([[0x45, 0], u16(20 + body.size).be_bytes(), [0, 9, 0x40, 0, 64, protocol]])
+  concat([start, checksum(concat([start, both])), both, body])
+}
+
 pub fn udp(from: Str, to: Str, payload: [u8]) -> List<u8> {
   (source, destination) = (endpoint(from), endpoint(to))
   both = concat([source.address.be_bytes(), destination.address.be_bytes()])
-  ip_start = concat([[0x45, 0], u16(28 + payload.size).be_bytes(), [0, 9, 0x40, 0, 64, 17]])
   size = u16(8 + payload.size).be_bytes()
   udp_start = concat([source.port.be_bytes(), destination.port.be_bytes(), size])
   sum = checksum(concat([both, [0, 17], size, udp_start, payload]))
   udp_sum = if sum == [0, 0] { [u8(255), 255] } else { sum }
-  concat([ip_start, checksum(concat([ip_start, both])), both, udp_start, udp_sum, payload])
+  in_ip(17, both, concat([udp_start, udp_sum, payload]))
+}
+
+pub fn icmp(from: Str, to: Str, icmp_type: u8, code: u8, rest: [u8]) -> List<u8> {
+  sum = checksum(concat([[icmp_type, code], rest]))
+  in_ip(1, addresses(from, to), concat([[icmp_type, code], sum, rest]))
+}
+
+// Each has the sequence number 1.
+pub fn echo_request(from: Str, to: Str, identifier: Int, payload: [u8] = "hi") -> List<u8> {
+  icmp(from, to, 8, 0, concat([u16(identifier).be_bytes(), [0, 1], payload]))
+}
+
+pub fn echo_reply(from: Str, to: Str, identifier: Int, payload: [u8] = "hi") -> List<u8> {
+  icmp(from, to, 0, 0, concat([u16(identifier).be_bytes(), [0, 1], payload]))
 }

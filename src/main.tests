@@ -4,9 +4,9 @@ import server/scenarios {
   checkpoint, power_loss, send_sigterm, set_disk_fault, start, udp_connect_to, wait, write_bytes,
 }
 import ./client {
-  devices, done, end_visit, homeowner, hub, Identity, list_devices, open_visit, ping, refused,
-  reply, reply_address, send_packet, Session, show_devices, show_visitors, silence, technician,
-  to_device, to_technician, udp, visitors,
+  devices, done, echo_reply, echo_request, end_visit, homeowner, hub, hub_address, hub_port, icmp,
+  Identity, list_devices, open_visit, ping, refused, reply, reply_address, send_packet, Session,
+  show_devices, show_visitors, silence, technician, to_device, to_technician, udp, visitors,
 }
 
 with scenarios
@@ -517,6 +517,81 @@ test "the relay starts with an entry for any port beside one that begins differe
   with_config(config_file(["oak"], "{any_entry}, {other}"), () => {
     var ann = dial(technician("ann"))
     expect ask(edit ann, ping) == done
+  })
+}
+
+// ## TCP and ping
+
+const laptop_address = "100.64.0.1"
+const lamp_stand_in = "100.64.4.1"
+const lamp_address = "192.168.1.20"
+
+// Ann and Bob are visiting oak, whose hub lists a lamp.
+data Visit { oak: Session, ann: Session, bob: Session }
+
+fn with_visit(scene: fn(edit Visit)) {
+  with_config(config_file(["oak"], any_entry), () => {
+    oak = hub_with("oak", [("lamp", lamp_address)])
+    var visit = Visit { oak, ann: visitor("ann", ["oak"]), bob: visitor("bob", ["oak"]) }
+    scene(edit visit)
+    for session in [visit.oak, visit.ann, visit.bob] { expect next_notice(session) == silence }
+  })
+}
+
+// Returns the notice that `to` gets for this request. It's quick enough that nobody goes offline
+// in some thousands of them.
+fn pass(edit from: Session, request: [u8], to: Session) -> List<u8> {
+  expect write_bytes(socket_of(from.party), from.frame(request), 5ms).bytes().is_empty()
+  next_notice(to)
+}
+
+// Each of these returns what the other side gets.
+fn Visit.ann_sends(edit self, packet: [u8]) -> List<u8> {
+  pass(edit @ann, send_packet(packet), @oak)
+}
+
+fn Visit.lamp_sends(edit self, packet: [u8]) -> List<u8> {
+  pass(edit @oak, reply("lamp", packet), @ann)
+}
+
+fn Visit.refuses_ann(edit self, packet: [u8], reason: Str) {
+  expect ask(edit @ann, send_packet(packet)) == refused(reason)
+}
+
+fn Visit.refuses_lamp(edit self, packet: [u8], reason: Str) {
+  expect ask(edit @oak, reply("lamp", packet)) == refused(reason)
+}
+
+test "two technicians ping with one identifier, and the reply reaches only the one who asked" {
+  with_visit((edit visit) => {
+    question = echo_request(laptop_address, lamp_stand_in, 7)
+    notices = [visit.ann_sends(question), pass(edit visit.bob, send_packet(question), visit.oak)]
+    for notice in notices {
+      expect notice == to_device("lamp", echo_request(hub_address, lamp_address, hub_port(notice)))
+      expect hub_port(notice) >= 49_152
+    }
+
+    anns = hub_port(notices[0])
+    expect anns != hub_port(notices[1])
+    expect visit.lamp_sends(echo_reply(lamp_address, hub_address, anns))
+      == to_technician(echo_reply(lamp_stand_in, laptop_address, 7))
+
+    visit.refuses_lamp(echo_request(lamp_address, hub_address, anns), "bad_packet")
+    visit.refuses_ann(echo_reply(laptop_address, lamp_stand_in, 7), "bad_packet")
+    quoted = concat([[0, 0, 0, 0], udp("{hub_address}:{anns}", "{lamp_address}:80", "")])
+    visit.refuses_lamp(icmp(lamp_address, hub_address, 3, 3, quoted), "bad_packet")
+  })
+}
+
+test "a ping's data has no declared fields, even if it starts as an entry for any port does" {
+  with_visit((edit visit) => {
+    for said in [[u8(1), 0x64, 0x40, 4, 1][..], [1, 0xc0, 0xa8, 1, 0x14], [1]] {
+      notice = visit.ann_sends(echo_request(laptop_address, lamp_stand_in, 0, said))
+      port = hub_port(notice)
+      expect notice == to_device("lamp", echo_request(hub_address, lamp_address, port, said))
+      expect visit.lamp_sends(echo_reply(lamp_address, hub_address, port, said))
+        == to_technician(echo_reply(lamp_stand_in, laptop_address, 0, said))
+    }
   })
 }
 

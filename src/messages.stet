@@ -39,12 +39,18 @@ pub fn is_end_of_visit(bytes: [u8]) -> Bool { bytes.first() == end_visit_code }
 pub fn parse_request(bytes: [u8]) -> Request fails Refusal {
   claim if succeeds and result is :end_visit(_) { is_end_of_visit(bytes) }
 
+  // Only a technician pings, and only a device answers.
+  claim if succeeds and result is :send(sent) { sent.transport is not :echo_reply(_) }
+  claim if succeeds and result is :reply(_, sent) { sent.transport is not :echo_request(_) }
+
   var input = cursor.new(bytes)
   request = read_request(edit input) catch e {
     fail if e is Refusal(reason) { reason } else { :malformed }
   }
 
   if not input.is_at_end() { fail :malformed }
+  if request is :send(sent) and sent.transport is :echo_reply(_) { fail :bad_packet }
+  if request is :reply(_, sent) and sent.transport is :echo_request(_) { fail :bad_packet }
   request
 }
 

@@ -1,5 +1,8 @@
 import codec
-import ./client { endpoint }
+import ./client { echo_reply, echo_request, endpoint, icmp }
+
+const here = "192.168.0.1"
+const there = "192.168.0.199"
 
 // Its checksums were worked out by another program.
 fn sample() -> List<u8> {
@@ -16,18 +19,19 @@ test "a real packet is read, and written back as it was" {
 }
 
 test "a packet with any byte changed, cut off or added is refused" {
-  for at in 0..sample().size {
-    var changed = sample()
+  sound = each(sample(), echo_request(here, there, 7), echo_reply(here, there, 7))
+  for at in 0..sound.size {
+    var changed = copy sound
     changed[at] ^= 4
     expect parse(changed) fails :bad_packet
-    expect parse(sample()[..at]) fails :bad_packet
+    expect parse(sound[..at]) fails :bad_packet
   }
 
-  expect parse(concat([sample(), [0]])) fails :bad_packet
+  expect parse(concat([sound, [0]])) fails :bad_packet
 }
 
 test "options, fragments and other protocols are refused, even with a good checksum" {
-  (at, value) = each((0, 0x4600), (6, 0x2000), (6, 0x0001), (8, 0x4006))
+  (at, value) = each((0, 0x4600), (6, 0x2000), (6, 0x0001), (8, 0x4006), (8, 0x4084))
   var bytes = sample()
   set_be16(edit bytes, at, u16(value))
   set_be16(edit bytes, 10, 0)
@@ -48,7 +52,42 @@ test "a UDP checksum that comes to zero is written as all ones" {
   expect parse(packet.encode()) == packet
 }
 
-test "any packet reads back as it was written, unless it's a fragment" (packet: Packet) {
+test "a ping's identifier is the port of the end that asks" {
+  (request, reply) = (echo_request(here, there, 7), echo_reply(there, here, 7))
+  (asker, device) = (endpoint("{here}:7"), endpoint("{there}:0"))
+  expect (parse(request).source, parse(request).destination) == (asker, device)
+  expect (parse(reply).source, parse(reply).destination) == (device, asker)
+  expect parse(request).encode() == request and parse(reply).encode() == reply
+}
+
+test "other ICMP, and an echo whose header is cut short, are refused with a good checksum" {
+  for icmp_type in 0..=255 {
+    for code in [u8(0), 1, 3, 8] {
+      bytes = icmp(here, there, u8(icmp_type), code, [0, 7, 0, 1])
+      if icmp_type is 0 | 8 and code == 0 {
+        _ = parse(bytes)
+      } else {
+        expect parse(bytes) fails :bad_packet
+      }
+    }
+  }
+
+  for size in 0..4 {
+    expect parse(icmp(here, there, 8, 0, List.filled(size, u8(1)))) fails :bad_packet
+  }
+}
+
+test "an echo reply that's all zeros has a checksum of all ones, and 0 is wrong" {
+  var bytes = icmp(here, there, 0, 0, [0, 0, 0, 0])
+  expect bytes.be16(22) == 0xffff and parse(bytes).encode() == bytes
+  set_be16(edit bytes, 22, 0)
+  expect parse(bytes) fails :bad_packet
+}
+
+test "any packet reads back as it was written, unless it's a fragment" (drawn: Packet) {
+  var packet = drawn
+  if packet.transport is :echo_request(_) { packet.destination.port = 0 }
+  if packet.transport is :echo_reply(_) { packet.source.port = 0 }
   if packet.handling.flags % 0x4000 == 0 {
     expect parse(packet.encode()) == packet
   } else {

@@ -40,7 +40,7 @@ fn at_stand_in(home: Home, gadget: Gadget) -> Endpoint {
 
 fn between(source: Endpoint, destination: Endpoint) -> Packet {
   handling = Handling { service_type: 0, id: 1, flags: 0, time_to_live: 64 }
-  Packet { handling, source, destination, payload: [1, 2, 3] }
+  Packet { handling, transport: :udp, source, destination, payload: [1, 2, 3] }
 }
 
 fn new_relay() -> Relay {

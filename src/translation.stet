@@ -5,7 +5,7 @@
 import ./addresses { Address, Endpoint, is_stand_in, technician_address }
 import ./layouts { differ_only_in, Field, FieldKind, Layouts, rewriting_keeps_the_layout }
 import ./listing { Listing }
-import ./packet { Packet }
+import ./packet { Packet, Transport }
 import ./refusal { Refusal }
 import ./stand_ins { Block }
 
@@ -72,7 +72,12 @@ pub fn Translator.packet(self, direction: Direction, packet: Packet, layouts: La
   }
 
   var payload = packet.payload
-  fields = layouts.fields_of(device_port, packet.payload)
+  fields: [Field] = if packet.kind() is :udp {
+    layouts.fields_of(device_port, packet.payload)
+  } else {
+    []
+  }
+
   for at, field in fields {
     invariant differ_only_in(fields[..at], packet.payload, payload)
     invariant every done in fields[..at] { @is_rewritten(direction, done, packet.payload, payload) }
@@ -83,6 +88,7 @@ pub fn Translator.packet(self, direction: Direction, packet: Packet, layouts: La
 
   Packet {
     handling: packet.handling,
+    transport: packet.transport,
     source: @endpoint(direction, packet.source) else fail :untranslatable,
     destination: @endpoint(direction, packet.destination) else fail :untranslatable,
     payload,
@@ -109,7 +115,9 @@ fn Translator.rewrite(self, direction: Direction, kind: FieldKind, edit field: [
 
 // ## Terms for the claims
 
+// Only UDP has any.
 spec fn declared_fields(layouts: Layouts, direction: Direction, packet: Packet) -> [Field] {
+  if packet.transport is not :udp { return [] }
   layouts.fields_of(device_end(direction, packet).port, packet.payload)
 }
 
@@ -178,6 +186,7 @@ pub spec fn Translator.is_translation(
 ) -> Bool {
   fields = declared_fields(layouts, direction, before)
   after.handling == before.handling
+    and after.transport == before.transport
     and @endpoint(direction, before.source) == after.source
     and @endpoint(direction, before.destination) == after.destination
     and differ_only_in(fields, before.payload, after.payload)
@@ -207,7 +216,12 @@ pub proof fn endpoint_round_trips(
 
 // The packet that goes back if this one's receiver echoes it.
 spec fn echo_of(packet: Packet) -> Packet {
-  Packet { ..packet, source: packet.destination, destination: packet.source }
+  transport: Transport = match packet.transport {
+    :echo_request(sequence) => :echo_reply(sequence)
+    else => packet.transport
+  }
+
+  Packet { ..packet, transport, source: packet.destination, destination: packet.source }
 }
 
 // **Round trip.** A whole packet that's translated either way, and echoed, comes back as it was.
@@ -225,12 +239,15 @@ pub proof fn packet_round_trips(
 
   claim translator.packet(direction.opposite(), echo_of(arrived), layouts) == echo_of(sent)
 
-  rewriting_keeps_the_layout(
-    layouts,
-    device_end(direction, sent).port,
-    sent.payload,
-    arrived.payload,
-  )
+  if sent.transport is :udp {
+    rewriting_keeps_the_layout(
+      layouts,
+      device_end(direction, sent).port,
+      sent.payload,
+      arrived.payload,
+    )
+  }
+
   back = translator.packet(direction.opposite(), echo_of(arrived), layouts)
   prove every field in declared_fields(layouts, direction, sent) {
     every at in field.offset..field.end() { back.payload.get(at) == sent.payload.get(at) }
