@@ -8,7 +8,7 @@ of up to 65,507 bytes to the relay's one port. Numbers are big-endian.
 | name | a text of 1 to 32 of `a-z`, `0-9` and `-` |
 | serial | a text of 1 to 64 printable ASCII characters |
 | address | an IPv4 address (4) |
-| packet | a whole UDP or ping packet in IPv4, of up to 65,000 bytes. It has no IP options, and isn't a fragment |
+| packet | a whole UDP, TCP or ping packet in IPv4, of up to 65,000 bytes. It has no IP options, and isn't a fragment |
 | party | a role (1), and a name. The roles are 1 hub, 2 homeowner and 3 technician. A hub and a homeowner use their home's name |
 | tag | the HMAC-SHA-256 (32) of all that comes before it in the datagram |
 
@@ -79,7 +79,7 @@ drops the earlier one, so no packet passes until the hub has sent another.
 | `not_saved` | New stand-ins couldn't be saved, so try again later. The list is in effect for the devices that have one |
 | `bad_packet` | The packet is damaged or of another kind, or a technician's isn't from 100.64.0.1 |
 | `unknown_device` | The hub's list doesn't have that device, or has it at another address |
-| `no_conversation` | No technician is talking to that device through that port |
+| `no_conversation` | No technician is talking to that device through that port, in that kind of packet. Or a TCP segment has no connection, and can't start one |
 | `technician_offline` | The technician who asked isn't connected |
 | `untranslatable` | The packet has an address that couldn't be translated back |
 | `short_message` | The packet's message ends before one of its declared fields does |
@@ -104,6 +104,18 @@ header that's cut short or a wrong checksum is `bad_packet`.
 
 The identifier plays the part of a port. A conversation is one identifier of one technician's, talking to
 one device. The house sees the hub's port as the identifier, and the technician gets their own back.
+
+### TCP
+A *connection* is a conversation between one port of one technician's and one port of one device. Each
+has its own port on the hub, which mustn't answer or reset what arrives there by itself.
+
+- Only a technician's *opening* segment starts one: SYN set, and ACK, FIN and RST clear. Any other segment
+  of theirs that has no connection gets `no_conversation`, if no other reason applies.
+- The device may answer only from the connection's port. A segment from another port, or with SYN set and
+  ACK clear, gets `no_conversation`.
+- Sequence numbers, flags, window, options and data pass unchanged, and the relay doesn't judge sequence
+  numbers. A header whose length is under 20 bytes or runs past the packet is `bad_packet`. So is a wrong
+  checksum, and 0 doesn't excuse one as it does in UDP.
 
 ## Translation
 A packet's source and destination, and the fields that the installer has declared in a UDP message, are

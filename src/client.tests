@@ -140,7 +140,7 @@ fn checksum(bytes: [u8]) -> [u8; 2] {
 
 fn addresses(from: Str, to: Str) -> List<u8> { concat([ip(from).be_bytes(), ip(to).be_bytes()]) }
 
-fn in_ip(protocol: u8, both: [u8], body: [u8]) -> List<u8> {
+pub fn in_ip(protocol: u8, both: [u8], body: [u8]) -> List<u8> {
   start = concat([[0x45, 0], u16(20 + body.size).be_bytes(), [0, 9, 0x40, 0, 64, protocol]])
   concat([start, checksum(concat([start, both])), both, body])
 }
@@ -153,6 +153,30 @@ pub fn udp(from: Str, to: Str, payload: [u8]) -> List<u8> {
   sum = checksum(concat([both, [0, 17], size, udp_start, payload]))
   udp_sum = if sum == [0, 0] { [u8(255), 255] } else { sum }
   in_ip(17, both, concat([udp_start, udp_sum, payload]))
+}
+
+pub const fin: u8 = 1
+pub const syn: u8 = 2
+pub const rst: u8 = 4
+pub const ack: u8 = 16
+
+// `words` is the size that the header gives for itself, if that isn't its true one.
+pub fn tcp(
+  from: Str,
+  to: Str,
+  flags: u8,
+  payload: [u8] = [],
+  options: [u8] = [],
+  words: Int? = none,
+) -> List<u8> {
+  (source, destination) = (endpoint(from), endpoint(to))
+  both = concat([source.address.be_bytes(), destination.address.be_bytes()])
+  ports = concat([source.port.be_bytes(), destination.port.be_bytes()])
+  offset = u8(16 * (words else (5 + options.size / 4)))
+  start = concat([ports, [1, 2, 3, 4], [5, 6, 7, 8], [offset, flags], [9, 10]])
+  rest = concat([[11, 12], options, payload])
+  sum = checksum(concat([both, [0, 6], u16(18 + rest.size).be_bytes(), start, rest]))
+  in_ip(6, both, concat([start, sum, rest]))
 }
 
 pub fn icmp(from: Str, to: Str, icmp_type: u8, code: u8, rest: [u8]) -> List<u8> {

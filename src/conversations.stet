@@ -17,7 +17,12 @@ pub type HubPort = u16 where it >= first_port
 
 // A conversation is with a serial number, and never with an address. So it follows a device that
 // moves, and is no use to another that takes its place.
-pub data Conversation { technician_port: u16, serial: Serial, technician: Name }
+pub data Conversation {
+  technician_port: u16,
+  device_port: u16?,  // Only a TCP connection keeps to one.
+  serial: Serial,
+  technician: Name,
+}
 
 data Entry { conversation: Conversation, last_used: MonotonicTime }
 

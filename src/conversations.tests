@@ -9,7 +9,13 @@ fn Conversations.use(
   serial: Str = "lamp",
   kind: Kind = :udp,
 ) -> u16 {
-  conversation = Conversation { technician, technician_port: u16(technician_port), serial }
+  conversation = Conversation {
+    technician,
+    technician_port: u16(technician_port),
+    device_port: none,
+    serial,
+  }
+
   port = @port_for(kind, conversation)
   @record(kind, port, conversation, Clock.monotonic())
   port

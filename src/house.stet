@@ -89,10 +89,17 @@ pub fn House.let_in(
   if listing.address_of(serial) is none { fail :unknown_device }
 
   technician_port = packet.source.port
-  conversation = Conversation { technician, technician_port, serial }
+  device_port = if packet.kind() is :tcp { packet.destination.port } else { none }
+  conversation = Conversation { technician, technician_port, device_port, serial }
   hub_port = @conversations.port_for(packet.kind(), conversation)
   translator = Translator { block: @block, listing, technician_port, hub_port }
   translated = translator.packet(:into_house, packet, layouts)
+  if packet.transport is :tcp(segment)
+      and not segment.is_opening()
+      and @conversations.at(:tcp, hub_port) is none {
+    fail :no_conversation
+  }
+
   @conversations.record(packet.kind(), hub_port, conversation, now)
   (serial, translated)
 }
@@ -103,10 +110,15 @@ pub fn House.let_in(
 pub fn House.let_out(self, serial: Serial, packet: Packet, layouts: Layouts) -> (Name, Packet)
     fails Refusal {
   hub_port = packet.destination.port
-  Conversation { technician, technician_port, serial: asked } =
+  Conversation { technician, technician_port, device_port, serial: asked } =
     @conversations.at(packet.kind(), hub_port) else fail :no_conversation
   listing = @listing_for(technician)
   if serial != asked or packet.destination.address != listing.hub { fail :no_conversation }
+  if packet.transport is :tcp(segment)
+      and (packet.source.port != device_port or segment.is_bare_syn()) {
+    fail :no_conversation
+  }
+
   if listing.address_of(serial) != packet.source.address { fail :unknown_device }
 
   translator = Translator { block: @block, listing, technician_port, hub_port }

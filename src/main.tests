@@ -4,9 +4,10 @@ import server/scenarios {
   checkpoint, power_loss, send_sigterm, set_disk_fault, start, udp_connect_to, wait, write_bytes,
 }
 import ./client {
-  devices, done, echo_reply, echo_request, end_visit, homeowner, hub, hub_address, hub_port, icmp,
-  Identity, list_devices, open_visit, ping, refused, reply, reply_address, send_packet, Session,
-  show_devices, show_visitors, silence, technician, to_device, to_technician, udp, visitors,
+  ack, devices, done, fin, syn, tcp, echo_reply, echo_request, end_visit, homeowner, hub,
+  hub_address, hub_port, icmp, Identity, list_devices, open_visit, ping, refused, reply,
+  reply_address, send_packet, Session, show_devices, show_visitors, silence, technician, to_device,
+  to_technician, udp, visitors,
 }
 
 with scenarios
@@ -592,6 +593,113 @@ test "a ping's data has no declared fields, even if it starts as an entry for an
       expect visit.lamp_sends(echo_reply(lamp_address, hub_address, port, said))
         == to_technician(echo_reply(lamp_stand_in, laptop_address, 0, said))
     }
+  })
+}
+
+// Ann's port and the lamp's, with the port that the hub was seen to use.
+data Connection { port: Int, lamp_port: Int, back: Int = 0, lamp: Text = lamp_address }
+
+fn Connection.from_ann(self, flags: u8, payload: [u8] = [], options: [u8] = []) -> List<u8> {
+  tcp("{laptop_address}:{@port}", "{lamp_stand_in}:{@lamp_port}", flags, payload, options)
+}
+
+fn Connection.from_lamp(self, flags: u8, payload: [u8] = []) -> List<u8> {
+  tcp("{@lamp}:{@lamp_port}", "{hub_address}:{@back}", flags, payload)
+}
+
+fn Connection.at_hub(self, flags: u8, payload: [u8] = [], options: [u8] = []) -> List<u8> {
+  to_device("lamp", tcp("{hub_address}:{@back}", "{@lamp}:{@lamp_port}", flags, payload, options))
+}
+
+// Each of these expects the segment to arrive.
+fn Visit.connect(edit self, port: Int, lamp_port: Int, options: [u8] = []) -> Connection {
+  var connection = Connection { port, lamp_port }
+  notice = @ann_sends(connection.from_ann(syn, options: options))
+  connection.back = hub_port(notice)
+  expect notice == connection.at_hub(syn, options: options) and connection.back >= 49_152
+  connection
+}
+
+fn Visit.ann_says(edit self, connection: Connection, flags: u8, payload: [u8] = []) {
+  expect @ann_sends(connection.from_ann(flags, payload)) == connection.at_hub(flags, payload)
+}
+
+fn Visit.lamp_says(edit self, connection: Connection, flags: u8, payload: [u8] = []) {
+  (from, to) = ("{lamp_stand_in}:{connection.lamp_port}", "{laptop_address}:{connection.port}")
+  expect @lamp_sends(connection.from_lamp(flags, payload))
+    == to_technician(tcp(from, to, flags, payload))
+}
+
+test "a connection carries options and data unchanged, and keeps its port after it closes" {
+  with_visit((edit visit) => {
+    web = visit.connect(40_000, 80, options: [2, 4, 5, 0xb4])
+    visit.lamp_says(web, syn | ack)
+    visit.ann_says(web, ack, [1, 0x64, 0x40, 4, 1])
+    visit.lamp_says(web, ack, [1, 0xc0, 0xa8, 1, 0x14])
+    visit.ann_says(web, fin | ack)
+    visit.lamp_says(web, fin | ack)
+    visit.ann_says(web, ack)
+
+    expect visit.connect(40_000, 80).back == web.back
+    expect visit.connect(40_000, 443).back != web.back
+  })
+}
+
+test "only a sound opening segment starts a connection" {
+  with_visit((edit visit) => {
+    web = Connection { port: 40_000, lamp_port: 80 }
+    for flags in [ack, syn | fin] { visit.refuses_ann(web.from_ann(flags), "no_conversation") }
+
+    var flipped = web.from_ann(syn)
+    flipped[37] ^= 1
+    visit.refuses_ann(flipped, "bad_packet")
+    visit.refuses_ann(tcp("100.64.0.1:40000", "100.64.4.1:80", syn, words: 4), "bad_packet")
+    visit.refuses_ann(web.from_ann(ack), "no_conversation")
+
+    // Any other reason comes first.
+    visit.refuses_ann(tcp("100.64.0.1:40000", "100.64.4.2:80", ack), "unknown_device")
+    visit.refuses_ann(tcp("100.64.0.2:40000", "100.64.4.1:80", ack), "bad_packet")
+  })
+}
+
+test "only an answer by TCP from the connection's own port gets into it" {
+  with_visit((edit visit) => {
+    web = visit.connect(40_000, 80)
+    for packet in [
+      Connection { ..web, lamp_port: 81 }.from_lamp(syn | ack),
+      web.from_lamp(syn),
+      udp("{lamp_address}:80", "{hub_address}:{web.back}", "hi"),
+      echo_reply(lamp_address, hub_address, web.back),
+    ] {
+      visit.refuses_lamp(packet, "no_conversation")
+    }
+
+    visit.lamp_says(web, syn | ack)
+  })
+}
+
+test "a connection follows its device, survives dialing in again, and ends with the visit" {
+  with_visit((edit visit) => {
+    var web = visit.connect(40_000, 80)
+    visit.lamp_says(web, syn | ack)
+    at_old_address = web.from_lamp(ack)
+    moved: List<(Str, Str)> = [("lamp", "192.168.1.77"), ("lock", lamp_address)]
+    expect ask(edit visit.oak, list_devices(moved)) == done
+    web.lamp = "192.168.1.77"
+    visit.ann_says(web, ack)
+    expect ask(edit visit.oak, reply("lock", at_old_address)) == refused("no_conversation")
+
+    visit.oak = hub_with("oak", moved)
+    visit.ann = dial(technician("ann"))
+    visit.ann_says(web, ack)
+    visit.lamp_says(web, ack)
+
+    var owner = dial(homeowner("oak"))
+    expect ask(edit owner, end_visit("ann")) == done
+    visit.refuses_ann(web.from_ann(ack), "no_visit")
+    expect ask(edit owner, open_visit("ann")) == done
+    visit.refuses_ann(web.from_ann(ack), "no_conversation")
+    visit.refuses_lamp(web.from_lamp(ack), "no_conversation")
   })
 }
 

@@ -1,11 +1,14 @@
-// The packets that the tunnel wraps, which are UDP (RFC 768) or ICMP echoes (RFC 792) in IPv4
-// (RFC 791).
+// The packets that the tunnel wraps, which are UDP (RFC 768), TCP (RFC 9293) or ICMP echoes
+// (RFC 792) in IPv4 (RFC 791).
 import cursor { Cursor }
 import ./addresses { Endpoint }
 import ./refusal { Refusal }
+import ./tcp { Segment }
 
+const max_ip_size = 65_535
 const ip_header_size = 20
 const udp_header_size = 8
+const tcp_header_size = 20  // without options
 const version_and_header_size: u8 = 0x45
 const fragment_bits: u16 = 0x3fff  // The offset, and the flag for more fragments.
 
@@ -23,13 +26,14 @@ pub table Kind | protocol: u8 | checksum_at: Size {
 const max_packet_size = 65_000
 const max_payload_size = max_packet_size - ip_header_size - udp_header_size
 
+// TCP's options count as payload, since they too are passed on unread.
 pub type Payload = List<u8> where it.size <= max_payload_size
 
 // The parts of the IP header that are passed on as they came.
 pub data Handling { service_type: u8, id: u16, flags: u16, time_to_live: u8 }
 
 // The parts of the next header that are passed on as they came.
-pub type Transport = udp | echo_request(sequence: u16) | echo_reply(sequence: u16)
+pub type Transport = udp | tcp(Segment) | echo_request(sequence: u16) | echo_reply(sequence: u16)
 
 // A ping's identifier is the port at the end that asks. The other end's port is 0, and isn't sent.
 pub data Packet {
@@ -43,6 +47,7 @@ pub data Packet {
 pub fn Transport.kind(self) -> Kind {
   match self {
     :udp => :udp
+    :tcp(_) => :tcp
     :echo_request(_) | :echo_reply(_) => :ping
   }
 }
@@ -51,7 +56,8 @@ pub fn Packet.kind(self) -> Kind { @transport.kind() }
 
 // The bytes spell this packet. That settles each of them but the two checksums.
 spec fn spells(bytes: [u8], packet: Packet) -> Bool {
-  bytes.size == 28 + packet.payload.size
+  payload_at = if packet.transport is :tcp(_) { 40 } else { 28 }
+  bytes.size == payload_at + packet.payload.size
     and bytes[0] == 0x45
     and bytes[1] == packet.handling.service_type
     and bytes.be16(2) == u16(bytes.size)
@@ -60,12 +66,21 @@ spec fn spells(bytes: [u8], packet: Packet) -> Bool {
     and bytes[8] == packet.handling.time_to_live
     and bytes.be32(12) == packet.source.address
     and bytes.be32(16) == packet.destination.address
-    and bytes[28..] == packet.payload
+    and bytes[payload_at..] == packet.payload
     and match packet.transport {
       :udp => bytes[9] == 17
         and bytes.be16(20) == packet.source.port
         and bytes.be16(22) == packet.destination.port
         and bytes.be16(24) == u16(bytes.size - 20)
+      :tcp(segment) => bytes[9] == 6
+        and bytes.be16(20) == packet.source.port
+        and bytes.be16(22) == packet.destination.port
+        and bytes.be32(24) == segment.sequence
+        and bytes.be32(28) == segment.acknowledgment
+        and bytes[32] == segment.offset
+        and bytes[33] == segment.flags
+        and bytes.be16(34) == segment.window
+        and bytes.be16(38) == segment.urgent
       :echo_request(sequence) => spells_echo(bytes, 8, packet.source.port, sequence)
       :echo_reply(sequence) => spells_echo(bytes, 0, packet.destination.port, sequence)
     }
@@ -120,6 +135,7 @@ data Header { transport: Transport, from_port: u16, to_port: u16 }
 
 fn read_header(protocol: u8, edit input: Cursor) -> Header? fails cursor.Error {
   if protocol == Kind.udp.protocol { return read_udp_header(edit input) }
+  if protocol == Kind.tcp.protocol { return read_tcp_header(edit input) }
   if protocol == Kind.ping.protocol { return read_echo_header(edit input) }
   none
 }
@@ -130,6 +146,17 @@ fn read_udp_header(edit input: Cursor) -> Header? fails cursor.Error {
   if input.be16() != size { return none }
   _ = input.be16()
   Header { transport: :udp, from_port, to_port }
+}
+
+fn read_tcp_header(edit input: Cursor) -> Header? fails cursor.Error {
+  size = input.remaining()
+  (from_port, to_port) = (input.be16(), input.be16())
+  (sequence, acknowledgment) = (input.be32(), input.be32())
+  (offset, flags, window) = (input.u8(), input.u8(), input.be16())
+  _ = input.be16()
+  segment = Segment { sequence, acknowledgment, offset, flags, window, urgent: input.be16() }
+  if not (tcp_header_size <= segment.header_size() <= size) { return none }
+  Header { transport: :tcp(segment), from_port, to_port }
 }
 
 fn read_echo_header(edit input: Cursor) -> Header? fails cursor.Error {
@@ -168,6 +195,16 @@ pub fn Packet.encode(self) -> List<u8> {
       out.put_be16(@destination.port)
       out.put_be16(u16(udp_header_size + @payload.size))
       out.put_be16(0)
+    }
+    :tcp(segment) => {
+      out.put_be16(@source.port)
+      out.put_be16(@destination.port)
+      out.put_be32(segment.sequence)
+      out.put_be32(segment.acknowledgment)
+      out.extend([segment.offset, segment.flags])
+      out.put_be16(segment.window)
+      out.put_be16(0)
+      out.put_be16(segment.urgent)
     }
     :echo_request(sequence) => put_echo_header(edit out, echo_request_code, @source.port, sequence)
     :echo_reply(sequence) => put_echo_header(edit out, echo_reply_code, @destination.port, sequence)
@@ -209,14 +246,14 @@ fn ip_checksum(packet: [u8]) -> u16 {
 // Except for a ping, this also covers the two addresses, which end the IP header, and the protocol
 // and the length of what follows that header.
 fn checksum(kind: Kind, packet: [u8]) -> u16 {
-  require ip_header_size <= packet.size <= max_packet_size
+  require ip_header_size <= packet.size <= max_ip_size
 
   if kind is :ping { return complement(sum_words(packet[ip_header_size..])) }
   complement(sum_words(packet[ip_header_size - 8..]) + kind.protocol + packet.size - ip_header_size)
 }
 
 fn sum_words(bytes: [u8]) -> Int {
-  require bytes.size <= max_packet_size
+  require bytes.size <= max_ip_size
   claim 0 <= result <= bytes.size * 0xffff
 
   var sum = 0

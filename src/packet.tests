@@ -1,5 +1,5 @@
 import codec
-import ./client { echo_reply, echo_request, endpoint, icmp }
+import ./client { echo_reply, echo_request, endpoint, icmp, syn }
 
 const here = "192.168.0.1"
 const there = "192.168.0.199"
@@ -8,6 +8,10 @@ const there = "192.168.0.199"
 fn sample() -> List<u8> {
   headers = codec.from_hex("45000073000040004011b861c0a80001c0a800c713880e57005fa6fb")
   concat([headers else panic("it's hex"), "x".repeat(87)])
+}
+
+fn segment_with(payload: [u8], words: Int? = none) -> List<u8> {
+  client.tcp("{here}:5000", "{there}:80", syn, payload, options: [2, 4, 5, 0xb4], words)
 }
 
 test "a real packet is read, and written back as it was" {
@@ -19,7 +23,8 @@ test "a real packet is read, and written back as it was" {
 }
 
 test "a packet with any byte changed, cut off or added is refused" {
-  sound = each(sample(), echo_request(here, there, 7), echo_reply(here, there, 7))
+  sound =
+    each(sample(), segment_with("data"), echo_request(here, there, 7), echo_reply(here, there, 7))
   for at in 0..sound.size {
     var changed = copy sound
     changed[at] ^= 4
@@ -84,10 +89,55 @@ test "an echo reply that's all zeros has a checksum of all ones, and 0 is wrong"
   expect parse(bytes) fails :bad_packet
 }
 
+test "a segment is read only if its header is at least 20 bytes, and ends within the packet" {
+  for words in 0..16 {
+    bytes = segment_with("12345678", words)
+    if 5 <= words <= 8 {
+      expect parse(bytes).encode() == bytes
+    } else {
+      expect parse(bytes) fails :bad_packet
+    }
+  }
+
+  whole = segment_with("", words: 5)
+  for size in 0..20 {
+    expect parse(client.in_ip(6, whole[12..20], whole[20..20 + size])) fails :bad_packet
+  }
+}
+
+test "a TCP checksum of 0 excuses nothing, and is written as 0 when it's right" {
+  var bytes = segment_with([0, 0])
+  comes_to_zero = segment_with(bytes[36..38])
+  expect comes_to_zero.be16(36) == 0 and parse(comes_to_zero).encode() == comes_to_zero
+  set_be16(edit bytes, 36, 0)
+  expect parse(bytes) fails :bad_packet
+}
+
+test "a packet of any kind may have 65,000 bytes, and no more" {
+  kind = each(Kind.all)
+  for size in [65_000, 65_001] {
+    bytes = match kind {
+      :udp => client.udp("{here}:1", "{there}:1", List.filled(size - 28, u8(0xff)))
+      :tcp => segment_with(List.filled(size - 44, u8(0xff)))
+      :ping => echo_request(here, there, 7, List.filled(size - 28, u8(0xff)))
+    }
+
+    if size == 65_000 {
+      expect parse(bytes).encode() == bytes
+    } else {
+      expect parse(bytes) fails :bad_packet
+    }
+  }
+}
+
 test "any packet reads back as it was written, unless it's a fragment" (drawn: Packet) {
   var packet = drawn
   if packet.transport is :echo_request(_) { packet.destination.port = 0 }
   if packet.transport is :echo_reply(_) { packet.source.port = 0 }
+  if edit packet.transport is :tcp(segment) {
+    segment.offset = u8(16 * (5 + min(packet.payload.size / 4, 10))) + segment.offset % 16
+  }
+
   if packet.handling.flags % 0x4000 == 0 {
     expect parse(packet.encode()) == packet
   } else {

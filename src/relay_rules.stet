@@ -42,6 +42,28 @@ spec fn Relay.translator(self, home: Name, technician_port: u16, hub_port: u16) 
   Translator { block: house.block, listing: try house.listing, technician_port, hub_port }
 }
 
+// The conversation that a packet between these two ends belongs in.
+spec fn conversation_of(
+  technician: Name,
+  serial: Serial,
+  kind: Kind,
+  technician_end: Endpoint,
+  device_end: Endpoint,
+) -> Conversation {
+  device_port = if kind is :tcp { device_end.port } else { none }
+  Conversation { technician, technician_port: technician_end.port, device_port, serial }
+}
+
+// Of FIN, SYN, RST and ACK, only SYN is set.
+spec fn is_opening(packet: Packet) -> Bool {
+  packet.transport is :tcp(segment) and (segment.flags & 0x17) == 0x02
+}
+
+// SYN is set, and ACK is clear.
+spec fn is_bare_syn(packet: Packet) -> Bool {
+  packet.transport is :tcp(segment) and (segment.flags & 0x12) == 0x02
+}
+
 // ## Rules
 
 // **The start.** No house has a visit, a list or a conversation.
@@ -67,14 +89,15 @@ pub spec fn may_forward(
       before.is_visiting(technician, home)
         and after.is_device(home, serial, sent.destination, delivered.destination)
         and after.conversation_at(home, sent.kind(), delivered.source.port)
-          == Conversation { technician, technician_port: sent.source.port, serial }
+          == conversation_of(technician, serial, sent.kind(), sent.source, sent.destination)
         and after.translator(home, sent.source.port, delivered.source.port) is some(translator)
         and translator.is_translation(:into_house, sent, delivered, after.layouts)
     (:hub(home), :reply(serial, sent), :technician(technician), :to_technician(delivered)) =>
       before.is_visiting(technician, home)
         and after.is_device(home, serial, delivered.source, sent.source)
         and before.conversation_at(home, sent.kind(), sent.destination.port)
-          == Conversation { technician, technician_port: delivered.destination.port, serial }
+          == conversation_of(technician, serial, sent.kind(), delivered.destination, sent.source)
+        and not is_bare_syn(sent)
         and after.translator(home, delivered.destination.port, sent.destination.port)
           is some(translator)
         and translator.is_translation(:out_of_house, sent, delivered, after.layouts)
@@ -92,7 +115,8 @@ pub spec fn Relay.must_forward(self, from: Party, request: Request, to: Party) -
   }
 }
 
-// A visitor writes to a listed device. The hub's port isn't chosen yet, and makes no difference.
+// A visitor writes to a listed device, and a segment either opens a connection or has one. The
+// hub's port isn't chosen yet, and makes no difference.
 spec fn Relay.is_fair_question(self, technician: Name, home: Name, sent: Packet) -> Bool {
   @is_visiting(technician, home)
     and sent.source.address == addresses.technician_address
@@ -100,10 +124,15 @@ spec fn Relay.is_fair_question(self, technician: Name, home: Name, sent: Packet)
     and translator.can_translate_fields(:into_house, sent, @layouts)
     and any device in translator.listing.devices {
       @stand_in_of(home, device.serial) == sent.destination.address
+        and (sent.kind() is not :tcp or is_opening(sent) or any port: u16 {
+          @conversation_at(home, :tcp, port)
+            == conversation_of(technician, device.serial, :tcp, sent.source, sent.destination)
+        })
     }
 }
 
-// A device writes from its listed address to the port of its own conversation with a visitor.
+// A device writes from its listed address to the port of its own conversation with a visitor. A
+// segment is from the connection's port, and isn't a bare SYN.
 spec fn Relay.is_fair_reply(
   self,
   technician: Name,
@@ -114,6 +143,8 @@ spec fn Relay.is_fair_reply(
   @is_visiting(technician, home)
     and @conversation_at(home, sent.kind(), sent.destination.port) is some(asked)
     and (asked.technician, asked.serial) == (technician, serial)
+    and (sent.kind() is not :tcp
+      or (asked.device_port == sent.source.port and not is_bare_syn(sent)))
     and @stand_in_of(home, serial) is not none
     and @translator(home, asked.technician_port, sent.destination.port) is some(translator)
     and translator.can_translate_fields(:out_of_house, sent, @layouts)
@@ -163,7 +194,8 @@ pub spec fn Relay.has_left(self, technician: Name, home: Name) -> Bool {
 }
 
 // **Conversations.** One never changes its device or its technician. Only that technician can
-// start it, by writing a packet of its kind to that device's stand-in.
+// start it, by writing a packet of its kind to that device's stand-in. For TCP, that's an opening
+// segment between the connection's two ports.
 pub spec fn keeps_conversations(
   before: Relay,
   after: Relay,
@@ -177,6 +209,10 @@ pub spec fn keeps_conversations(
         none => from == :technician(conversation.technician)
           and request is some(:send(sent))
           and sent.kind() == kind
+          and (kind is not :tcp or is_opening(sent))
+          and conversation == conversation_of(
+            conversation.technician, conversation.serial, kind, sent.source, sent.destination,
+          )
           and after.stand_in_of(home, conversation.serial) == sent.destination.address
       }
     }
