@@ -89,7 +89,7 @@ Every conversation is of one kind, and only packets of that kind enter it. The r
 the hub, from 49152 to 65535, so a hub should keep those free. One number may serve a conversation of
 each kind. The hub sends a *to device* packet from that port, and wraps what arrives there in a *reply*.
 A conversation follows its device's serial number, survives dialing in again, and ends with the visit.
-The relay makes no packets of its own.
+A refused packet changes no conversation, and the relay makes no packets of its own.
 
 The relay only knows what a hub tells it, and a list can be lost or late. So a hub must drop a *to
 device* packet unless that serial is still at that address, and must name the true sender in a *reply*.
@@ -116,6 +116,16 @@ has its own port on the hub, which mustn't answer or reset what arrives there by
 - Sequence numbers, flags, window, options and data pass unchanged, and the relay doesn't judge sequence
   numbers. A header whose length is under 20 bytes or runs past the packet is `bad_packet`. So is a wrong
   checksum, and 0 doesn't excuse one as it does in UDP.
+- A connection is *closed* once a reset has passed either way, or a FIN has passed both ways. It's *live*
+  if a segment from the device has passed and it isn't closed.
+- A closed connection still carries segments, so that last acknowledgements and repeats arrive. An opening
+  segment starts it afresh, on the same hub port, neither live nor closed. On any other connection, an
+  opening segment is just passed on.
+
+### Making room
+A technician may have 1,024 conversations of each kind in a house. One more replaces the one of that kind
+that they wrote to least recently. For TCP, that's chosen among those that aren't live, and a live one is
+taken only if all 1,024 are.
 
 ## Translation
 A packet's source and destination, and the fields that the installer has declared in a UDP message, are

@@ -1,8 +1,9 @@
 // A house's conversations. Each has its own port on the hub among those of its kind, so that a
 // reply's kind and destination say who asked.
-import ./packet { Kind }
+import ./packet { Kind, Transport }
 import ./parties { Name }
 import ./stand_ins { Serial }
+import ./tcp { Progress, Segment }
 
 const first_port = 49_152
 const port_count = 16_384
@@ -24,7 +25,8 @@ pub data Conversation {
   technician: Name,
 }
 
-data Entry { conversation: Conversation, last_used: MonotonicTime }
+// `last_used` is when the technician last wrote. Only TCP makes progress, so no other kind is live.
+data Entry { conversation: Conversation, last_used: MonotonicTime, progress: Progress }
 
 // A device may go on sending to a port after its conversation has ended. So each technician has a
 // range of their own, which they keep between visits, and each kind takes its ports in turn.
@@ -83,23 +85,24 @@ pub fn Conversations.port_for(self, kind: Kind, conversation: Conversation) -> H
 // Starts or continues a conversation, at the port that `port_for` gave.
 pub fn Conversations.record(
   edit self,
-  kind: Kind,
+  sent: Transport,
   port: HubPort,
   conversation: Conversation,
   now: MonotonicTime,
 ) {
-  proved require @at(kind, port) is none or @at(kind, port) == conversation
+  proved require @at(sent.kind(), port) is none or @at(sent.kind(), port) == conversation
 
   // It can only take the room of one of the same technician's, of the same kind.
-  claim @at(kind, port) == conversation
+  claim @at(sent.kind(), port) == conversation
   claim every other_kind: Kind, other: u16 {
-    (other_kind == kind and other == port)
+    (other_kind == sent.kind() and other == port)
       or @at(other_kind, other) == (old self).at(other_kind, other)
-      or (other_kind == kind
-        and @at(kind, other) is none
-        and (old self).at(kind, other)?.technician == conversation.technician)
+      or (other_kind == sent.kind()
+        and @at(other_kind, other) is none
+        and (old self).at(other_kind, other)?.technician == conversation.technician)
   }
 
+  kind = sent.kind()
   if not @by_port(kind).has(port) {
     @make_room_for(kind, conversation.technician)
     edit range = @ranges[@range_for(conversation.technician)]
@@ -108,16 +111,28 @@ pub fn Conversations.record(
     range.is_in_use = true
   }
 
-  @by_port(kind)[port] = Entry { conversation, last_used: now }
+  var progress = @by_port(kind).get(port)?.progress else Progress {}
+  if sent is :tcp(segment) { progress = progress.after_technician(segment) }
+  @by_port(kind)[port] = Entry { conversation, last_used: now, progress }
 }
 
-// A technician who has too many of a kind loses the one that they used least recently.
+// Notes that the device's segment has passed in the connection at this port.
+pub fn Conversations.record_answer(edit self, port: HubPort, segment: Segment) {
+  proved require @at(:tcp, port) is not none
+
+  edit entry = @by_port(:tcp)[port]
+  entry.progress = entry.progress.after_device(segment)
+}
+
+// A technician who has too many of a kind loses the one that they used least recently, but a live
+// one only if they have no other.
 fn Conversations.make_room_for(edit self, kind: Kind, technician: Name) {
   theirs = @by_port(kind).filter_map((port, entry) => {
-    if entry.conversation.technician == technician { (entry.last_used, port) } else { none }
+    if entry.conversation.technician != technician { return none }
+    (entry.progress.is_live(), entry.last_used, port)
   })
 
-  if theirs.size >= max_per_technician and theirs.min() is some((_, port)) {
+  if theirs.size >= max_per_technician and theirs.min() is some((_, _, port)) {
     _ = @by_port(kind).swap_remove(port)
   }
 }

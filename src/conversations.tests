@@ -1,6 +1,19 @@
 import random
 import tasks
+import ./client
 import ./house
+
+fn segment_with(flags: u8) -> Segment {
+  Segment { sequence: 0, acknowledgment: 0, offset: 0x50, flags, window: 0, urgent: 0 }
+}
+
+fn first_of(kind: Kind) -> Transport {
+  match kind {
+    :udp => :udp
+    :tcp => :tcp(segment_with(client.syn))
+    :ping => :echo_request(1)
+  }
+}
 
 fn Conversations.use(
   edit self,
@@ -17,7 +30,7 @@ fn Conversations.use(
   }
 
   port = @port_for(kind, conversation)
-  @record(kind, port, conversation, Clock.monotonic())
+  @record(first_of(kind), port, conversation, Clock.monotonic())
   port
 }
 
@@ -96,6 +109,24 @@ test "too many conversations of one kind take the room of no other kind" {
   busy = each(Kind.all)
   for n in 1..=1024 { _ = table.use("ann", n, kind: busy) }
   expect Kind.all.filter(kind => table.at(kind, 49_152) is none) == [busy]
+}
+
+test "an answer doesn't count as use, and another's idle connection doesn't spare a live one" {
+  var table = Conversations(49_152)
+  bobs = table.use("bob", 1, kind: :tcp)
+  anns = List.filled_by(1024, n => {
+    _ = tasks.sleep(1ms)
+    table.use("ann", n, kind: :tcp)
+  })
+
+  for port in anns.reversed() {
+    _ = tasks.sleep(1ms)
+    table.record_answer(HubPort(port), segment_with(client.ack))
+  }
+
+  _ = table.use("ann", 1024, kind: :tcp)
+  expect anns.filter(port => table.at(:tcp, port) is none) == [anns[0]]
+  expect table.at(:tcp, bobs) is not none
 }
 
 // A device can't tell that a conversation has ended, and may write to its port at any later time.

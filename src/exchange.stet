@@ -148,6 +148,13 @@ fn Exchange.handle(edit self, frame: Frame, now: MonotonicTime) -> Outcome fails
     fail :hub_offline
   }
 
+  // Nor may a segment that can't leave make its connection live or closed. No other reply changes
+  // a conversation, so those are refused as they're sealed.
+  if @relay.receiver_of_segment(frame.from, request) is some(technician)
+      and not @sessions.can_reach(:technician(technician), now) {
+    fail :technician_offline
+  }
+
   @relay.handle(frame.from, request, now)
 }
 

@@ -100,27 +100,37 @@ pub fn House.let_in(
     fail :no_conversation
   }
 
-  @conversations.record(packet.kind(), hub_port, conversation, now)
+  @conversations.record(packet.transport, hub_port, conversation, now)
   (serial, translated)
 }
 
-// Translates a device's reply, and returns it with the name of the technician who asked. `serial`
-// is who the hub says sent it. The hub may know of a change before its new list gets here, so that
-// has to agree with both the conversation and the list.
-pub fn House.let_out(self, serial: Serial, packet: Packet, layouts: Layouts) -> (Name, Packet)
+// Returns the conversation that a device's reply is in. `serial` is who the hub says sent it. The
+// hub may know of a change before its new list gets here, so that has to agree with both the
+// conversation and the list.
+pub fn House.conversation_for(self, serial: Serial, packet: Packet) -> read Conversation
     fails Refusal {
-  hub_port = packet.destination.port
-  Conversation { technician, technician_port, device_port, serial: asked } =
-    @conversations.at(packet.kind(), hub_port) else fail :no_conversation
-  listing = @listing_for(technician)
-  if serial != asked or packet.destination.address != listing.hub { fail :no_conversation }
+  asked = @conversations.at(packet.kind(), packet.destination.port) else fail :no_conversation
+  listing = @listing_for(asked.technician)
+  if serial != asked.serial or packet.destination.address != listing.hub { fail :no_conversation }
   if packet.transport is :tcp(segment)
-      and (packet.source.port != device_port or segment.is_bare_syn()) {
+      and (packet.source.port != asked.device_port or segment.is_bare_syn()) {
     fail :no_conversation
   }
 
   if listing.address_of(serial) != packet.source.address { fail :unknown_device }
+  asked
+}
 
+// Translates a device's reply, and returns it with the name of the technician who asked.
+pub fn House.let_out(edit self, serial: Serial, packet: Packet, layouts: Layouts) -> (Name, Packet)
+    fails Refusal {
+  asked = @conversation_for(serial, packet)
+  technician = copy asked.technician
+  technician_port = asked.technician_port
+  listing = @listing_for(technician)
+  hub_port = HubPort(packet.destination.port)
   translator = Translator { block: @block, listing, technician_port, hub_port }
-  (technician, translator.packet(:out_of_house, packet, layouts))
+  translated = translator.packet(:out_of_house, packet, layouts)
+  if packet.transport is :tcp(segment) { @conversations.record_answer(hub_port, segment) }
+  (technician, translated)
 }

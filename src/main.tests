@@ -4,9 +4,9 @@ import server/scenarios {
   checkpoint, power_loss, send_sigterm, set_disk_fault, start, udp_connect_to, wait, write_bytes,
 }
 import ./client {
-  ack, devices, done, fin, syn, tcp, echo_reply, echo_request, end_visit, homeowner, hub,
-  hub_address, hub_port, icmp, Identity, list_devices, open_visit, ping, refused, reply,
-  reply_address, send_packet, Session, show_devices, show_visitors, silence, technician, to_device,
+  ack, devices, done, echo_reply, echo_request, end_visit, fin, homeowner, hub, hub_address,
+  hub_port, icmp, Identity, list_devices, open_visit, ping, refused, reply, reply_address, rst,
+  send_packet, Session, show_devices, show_visitors, silence, syn, tcp, technician, to_device,
   to_technician, udp, visitors,
 }
 
@@ -700,6 +700,62 @@ test "a connection follows its device, survives dialing in again, and ends with 
     expect ask(edit owner, open_visit("ann")) == done
     visit.refuses_ann(web.from_ann(ack), "no_conversation")
     visit.refuses_lamp(web.from_lamp(ack), "no_conversation")
+  })
+}
+
+test "pings and a port scan cut off neither a UDP conversation nor a quiet terminal" {
+  with_visit((edit visit) => {
+    back = reply_address(visit.ann_sends(udp(laptop, "{lamp_stand_in}:80", "on?")))
+    terminal = visit.connect(40_000, 22)
+    visit.lamp_says(terminal, syn | ack)
+    for identifier in 1..=2000 {
+      expect not visit.ann_sends(echo_request(laptop_address, lamp_stand_in, identifier)).is_empty()
+    }
+
+    scan = List.filled_by(2000, n => visit.connect(41_000, 1001 + n))
+    expect visit.lamp_sends(udp("{lamp_address}:80", back, "yes"))
+      == to_technician(udp("{lamp_stand_in}:80", laptop, "yes"))
+    visit.lamp_says(terminal, ack)
+    visit.lamp_says(scan[1978 - 1001], syn | ack)
+    visit.refuses_lamp(scan[1977 - 1001].from_lamp(syn | ack), "no_conversation")
+  })
+}
+
+// Returns live connections to the lamp's port 80, from Ann's ports 1 to 1,024 in order.
+fn Visit.fill_with_live(edit self) -> List<Connection> {
+  List.filled_by(1024, n => {
+    connection = @connect(1 + n, 80)
+    @lamp_says(connection, syn | ack)
+    connection
+  })
+}
+
+test "a connection that was reset makes room first, and a live one only when all are live" {
+  with_visit((edit visit) => {
+    live = visit.fill_with_live()
+    visit.lamp_says(live[499], rst)
+    newest = visit.connect(2000, 80)
+    visit.refuses_ann(live[499].from_ann(ack), "no_conversation")
+
+    visit.lamp_says(newest, syn | ack)
+    _ = visit.connect(2001, 80)
+    visit.refuses_ann(live[0].from_ann(ack), "no_conversation")
+    visit.ann_says(live[1], ack)
+  })
+}
+
+test "a reset that's refused because either side is offline doesn't close its connection" {
+  with_visit((edit visit) => {
+    live = visit.fill_with_live()
+    wait(3m)
+    visit.refuses_ann(live[499].from_ann(rst), "hub_offline")
+    wait(3m)
+    visit.refuses_lamp(live[499].from_lamp(rst), "technician_offline")
+    visit.refuses_lamp(live[499].from_lamp(syn), "no_conversation")
+
+    _ = visit.connect(2000, 80)
+    visit.refuses_ann(live[0].from_ann(ack), "no_conversation")
+    visit.ann_says(live[499], ack)
   })
 }
 

@@ -130,7 +130,7 @@ pub fn Relay.handle(edit self, from: Party, request: Request, now: MonotonicTime
       :forward(:hub(home), :to_device(serial, translated))
     }
     (:hub(home), :reply(serial, packet)) => {
-      (technician, translated) = @house(home).let_out(serial, packet, @layouts)
+      (technician, translated) = @house_to_edit(home).let_out(serial, packet, @layouts)
       :forward(:technician(technician), :to_technician(translated))
     }
     else => fail :wrong_role
@@ -149,6 +149,14 @@ pub fn Relay.visited_home(self, from: Party, request: Request) -> Name? {
   }
 
   if (try @houses.get(home)).visitors.has(technician) { home } else { none }
+}
+
+// Returns the technician that a hub's TCP segment is for, unless there's a reason to refuse it.
+pub fn Relay.receiver_of_segment(self, from: Party, request: Request) -> Name? {
+  (:hub(home), :reply(serial, packet)) = (from, request) else return none
+  if packet.kind() is not :tcp { return none }
+  asked = (try @houses.get(home)).conversation_for(serial, packet) catch _ { return none }
+  asked.technician
 }
 
 // The list takes effect at once, so a slow or full disk never keeps an old address in use.

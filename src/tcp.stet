@@ -24,3 +24,35 @@ fn Segment.has(self, flag: u8) -> Bool { (@flags & flag) != 0 }
 pub fn Segment.is_bare_syn(self) -> Bool { @has(syn) and not @has(ack) }
 
 pub fn Segment.is_opening(self) -> Bool { @is_bare_syn() and not @has(fin) and not @has(rst) }
+
+// What has passed in a connection since it was started.
+pub data Progress {
+  is_answered: Bool = false,
+  is_reset: Bool = false,
+  has_technician_finished: Bool = false,
+  has_device_finished: Bool = false,
+}
+
+pub fn Progress.is_closed(self) -> Bool {
+  @is_reset or (@has_technician_finished and @has_device_finished)
+}
+
+pub fn Progress.is_live(self) -> Bool { @is_answered and not @is_closed() }
+
+pub fn Progress.after_technician(self, segment: Segment) -> Progress {
+  if segment.is_opening() and @is_closed() { return Progress {} }
+  Progress {
+    ..self,
+    is_reset: @is_reset or segment.has(rst),
+    has_technician_finished: @has_technician_finished or segment.has(fin),
+  }
+}
+
+pub fn Progress.after_device(self, segment: Segment) -> Progress {
+  Progress {
+    ..self,
+    is_answered: true,
+    is_reset: @is_reset or segment.has(rst),
+    has_device_finished: @has_device_finished or segment.has(fin),
+  }
+}
