@@ -129,6 +129,43 @@ test "an answer doesn't count as use, and another's idle connection doesn't spar
   expect table.at(:tcp, bobs) is not none
 }
 
+data Modeled { number: Int, port: HubPort, progress: Progress }
+
+// The model is a list for each kind, in the order that Ann last wrote to them.
+test "in a long run of all kinds, the conversation that makes room is the one that a model picks" {
+  var rng = random.new(1), table = Conversations(65_000)
+  var lists = Kind.all.map(_ => List<Modeled>())
+  answer_rate = each(0.3, 0.99, 1.0)
+  for _ in 0..9000 {
+    _ = tasks.sleep(1us)
+    (kind, number) = (Kind.all[rng.below(3)], rng.below(4000))
+    edit list = lists[Int(kind)]
+    port = HubPort(table.use("ann", number, kind: kind))
+    var progress = Progress {}
+    if list.find_where(one => one.number == number) is some(at) {
+      earlier = list.remove(at)
+      expect earlier.port == port
+      if not earlier.progress.is_closed() { progress = earlier.progress }
+    } else if list.size == 1024 {
+      dropped = list.remove(list.find_where(one => not one.progress.is_live()) else 0)
+      expect table.at(kind, dropped.port) is none
+    }
+
+    if kind is :tcp and rng.chance(answer_rate) {
+      answer = segment_with(if rng.chance(0.02) { client.rst } else { client.ack })
+      table.record_answer(port, answer)
+      progress = progress.after_device(answer)
+    }
+
+    list.push(Modeled { number, port, progress })
+    expect table.by_port(kind).size == list.size
+  }
+
+  for kind in Kind.all {
+    expect lists[Int(kind)].all(one => table.at(kind, one.port)?.technician_port == one.number)
+  }
+}
+
 // A device can't tell that a conversation has ended, and may write to its port at any later time.
 test "however eight technicians come, go and talk, no port passes from one to another" {
   var rng = random.new(each(1..=4))

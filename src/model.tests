@@ -1,7 +1,7 @@
 // Compares every datagram that the exchange sends with a plain model of PROTOCOL.md and NOTES.md,
 // which says who gets it, at which socket, under which key and with which bytes.
 import net { fake_sender }
-import ./client { done, endpoint, hub_address, Identity, ip, refused, Session, udp }
+import ./client { done, endpoint, hub_address, Identity, ip, refused, Session, tcp, udp }
 import ./config { Config }
 import ./exchange { Exchange }
 import ./layouts { Field, Layout, Layouts }
@@ -25,10 +25,24 @@ type Listed = List<(Gadget, Spot)> where it.size <= 3
 type Mention = sender | stand_in(Home, Slot) | spot(Spot) | laptop | hub | elsewhere
 
 // A message that starts with "hi" has two fields at any port. One that starts with "go" has them at
-// the declared port, and only seems to at any other.
+// the declared port, and only seems to at any other. That's in UDP, and no other kind has any.
 type Opening = go | hi
 
+table Flags | bits: u8 {
+  syn       | 0x02
+  syn_ack   | 0x12
+  syn_fin   | 0x03
+  syn_rst   | 0x06
+  ack       | 0x10
+  fin_ack   | 0x11
+  rst       | 0x04
+}
+
+// A ping is a request from a technician and a reply from a device, unless it's backward.
+type Form = udp | tcp(Flags) | ping(is_backward: Bool)
+
 data Message {
+  form: Form = :udp,
   opening: Opening = :go,
   is_at_declared_port: Bool = true,
   address: Mention = :sender,
@@ -61,6 +75,8 @@ const everyone: List<Who> = [
 ]
 
 const every_spot: List<Spot> = [0, 1, 2]
+const first_forms: List<Form> = [:udp, :tcp(:syn), :ping(false)]
+const later_forms: List<Form> = [:udp, :tcp(:ack), :ping(false)]
 const multicast = "224.0.23.12"
 const laptop = "100.64.0.1"
 const declared_port = 3671
@@ -99,6 +115,29 @@ fn Message.port(self) -> Int {
   if @is_at_declared_port { declared_port } else { 80 }
 }
 
+fn Message.kind(self) -> Text {
+  match @form {
+    :udp => "udp"
+    :tcp(_) => "tcp"
+    :ping(_) => "ping"
+  }
+}
+
+fn Message.packet(self, from: Place, to: Place, bytes: [u8], is_reply: Bool) -> List<u8> {
+  match @form {
+    :udp => udp(from.text(), to.text(), bytes)
+    :tcp(flags) => tcp(from.text(), to.text(), flags.bits, bytes)
+    :ping(is_backward) => {
+      identifier = if is_reply { to.port } else { from.port }
+      if is_reply == is_backward {
+        client.echo_request(from.address, to.address, identifier, bytes)
+      } else {
+        client.echo_reply(from.address, to.address, identifier, bytes)
+      }
+    }
+  }
+}
+
 // It ends with two addresses that aren't declared, and so mustn't change.
 fn payload(opening: Opening, first: Place, second: Place) -> List<u8> {
   fields = [first.address, second.address].flat_map(address => copy ip(address).be_bytes()[..])
@@ -108,7 +147,14 @@ fn payload(opening: Opening, first: Place, second: Place) -> List<u8> {
 
 // ## The model
 
-data Conversation { person: Person, port: Int, gadget: Gadget, is_live: Bool = true }
+data Conversation {
+  kind: Text,
+  person: Person,
+  port: Int,
+  gadget: Gadget,
+  device_port: Int?,
+  has_ended: Bool = false,
+}
 
 type House {
   visitors: List<Person> = [],
@@ -186,12 +232,22 @@ fn House.spot_of(self, gadget: Gadget) -> Spot? {
   (try @listed).first_where(entry => entry.0 == gadget)?.1
 }
 
-// People take ranges in the order that they first talk, and each takes their range's ports in
+// People take ranges in the order that they first talk, and each kind takes its range's ports in
 // order.
-fn House.hub_port(self, person: Person, turn: Int) -> Int {
+fn House.hub_port(self, person: Person, kind: Str, turn: Int) -> Int {
   earlier = @conversations[..turn]
   is_first = earlier.is_empty() or earlier[0].person == person
-  first_port + (if is_first { 0 } else { 2048 }) + earlier.count(other => other.person == person)
+  first_port
+    + (if is_first { 0 } else { 2048 })
+    + earlier.count(other => other.person == person and other.kind == kind)
+}
+
+fn House.conversation_at(self, kind: Str, port: Int) -> Conversation? {
+  for turn, one in @conversations {
+    if one.kind == kind and @hub_port(one.person, kind, turn) == port { return one }
+  }
+
+  none
 }
 
 // Returns each listed device that has a stand-in, with its address and its stand-in.
@@ -223,7 +279,7 @@ fn Message.as_sent(self, sender: Place) -> List<u8> {
 
 // Returns none if a declared field isn't on the left of any row.
 fn Message.as_delivered(self, sender: Place, rows: [(Place, Place)]) -> List<u8>? {
-  if @opening is :go and not @is_at_declared_port { return @as_sent(sender) }
+  if @form is not :udp or (@opening is :go and not @is_at_declared_port) { return @as_sent(sender) }
   first = try rows.first_where(row => row.0.address == @address.place(sender).address)
   second = try rows.first_where(row => row.0 == @target.place(sender))
   payload(@opening, first.1, second.1)
@@ -274,7 +330,7 @@ fn Model.take_step(edit self, step: Step, after: Duration = 100ms) {
       @tell(:homeowner(home), client.end_visit(person.name))
       @house(home).visitors.retain(visitor => visitor != person)
       for edit conversation in @house(home).conversations {
-        if conversation.person == person { conversation.is_live = false }
+        if conversation.person == person { conversation.has_ended = true }
       }
     }
     :list(home, listed) => @list(home, listed)
@@ -401,9 +457,10 @@ fn Model.show(edit self, person: Person, home: Home) {
 fn Model.ask(edit self, person: Person, home: Home, slot: Slot, port: Int, message: Message) {
   from = Who.technician(person)
   technician = Place { address: laptop, port }
-  sent =
-    udp(technician.text(), "{at_slot(home, slot)}:{message.port()}", message.as_sent(technician))
+  stand_in = Place { address: at_slot(home, slot), port: message.port() }
+  sent = message.packet(technician, stand_in, message.as_sent(technician), is_reply: false)
   got = @send(from, client.send_packet(sent))
+  if message.form is :ping(true) { return @expect_refusal(got, from, "bad_packet") }
 
   house = @house(home)
   if not house.visitors.has(person) { return @expect_refusal(got, from, "no_visit") }
@@ -414,29 +471,47 @@ fn Model.ask(edit self, person: Person, home: Home, slot: Slot, port: Int, messa
   gadget = house.slots.get(slot) else return @expect_refusal(got, from, "unknown_device")
   spot = house.spot_of(gadget) else return @expect_refusal(got, from, "unknown_device")
 
-  conversation = Conversation { person, port, gadget }
+  device_port = if message.form is :tcp(_) { message.port() } else { none }
+  conversation = Conversation { kind: message.kind(), person, port, gadget, device_port }
+  if message.form is :tcp(flags)
+      and flags is not :syn
+      and not house.conversations.has(conversation) {
+    return @expect_refusal(got, from, "no_conversation")
+  }
+
   turn = house.conversations.find(conversation) else house.conversations.size
-  hub = Place { address: hub_address, port: house.hub_port(person, turn) }
+  hub = Place { address: hub_address, port: house.hub_port(person, message.kind(), turn) }
   bytes = message.as_delivered(technician, house.counterparts(home, technician, hub))
     else return @expect_refusal(got, from, "untranslatable")
   _ = @house(home).conversations.push_unique(conversation)
 
-  delivered = udp(hub.text(), "{at_spot(spot)}:{message.port()}", bytes)
+  device = Place { address: at_spot(spot), port: message.port() }
+  delivered = message.packet(hub, device, bytes, is_reply: false)
   @expect_notice(got, :hub(home), 0, client.to_device(gadget.name, delivered))
 }
 
+// The reply goes to the port of the conversation whose turn this is, which may be of another kind.
 fn Model.reply(edit self, home: Home, gadget: Gadget, spot: Spot, turn: Int, message: Message) {
   from = Who.hub(home)
   person = @house(home).conversations.get(turn)?.person else Person.ann
-  hub = Place { address: hub_address, port: @house(home).hub_port(person, turn) }
-  sent = udp("{at_spot(spot)}:{message.port()}", hub.text(), message.as_sent(hub))
+  kind = @house(home).conversations.get(turn)?.kind else message.kind()
+  hub = Place { address: hub_address, port: @house(home).hub_port(person, kind, turn) }
+  device = Place { address: at_spot(spot), port: message.port() }
+  sent = message.packet(device, hub, message.as_sent(hub), is_reply: true)
   got = @send(from, client.reply(gadget.name, sent))
+  if message.form is :ping(true) { return @expect_refusal(got, from, "bad_packet") }
 
   house = @house(home)
-  asked = house.conversations.get(turn) else return @expect_refusal(got, from, "no_conversation")
-  if not asked.is_live { return @expect_refusal(got, from, "no_conversation") }
+  asked = house.conversation_at(message.kind(), hub.port)
+    else return @expect_refusal(got, from, "no_conversation")
+  if asked.has_ended { return @expect_refusal(got, from, "no_conversation") }
   if house.listed is none { return @expect_refusal(got, from, "hub_offline") }
   if asked.gadget != gadget { return @expect_refusal(got, from, "no_conversation") }
+  if message.form is :tcp(flags)
+      and (asked.device_port != device.port or flags is :syn | :syn_fin | :syn_rst) {
+    return @expect_refusal(got, from, "no_conversation")
+  }
+
   if house.spot_of(gadget) != spot { return @expect_refusal(got, from, "unknown_device") }
 
   technician = Place { address: laptop, port: asked.port }
@@ -446,25 +521,32 @@ fn Model.reply(edit self, home: Home, gadget: Gadget, spot: Spot, turn: Int, mes
   to = Who.technician(asked.person)
   if not @is_online(to) { return @expect_refusal(got, from, "technician_offline") }
   slot = house.slots.find(gadget) else panic("it was asked at its stand-in")
-  delivered = udp("{at_slot(home, slot)}:{message.port()}", technician.text(), bytes)
+  stand_in = Place { address: at_slot(home, slot), port: message.port() }
+  delivered = message.packet(stand_in, technician, bytes, is_reply: true)
   @expect_notice(got, to, 0, client.to_technician(delivered))
 }
 
-// Each technician tries each stand-in, and each device tries each port from each address.
+// Each technician tries each stand-in, and each device tries each port from each address, in
+// each kind of packet.
 fn Model.try_everything(edit self, home: Home) {
   for person in Person.all {
     @show(person, home)
-    for slot in 0..3 { @ask(person, home, Slot(slot), 5000, Message {}) }
+    for slot in 0..3 {
+      for form in later_forms { @ask(person, home, Slot(slot), 5000, Message { form }) }
+    }
   }
 
   for turn in 0..@house(home).conversations.size {
     for gadget in Gadget.all {
-      for spot in every_spot { @reply(home, gadget, spot, turn, Message {}) }
+      for spot in every_spot {
+        for form in later_forms { @reply(home, gadget, spot, turn, Message { form }) }
+      }
     }
   }
 }
 
-// Both technicians are talking to a lamp and a lock in both houses. No bell has been seen yet.
+// Both technicians are talking to a lamp and a lock in both houses, and to the lamp in every
+// kind of packet. No bell has been seen yet.
 fn busy_model() -> Model {
   var model = Model()
   for home in Home.all {
@@ -472,7 +554,8 @@ fn busy_model() -> Model {
     model.save(works: true)
     for person in Person.all {
       model.take_step(:open(home, person))
-      for slot in 0..2 { model.ask(person, home, Slot(slot), 5000, Message {}) }
+      for form in first_forms { model.ask(person, home, 0, 5000, Message { form }) }
+      model.ask(person, home, 1, 5000, Message {})
     }
   }
 
@@ -557,4 +640,16 @@ test "it does so for whatever a message's fields hold" {
       model.reply(:oak, :lamp, 0, 0, message)
     }
   }
+}
+
+test "it does so for any form of packet after any other, at the same port of a device or another" {
+  forms = Flags.all.map(flags => Form.tcp(flags)) + [:udp, :ping(false), :ping(true)]
+  var model = busy_model()
+  model.ask(:ann, :oak, 1, 5001, Message { form: each(forms) })
+  message = Message { form: each(forms), is_at_declared_port: each(true, false), opening: :hi }
+  for turn in 0..=model.house(:oak).conversations.size {
+    model.reply(:oak, :lock, 1, turn, message)
+  }
+
+  model.ask(:ann, :oak, 1, 5001, message)
 }
