@@ -3,8 +3,8 @@
 A UDP tunnel relay that lets an installer reach devices in many homes with identical private
 addresses. Each home's hub dials in and lists its devices, and each device gets a lasting stand-in
 address in 100.64.0.0/10. While a homeowner keeps a visit open, that technician can send wrapped
-IPv4 UDP packets to the stand-ins. The relay rewrites their headers and declared address fields,
-follows devices by serial number, and brings each reply back to whoever asked.
+UDP, TCP and ping packets to the stand-ins. The relay rewrites their headers and UDP's declared address
+fields, follows devices by serial number, and brings each reply back to whoever asked.
 
 [PROTOCOL.md](PROTOCOL.md) says what hubs, homeowners and technicians send, and
 [examples/tunnel.py](examples/tunnel.py) is a small client for all three. Traffic is signed, but
@@ -21,6 +21,8 @@ After the relay's own log lines, that prints:
     oak's lamp says that it's 192.168.1.20, and Ann hears 100.64.8.1
     oak's lamp moves, and a lock takes its address
     oak's lamp says that it's 192.168.1.77, and Ann hears 100.64.8.1
+    Ann pings oak's lamp, and 100.64.8.1 answers: hi
+    Ann fetches its page: <h1>Lamp settings</h1>
     oak's owner ends the visit, and Ann's next packet is refused: no_visit
 
 ## Running it
@@ -40,7 +42,7 @@ Give each party its own key. To add or remove a party, or to change a key, edit 
 The data folder holds the stand-ins, so back it up. After the first run, set `DATA_THERE=1`, so that the
 relay won't start if that data is missing. Otherwise it warns, and gives the stand-ins out afresh.
 
-Each of the `messages` declares the address fields in messages that go to or come from `port` on a
+Each of the `messages` declares the address fields in UDP messages that go to or come from `port` on a
 device, and begin with the hex bytes in `starts_with`. `addresses` are the offsets of 4-byte addresses,
 and `endpoints` are the offsets of addresses that a 2-byte port follows. The one above is KNXnet/IP's
 connect request. Fields can't overlap each other or `starts_with`, and no message may match two entries.
@@ -52,7 +54,9 @@ begin, or begin with, that of any other entry, whatever that entry's port.
 ## Known limits
 - The tunnel is signed and not encrypted, and source addresses are believed, so someone on the path can
   read a party's traffic, or divert or cut it off until that party's next frame.
-- Wrapped packets are UDP over IPv4, for now, so TCP, ping, fragments and IP options are refused.
+- Wrapped packets are UDP, TCP or ping over IPv4, and fragments and IP options are refused.
+- Addresses inside TCP data, such as a page's links, aren't translated.
+- ICMP errors, such as "port unreachable", aren't carried.
 - A visit lasts until its homeowner ends it or the relay restarts, so a forgotten one stays open.
 - The installer declares the address fields, and an address anywhere else in a message isn't translated.
 - A hub's port may pass to another visitor after a restart, or to a ninth technician, who could then get

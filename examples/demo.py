@@ -6,7 +6,7 @@ import sys
 import tempfile
 from socket import inet_aton, inet_ntoa
 
-from tunnel import Refused, Session
+from tunnel import ACK, FIN, SYN, Echo, Refused, Segment, Session
 
 HOMES = ["maple", "oak"]
 
@@ -20,6 +20,47 @@ CONFIG = {
     "technicians": {"ann": new_key()},
     "messages": [{"port": 4000, "starts_with": b"I am ".hex(), "addresses": [5]}],
 }
+
+
+def ping(technician, hub, stand_in):
+    """Returns where the answer came from, and its data."""
+    technician.send(7, (stand_in, 0), Echo(sequence=1, data=b"hi"))
+    serial, back, device, echo = hub.next_for_device()
+    hub.reply(serial, device, back, echo._replace(is_reply=True))
+    (address, _), _, answer = technician.next_reply()
+    return address, answer.data.decode()
+
+
+def following(segment, flags, data=b""):
+    """Returns the other side's next segment, which acknowledges this one."""
+    size = len(segment.data) + bool(segment.flags & (SYN | FIN))
+    return Segment(flags | ACK, segment.acknowledgment, segment.sequence + size, data)
+
+
+def serve_segment(hub):
+    """Plays a device whose web server has one page."""
+    serial, back, device, segment = hub.next_for_device()
+    if segment.flags & SYN:
+        hub.reply(serial, device, back, following(segment, SYN)._replace(sequence=9000))
+    elif segment.data.startswith(b"GET / "):
+        page = b"HTTP/1.0 200 OK\r\n\r\n<h1>Lamp settings</h1>"
+        hub.reply(serial, device, back, following(segment, FIN, page))
+    elif segment.flags & FIN:
+        hub.reply(serial, device, back, following(segment, ACK))
+
+
+def fetch(technician, hub, stand_in):
+    """Opens a connection, asks for a page, closes the connection and returns the page."""
+
+    def exchange(segment):
+        technician.send(40000, (stand_in, 80), segment)
+        serve_segment(hub)
+        return technician.next_reply()[2]
+
+    accepted = exchange(Segment(SYN, sequence=1000))
+    response = exchange(following(accepted, ACK, b"GET / HTTP/1.0\r\n\r\n"))
+    exchange(following(response, FIN))
+    return response.data.decode().partition("\r\n\r\n")[2]
 
 
 def play(relay):
@@ -45,6 +86,10 @@ def play(relay):
     print("oak's lamp moves, and a lock takes its address")
     hubs["oak"].list_devices("192.168.1.2", {"lamp": "192.168.1.77", "lock": "192.168.1.20"})
     ask_lamp("oak", lamps["oak"])
+
+    address, data = ping(ann, hubs["oak"], lamps["oak"])
+    print(f"Ann pings oak's lamp, and {address} answers: {data}")
+    print(f"Ann fetches its page: {fetch(ann, hubs['oak'], lamps['oak'])}")
 
     owners["oak"].end_visit("ann")
     ann.send(5000, (lamps["oak"], 4000), b"who?")

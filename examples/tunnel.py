@@ -1,12 +1,25 @@
-"""A small client for the relay, written from PROTOCOL.md. It doesn't retry or dial in again."""
+"""A small client for the relay, written from PROTOCOL.md. It doesn't retry or dial in again.
+
+A payload is bytes for UDP, a Segment for TCP, or an Echo for a ping. It's no TCP stack, so choosing
+sequence numbers and repeating lost segments are left to its caller.
+"""
 import hmac
 import os
 import socket
 import struct
-from collections import deque
+from collections import deque, namedtuple
 from socket import inet_aton, inet_ntoa
 
 ROLES = {"hub": 1, "homeowner": 2, "technician": 3}
+ICMP, TCP, UDP = 1, 6, 17
+FIN, SYN, RST, ACK = 0x01, 0x02, 0x04, 0x10
+
+Segment = namedtuple(
+    "Segment", "flags sequence acknowledgment data options window", defaults=[0, b"", b"", 65535]
+)
+
+# Its identifier is the port of the end that asks, and the device's port is 0.
+Echo = namedtuple("Echo", "sequence data is_reply", defaults=[False])
 
 
 class Refused(Exception):
@@ -34,22 +47,56 @@ def _checksum(data):
     return 0xFFFF - total
 
 
+def _covered(addresses, protocol, body):
+    """Returns all that the checksum in a packet's body covers."""
+    return body if protocol == ICMP else addresses + struct.pack("!HH", protocol, len(body)) + body
+
+
+def _write_body(from_port, to_port, payload):
+    """Returns a protocol, what follows the IP header, and where that has room for its checksum."""
+    if isinstance(payload, Segment):
+        flags, sequence, acknowledgment, data, options, window = payload
+        offset = (5 + len(options) // 4) << 4
+        fields = from_port, to_port, sequence, acknowledgment, offset, flags, window
+        return TCP, struct.pack("!HHIIBBH4x", *fields) + options + data, 16
+    if isinstance(payload, Echo):
+        kind, identifier = (0, to_port) if payload.is_reply else (8, from_port)
+        return ICMP, struct.pack("!B3xHH", kind, identifier, payload.sequence) + payload.data, 2
+    return UDP, struct.pack("!HHH2x", from_port, to_port, 8 + len(payload)) + payload, 6
+
+
+def _read_body(protocol, body):
+    """Returns the two ports and the payload."""
+    if protocol == TCP:
+        *ports, sequence, acknowledgment, offset, flags, window = struct.unpack("!HHIIBBH", body[:16])
+        end = 4 * (offset >> 4)
+        return *ports, Segment(flags, sequence, acknowledgment, body[end:], body[20:end], window)
+    if protocol == ICMP:
+        kind, identifier, sequence = struct.unpack("!B3xHH", body[:8])
+        ports = (0, identifier) if kind == 0 else (identifier, 0)
+        return *ports, Echo(sequence, body[8:], is_reply=kind == 0)
+    return *struct.unpack("!HH", body[:4]), body[8:]
+
+
 def wrap(source, destination, payload):
-    """Builds an IPv4 UDP packet. Each end is an (address, port)."""
+    """Builds an IPv4 packet. Each end is an (address, port)."""
     addresses = inet_aton(source[0]) + inet_aton(destination[0])
-    ip = struct.pack("!BBHHHBB", 0x45, 0, 28 + len(payload), 0, 0, 64, 17)
-    udp = struct.pack("!HHH", source[1], destination[1], 8 + len(payload))
-    udp_sum = _checksum(addresses + b"\0\x11" + udp[4:] + udp + payload) or 0xFFFF
-    ip_sum = _checksum(ip + addresses)
-    return ip + struct.pack("!H", ip_sum) + addresses + udp + struct.pack("!H", udp_sum) + payload
+    protocol, body, at = _write_body(source[1], destination[1], payload)
+    body_sum = _checksum(_covered(addresses, protocol, body))
+    if protocol == UDP and body_sum == 0:
+        body_sum = 0xFFFF
+    ip = struct.pack("!BBHHHBB", 0x45, 0, 20 + len(body), 0, 0, 64, protocol)
+    ip += struct.pack("!H", _checksum(ip + addresses)) + addresses
+    return ip + body[:at] + struct.pack("!H", body_sum) + body[at + 2 :]
 
 
 def unwrap(packet):
     """Returns a packet's source, destination and payload."""
-    if _checksum(packet[:20]) or _checksum(b"\0\x11" + packet[24:26] + packet[12:]):
+    protocol, addresses, body = packet[9], packet[12:20], packet[20:]
+    if _checksum(packet[:20]) or _checksum(_covered(addresses, protocol, body)):
         raise ValueError("the packet has a bad checksum")
-    ports = struct.unpack("!HH", packet[20:24])
-    return (inet_ntoa(packet[12:16]), ports[0]), (inet_ntoa(packet[16:20]), ports[1]), packet[28:]
+    from_port, to_port, payload = _read_body(protocol, body)
+    return (inet_ntoa(addresses[:4]), from_port), (inet_ntoa(addresses[4:]), to_port), payload
 
 
 def _body(notice, kind):
