@@ -10,7 +10,7 @@ import time
 
 sys.dont_write_bytecode = True
 sys.path.insert(0, os.path.join(os.path.dirname(os.path.abspath(__file__)), "..", "examples"))
-from tunnel import Refused, Session
+from tunnel import ACK, SYN, Echo, Refused, Segment, Session
 
 RELAY = ("127.0.0.1", int(os.environ["PORT"]))
 HOMES = [f"{n:032}" for n in range(4095)]
@@ -76,6 +76,35 @@ def round_trip(hub, technician, port, stand_in, payload):
     return back
 
 
+def ping(hub, technician, identifier, stand_in, data):
+    technician.send(identifier, (stand_in, 0), Echo(1, data))
+    serial, back, device, arrived = hub.next_for_device()
+    assert arrived == Echo(1, data)
+    answer = Echo(1, data, is_reply=True)
+    hub.reply(serial, device, back, answer)
+    assert technician.next_reply() == ((stand_in, 0), ("100.64.0.1", identifier), answer)
+    return back
+
+
+def connect(hub, technician, port, stand_in):
+    technician.send(port, (stand_in, 80), Segment(SYN, 1))
+    serial, back, device, _ = hub.next_for_device()
+    hub.reply(serial, device, back, Segment(SYN | ACK, 1, 2))
+    assert technician.next_reply() == ((stand_in, 80), ("100.64.0.1", port), Segment(SYN | ACK, 1, 2))
+    return back
+
+
+def send_the_largest_segment_and_ping(hub, technician, port, stand_in):
+    """Their data starts as the declared message does, and mustn't be translated."""
+    data = OPENING + socket.inet_aton(stand_in) * len(FIELDS)
+    ping(hub, technician, port, stand_in, data)
+    segment = Segment(ACK, 2, 2, data[: 65_000 - 80], options=b"\1" * 40)
+    round_trip(hub, technician, port, stand_in, segment)
+    for too_large in [Echo(1, data + b"x"), segment._replace(data=segment.data + b"x")]:
+        technician.send(port, (stand_in, 80), too_large)
+        assert refusal(technician.next_reply) == "bad_packet"
+
+
 def echo_from_another_port(hub, technician, stand_in):
     message = OPENING + socket.inet_aton(stand_in) * len(FIELDS)
     technician.send(1, (stand_in, 4000), message)
@@ -92,7 +121,7 @@ def fill_a_house():
     for _ in range(2):  # The first fills the block, and the second finds it full.
         assert refusal(lambda: hub.list_devices(HUB, devices(range(511, 1023)))) == "no_stand_ins_left"
 
-    hub_ports = set()
+    hub_ports, tcp_ports, identifiers = set(), set(), set()
     began = time.monotonic()
     for name in TECHNICIANS:
         owner.open_visit(name)
@@ -101,10 +130,13 @@ def fill_a_house():
         assert len(stand_ins) == 511 and stand_ins[f"{1021:064}"] == "100.127.255.254"
         for port in range(1, 1101):
             hub_ports.add(round_trip(hub, technician, port, "100.127.255.254", b"x"))
-    assert len(hub_ports) == 8800
-    print(f"8,800 conversations took {time.monotonic() - began:.1f} s")
+            tcp_ports.add(connect(hub, technician, port, "100.127.255.254"))
+            identifiers.add(ping(hub, technician, port, "100.127.255.254", b"x"))
+    assert len(hub_ports) == len(tcp_ports) == len(identifiers) == 8800
+    print(f"8,800 conversations of each kind took {time.monotonic() - began:.1f} s")
 
     round_trip(hub, technician, 1, "100.127.255.254", os.urandom(65_000 - 28))
+    send_the_largest_segment_and_ping(hub, technician, 1100, "100.127.255.254")
     echo_from_another_port(hub, technician, "100.127.255.254")
     technician.send(1, ("100.127.255.254", 80), bytes(65_000 - 27))
     assert refusal(technician.next_reply) == "bad_packet"
