@@ -70,7 +70,8 @@ pub fn Conversations.at(self, kind: Kind, port: u16) -> read Conversation? {
 
 // Returns the port that this conversation has, or else the one that it would get.
 pub fn Conversations.port_for(self, kind: Kind, conversation: Conversation) -> HubPort {
-  claim @at(kind, result) is none or @at(kind, result) == conversation
+  claim @at(kind, result) == conversation
+    or (@at(kind, result) is none and every port: u16 { @at(kind, port) != conversation })
 
   for port, entry in @by_port(kind) {
     if entry.conversation == conversation { return port }
@@ -119,6 +120,8 @@ pub fn Conversations.record(
 // Notes that the device's segment has passed in the connection at this port.
 pub fn Conversations.record_answer(edit self, port: HubPort, segment: Segment) {
   proved require @at(:tcp, port) is not none
+
+  claim every kind: Kind, other: u16 { @at(kind, other) == (old self).at(kind, other) }
 
   edit entry = @by_port(:tcp)[port]
   entry.progress = entry.progress.after_device(segment)

@@ -24,6 +24,12 @@ pub type House {
       @visitors.has(conversation.technician)
     }
   }
+  // Connections, and no others, keep to one of their device's ports.
+  claim every kind: Kind, port: u16 {
+    if @conversations.at(kind, port) is some(conversation) {
+      (conversation.device_port is not none) == (kind is :tcp)
+    }
+  }
 
 pub fn House.new(take block: Block, first_port: HubPort) -> House {
   House { block, conversations: Conversations(first_port) }

@@ -7,8 +7,6 @@ import ./tcp { Segment }
 
 const max_ip_size = 65_535
 const ip_header_size = 20
-const udp_header_size = 8
-const tcp_header_size = 20  // without options
 const version_and_header_size: u8 = 0x45
 const fragment_bits: u16 = 0x3fff  // The offset, and the flag for more fragments.
 
@@ -16,15 +14,16 @@ const fragment_bits: u16 = 0x3fff  // The offset, and the flag for more fragment
 const echo_request_code: u16 = 0x0800
 const echo_reply_code: u16 = 0x0000
 
-pub table Kind | protocol: u8 | checksum_at: Size {
-  udp          | 17           | 26
-  tcp          | 6            | 36
-  ping         | 1            | 22
+// TCP's header size leaves out its options. A checksum's place is counted from the packet's start.
+pub table Kind | protocol: u8 | header_size: Size | checksum_at: Size {
+  udp          | 17           | 8                 | 26
+  tcp          | 6            | 20                | 36
+  ping         | 1            | 8                 | 22
 }
 
 // A packet this large still fits in a datagram once it's wrapped.
 const max_packet_size = 65_000
-const max_payload_size = max_packet_size - ip_header_size - udp_header_size
+const max_payload_size = max_packet_size - ip_header_size - Kind.udp.header_size
 
 // TCP's options count as payload, since they too are passed on unread.
 pub type Payload = List<u8> where it.size <= max_payload_size
@@ -155,7 +154,7 @@ fn read_tcp_header(edit input: Cursor) -> Header? fails cursor.Error {
   (offset, flags, window) = (input.u8(), input.u8(), input.be16())
   _ = input.be16()
   segment = Segment { sequence, acknowledgment, offset, flags, window, urgent: input.be16() }
-  if not (tcp_header_size <= segment.header_size() <= size) { return none }
+  if not (Kind.tcp.header_size <= segment.header_size() <= size) { return none }
   Header { transport: :tcp(segment), from_port, to_port }
 }
 
@@ -182,10 +181,23 @@ pub fn Packet.encode(self) -> List<u8> {
   claim spells(result, self)
 
   kind = @kind()
-  var out: List<u8> = [version_and_header_size, @handling.service_type, 0, 0]
+  var out = @without_checksums()
+  set_be16(edit out, 10, ip_checksum(out))
+
+  // UDP takes 0 to mean that there's no checksum, so it's written the other way, as all ones.
+  sum = checksum(kind, out)
+  set_be16(edit out, kind.checksum_at, if kind is :udp and sum == 0 { 0xffff } else { sum })
+  out
+}
+
+fn Packet.without_checksums(self) -> List<u8> {
+  claim spells(result, self)
+
+  var out: List<u8> = [version_and_header_size, @handling.service_type]
+  out.put_be16(u16(ip_header_size + @kind().header_size + @payload.size))
   out.put_be16(@handling.id)
   out.put_be16(@handling.flags)
-  out.extend([@handling.time_to_live, kind.protocol, 0, 0])
+  out.extend([@handling.time_to_live, @kind().protocol, 0, 0])
   out.put_be32(@source.address)
   out.put_be32(@destination.address)
 
@@ -193,7 +205,7 @@ pub fn Packet.encode(self) -> List<u8> {
     :udp => {
       out.put_be16(@source.port)
       out.put_be16(@destination.port)
-      out.put_be16(u16(udp_header_size + @payload.size))
+      out.put_be16(u16(Kind.udp.header_size + @payload.size))
       out.put_be16(0)
     }
     :tcp(segment) => {
@@ -211,12 +223,6 @@ pub fn Packet.encode(self) -> List<u8> {
   }
 
   out.extend(@payload)
-  set_be16(edit out, 2, u16(out.size))
-  set_be16(edit out, 10, ip_checksum(out))
-
-  // UDP takes 0 to mean that there's no checksum, so it's written the other way, as all ones.
-  sum = checksum(kind, out)
-  set_be16(edit out, kind.checksum_at, if kind is :udp and sum == 0 { 0xffff } else { sum })
   out
 }
 

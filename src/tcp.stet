@@ -21,9 +21,17 @@ pub fn Segment.header_size(self) -> Size { Int(@offset / 16) * 4 }
 fn Segment.has(self, flag: u8) -> Bool { (@flags & flag) != 0 }
 
 // A device never sends one of these, since it only answers.
-pub fn Segment.is_bare_syn(self) -> Bool { @has(syn) and not @has(ack) }
+pub fn Segment.is_bare_syn(self) -> Bool {
+  claim result == ((@flags & 0x12) == 0x02)
 
-pub fn Segment.is_opening(self) -> Bool { @is_bare_syn() and not @has(fin) and not @has(rst) }
+  @has(syn) and not @has(ack)
+}
+
+pub fn Segment.is_opening(self) -> Bool {
+  claim result == ((@flags & 0x17) == 0x02)
+
+  @is_bare_syn() and not @has(fin) and not @has(rst)
+}
 
 // What has passed in a connection since it was started.
 pub data Progress {
