@@ -26,7 +26,7 @@ pub data Conversation {
 }
 
 // `last_used` is when the technician last wrote. Only TCP makes progress, so no other kind is live.
-data Entry { conversation: Conversation, last_used: MonotonicTime, progress: Progress }
+pub data Entry { conversation: Conversation, last_used: MonotonicTime, progress: Progress }
 
 // A device may go on sending to a port after its conversation has ended. So each technician has a
 // range of their own, which they keep between visits, and each kind takes its ports in turn.
@@ -68,6 +68,18 @@ pub fn Conversations.at(self, kind: Kind, port: u16) -> read Conversation? {
   @by_port(kind).get(try HubPort.of(port))?.conversation
 }
 
+pub spec fn Conversations.entry_at(self, kind: Kind, port: u16) -> Entry? {
+  @by_port(kind).get(try HubPort.of(port))
+}
+
+pub spec fn Conversations.are_all_live(self, kind: Kind, technician: Name) -> Bool {
+  every port: u16 {
+    if @entry_at(kind, port) is some(entry) and entry.conversation.technician == technician {
+      entry.progress.is_live()
+    }
+  }
+}
+
 // Returns the port that this conversation has, or else the one that it would get.
 pub fn Conversations.port_for(self, kind: Kind, conversation: Conversation) -> HubPort {
   claim @at(kind, result) == conversation
@@ -83,6 +95,12 @@ pub fn Conversations.port_for(self, kind: Kind, conversation: Conversation) -> H
   port
 }
 
+spec fn Conversations.could_drop(self, kind: Kind, port: u16, technician: Name) -> Bool {
+  @entry_at(kind, port) is some(entry)
+    and entry.conversation.technician == technician
+    and (not entry.progress.is_live() or @are_all_live(kind, technician))
+}
+
 // Starts or continues a conversation, at the port that `port_for` gave.
 pub fn Conversations.record(
   edit self,
@@ -93,14 +111,15 @@ pub fn Conversations.record(
 ) {
   proved require @at(sent.kind(), port) is none or @at(sent.kind(), port) == conversation
 
-  // It can only take the room of one of the same technician's, of the same kind.
+  // It can only take the room of one of the same technician's, of the same kind, and of a live
+  // one only if they have no other.
   claim @at(sent.kind(), port) == conversation
   claim every other_kind: Kind, other: u16 {
     (other_kind == sent.kind() and other == port)
-      or @at(other_kind, other) == (old self).at(other_kind, other)
+      or @entry_at(other_kind, other) == (old self).entry_at(other_kind, other)
       or (other_kind == sent.kind()
         and @at(other_kind, other) is none
-        and (old self).at(other_kind, other)?.technician == conversation.technician)
+        and (old self).could_drop(other_kind, other, conversation.technician))
   }
 
   kind = sent.kind()
@@ -121,7 +140,10 @@ pub fn Conversations.record(
 pub fn Conversations.record_answer(edit self, port: HubPort, segment: Segment) {
   proved require @at(:tcp, port) is not none
 
-  claim every kind: Kind, other: u16 { @at(kind, other) == (old self).at(kind, other) }
+  claim @at(:tcp, port) == (old self).at(:tcp, port)
+  claim every kind: Kind, other: u16 {
+    (kind is :tcp and other == port) or @entry_at(kind, other) == (old self).entry_at(kind, other)
+  }
 
   edit entry = @by_port(:tcp)[port]
   entry.progress = entry.progress.after_device(segment)
@@ -130,6 +152,13 @@ pub fn Conversations.record_answer(edit self, port: HubPort, segment: Segment) {
 // A technician who has too many of a kind loses the one that they used least recently, but a live
 // one only if they have no other.
 fn Conversations.make_room_for(edit self, kind: Kind, technician: Name) {
+  claim every other_kind: Kind, other: u16 {
+    @entry_at(other_kind, other) == (old self).entry_at(other_kind, other)
+      or (other_kind == kind
+        and @at(kind, other) is none
+        and (old self).could_drop(kind, other, technician))
+  }
+
   theirs = @by_port(kind).filter_map((port, entry) => {
     if entry.conversation.technician != technician { return none }
     (entry.progress.is_live(), entry.last_used, port)

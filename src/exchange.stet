@@ -83,8 +83,8 @@ pub fn Exchange.receive(
   // Nothing keeps a homeowner from ending a visit.
   claim if genuine is some(got) { obeys_end(old @relay, @relay, got) }
 
-  // A technician's request starts or ends no conversation unless its packet leaves.
-  claim if genuine is some(got) and got.from is :technician(_) {
+  // A technician's or a hub's request changes no conversation unless its packet leaves.
+  claim if genuine is some(got) and got.from is not :homeowner(_) {
     relay.leaves_visits_alone(old @relay, @relay)
       or (result is some(out) and any to: Party { is_forward(old self, self, got, to, out) })
   }
@@ -116,7 +116,7 @@ fn Exchange.decide(edit self, frame: Frame, now: MonotonicTime) -> Outcome {
 
   claim is_allowed(old @relay, @relay, frame, result)
   claim if Quotas.charge never failed { is_served(old self, self, frame, result, now) }
-  claim if frame.from is :technician(_) {
+  claim if frame.from is not :homeowner(_) {
     relay.leaves_visits_alone(old @relay, @relay)
       or (result is :forward(to, _) and @sessions.is_online(to, now))
   }

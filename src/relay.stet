@@ -2,7 +2,7 @@
 part relay_rules, relay_privacy
 
 import ./addresses { Address, Endpoint }
-import ./conversations { Conversation, HubPort }
+import ./conversations { Conversation, Entry, HubPort }
 import ./house { House }
 import ./layouts { Layouts }
 import ./listing { Device, Listing }
@@ -76,6 +76,15 @@ pub fn Relay.handle(edit self, from: Party, request: Request, now: MonotonicTime
   claim keeps_visits(old self, self, from, request)
   claim keeps_conversations(old self, self, from, request)
   claim spares_conversations(old self, self, from, request)
+  claim spares_live_connections(old self, self)
+  claim touches_only_its_own(old self, self, from, request)
+  claim if from is :hub(_) {
+    leaves_visits_alone(old self, self)
+      or (succeeds
+        and result is :forward(:technician(technician), _)
+        and (old self).receiver_of_segment(from, request) == technician)
+  }
+
   claim if from is :technician(_) {
     leaves_visits_alone(old self, self)
       or (succeeds

@@ -22,6 +22,11 @@ spec fn Relay.conversation_at(self, home: Name, kind: Kind, port: u16) -> Conver
   (try @houses.get(home)).conversations.at(kind, port)
 }
 
+// This also has when the conversation was last used, and how far a connection has got.
+spec fn Relay.entry_at(self, home: Name, kind: Kind, port: u16) -> Entry? {
+  (try @houses.get(home)).conversations.entry_at(kind, port)
+}
+
 pub spec fn Relay.listing_of(self, home: Name) -> Listing? { (try @houses.get(home)).listing }
 
 spec fn Relay.is_device(
@@ -238,6 +243,45 @@ pub spec fn spares_conversations(
   }
 }
 
+// **Making room.** During their visit, a technician loses a live connection only if each of their
+// connections in that house is live.
+pub spec fn spares_live_connections(before: Relay, after: Relay) -> Bool {
+  every home: Name, port: u16 {
+    if before.entry_at(home, :tcp, port) is some(lost)
+        and lost.progress.is_live()
+        and after.conversation_at(home, :tcp, port) is none
+        and after.is_visiting(lost.conversation.technician, home) {
+      before.houses.get(home) is some(house)
+        and house.conversations.are_all_live(:tcp, lost.conversation.technician)
+    }
+  }
+}
+
+// Only a packet in a conversation counts as using it, or makes it live or closed.
+pub spec fn touches_only_its_own(
+  before: Relay,
+  after: Relay,
+  from: Party,
+  request: Request?,
+) -> Bool {
+  every home: Name, kind: Kind, port: u16 {
+    if before.entry_at(home, kind, port) is some(earlier)
+        and after.entry_at(home, kind, port) is some(later)
+        and later != earlier {
+      serial = earlier.conversation.serial
+      match (from, request) {
+        (:technician(technician), some(:send(sent))) => sent.kind() == kind
+          and after.stand_in_of(home, serial) == sent.destination.address
+          and earlier.conversation
+            == conversation_of(technician, serial, kind, sent.source, sent.destination)
+        (:hub(sender), some(:reply(device, sent))) =>
+          (sender, device, sent.kind(), sent.destination.port) == (home, serial, kind, port)
+        else => false
+      }
+    }
+  }
+}
+
 // **Lists.** The house holds just this list if it's a good one, and otherwise none at all.
 pub spec fn Relay.has_taken_list(self, home: Name, hub: Address, devices: [Device]) -> Bool {
   if listing.is_good_list(hub, devices) {
@@ -253,7 +297,7 @@ pub spec fn leaves_visits_alone(before: Relay, after: Relay) -> Bool {
     after.is_visiting(technician, home) == before.is_visiting(technician, home)
   })
     and every home: Name, kind: Kind, port: u16 {
-      after.conversation_at(home, kind, port) == before.conversation_at(home, kind, port)
+      after.entry_at(home, kind, port) == before.entry_at(home, kind, port)
     }
 }
 
@@ -281,5 +325,36 @@ pub proof fn stand_ins_are_unique(
   claim if relay.stand_in_of(home, serial) is some(stand_in)
       and relay.stand_in_of(other_home, other_serial) == stand_in {
     home == other_home and serial == other_serial
+  }
+}
+
+// **Nothing uninvited.** Going only by what arrives at a technician's machine, a segment is from a
+// device's port that they had a connection to, at their own end of it, and it can't open another.
+pub proof fn segments_are_invited(
+  before: Relay,
+  after: Relay,
+  from: Party,
+  request: Request,
+  technician: Name,
+  arrived: Packet,
+) {
+  require may_forward(
+    before,
+    after,
+    from,
+    request,
+    :technician(technician),
+    :to_technician(arrived),
+  )
+  require arrived.kind() is :tcp
+
+  claim not is_bare_syn(arrived)
+  claim any home: Name, port: u16 {
+    before.is_visiting(technician, home)
+      and before.conversation_at(home, :tcp, port) is some(asked)
+      and asked.technician == technician
+      and asked.technician_port == arrived.destination.port
+      and asked.device_port == arrived.source.port
+      and after.stand_in_of(home, asked.serial) == arrived.source.address
   }
 }
