@@ -759,6 +759,8 @@ test "a reset that's refused because either side is offline doesn't close its co
   })
 }
 
+// ## Several things at once
+
 test "technicians who ask one device at the same time each get their own reply" {
   with_relay(() => {
     var oak = hub_with("oak", [("lamp", "192.168.1.20")])
@@ -777,6 +779,28 @@ test "technicians who ask one device at the same time each get their own reply" 
 
     for session in visitors_now {
       expect next_notice(session) == to_technician(udp("100.64.8.1:80", laptop, session.party.name))
+    }
+  })
+}
+
+test "technicians who connect from the same port at the same time each get their own answer" {
+  with_visit((edit visit) => {
+    web = Connection { port: 40_000, lamp_port: 80 }
+    _ = simulate(only: [], () => tasks.map([visit.ann, visit.bob], session => {
+      var sender = copy session
+      forward(edit sender, send_packet(web.from_ann(syn, sender.party.name)))
+    }))
+
+    // The lamp echoes each name, in the other order.
+    (first, second) = (next_notice(visit.oak), next_notice(visit.oak))
+    for notice in [second, first] {
+      echo = Connection { ..web, back: hub_port(notice) }.from_lamp(syn | ack, notice.last_items(3))
+      forward(edit visit.oak, reply("lamp", echo))
+    }
+
+    for session in [visit.ann, visit.bob] {
+      expect next_notice(session)
+        == to_technician(tcp("100.64.4.1:80", "100.64.0.1:40000", syn | ack, session.party.name))
     }
   })
 }
