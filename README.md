@@ -91,8 +91,12 @@ most of the exact wording.
   belongs to two devices.
 - A reply is passed on only during the visit, only to the technician whose conversation it's in, and
   only if the hub names that conversation's device and the packet is from its listed address.
+- A TCP segment reaches a technician only in a connection that they started during this visit, with an
+  opening segment from that port of theirs to that port of that device. It never has SYN without ACK.
+- A technician's ping is never an echo reply, and a hub's is never an echo request.
 - Such a packet, from 100.64.0.1 or to the hub's address, *is* passed on. The exceptions are that its
-  sender is too fast, its receiver is offline, or a declared field is cut off or can't be translated.
+  sender is too fast, its receiver is offline, a declared field is cut off or can't be translated, or
+  it's a technician's segment that has no connection and isn't an opening one.
 
 **Visits, lists and conversations**
 - The relay starts with none of these. Only a house's homeowner opens or ends a visit. They can always
@@ -106,17 +110,20 @@ most of the exact wording.
   malformed, too fast or bad, or the hub has since begun another session. Nothing else changes it.
 - No request changes a conversation's device or technician, and only a packet from that technician to
   that device starts one. So a device that takes over an address inherits none. Nothing ends one but
-  the end of its visit, or another packet from its own technician. A packet that's refused neither
-  starts nor ends one.
+  the end of its visit, or another packet from its own technician.
+- Traffic of one kind never starts, enters, changes or ends a conversation of another kind.
+- A technician's live connection is never dropped to make room while they have one in that house that
+  isn't live. Only a connection's own segments can make it live or closed. Which of them do is only tested.
+- A packet that's refused changes no conversation: not whether it's live, nor when it was last used.
 - A stand-in that's saved or in use is never changed or taken back.
 
 **Translation**
 - An address, an address and port, or a whole forwarded packet with its declared fields, that's
-  translated either way and back is the original, as long as the hub's list is the same. A message
+  translated either way and back is the original, as long as the hub's list is the same. A UDP message
   that matches an `"any"` entry may come back from any of the device's ports. Any other has to come back
   from the port that it went to, since that port selects its declared fields.
-- A packet's two ends and each of its declared fields are translated. No other byte of it changes,
-  apart from the two checksums.
+- A packet's two ends, including a ping's identifier, and each declared field of a UDP message are
+  translated. No other byte of it changes, apart from the two checksums.
 - The technician's end and every listed device that has a stand-in can be translated.
 
 **Privacy**
@@ -134,14 +141,16 @@ back from the disk only adds to the one in use.
 - Reading the configuration, and the bytes around a packet: a frame's header, a request, a notice and a
   welcome. The proofs call the same readers and writers as the code, and derive a session's key in the
   same way. A client that's written from PROTOCOL.md checks those.
-- Checksums, and that a sound packet isn't refused as damaged.
+- Checksums, a TCP header's length, and that a sound packet isn't refused as damaged.
 - That a frame from before a restart is dropped, which needs each run's id to be random.
 - That a welcome names the session that has just been offered, and that old welcomes are forgotten. The
   proofs take each datagram's time as given, so reading the clock is only tested too.
 - That each request is answered, with the right reason for a refusal, and the numbers of the relay's
   own frames. src/model.tests compares every datagram with a plain model.
-- The quotas, which conversation makes room for a new one and when, and that each technician keeps to
-  their own range of a hub's ports. That's what stops a late reply from reaching a later visitor.
+- The quotas, that room is made only at 1,024 conversations and by the least recently used, and which
+  segments make a connection live or closed, or start it afresh.
+- That each technician keeps to their own range of a hub's ports. That's what stops a late reply from
+  reaching a later visitor.
 - That a stand-in is on disk before it's used, and survives crashes and disk faults.
 
 **Taken on trust:** that a hub tells the truth about its own house, that nobody can forge HMAC-SHA-256,
