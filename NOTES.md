@@ -1,7 +1,15 @@
 # Notes
 
 ## Open questions
-None. README.md has the known limits, which the owner has accepted.
+- May a device name the hub port of a conversation that's another technician's, or with another device?
+  The ticket "Let a message name a second port" translates that of any UDP conversation. But if the
+  technician sent such an endpoint back, it would become a different hub port, which breaks rule 3. So it
+  gets `untranslatable`.
+- Does the limit of eight ports apply to a device's packet too? That ticket gives it only for a
+  technician's, so a device may name more. Each of those endpoints translates back, but the technician
+  can't send them all back in one packet.
+
+README.md has the known limits, which the owner has accepted.
 
 ## Rules that must always hold
 1. A packet never reaches the wrong house.
@@ -25,7 +33,10 @@ None. README.md has the known limits, which the owner has accepted.
     that device during this visit.
 15. Traffic of one kind (UDP, TCP or ping) never enters or ends a conversation of another kind.
 16. My live connection is never dropped to make room while I have one in that house that isn't live.
-17. A refused packet changes no conversation, even if it's only refused because its receiver is offline.
+17. A refused packet starts, ends, renews or changes no conversation, whichever ports it names, even if
+    it's only refused because its receiver is offline.
+18. A device reaches a port of mine by UDP only if, during this visit, I wrote to that device from that
+    port or named it in a message to that device.
 
 ## Other rules
 - A visit is for one technician at one house, and covers all of its devices.
@@ -39,6 +50,12 @@ None. README.md has the known limits, which the owner has accepted.
 - A conversation lasts until its visit ends, even while its device is off the list or either side dials
   in again. But a technician's 1,025th of one kind in a house replaces the one of that kind that they
   wrote to least recently. For TCP that's one that isn't live, unless all are.
+- A technician's UDP packet is a write to the conversation of each port of theirs that it's from or that a
+  declared endpoint names, even port 0. None of those makes room for another of them. New ones take their
+  hub ports in order: the sender's first, and then as the `endpoints` are listed.
+- A technician's packet that uses more than eight of their ports gets `untranslatable`, if no other reason
+  applies.
+- A device's packet starts and renews no conversation, whichever hub ports it names.
 - A connection has no time limit, so one that's abandoned with no reset or FINs stays live.
 - Each technician has a range of 2,048 of a hub's ports, and keeps it between visits. Each kind of
   conversation uses its ports in turn, from a random start. There are eight ranges, so a ninth technician
