@@ -25,6 +25,14 @@ pub data Conversation {
   technician: Name,
 }
 
+// Returns the conversation that another of the technician's ports would have with the same device.
+pub fn Conversation.with_port(self, technician_port: u16) -> Conversation {
+  Conversation { ..self, technician_port }
+}
+
+// The two ports that one conversation has.
+pub data PortPair { technician: u16, hub: HubPort }
+
 // `last_used` is when the technician last wrote. Only TCP makes progress, so no other kind is live.
 pub data Entry { conversation: Conversation, last_used: MonotonicTime, progress: Progress }
 
@@ -72,6 +80,15 @@ pub spec fn Conversations.entry_at(self, kind: Kind, port: u16) -> Entry? {
   @by_port(kind).get(try HubPort.of(port))
 }
 
+// The ports of every conversation that differs from this one only in the technician's port.
+pub spec fn Conversations.pairs_like(self, kind: Kind, conversation: Conversation) -> [PortPair] {
+  @by_port(kind).entry_list().filter_map(held => {
+    port = held.value.conversation.technician_port
+    if held.value.conversation != conversation.with_port(port) { return none }
+    PortPair { technician: port, hub: held.key }
+  })
+}
+
 pub spec fn Conversations.are_all_live(self, kind: Kind, technician: Name) -> Bool {
   every port: u16 {
     if @entry_at(kind, port) is some(entry) and entry.conversation.technician == technician {
@@ -80,8 +97,30 @@ pub spec fn Conversations.are_all_live(self, kind: Kind, technician: Name) -> Bo
   }
 }
 
+// Pairs each of these ports of the technician's with the hub port that it has, or would get, for
+// talking to this conversation's device.
+pub fn Conversations.ports_for(
+  self,
+  kind: Kind,
+  conversation: Conversation,
+  technician_ports: [u16],
+) -> List<PortPair> {
+  var pairs = List<PortPair>()
+  for port in technician_ports {
+    hub = @port_for(kind, conversation.with_port(port), taken: pairs)
+    pairs.push(PortPair { technician: port, hub })
+  }
+
+  pairs
+}
+
 // Returns the port that this conversation has, or else the one that it would get.
-pub fn Conversations.port_for(self, kind: Kind, conversation: Conversation) -> HubPort {
+fn Conversations.port_for(
+  self,
+  kind: Kind,
+  conversation: Conversation,
+  taken: [PortPair],
+) -> HubPort {
   claim @at(kind, result) == conversation
     or (@at(kind, result) is none and every port: u16 { @at(kind, port) != conversation })
 
@@ -90,7 +129,7 @@ pub fn Conversations.port_for(self, kind: Kind, conversation: Conversation) -> H
   }
 
   var port = @ranges[@range_for(conversation.technician)].next_ports[Int(kind)]
-  while @by_port(kind).has(port) { port = following(port) }
+  while @by_port(kind).has(port) or taken.any(pair => pair.hub == port) { port = following(port) }
 
   port
 }
@@ -101,12 +140,25 @@ spec fn Conversations.could_drop(self, kind: Kind, port: u16, technician: Name) 
     and (not entry.progress.is_live() or @are_all_live(kind, technician))
 }
 
-// Starts or continues a conversation, at the port that `port_for` gave.
+// Starts or continues each conversation that a packet uses, at the ports that `ports_for` gave.
 pub fn Conversations.record(
+  edit self,
+  sent: Transport,
+  ports: [PortPair],
+  conversation: Conversation,
+  now: MonotonicTime,
+) {
+  for pair in ports {
+    @record_one(sent, pair.hub, conversation.with_port(pair.technician), spared: ports, now)
+  }
+}
+
+fn Conversations.record_one(
   edit self,
   sent: Transport,
   port: HubPort,
   conversation: Conversation,
+  spared: [PortPair],
   now: MonotonicTime,
 ) {
   proved require @at(sent.kind(), port) is none or @at(sent.kind(), port) == conversation
@@ -124,7 +176,7 @@ pub fn Conversations.record(
 
   kind = sent.kind()
   if not @by_port(kind).has(port) {
-    @make_room_for(kind, conversation.technician)
+    @make_room_for(kind, conversation.technician, spared)
     edit range = @ranges[@range_for(conversation.technician)]
     range.next_ports[Int(kind)] = following(port)
     range.holder = conversation.technician
@@ -150,8 +202,8 @@ pub fn Conversations.record_answer(edit self, port: HubPort, segment: Segment) {
 }
 
 // A technician who has too many of a kind loses the one that they used least recently, but a live
-// one only if they have no other.
-fn Conversations.make_room_for(edit self, kind: Kind, technician: Name) {
+// one only if they have no other. Those that are spared count, but are never lost.
+fn Conversations.make_room_for(edit self, kind: Kind, technician: Name, spared: [PortPair]) {
   claim every other_kind: Kind, other: u16 {
     @entry_at(other_kind, other) == (old self).entry_at(other_kind, other)
       or (other_kind == kind
@@ -161,10 +213,11 @@ fn Conversations.make_room_for(edit self, kind: Kind, technician: Name) {
 
   theirs = @by_port(kind).filter_map((port, entry) => {
     if entry.conversation.technician != technician { return none }
-    (entry.progress.is_live(), entry.last_used, port)
+    is_spared = spared.any(pair => pair.hub == port)
+    (is_spared, entry.progress.is_live(), entry.last_used, port)
   })
 
-  if theirs.size >= max_per_technician and theirs.min() is some((_, _, port)) {
+  if theirs.size >= max_per_technician and theirs.min() is some((false, _, _, port)) {
     _ = @by_port(kind).swap_remove(port)
   }
 }

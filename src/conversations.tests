@@ -22,16 +22,26 @@ fn Conversations.use(
   serial: Str = "lamp",
   kind: Kind = :udp,
 ) -> u16 {
+  @use_all(technician, [technician_port], serial, kind)[0]
+}
+
+fn Conversations.use_all(
+  edit self,
+  technician: Str,
+  technician_ports: [Int],
+  serial: Str = "lamp",
+  kind: Kind = :udp,
+) -> List<u16> {
   conversation = Conversation {
     technician,
-    technician_port: u16(technician_port),
+    technician_port: u16(technician_ports[0]),
     device_port: none,
     serial,
   }
 
-  port = @port_for(kind, conversation)
-  @record(first_of(kind), port, conversation, Clock.monotonic())
-  port
+  ports = @ports_for(kind, conversation, technician_ports.map(port => u16(port)))
+  @record(first_of(kind), ports, conversation, Clock.monotonic())
+  ports.map(pair => u16(pair.hub))
 }
 
 test "each technician, port and device has its own port on the hub, and keeps it" {
@@ -127,6 +137,44 @@ test "an answer doesn't count as use, and another's idle connection doesn't spar
   _ = table.use("ann", 1024, kind: :tcp)
   expect anns.filter(port => table.at(:tcp, port) is none) == [anns[0]]
   expect table.at(:tcp, bobs) is not none
+}
+
+test "a packet's new conversations take different free ports, even at the end of the range" {
+  var table = Conversations(65_534)
+  expect table.use("ann", 2) == 65_534
+  expect table.use_all("ann", [1, 2, 3, 4]) == [65_535, 65_534, 63_488, 63_489]
+  expect table.use("ann", 5) == 63_490
+  expect table.use_all("bob", [1, 2]) == [51_198, 51_199]
+}
+
+test "none of a packet's conversations makes room for another, even if the clock hasn't moved" {
+  var table = Conversations(49_152)
+  earlier = List.filled_by(1024, n => table.use("ann", n))
+  if each(true, false) { _ = tasks.sleep(1ms) }
+
+  used = table.use_all("ann", [0, 2000, 2001, 2])
+  expect (used[0], used[3]) == (earlier[0], earlier[2])
+  expect (earlier + used).filter(port => table.at(:udp, port) is none) == [earlier[1], earlier[3]]
+}
+
+data Written { port: u16, packet: Int }
+
+test "in a long run of packets with several ports, only the stalest others make room" {
+  var rng = random.new(1), table = Conversations(65_000), model = Map<Int, Written>()
+  for packet in 0..1200 {
+    _ = tasks.sleep(1us)
+    numbers = Set.of(List.filled_by(1 + rng.below(8), _ => rng.below(3000))).keys()
+    for at, port in table.use_all("ann", numbers) {
+      if model.get(numbers[at]) is some(earlier) { expect earlier.port == port }
+      model[numbers[at]] = Written { port, packet }
+    }
+
+    lost = model.values().filter(one => table.at(:udp, one.port) is none)
+    expect lost.size == max(model.size - 1024, 0)
+    model.retain((_, one) => not lost.has(one))
+    expect lost.all(one => model.all((_, kept) => one.packet <= kept.packet))
+    expect model.all((number, one) => table.at(:udp, one.port)?.technician_port == number)
+  }
 }
 
 data Modeled { number: Int, port: HubPort, progress: Progress }

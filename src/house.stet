@@ -1,6 +1,6 @@
 // One house, and who may reach it.
 import ./addresses { Address, technician_address }
-import ./conversations { Conversation, Conversations, HubPort }
+import ./conversations { Conversation, Conversations, HubPort, PortPair }
 import ./layouts { Layouts }
 import ./listing { Device, Listing }
 import ./messages { ShownDevice }
@@ -97,16 +97,16 @@ pub fn House.let_in(
   technician_port = packet.source.port
   device_port = if packet.kind() is :tcp { packet.destination.port } else { none }
   conversation = Conversation { technician, technician_port, device_port, serial }
-  hub_port = @conversations.port_for(packet.kind(), conversation)
-  translator = Translator { block: @block, listing, technician_port, hub_port }
+  ports = @conversations.ports_for(packet.kind(), conversation, [technician_port])
+  translator = Translator { block: @block, listing, ports }
   translated = translator.packet(:into_house, packet, layouts)
   if packet.transport is :tcp(segment)
       and not segment.is_opening()
-      and @conversations.at(:tcp, hub_port) is none {
+      and @conversations.at(:tcp, translated.source.port) is none {
     fail :no_conversation
   }
 
-  @conversations.record(packet.transport, hub_port, conversation, now)
+  @conversations.record(packet.transport, ports, conversation, now)
   (serial, translated)
 }
 
@@ -135,7 +135,8 @@ pub fn House.let_out(edit self, serial: Serial, packet: Packet, layouts: Layouts
   technician_port = asked.technician_port
   listing = @listing_for(technician)
   hub_port = HubPort(packet.destination.port)
-  translator = Translator { block: @block, listing, technician_port, hub_port }
+  ports = [PortPair { technician: technician_port, hub: hub_port }]
+  translator = Translator { block: @block, listing, ports }
   translated = translator.packet(:out_of_house, packet, layouts)
   if packet.transport is :tcp(segment) { @conversations.record_answer(hub_port, segment) }
   (technician, translated)

@@ -2,7 +2,7 @@
 part relay_rules, relay_privacy
 
 import ./addresses { Address, Endpoint }
-import ./conversations { Conversation, Entry, HubPort }
+import ./conversations { Conversation, Entry, HubPort, PortPair }
 import ./house { House }
 import ./layouts { Layouts }
 import ./listing { Device, Listing }

@@ -42,9 +42,12 @@ spec fn Relay.is_device(
     and listing.devices.any(device => device.serial == serial and device.address == inside.address)
 }
 
-spec fn Relay.translator(self, home: Name, technician_port: u16, hub_port: u16) -> Translator? {
+// It knows the ports of all that's between this conversation's technician and device, and no
+// others.
+spec fn Relay.translator(self, home: Name, kind: Kind, conversation: Conversation) -> Translator? {
   house = try @houses.get(home)
-  Translator { block: house.block, listing: try house.listing, technician_port, hub_port }
+  ports = house.conversations.pairs_like(kind, conversation)
+  Translator { block: house.block, listing: try house.listing, ports }
 }
 
 // The conversation that a packet between these two ends belongs in.
@@ -93,18 +96,18 @@ pub spec fn may_forward(
     (:technician(technician), :send(sent), :hub(home), :to_device(serial, delivered)) =>
       before.is_visiting(technician, home)
         and after.is_device(home, serial, sent.destination, delivered.destination)
-        and after.conversation_at(home, sent.kind(), delivered.source.port)
-          == conversation_of(technician, serial, sent.kind(), sent.source, sent.destination)
-        and after.translator(home, sent.source.port, delivered.source.port) is some(translator)
+        and after.conversation_at(home, sent.kind(), delivered.source.port) is some(asked)
+        and asked == conversation_of(technician, serial, sent.kind(), sent.source, sent.destination)
+        and after.translator(home, sent.kind(), asked) is some(translator)
         and translator.is_translation(:into_house, sent, delivered, after.layouts)
     (:hub(home), :reply(serial, sent), :technician(technician), :to_technician(delivered)) =>
       before.is_visiting(technician, home)
         and after.is_device(home, serial, delivered.source, sent.source)
-        and before.conversation_at(home, sent.kind(), sent.destination.port)
+        and before.conversation_at(home, sent.kind(), sent.destination.port) is some(asked)
+        and asked
           == conversation_of(technician, serial, sent.kind(), delivered.destination, sent.source)
         and not is_bare_syn(sent)
-        and after.translator(home, delivered.destination.port, sent.destination.port)
-          is some(translator)
+        and after.translator(home, sent.kind(), asked) is some(translator)
         and translator.is_translation(:out_of_house, sent, delivered, after.layouts)
     else => false
   }
@@ -125,9 +128,14 @@ pub spec fn Relay.must_forward(self, from: Party, request: Request, to: Party) -
 spec fn Relay.is_fair_question(self, technician: Name, home: Name, sent: Packet) -> Bool {
   @is_visiting(technician, home)
     and sent.source.address == addresses.technician_address
-    and @translator(home, sent.source.port, hub_port: 0) is some(translator)
-    and translator.can_translate_fields(:into_house, sent, @layouts)
-    and any device in translator.listing.devices {
+    and @houses.get(home) is some(house)
+    and house.listing is some(listing)
+    and Translator {
+      block: house.block,
+      listing,
+      ports: [PortPair { technician: sent.source.port, hub: 49_152 }],
+    }.can_translate_fields(:into_house, sent, @layouts)
+    and any device in listing.devices {
       @stand_in_of(home, device.serial) == sent.destination.address
         and (sent.kind() is not :tcp or is_opening(sent) or any port: u16 {
           @conversation_at(home, :tcp, port)
@@ -151,7 +159,7 @@ spec fn Relay.is_fair_reply(
     and (sent.kind() is not :tcp
       or (asked.device_port == sent.source.port and not is_bare_syn(sent)))
     and @stand_in_of(home, serial) is not none
-    and @translator(home, asked.technician_port, sent.destination.port) is some(translator)
+    and @translator(home, sent.kind(), asked) is some(translator)
     and translator.can_translate_fields(:out_of_house, sent, @layouts)
     and translator.listing.hub == sent.destination.address
     and translator.listing.devices.has(Device { serial, address: sent.source.address })

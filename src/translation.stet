@@ -3,6 +3,7 @@
 // An address that means nothing to the relay, such as 0.0.0.0 or a time server's, passes unchanged.
 // But one that would come back as something else is refused, so translation can always be undone.
 import ./addresses { Address, Endpoint, is_stand_in, technician_address }
+import ./conversations { PortPair }
 import ./layouts { differ_only_in, Field, FieldKind, Layouts, rewriting_keeps_the_layout }
 import ./listing { Listing }
 import ./packet { Packet, Transport }
@@ -18,13 +19,9 @@ pub fn Direction.opposite(self) -> Direction {
   }
 }
 
-// The translation for one conversation. In the house, the technician appears as a port on the hub.
-pub data Translator {
-  block: read Block,
-  listing: read Listing,
-  technician_port: u16,
-  hub_port: u16,
-}
+// The translation between one technician and one device. In the house, each of the technician's
+// ports appears as a port on the hub.
+pub data Translator { block: read Block, listing: read Listing, ports: [PortPair] }
 
 pub fn Translator.address(self, direction: Direction, address: Address) -> Address? {
   match direction {
@@ -43,21 +40,18 @@ pub fn Translator.address(self, direction: Direction, address: Address) -> Addre
   address
 }
 
-// Any other port of the technician's or the hub's is refused, since it may be someone else's
-// conversation on the far side.
+// A port of the technician's or the hub's that isn't in `ports` is refused, since it may be someone
+// else's conversation on the far side.
 pub fn Translator.endpoint(self, direction: Direction, endpoint: Endpoint) -> Endpoint? {
-  technician = Endpoint { address: technician_address, port: @technician_port }
-  hub = Endpoint { address: @listing.hub, port: @hub_port }
-  (near, far) = match direction {
-    :into_house => (technician, hub)
-    :out_of_house => (hub, technician)
+  port: u16 = match direction {
+    :into_house if endpoint.address == technician_address =>
+      (try @ports.first_where(pair => pair.technician == endpoint.port)).hub
+    :out_of_house if endpoint.address == @listing.hub =>
+      (try @ports.first_where(pair => pair.hub == endpoint.port)).technician
+    else => endpoint.port
   }
 
-  if endpoint.address == near.address {
-    return if endpoint == near { far } else { none }
-  }
-
-  Endpoint { address: try @address(direction, endpoint.address), port: endpoint.port }
+  Endpoint { address: try @address(direction, endpoint.address), port }
 }
 
 // Translates a packet's header and its message's declared fields, or refuses the whole packet.
@@ -313,10 +307,12 @@ pub proof fn devices_are_translated(translator: Translator, device: listing.Devi
 
 // So is the technician's end. And an address that means nothing to the relay is left as it is.
 pub proof fn others_are_translated(translator: Translator, direction: Direction, address: Address) {
-  claim translator.endpoint(:into_house, Endpoint {
-    address: technician_address,
-    port: translator.technician_port,
-  }) == Endpoint { address: translator.listing.hub, port: translator.hub_port }
+  claim every pair in translator.ports {
+    translator.endpoint(:into_house, Endpoint {
+      address: technician_address,
+      port: pair.technician,
+    }) == Endpoint { address: translator.listing.hub, port: pair.hub }
+  }
 
   claim if not is_stand_in(address)
       and address != translator.listing.hub

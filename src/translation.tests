@@ -10,13 +10,15 @@ fn with_translator(check: fn(Translator)) {
     Device { serial: "bell", address: ip("192.168.1.30") },
     Device { serial: "lamp", address: ip("192.168.1.20") },
   ])
-  check(Translator { block, listing: listed, technician_port: 5000, hub_port: 50_000 })
+  ports = [PortPair { technician: 5000, hub: 50_000 }, PortPair { technician: 6000, hub: 50_006 }]
+  check(Translator { block, listing: listed, ports })
 }
 
 test "a device, the technician and an unknown address each have a counterpart" {
   (outside, inside) = each(
     ("100.64.4.1:80", "192.168.1.20:80"),
     ("100.64.0.1:5000", "192.168.1.2:50000"),
+    ("100.64.0.1:6000", "192.168.1.2:50006"),
     ("0.0.0.0:0", "0.0.0.0:0"),
     ("192.168.1.1:53", "192.168.1.1:53"),
   )
@@ -86,7 +88,7 @@ fn Packet.echo(self) -> Packet {
 
 test "a message that a device echoes comes back as it was sent" (rest: List<u8>) {
   address = each("100.64.4.1", "100.64.0.1", "192.168.1.1", "224.0.23.12")
-  target = each("100.64.4.1:7", "100.64.0.1:5000", "0.0.0.0:0")
+  target = each("100.64.4.1:7", "100.64.0.1:5000", "100.64.0.1:6000", "0.0.0.0:0")
   sent = to_lamp(7, go(address, target, rest))
   with_translator(translator => {
     arrived = translator.packet(:into_house, sent, go_layouts())
