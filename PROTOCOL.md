@@ -81,7 +81,7 @@ drops the earlier one, so no packet passes until the hub has sent another.
 | `unknown_device` | The hub's list doesn't have that device, or has it at another address |
 | `no_conversation` | No technician is talking to that device through that port, in that kind of packet. Or a TCP segment has no connection, and can't start one |
 | `technician_offline` | The technician who asked isn't connected |
-| `untranslatable` | The packet has an address that couldn't be translated back |
+| `untranslatable` | The packet has an address that couldn't be translated back, or a technician's uses more than eight of their ports |
 | `short_message` | The packet's message ends before one of its declared fields does |
 
 ## Conversations
@@ -97,6 +97,11 @@ device* packet unless that serial is still at that address, and must name the tr
 ### UDP
 A conversation is one port of one technician's, talking to one device. The device may reply any number
 of times, and from any port.
+
+A declared endpoint in a technician's message may name any port of 100.64.0.1. That starts or continues
+the conversation between that port and the packet's device, just as if they had written from it, so the
+device may write there at once. Their packet may use eight different ports at most, counting the one that
+it's sent from. One with more gets `untranslatable`, if no other reason applies.
 
 ### Ping
 A technician may send an ICMP echo request, and a hub an echo reply, each with code 0. Any other ICMP, a
@@ -127,6 +132,10 @@ A technician may have 1,024 conversations of each kind in a house. One more repl
 that they wrote to least recently. For TCP, that's chosen among those that aren't live, and a live one is
 taken only if all 1,024 are.
 
+A technician's packet counts as a write to each conversation that it uses, and none of those is dropped
+to make room for another of them. Those that were last written to by the same packet may later make room
+in any order.
+
 ## Translation
 A packet's source and destination, and the fields that the installer has declared in a UDP message, are
 all translated like this. The checksums are made again, and nothing else changes.
@@ -135,8 +144,8 @@ all translated like this. The checksums are made again, and nothing else changes
 |-|-|
 | A stand-in from this house's block | The address that the device is listed at |
 | 100.64.0.1 | The hub's address |
-| 100.64.0.1 with the conversation's own port | The hub's address with the conversation's port on the hub |
+| 100.64.0.1 with a port | The hub's address with the hub port of that port's conversation with the packet's device |
 | Any other address that's neither in 100.64.0.0/10 nor in the hub's list | The same |
 
 A packet with anything else is refused as `untranslatable`. That includes another house's stand-in, a
-listed address that a technician writes as the house sees it, and any other port of 100.64.0.1 or the hub.
+listed address that a technician writes as the house sees it, and any other port of the hub.

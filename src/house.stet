@@ -8,9 +8,10 @@ import ./packet { Kind, Packet }
 import ./parties { Name }
 import ./refusal { Refusal }
 import ./stand_ins { Block, Serial }
-import ./translation { Translator }
+import ./translation { ports_used, Translator }
 
 pub const max_visitors = 8
+const max_ports_per_packet = 8  // from a technician, counting the one that it's sent from
 
 pub type House {
   pub readonly block: Block,
@@ -94,10 +95,17 @@ pub fn House.let_in(
   serial = @block.serial_at(packet.destination.address) else fail :unknown_device
   if listing.address_of(serial) is none { fail :unknown_device }
 
+  // A message can name more ports than the hub has, so they're counted before any are chosen.
+  used = ports_used(:into_house, packet, layouts)
+  if used.size > max_ports_per_packet {
+    Translator { block: @block, listing, ports: [] }.check_fields(packet, layouts)
+    fail :untranslatable
+  }
+
   technician_port = packet.source.port
   device_port = if packet.kind() is :tcp { packet.destination.port } else { none }
   conversation = Conversation { technician, technician_port, device_port, serial }
-  ports = @conversations.ports_for(packet.kind(), conversation, [technician_port])
+  ports = @conversations.ports_for(packet.kind(), conversation, used)
   translator = Translator { block: @block, listing, ports }
   translated = translator.packet(:into_house, packet, layouts)
   if packet.transport is :tcp(segment)

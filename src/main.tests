@@ -1,4 +1,5 @@
 // These tests run the real main on a simulated network and clock.
+import codec
 import tasks
 import server/scenarios {
   checkpoint, power_loss, send_sigterm, set_disk_fault, start, udp_connect_to, wait, write_bytes,
@@ -530,8 +531,8 @@ const lamp_address = "192.168.1.20"
 // Ann and Bob are visiting oak, whose hub lists a lamp.
 data Visit { oak: Session, ann: Session, bob: Session }
 
-fn with_visit(scene: fn(edit Visit)) {
-  with_config(config_file(["oak"], any_entry), () => {
+fn with_visit(messages: Str = any_entry, scene: fn(edit Visit)) {
+  with_config(config_file(["oak"], messages), () => {
     oak = hub_with("oak", [("lamp", lamp_address)])
     var visit = Visit { oak, ann: visitor("ann", ["oak"]), bob: visitor("bob", ["oak"]) }
     scene(edit visit)
@@ -756,6 +757,173 @@ test "a reset that's refused because either side is offline doesn't close its co
     _ = visit.connect(2000, 80)
     visit.refuses_ann(live[0].from_ann(ack), "no_conversation")
     visit.ann_says(live[499], ack)
+  })
+}
+
+// ## Messages that name other ports
+// Here the lamp plays a KNX gateway.
+
+const naming_entries = """
+  \{"port": 3671, "starts_with": "06100205", "endpoints": [8, 16]},
+  \{"port": 7, "starts_with": "01", "endpoints": [1, 7]},
+  \{"port": 7, "starts_with": "02", "endpoints": [1, 7, 13, 19, 25, 31, 37, 43]},
+  \{"port": 7, "starts_with": "03", "endpoints": [1, 7, 13, 19, 25, 31, 37, 43, 49, 55]}
+  """
+
+fn at_laptop(port: Int) -> Text { "{laptop_address}:{port}" }
+fn at_hub(port: Int) -> Text { "{hub_address}:{port}" }
+
+fn laptop_ports(first: Int, count: Size) -> List<Text> {
+  List.filled_by(count, n => at_laptop(first + n))
+}
+
+fn endpoint_bytes(text: Str) -> List<u8> {
+  parsed = client.endpoint(text)
+  concat([parsed.address.be_bytes(), parsed.port.be_bytes()])
+}
+
+fn naming(opening: u8, named: [Text]) -> List<u8> {
+  concat([[opening], named.flat_map(text => endpoint_bytes(text))])
+}
+
+fn connect_request(control: Str, tunnel: Str) -> List<u8> {
+  start = codec.from_hex("06100205001a0801") else panic("it's hex")
+  concat([start, endpoint_bytes(control), [8, 1], endpoint_bytes(tunnel), [4, 4, 2, 0]])
+}
+
+fn to_port_7(from: Int, message: [u8]) -> List<u8> {
+  udp(at_laptop(from), "{lamp_stand_in}:7", message)
+}
+
+fn from_port_7(to: Str, message: [u8]) -> List<u8> { udp("{lamp_address}:7", to, message) }
+
+// Returns the hub's address, with the port of the endpoint at this offset in a message for the
+// lamp.
+fn named_at(notice: [u8], offset: Int) -> Text {
+  at_hub(notice.be16(2 + "lamp".size + 28 + offset + 4) else panic("it has that field"))
+}
+
+// Each of these expects Ann's message to arrive, and returns the hub's ports that it came from and
+// that it named.
+fn Visit.ann_greets(edit self, from: Int) -> Text {
+  notice = @ann_sends(to_port_7(from, "hi"))
+  expect notice == to_device("lamp", udp(reply_address(notice), "{lamp_address}:7", "hi"))
+  reply_address(notice)
+}
+
+fn Visit.ann_names(edit self, from: Int, opening: u8, named: [Text]) -> (Text, List<Text>) {
+  notice = @ann_sends(to_port_7(from, naming(opening, named)))
+  (back, seen) =
+    (reply_address(notice), List.filled_by(named.size, n => named_at(notice, 1 + 6 * n)))
+  expect notice == to_device("lamp", udp(back, "{lamp_address}:7", naming(opening, seen)))
+  (back, seen)
+}
+
+fn Visit.ann_asks_to_connect(edit self) -> (Text, Text) {
+  notice = @ann_sends(udp(laptop, "{lamp_stand_in}:3671", connect_request(laptop, at_laptop(5001))))
+  (control, tunnel) = (reply_address(notice), named_at(notice, 16))
+  expect notice
+    == to_device("lamp", udp(control, "{lamp_address}:3671", connect_request(control, tunnel)))
+  (control, tunnel)
+}
+
+fn Visit.lamp_reaches(edit self, port: Int, through: Str) {
+  expect @lamp_sends(from_port_7(through, "hi"))
+    == to_technician(udp("{lamp_stand_in}:7", at_laptop(port), "hi"))
+}
+
+test "a connect request starts a conversation for its second port, where the device may write at once" {
+  with_visit(naming_entries, (edit visit) => {
+    (control, tunnel) = visit.ann_asks_to_connect()
+    expect tunnel != control
+    expect client.endpoint(tunnel).port / 2048 == client.endpoint(control).port / 2048
+    visit.lamp_reaches(5001, through: tunnel)
+    expect visit.ann_greets(5001) == tunnel
+    expect visit.ann_asks_to_connect() == (control, tunnel)
+  })
+}
+
+test "a port that's named keeps the conversation that it has, however often it's named" {
+  port = each(5001, 0, 65_535)
+  with_visit(naming_entries, (edit visit) => {
+    earlier = visit.ann_greets(port)
+    (back, seen) = visit.ann_names(5000, 1, [at_laptop(port), at_laptop(port)])
+    expect back != earlier and seen == [earlier, earlier]
+  })
+}
+
+test "a message that's refused starts no conversation for the ports that it names" {
+  with_visit(naming_entries, (edit visit) => {
+    foreign = naming(1, [at_laptop(5001), "100.64.8.1:3671"])
+    visit.refuses_ann(to_port_7(5000, foreign), "untranslatable")
+    visit.refuses_ann(to_port_7(5000, naming(1, [at_laptop(5001)])), "short_message")
+    visit.refuses_ann(to_port_7(5000, naming(2, laptop_ports(5001, 8))), "untranslatable")
+    for port in 49_152..=65_535 {
+      visit.refuses_lamp(from_port_7(at_hub(port), "hi"), "no_conversation")
+    }
+  })
+}
+
+test "a packet may use eight different ports, counting the one that it's from" {
+  with_visit(naming_entries, (edit visit) => {
+    (back, seen) = visit.ann_names(5000, 2, laptop_ports(5000, 8))
+    expect Set.of(seen).size == 8 and back == seen[0]
+    visit.refuses_ann(to_port_7(5000, naming(2, laptop_ports(5001, 8))), "untranslatable")
+
+    repeated = laptop_ports(5000, 8) + laptop_ports(5000, 2)
+    expect visit.ann_names(5000, 3, repeated) == (back, seen + seen[..2])
+  })
+}
+
+test "any other reason comes before that of too many ports" {
+  with_visit(naming_entries, (edit visit) => {
+    visit.refuses_ann(to_port_7(5000, naming(3, laptop_ports(5001, 9))), "short_message")
+    visit.refuses_ann(
+      udp(laptop, "100.64.4.2:7", naming(2, laptop_ports(5001, 8))),
+      "unknown_device",
+    )
+
+    // Of two fields that are wrong, the first gives the reason.
+    foreign = naming(3, laptop_ports(5001, 8) + ["100.64.8.1:7"])
+    visit.refuses_ann(to_port_7(5000, foreign), "untranslatable")
+  })
+}
+
+test "named ports count toward the 1,024 and as written to, unless their packet is refused" {
+  with_visit(naming_entries, (edit visit) => {
+    earlier = List.filled_by(1024, n => visit.ann_greets(1 + n))
+    visit.refuses_ann(to_port_7(2, naming(1, [at_laptop(3)])), "short_message")
+    visit.refuses_ann(to_port_7(2, naming(2, laptop_ports(3000, 8))), "untranslatable")
+
+    (back, seen) = visit.ann_names(2000, 1, [at_laptop(2001), at_laptop(1)])
+    expect seen[1] == earlier[0]
+    for (port, through) in [(1, earlier[0]), (4, earlier[3]), (2000, back), (2001, seen[0])] {
+      visit.lamp_reaches(port, through)
+    }
+
+    for lost in earlier[1..3] {
+      visit.refuses_lamp(from_port_7(lost, "hi"), "no_conversation")
+    }
+
+    _ = visit.ann_greets(2002)
+    visit.lamp_reaches(1, through: earlier[0])
+    visit.refuses_lamp(from_port_7(earlier[3], "hi"), "no_conversation")
+  })
+}
+
+test "a named port's conversation follows its device, and ends with the visit" {
+  with_visit(naming_entries, (edit visit) => {
+    (_, tunnel) = visit.ann_asks_to_connect()
+    moved = list_devices([("lamp", "192.168.1.77"), ("lock", lamp_address)])
+    expect ask(edit visit.oak, moved) == done
+    greeting = udp("192.168.1.77:7", tunnel, "hi")
+    expect visit.lamp_sends(greeting) == to_technician(udp("100.64.4.1:7", at_laptop(5001), "hi"))
+    expect ask(edit visit.oak, reply("lock", from_port_7(tunnel, "hi")))
+      == refused("no_conversation")
+
+    var owner = dial(homeowner("oak"))
+    for request in [end_visit("ann"), open_visit("ann")] { expect ask(edit owner, request) == done }
+    visit.refuses_lamp(greeting, "no_conversation")
   })
 }
 

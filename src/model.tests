@@ -20,9 +20,10 @@ type Spot = u8 where it < 3  // Every house uses 192.168.1.10 to 192.168.1.12.
 type Slot = u8 where it < 3  // A place in a home's block.
 type Socket = u8 where it < 9
 type Listed = List<(Gadget, Spot)> where it.size <= 3
+type LaptopPort = u8 where it < 3  // A laptop uses 5000 to 5002, and never sends from the last.
 
 // What a declared field holds. The `sender` is the conversation's port on the laptop or the hub.
-type Mention = sender | stand_in(Home, Slot) | spot(Spot) | laptop | hub | elsewhere
+type Mention = sender | stand_in(Home, Slot) | spot(Spot) | laptop(LaptopPort) | hub | elsewhere
 
 // A message that starts with "hi" has two fields at any port. One that starts with "go" has them at
 // the declared port, and only seems to at any other. That's in UDP, and no other kind has any.
@@ -105,7 +106,7 @@ fn Mention.place(self, sender: Place) -> Place {
     :sender => sender
     :stand_in(home, slot) => mentioned(at_slot(home, slot))
     :spot(spot) => mentioned(at_spot(spot))
-    :laptop => mentioned(laptop)
+    :laptop(n) => Place { address: laptop, port: 5000 + n }
     :hub => mentioned(hub_address)
     :elsewhere => mentioned(multicast)
   }
@@ -258,9 +259,16 @@ fn House.reachable(self, home: Home) -> List<(Text, Text, Text)> {
   })
 }
 
+// Returns how the technician and the house see the technician's end of a conversation.
+fn House.ends_of(self, one: Conversation) -> (Place, Place) {
+  turn = @conversations.find(one) else panic("it has been started")
+  hub_port = @hub_port(one.person, one.kind, turn)
+  (Place { address: laptop, port: one.port }, Place { address: hub_address, port: hub_port })
+}
+
 // The table under "Translation" in PROTOCOL.md. Each row is what the technician sees, and what the
 // house sees.
-fn House.counterparts(self, home: Home, technician: Place, hub: Place) -> List<(Place, Place)> {
+fn House.counterparts(self, home: Home, ends: [(Place, Place)]) -> List<(Place, Place)> {
   var pairs = @reachable(home).map(((_, address, stand_in)) => (stand_in, address))
   pairs.push((multicast, multicast))
   for spot in every_spot {
@@ -270,16 +278,18 @@ fn House.counterparts(self, home: Home, technician: Place, hub: Place) -> List<(
   }
 
   rows = pairs.map(((outside, inside)) => (mentioned(outside), mentioned(inside)))
-  rows + [(technician, hub)]
+  rows + ends
 }
 
 fn Message.as_sent(self, sender: Place) -> List<u8> {
   payload(@opening, @address.place(sender), @target.place(sender))
 }
 
+fn Message.has_fields(self) -> Bool { @form is :udp and (@opening is :hi or @is_at_declared_port) }
+
 // Returns none if a declared field isn't on the left of any row.
 fn Message.as_delivered(self, sender: Place, rows: [(Place, Place)]) -> List<u8>? {
-  if @form is not :udp or (@opening is :go and not @is_at_declared_port) { return @as_sent(sender) }
+  if not @has_fields() { return @as_sent(sender) }
   first = try rows.first_where(row => row.0.address == @address.place(sender).address)
   second = try rows.first_where(row => row.0 == @target.place(sender))
   payload(@opening, first.1, second.1)
@@ -479,11 +489,19 @@ fn Model.ask(edit self, person: Person, home: Home, slot: Slot, port: Int, messa
     return @expect_refusal(got, from, "no_conversation")
   }
 
-  turn = house.conversations.find(conversation) else house.conversations.size
-  hub = Place { address: hub_address, port: house.hub_port(person, message.kind(), turn) }
-  bytes = message.as_delivered(technician, house.counterparts(home, technician, hub))
-    else return @expect_refusal(got, from, "untranslatable")
-  _ = @house(home).conversations.push_unique(conversation)
+  var used: List<Conversation> = [conversation], changed = copy house
+  named = message.target.place(technician)
+  if message.has_fields() and named.address == laptop {
+    used.push(Conversation { ..conversation, port: named.port })
+  }
+
+  for one in used { _ = changed.conversations.push_unique(one) }
+
+  rows = changed.counterparts(home, used.map(one => changed.ends_of(one)))
+  bytes =
+    message.as_delivered(technician, rows) else return @expect_refusal(got, from, "untranslatable")
+  (_, hub) = changed.ends_of(conversation)
+  @houses[Int(home)] = changed
 
   device = Place { address: at_spot(spot), port: message.port() }
   delivered = message.packet(hub, device, bytes, is_reply: false)
@@ -515,7 +533,7 @@ fn Model.reply(edit self, home: Home, gadget: Gadget, spot: Spot, turn: Int, mes
   if house.spot_of(gadget) != spot { return @expect_refusal(got, from, "unknown_device") }
 
   technician = Place { address: laptop, port: asked.port }
-  rows = house.counterparts(home, technician, hub).map(((outside, inside)) => (inside, outside))
+  rows = house.counterparts(home, [(technician, hub)]).map(((outside, inside)) => (inside, outside))
   bytes = message.as_delivered(hub, rows) else return @expect_refusal(got, from, "untranslatable")
 
   to = Who.technician(asked.person)
@@ -629,8 +647,8 @@ test "it does so in every order of events as a new device takes over an address"
 test "it does so for whatever a message's fields hold" {
   var model = busy_model()
   model.list(:oak, [(:lamp, 0), (:bell, 1)])  // The lock has left, and the bell has no stand-in.
-  var mentions: List<Mention> = [:sender, :laptop, :hub, :elsewhere, :stand_in(:maple, 0)]
-  for n in every_spot { mentions.extend([:spot(n), :stand_in(:oak, n)]) }
+  var mentions: List<Mention> = [:sender, :hub, :elsewhere, :stand_in(:maple, 0)]
+  for n in every_spot { mentions.extend([:spot(n), :stand_in(:oak, n), :laptop(n)]) }
 
   (opening, is_at_declared_port) = (each(Opening.all), each(true, false))
   for address in mentions {

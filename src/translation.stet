@@ -60,18 +60,8 @@ pub fn Translator.packet(self, direction: Direction, packet: Packet, layouts: La
   claim succeeds == @can_translate(direction, packet, layouts)
   claim if succeeds { @is_translation(direction, packet, result, layouts) }
 
-  device_port = match direction {
-    :into_house => packet.destination.port
-    :out_of_house => packet.source.port
-  }
-
   var payload = packet.payload
-  fields: [Field] = if packet.kind() is :udp {
-    layouts.fields_of(device_port, packet.payload)
-  } else {
-    []
-  }
-
+  fields = fields_in(layouts, direction, packet)
   for at, field in fields {
     invariant differ_only_in(fields[..at], packet.payload, payload)
     invariant every done in fields[..at] { @is_rewritten(direction, done, packet.payload, payload) }
@@ -105,6 +95,44 @@ fn Translator.rewrite(self, direction: Direction, kind: FieldKind, edit field: [
       field[4..].copy_from(translated.port.be_bytes())
     }
   }
+}
+
+// Refuses a technician's message just as `packet` would if every port in it had a counterpart.
+pub fn Translator.check_fields(self, packet: Packet, layouts: Layouts) fails Refusal {
+  for field in fields_in(layouts, :into_house, packet) {
+    if field.end() > packet.payload.size { fail :short_message }
+    address = packet.payload.be32(field.offset) else panic("every field starts with an address")
+    if @address(:into_house, address) is none { fail :untranslatable }
+  }
+}
+
+// Returns the port at the technician's or the hub's end of a packet, and then each other port of
+// that address that a declared endpoint names.
+pub fn ports_used(direction: Direction, packet: Packet, layouts: Layouts) -> List<u16> {
+  own = match direction {
+    :into_house => packet.source
+    :out_of_house => packet.destination
+  }
+
+  var ports = Set.of([own.port])
+  for field in fields_in(layouts, direction, packet) {
+    if field.kind is :endpoint
+        and packet.payload.be32(field.offset) == own.address
+        and packet.payload.be16(Int(field.offset) + 4) is some(port) {
+      ports.add(port)
+    }
+  }
+
+  ports.keys()
+}
+
+fn fields_in(layouts: Layouts, direction: Direction, packet: Packet) -> [Field] {
+  device_port = match direction {
+    :into_house => packet.destination.port
+    :out_of_house => packet.source.port
+  }
+
+  if packet.kind() is :udp { layouts.fields_of(device_port, packet.payload) } else { [] }
 }
 
 // ## Terms for the claims
