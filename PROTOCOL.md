@@ -103,6 +103,11 @@ the conversation between that port and the packet's device, just as if they had 
 device may write there at once. Their packet may use eight different ports at most, counting the one that
 it's sent from. One with more gets `untranslatable`, if no other reason applies.
 
+A declared endpoint in a device's message may name the hub port of any UDP conversation between that
+device and the technician that the packet is for, and there's no limit on how many. Any other port of the
+hub gets `untranslatable`, even one that's in use for another technician or device, since it couldn't be
+translated back. A device's packet starts no conversation, and doesn't count as a write to one.
+
 ### Ping
 A technician may send an ICMP echo request, and a hub an echo reply, each with code 0. Any other ICMP, a
 header that's cut short or a wrong checksum is `bad_packet`.

@@ -134,6 +134,21 @@ fn Conversations.port_for(
   port
 }
 
+// Pairs each of these hub ports with the technician's port of its conversation, but only if that
+// has this one's technician and device. Any other would be translated back as a different hub port.
+pub fn Conversations.ports_at(
+  self,
+  kind: Kind,
+  conversation: Conversation,
+  hub_ports: [u16],
+) -> List<PortPair> {
+  hub_ports.filter_map(port => {
+    found = try @at(kind, port)
+    if found != conversation.with_port(found.technician_port) { return none }
+    PortPair { technician: found.technician_port, hub: HubPort(port) }
+  })
+}
+
 spec fn Conversations.could_drop(self, kind: Kind, port: u16, technician: Name) -> Bool {
   @entry_at(kind, port) is some(entry)
     and entry.conversation.technician == technician

@@ -1,6 +1,6 @@
 // One house, and who may reach it.
 import ./addresses { Address, technician_address }
-import ./conversations { Conversation, Conversations, HubPort, PortPair }
+import ./conversations { Conversation, Conversations, HubPort }
 import ./layouts { Layouts }
 import ./listing { Device, Listing }
 import ./messages { ShownDevice }
@@ -140,10 +140,9 @@ pub fn House.let_out(edit self, serial: Serial, packet: Packet, layouts: Layouts
     fails Refusal {
   asked = @conversation_for(serial, packet)
   technician = copy asked.technician
-  technician_port = asked.technician_port
   listing = @listing_for(technician)
   hub_port = HubPort(packet.destination.port)
-  ports = [PortPair { technician: technician_port, hub: hub_port }]
+  ports = @conversations.ports_at(packet.kind(), asked, ports_used(:out_of_house, packet, layouts))
   translator = Translator { block: @block, listing, ports }
   translated = translator.packet(:out_of_house, packet, layouts)
   if packet.transport is :tcp(segment) { @conversations.record_answer(hub_port, segment) }

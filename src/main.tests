@@ -927,6 +927,42 @@ test "a named port's conversation follows its device, and ends with the visit" {
   })
 }
 
+test "a device may name the hub ports of its conversations, and no port that has none" {
+  with_visit(naming_entries, (edit visit) => {
+    (control, tunnel) = visit.ann_asks_to_connect()
+    expect visit.lamp_sends(from_port_7(control, naming(1, [tunnel, control])))
+      == to_technician(udp("100.64.4.1:7", laptop, naming(1, [at_laptop(5001), laptop])))
+    visit.refuses_lamp(from_port_7(control, naming(1, [tunnel, at_hub(80)])), "untranslatable")
+  })
+}
+
+test "nor may it name the hub port of another technician, another device or another kind" {
+  with_visit(naming_entries, (edit visit) => {
+    both = list_devices([("lamp", lamp_address), ("lock", "192.168.1.21")])
+    expect ask(edit visit.oak, both) == done
+    back = visit.ann_greets(5000)
+    bobs = reply_address(pass(edit visit.bob, send_packet(to_port_7(5000, "hi")), visit.oak))
+    locks = reply_address(visit.ann_sends(udp(laptop, "100.64.4.2:7", "hi")))
+
+    // The third connection's number serves no UDP conversation.
+    connections = List.filled_by(3, n => visit.connect(5000, 80 + n))
+    for other in [bobs, locks, at_hub(connections[2].back)] {
+      visit.refuses_lamp(from_port_7(back, naming(1, [back, other])), "untranslatable")
+    }
+  })
+}
+
+test "a device may name more than eight ports, and renews none of them" {
+  with_visit(naming_entries, (edit visit) => {
+    earlier = List.filled_by(1024, n => visit.ann_greets(1 + n))
+    expect visit.lamp_sends(from_port_7(earlier[9], naming(3, earlier[..10])))
+      == to_technician(udp("100.64.4.1:7", at_laptop(10), naming(3, laptop_ports(1, 10))))
+
+    _ = visit.ann_greets(2000)
+    visit.refuses_lamp(from_port_7(earlier[1], naming(1, earlier[..2])), "untranslatable")
+  })
+}
+
 // ## Several things at once
 
 test "technicians who ask one device at the same time each get their own reply" {
@@ -969,6 +1005,27 @@ test "technicians who connect from the same port at the same time each get their
     for session in [visit.ann, visit.bob] {
       expect next_notice(session)
         == to_technician(tcp("100.64.4.1:80", "100.64.0.1:40000", syn | ack, session.party.name))
+    }
+  })
+}
+
+test "technicians who name the same port at the same time are each reached at their own" {
+  with_visit(naming_entries, (edit visit) => {
+    _ = simulate(only: [], () => tasks.map([visit.ann, visit.bob], session => {
+      var sender = copy session
+      message = concat([naming(1, laptop_ports(5000, 2)), sender.party.name])
+      forward(edit sender, send_packet(to_port_7(5000, message)))
+    }))
+
+    // The lamp echoes each name to the second port, in the other order.
+    (first, second) = (next_notice(visit.oak), next_notice(visit.oak))
+    for notice in [second, first] {
+      forward(edit visit.oak, reply("lamp", from_port_7(named_at(notice, 7), notice.last_items(3))))
+    }
+
+    for session in [visit.ann, visit.bob] {
+      expect next_notice(session)
+        == to_technician(udp("100.64.4.1:7", at_laptop(5001), session.party.name))
     }
   })
 }

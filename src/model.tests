@@ -21,9 +21,17 @@ type Slot = u8 where it < 3  // A place in a home's block.
 type Socket = u8 where it < 9
 type Listed = List<(Gadget, Spot)> where it.size <= 3
 type LaptopPort = u8 where it < 3  // A laptop uses 5000 to 5002, and never sends from the last.
+type Turn = u8 where it < 5        // A place in a range of the hub's ports.
 
 // What a declared field holds. The `sender` is the conversation's port on the laptop or the hub.
-type Mention = sender | stand_in(Home, Slot) | spot(Spot) | laptop(LaptopPort) | hub | elsewhere
+type Mention =
+  | sender
+  | stand_in(Home, Slot)
+  | spot(Spot)
+  | laptop(LaptopPort)
+  | hub
+  | hub_port(is_second_range: Bool, Turn)
+  | elsewhere
 
 // A message that starts with "hi" has two fields at any port. One that starts with "go" has them at
 // the declared port, and only seems to at any other. That's in UDP, and no other kind has any.
@@ -108,6 +116,10 @@ fn Mention.place(self, sender: Place) -> Place {
     :spot(spot) => mentioned(at_spot(spot))
     :laptop(n) => Place { address: laptop, port: 5000 + n }
     :hub => mentioned(hub_address)
+    :hub_port(is_second_range, turn) => Place {
+      address: hub_address,
+      port: first_port + (if is_second_range { 2048 } else { 0 }) + turn,
+    }
     :elsewhere => mentioned(multicast)
   }
 }
@@ -533,7 +545,9 @@ fn Model.reply(edit self, home: Home, gadget: Gadget, spot: Spot, turn: Int, mes
   if house.spot_of(gadget) != spot { return @expect_refusal(got, from, "unknown_device") }
 
   technician = Place { address: laptop, port: asked.port }
-  rows = house.counterparts(home, [(technician, hub)]).map(((outside, inside)) => (inside, outside))
+  theirs = house.conversations.filter(one => one == Conversation { ..asked, port: one.port })
+  ends = theirs.map(one => house.ends_of(one))
+  rows = house.counterparts(home, ends).map(((outside, inside)) => (inside, outside))
   bytes = message.as_delivered(hub, rows) else return @expect_refusal(got, from, "untranslatable")
 
   to = Who.technician(asked.person)
@@ -649,6 +663,9 @@ test "it does so for whatever a message's fields hold" {
   model.list(:oak, [(:lamp, 0), (:bell, 1)])  // The lock has left, and the bell has no stand-in.
   var mentions: List<Mention> = [:sender, :hub, :elsewhere, :stand_in(:maple, 0)]
   for n in every_spot { mentions.extend([:spot(n), :stand_in(:oak, n), :laptop(n)]) }
+  for n in 0..5 {
+    mentions.extend([:hub_port(false, Turn(n)), :hub_port(true, Turn(n))])
+  }
 
   (opening, is_at_declared_port) = (each(Opening.all), each(true, false))
   for address in mentions {
