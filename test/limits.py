@@ -21,7 +21,15 @@ HUB = "10.0.0.1"
 # The largest message, with as many address fields as fit in it.
 OPENING = b"all fields: "
 FIELDS = range(len(OPENING), 65_000 - 28, 4)
-MESSAGES = [{"port": "any", "starts_with": OPENING.hex(), "addresses": list(FIELDS)}]
+
+# The same, with endpoints.
+ENDPOINT_OPENING = b"ends"
+ENDPOINTS = range(len(ENDPOINT_OPENING), 65_000 - 28, 6)
+
+MESSAGES = [
+    {"port": "any", "starts_with": OPENING.hex(), "addresses": list(FIELDS)},
+    {"port": "any", "starts_with": ENDPOINT_OPENING.hex(), "endpoints": list(ENDPOINTS)},
+]
 
 
 def key(role, name):
@@ -114,6 +122,30 @@ def echo_from_another_port(hub, technician, stand_in):
     assert technician.next_reply() == ((stand_in, 50123), ("100.64.0.1", 1), message)
 
 
+def naming(address, ports):
+    """Returns the largest message, whose endpoints go round these ports."""
+    named = [ports[n % len(ports)] for n in range(len(ENDPOINTS))]
+    return ENDPOINT_OPENING + b"".join(socket.inet_aton(address) + port.to_bytes(2, "big") for port in named)
+
+
+def name_the_most_ports(hub, technician, stand_in):
+    # That's more ports than the technician's range has.
+    too_many = naming("100.64.0.1", range(len(ENDPOINTS)))
+    for message, reason in [(too_many, "untranslatable"), (too_many[:-1], "short_message")]:
+        technician.send(1, (stand_in, 80), message)
+        assert refusal(technician.next_reply) == reason
+
+    # The technician replaces all of their conversations, eight at a time, and the device names them all.
+    ports, hub_ports = range(5000, 5000 + 1024), []
+    for first in ports[::8]:
+        technician.send(first, (stand_in, 80), naming("100.64.0.1", range(first, first + 8)))
+        serial, back, device, arrived = hub.next_for_device()
+        hub_ports += [int.from_bytes(arrived[at + 4 : at + 6], "big") for at in ENDPOINTS[:8]]
+        assert arrived == naming(HUB, hub_ports[-8:])
+    hub.reply(serial, device, back, naming(HUB, hub_ports))
+    assert technician.next_reply() == ((stand_in, 80), ("100.64.0.1", first), naming("100.64.0.1", ports))
+
+
 def fill_a_house():
     assert exit_code(HOMES, "data") == 3, "a second relay can't share the data"
     hub, owner = dial("hub", HOME), dial("homeowner", HOME)
@@ -138,6 +170,7 @@ def fill_a_house():
     round_trip(hub, technician, 1, "100.127.255.254", os.urandom(65_000 - 28))
     send_the_largest_segment_and_ping(hub, technician, 1100, "100.127.255.254")
     echo_from_another_port(hub, technician, "100.127.255.254")
+    name_the_most_ports(hub, technician, "100.127.255.254")
     technician.send(1, ("100.127.255.254", 80), bytes(65_000 - 27))
     assert refusal(technician.next_reply) == "bad_packet"
 
