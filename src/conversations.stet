@@ -33,6 +33,20 @@ pub fn Conversation.with_port(self, technician_port: u16) -> Conversation {
 // The two ports that one conversation has.
 pub data PortPair { technician: u16, hub: HubPort }
 
+pub spec fn are_distinct(ports: [u16]) -> Bool {
+  every i in 0..ports.size {
+    every j in 0..i { ports[i] != ports[j] }
+  }
+}
+
+pub spec fn are_one_to_one(pairs: [PortPair]) -> Bool {
+  every one in pairs {
+    every other in pairs {
+      (one.technician == other.technician) == (one.hub == other.hub)
+    }
+  }
+}
+
 // `last_used` is when the technician last wrote. Only TCP makes progress, so no other kind is live.
 pub data Entry { conversation: Conversation, last_used: MonotonicTime, progress: Progress }
 
@@ -44,6 +58,10 @@ pub type Conversations {
   by_kind: [Map<HubPort, Entry>; kind_count] = [Map(), Map(), Map()],
   ranges: List<PortRange>,  // Of those that aren't in use, the first has rested longest.
 }
+  // No conversation has two ports.
+  claim every kind: Kind, port: u16, other: u16 {
+    if @at(kind, port) is some(conversation) and @at(kind, other) == conversation { port == other }
+  }
 
 pub fn Conversations.new(start: HubPort) -> Conversations {
   ranges = List.filled_by(port_count / range_size, n => {
@@ -82,6 +100,14 @@ pub spec fn Conversations.entry_at(self, kind: Kind, port: u16) -> Entry? {
 
 // The ports of every conversation that differs from this one only in the technician's port.
 pub spec fn Conversations.pairs_like(self, kind: Kind, conversation: Conversation) -> [PortPair] {
+  opaque
+
+  claim every pair: PortPair {
+    result.has(pair) == (@at(kind, pair.hub) == conversation.with_port(pair.technician))
+  }
+
+  claim are_one_to_one(result) and result.size <= @by_port(kind).size
+
   @by_port(kind).entry_list().filter_map(held => {
     port = held.value.conversation.technician_port
     if held.value.conversation != conversation.with_port(port) { return none }
@@ -97,6 +123,17 @@ pub spec fn Conversations.are_all_live(self, kind: Kind, technician: Name) -> Bo
   }
 }
 
+// The conversation has this port, or it has none and this one is free.
+spec fn Conversations.is_place_for(
+  self,
+  kind: Kind,
+  port: u16,
+  conversation: Conversation,
+) -> Bool {
+  @at(kind, port) == conversation
+    or (@at(kind, port) is none and every other: u16 { @at(kind, other) != conversation })
+}
+
 // Pairs each of these ports of the technician's with the hub port that it has, or would get, for
 // talking to this conversation's device.
 pub fn Conversations.ports_for(
@@ -105,8 +142,22 @@ pub fn Conversations.ports_for(
   conversation: Conversation,
   technician_ports: [u16],
 ) -> List<PortPair> {
+  proved require are_distinct(technician_ports)
+
+  claim result.size == technician_ports.size and are_one_to_one(result)
+  claim every at, pair in result {
+    pair.technician == technician_ports[at]
+      and @is_place_for(kind, pair.hub, conversation.with_port(pair.technician))
+  }
+
   var pairs = List<PortPair>()
-  for port in technician_ports {
+  for done, port in technician_ports {
+    invariant pairs.size == done and are_one_to_one(pairs)
+    invariant every at, pair in pairs {
+      pair.technician == technician_ports[at]
+        and @is_place_for(kind, pair.hub, conversation.with_port(pair.technician))
+    }
+
     hub = @port_for(kind, conversation.with_port(port), taken: pairs)
     pairs.push(PortPair { technician: port, hub })
   }
@@ -121,8 +172,8 @@ fn Conversations.port_for(
   conversation: Conversation,
   taken: [PortPair],
 ) -> HubPort {
-  claim @at(kind, result) == conversation
-    or (@at(kind, result) is none and every port: u16 { @at(kind, port) != conversation })
+  claim @is_place_for(kind, result, conversation)
+  claim @at(kind, result) == conversation or every pair in taken { pair.hub != result }
 
   for port, entry in @by_port(kind) {
     if entry.conversation == conversation { return port }
@@ -142,6 +193,12 @@ pub fn Conversations.ports_at(
   conversation: Conversation,
   hub_ports: [u16],
 ) -> List<PortPair> {
+  claim every pair: PortPair {
+    result.has(pair)
+      == (hub_ports.has(pair.hub)
+        and @at(kind, pair.hub) == conversation.with_port(pair.technician))
+  }
+
   hub_ports.filter_map(port => {
     found = try @at(kind, port)
     if found != conversation.with_port(found.technician_port) { return none }
@@ -149,10 +206,56 @@ pub fn Conversations.ports_at(
   })
 }
 
-spec fn Conversations.could_drop(self, kind: Kind, port: u16, technician: Name) -> Bool {
+pub spec fn Conversations.could_drop(self, kind: Kind, port: u16, technician: Name) -> Bool {
   @entry_at(kind, port) is some(entry)
     and entry.conversation.technician == technician
-    and (not entry.progress.is_live() or @are_all_live(kind, technician))
+    and (kind is not :tcp or not entry.progress.is_live() or @are_all_live(kind, technician))
+}
+
+// Each pair has its conversation. Any other is as it was, unless it's one of the same technician's
+// and kind that has made room.
+spec fn Conversations.has_recorded(
+  self,
+  before: Conversations,
+  kind: Kind,
+  ports: [PortPair],
+  conversation: Conversation,
+) -> Bool {
+  (every pair in ports {
+    @at(kind, pair.hub) == conversation.with_port(pair.technician)
+  })
+    and every other_kind: Kind, other: u16 {
+      @entry_at(other_kind, other) == before.entry_at(other_kind, other)
+        or (other_kind == kind and any pair in ports { pair.hub == other })
+        or (other_kind == kind
+          and @at(kind, other) is none
+          and before.could_drop(kind, other, conversation.technician))
+    }
+}
+
+// The same, in terms of the technician's ports alone.
+pub spec fn Conversations.has_written(
+  self,
+  before: Conversations,
+  kind: Kind,
+  ports: [u16],
+  conversation: Conversation,
+) -> Bool {
+  every other_kind: Kind, port: u16 {
+    if @entry_at(other_kind, port) != before.entry_at(other_kind, port) {
+      other_kind == kind and match (before.at(kind, port), @at(kind, port)) {
+        (some(lost), none) => before.could_drop(kind, port, conversation.technician)
+          and not lost.is_among(conversation, ports)
+        (earlier, some(written)) =>
+          written.is_among(conversation, ports) and (earlier is none or earlier == written)
+        else => false
+      }
+    }
+  }
+}
+
+spec fn Conversation.is_among(self, like: Conversation, ports: [u16]) -> Bool {
+  self == like.with_port(@technician_port) and ports.has(@technician_port)
 }
 
 // Starts or continues each conversation that a packet uses, at the ports that `ports_for` gave.
@@ -163,7 +266,20 @@ pub fn Conversations.record(
   conversation: Conversation,
   now: MonotonicTime,
 ) {
-  for pair in ports {
+  proved require are_one_to_one(ports) and (sent is :udp or ports.size == 1)
+  proved require every pair in ports {
+    @is_place_for(sent.kind(), pair.hub, conversation.with_port(pair.technician))
+  }
+
+  claim @has_recorded(old self, sent.kind(), ports, conversation)
+
+  for done, pair in ports {
+    invariant @has_recorded(old self, sent.kind(), ports[..done], conversation)
+    invariant done > 0 or identical(self, old self)
+    invariant every one in ports {
+      @is_place_for(sent.kind(), one.hub, conversation.with_port(one.technician))
+    }
+
     @record_one(sent, pair.hub, conversation.with_port(pair.technician), spared: ports, now)
   }
 }
@@ -176,7 +292,8 @@ fn Conversations.record_one(
   spared: [PortPair],
   now: MonotonicTime,
 ) {
-  proved require @at(sent.kind(), port) is none or @at(sent.kind(), port) == conversation
+  proved require @is_place_for(sent.kind(), port, conversation)
+  proved require sent is :udp or every pair in spared { pair.hub == port }
 
   // It can only take the room of one of the same technician's, of the same kind, and of a live
   // one only if they have no other.
@@ -186,7 +303,8 @@ fn Conversations.record_one(
       or @entry_at(other_kind, other) == (old self).entry_at(other_kind, other)
       or (other_kind == sent.kind()
         and @at(other_kind, other) is none
-        and (old self).could_drop(other_kind, other, conversation.technician))
+        and (old self).could_drop(other_kind, other, conversation.technician)
+        and every pair in spared { pair.hub != other })
   }
 
   kind = sent.kind()
@@ -219,11 +337,14 @@ pub fn Conversations.record_answer(edit self, port: HubPort, segment: Segment) {
 // A technician who has too many of a kind loses the one that they used least recently, but a live
 // one only if they have no other. Those that are spared count, but are never lost.
 fn Conversations.make_room_for(edit self, kind: Kind, technician: Name, spared: [PortPair]) {
+  proved require kind is :udp or every pair in spared { @at(kind, pair.hub) is none }
+
   claim every other_kind: Kind, other: u16 {
     @entry_at(other_kind, other) == (old self).entry_at(other_kind, other)
       or (other_kind == kind
         and @at(kind, other) is none
-        and (old self).could_drop(kind, other, technician))
+        and (old self).could_drop(kind, other, technician)
+        and every pair in spared { pair.hub != other })
   }
 
   theirs = @by_port(kind).filter_map((port, entry) => {

@@ -82,6 +82,38 @@ fn House.listing_for(self, technician: Name) -> read Listing fails Refusal {
 
 // ## Packets
 
+// It knows the ports of each conversation that has this one's technician and device, and no others.
+pub spec fn House.translator(self, kind: Kind, conversation: Conversation) -> Translator? {
+  Translator {
+    block: @block,
+    listing: try @listing,
+    ports: @conversations.pairs_like(kind, conversation),
+  }
+}
+
+// The conversation that a technician's packet is sent in, if it's for a stand-in of this house.
+spec fn House.conversation_of(self, technician: Name, packet: Packet) -> Conversation? {
+  Conversation {
+    technician,
+    technician_port: packet.source.port,
+    device_port: if packet.kind() is :tcp { packet.destination.port } else { none },
+    serial: try @block.serial_at(packet.destination.address),
+  }
+}
+
+spec fn House.must_let_in(self, technician: Name, packet: Packet, layouts: Layouts) -> Bool {
+  @visitors.has(technician)
+    and packet.source.address == technician_address
+    and @conversation_of(technician, packet) is some(asked)
+    and @listing is some(listing)
+    and listing.address_of(asked.serial) is not none
+    and Translator { block: @block, listing, ports: [] }.can_translate_addresses(packet, layouts)
+    and ports_used(:into_house, packet, layouts).size <= max_ports_per_packet
+    and if packet.transport is :tcp(segment) and not segment.is_opening() {
+      any port: u16 { @conversations.at(:tcp, port) == asked }
+    }
+}
+
 // Translates a technician's packet, and returns it with the serial number of the device it's for.
 pub fn House.let_in(
   edit self,
@@ -90,6 +122,21 @@ pub fn House.let_in(
   layouts: Layouts,
   now: MonotonicTime,
 ) -> (Serial, Packet) fails Refusal {
+  claim if fails { identical(self, old self) }
+  claim if (old self).must_let_in(technician, packet, layouts) { succeeds }
+  claim if succeeds {
+    @conversation_of(technician, packet) is some(asked)
+      and @conversations.at(packet.kind(), result.1.source.port) == asked
+      and @translator(packet.kind(), asked) is some(whole)
+      and whole.is_translation(:into_house, packet, result.1, layouts)
+      and @conversations.has_written(
+        old @conversations,
+        packet.kind(),
+        ports_used(:into_house, packet, layouts),
+        asked,
+      )
+  }
+
   listing = @listing_for(technician)
   if packet.source.address != technician_address { fail :bad_packet }
   serial = @block.serial_at(packet.destination.address) else fail :unknown_device
@@ -107,6 +154,7 @@ pub fn House.let_in(
   conversation = Conversation { technician, technician_port, device_port, serial }
   ports = @conversations.ports_for(packet.kind(), conversation, used)
   translator = Translator { block: @block, listing, ports }
+  proof translation.named_ports_suffice_into_house(translator, packet, layouts)
   translated = translator.packet(:into_house, packet, layouts)
   if packet.transport is :tcp(segment)
       and not segment.is_opening()
@@ -114,7 +162,12 @@ pub fn House.let_in(
     fail :no_conversation
   }
 
+  spec partial = translator
   @conversations.record(packet.transport, ports, conversation, now)
+  spec known = @conversations.pairs_like(packet.kind(), conversation)
+  proof translation.more_ports_change_nothing(
+    partial, known, :into_house, packet, translated, layouts,
+  )
   (serial, translated)
 }
 
@@ -138,13 +191,27 @@ pub fn House.conversation_for(self, serial: Serial, packet: Packet) -> read Conv
 // Translates a device's reply, and returns it with the name of the technician who asked.
 pub fn House.let_out(edit self, serial: Serial, packet: Packet, layouts: Layouts) -> (Name, Packet)
     fails Refusal {
+  claim if (old self).conversation_for(serial, packet) returns found
+      and (old self).translator(packet.kind(), found) is some(whole) {
+    if succeeds {
+      whole.is_translation(:out_of_house, packet, result.1, layouts)
+    } else {
+      not whole.can_translate(:out_of_house, packet, layouts)
+    }
+  }
+
   asked = @conversation_for(serial, packet)
   technician = copy asked.technician
   listing = @listing_for(technician)
   hub_port = HubPort(packet.destination.port)
   ports = @conversations.ports_at(packet.kind(), asked, ports_used(:out_of_house, packet, layouts))
   translator = Translator { block: @block, listing, ports }
+  spec known = @conversations.pairs_like(packet.kind(), asked)
+  proof translation.named_ports_suffice_out_of_house(translator, known, packet, layouts)
   translated = translator.packet(:out_of_house, packet, layouts)
+  proof translation.more_ports_change_nothing(
+    translator, known, :out_of_house, packet, translated, layouts,
+  )
   if packet.transport is :tcp(segment) { @conversations.record_answer(hub_port, segment) }
   (technician, translated)
 }

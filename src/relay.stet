@@ -1,8 +1,8 @@
 // Decides who may ask for what, and which house each request is about.
 part relay_rules, relay_privacy
 
-import ./addresses { Address, Endpoint }
-import ./conversations { Conversation, Entry, HubPort, PortPair }
+import ./addresses { Address, Endpoint, technician_address }
+import ./conversations { are_one_to_one, Conversation, Entry, HubPort }
 import ./house { House }
 import ./layouts { Layouts }
 import ./listing { Device, Listing }
@@ -11,7 +11,7 @@ import ./packet { Kind, Packet }
 import ./parties { Name, Party }
 import ./refusal { Refusal }
 import ./stand_ins { Block, BlockNumber, Serial }
-import ./translation { Translator }
+import ./translation { is_named, ports_used, Translator }
 
 pub type Outcome =
   | answer(Notice)

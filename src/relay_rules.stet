@@ -42,12 +42,10 @@ spec fn Relay.is_device(
     and listing.devices.any(device => device.serial == serial and device.address == inside.address)
 }
 
-// It knows the ports of all that's between this conversation's technician and device, and no
-// others.
 spec fn Relay.translator(self, home: Name, kind: Kind, conversation: Conversation) -> Translator? {
-  house = try @houses.get(home)
-  ports = house.conversations.pairs_like(kind, conversation)
-  Translator { block: house.block, listing: try house.listing, ports }
+  claim if result is some(translator) { are_one_to_one(translator.ports) }
+
+  (try @houses.get(home)).translator(kind, conversation)
 }
 
 // The conversation that a packet between these two ends belongs in.
@@ -60,6 +58,28 @@ spec fn conversation_of(
 ) -> Conversation {
   device_port = if kind is :tcp { device_end.port } else { none }
   Conversation { technician, technician_port: technician_end.port, device_port, serial }
+}
+
+// A technician's packet is of this conversation's kind and for its device, and is from its port or
+// names it. Only UDP names any.
+spec fn Relay.is_write_to(
+  self,
+  home: Name,
+  kind: Kind,
+  conversation: Conversation,
+  sent: Packet,
+) -> Bool {
+  own = Endpoint { address: technician_address, port: conversation.technician_port }
+  sent.kind() == kind
+    and @stand_in_of(home, conversation.serial) == sent.destination.address
+    and (own == sent.source or is_named(@layouts, :into_house, sent, own))
+    and conversation
+      == conversation_of(conversation.technician, conversation.serial, kind, own, sent.destination)
+}
+
+// `ports_used` claims to list each port that the packet uses, once.
+spec fn Relay.is_within_port_limit(self, sent: Packet) -> Bool {
+  ports_used(:into_house, sent, @layouts).size <= 8
 }
 
 // Of FIN, SYN, RST and ACK, only SYN is set.
@@ -95,6 +115,7 @@ pub spec fn may_forward(
   match (from, request, to, notice) {
     (:technician(technician), :send(sent), :hub(home), :to_device(serial, delivered)) =>
       before.is_visiting(technician, home)
+        and before.is_within_port_limit(sent)
         and after.is_device(home, serial, sent.destination, delivered.destination)
         and after.conversation_at(home, sent.kind(), delivered.source.port) is some(asked)
         and asked == conversation_of(technician, serial, sent.kind(), sent.source, sent.destination)
@@ -107,7 +128,7 @@ pub spec fn may_forward(
         and asked
           == conversation_of(technician, serial, sent.kind(), delivered.destination, sent.source)
         and not is_bare_syn(sent)
-        and after.translator(home, sent.kind(), asked) is some(translator)
+        and before.translator(home, sent.kind(), asked) is some(translator)
         and translator.is_translation(:out_of_house, sent, delivered, after.layouts)
     else => false
   }
@@ -123,18 +144,17 @@ pub spec fn Relay.must_forward(self, from: Party, request: Request, to: Party) -
   }
 }
 
-// A visitor writes to a listed device, and a segment either opens a connection or has one. The
-// hub's port isn't chosen yet, and makes no difference.
+// A visitor writes to a listed device, using at most eight ports, and a segment either opens a
+// connection or has one. The hub's ports aren't chosen yet, and make no difference.
 spec fn Relay.is_fair_question(self, technician: Name, home: Name, sent: Packet) -> Bool {
   @is_visiting(technician, home)
-    and sent.source.address == addresses.technician_address
+    and sent.source.address == technician_address
     and @houses.get(home) is some(house)
     and house.listing is some(listing)
-    and Translator {
-      block: house.block,
-      listing,
-      ports: [PortPair { technician: sent.source.port, hub: 49_152 }],
-    }.can_translate_fields(:into_house, sent, @layouts)
+    and Translator { block: house.block, listing, ports: [] }.can_translate_addresses(
+      sent, @layouts,
+    )
+    and @is_within_port_limit(sent)
     and any device in listing.devices {
       @stand_in_of(home, device.serial) == sent.destination.address
         and (sent.kind() is not :tcp or is_opening(sent) or any port: u16 {
@@ -207,8 +227,8 @@ pub spec fn Relay.has_left(self, technician: Name, home: Name) -> Bool {
 }
 
 // **Conversations.** One never changes its device or its technician. Only that technician can
-// start it, by writing a packet of its kind to that device's stand-in. For TCP, that's an opening
-// segment between the connection's two ports.
+// start it, by writing a packet of its kind to that device's stand-in, which is from its port or
+// names it. For TCP, that's an opening segment between the connection's two ports.
 pub spec fn keeps_conversations(
   before: Relay,
   after: Relay,
@@ -221,19 +241,15 @@ pub spec fn keeps_conversations(
         some(earlier) => conversation == earlier
         none => from == :technician(conversation.technician)
           and request is some(:send(sent))
-          and sent.kind() == kind
+          and after.is_write_to(home, kind, conversation, sent)
           and (kind is not :tcp or is_opening(sent))
-          and conversation == conversation_of(
-            conversation.technician, conversation.serial, kind, sent.source, sent.destination,
-          )
-          and after.stand_in_of(home, conversation.serial) == sent.destination.address
       }
     }
   }
 }
 
 // A conversation lasts until its visit ends, or its own technician's packet of the same kind takes
-// its room.
+// its room. That's never a packet that uses it.
 pub spec fn spares_conversations(
   before: Relay,
   after: Relay,
@@ -246,7 +262,8 @@ pub spec fn spares_conversations(
       not after.is_visiting(earlier.technician, home)
         or (from == :technician(earlier.technician)
           and request is some(:send(sent))
-          and sent.kind() == kind)
+          and sent.kind() == kind
+          and not after.is_write_to(home, kind, earlier, sent))
     }
   }
 }
@@ -278,10 +295,9 @@ pub spec fn touches_only_its_own(
         and later != earlier {
       serial = earlier.conversation.serial
       match (from, request) {
-        (:technician(technician), some(:send(sent))) => sent.kind() == kind
-          and after.stand_in_of(home, serial) == sent.destination.address
-          and earlier.conversation
-            == conversation_of(technician, serial, kind, sent.source, sent.destination)
+        (:technician(technician), some(:send(sent))) => technician
+            == earlier.conversation.technician
+          and after.is_write_to(home, kind, earlier.conversation, sent)
         (:hub(sender), some(:reply(device, sent))) =>
           (sender, device, sent.kind(), sent.destination.port) == (home, serial, kind, port)
         else => false
@@ -363,6 +379,35 @@ pub proof fn segments_are_invited(
       and asked.technician == technician
       and asked.technician_port == arrived.destination.port
       and asked.device_port == arrived.source.port
+      and after.stand_in_of(home, asked.serial) == arrived.source.address
+  }
+}
+
+// Likewise, a UDP packet arrives only at a port that has a conversation with its device.
+// `keeps_conversations` says what starts one, and `has_left` that none outlasts its visit.
+pub proof fn messages_are_invited(
+  before: Relay,
+  after: Relay,
+  from: Party,
+  request: Request,
+  technician: Name,
+  arrived: Packet,
+) {
+  require may_forward(
+    before,
+    after,
+    from,
+    request,
+    :technician(technician),
+    :to_technician(arrived),
+  )
+  require arrived.kind() is :udp
+
+  claim any home: Name, port: u16 {
+    before.is_visiting(technician, home)
+      and before.conversation_at(home, :udp, port) is some(asked)
+      and asked.technician == technician
+      and asked.technician_port == arrived.destination.port
       and after.stand_in_of(home, asked.serial) == arrived.source.address
   }
 }

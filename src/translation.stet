@@ -3,7 +3,7 @@
 // An address that means nothing to the relay, such as 0.0.0.0 or a time server's, passes unchanged.
 // But one that would come back as something else is refused, so translation can always be undone.
 import ./addresses { Address, Endpoint, is_stand_in, technician_address }
-import ./conversations { PortPair }
+import ./conversations { are_distinct, are_one_to_one, PortPair }
 import ./layouts { differ_only_in, Field, FieldKind, Layouts, rewriting_keeps_the_layout }
 import ./listing { Listing }
 import ./packet { Packet, Transport }
@@ -109,13 +109,27 @@ pub fn Translator.check_fields(self, packet: Packet, layouts: Layouts) fails Ref
 // Returns the port at the technician's or the hub's end of a packet, and then each other port of
 // that address that a declared endpoint names.
 pub fn ports_used(direction: Direction, packet: Packet, layouts: Layouts) -> List<u16> {
+  spec near = device_end(direction.opposite(), packet)
+  claim are_distinct(result) and (packet.transport is :udp or result.size == 1)
+  claim every port: u16 {
+    result.has(port)
+      == (port == near.port or is_named(layouts, direction, packet, Endpoint { ..near, port }))
+  }
+
   own = match direction {
     :into_house => packet.source
     :out_of_house => packet.destination
   }
 
   var ports = Set.of([own.port])
-  for field in fields_in(layouts, direction, packet) {
+  fields = fields_in(layouts, direction, packet)
+  for at, field in fields {
+    invariant at > 0 or ports.size == 1
+    invariant every port: u16 {
+      ports.has(port)
+        == (port == own.port or holds(fields[..at], packet.payload, Endpoint { ..own, port }))
+    }
+
     if field.kind is :endpoint
         and packet.payload.be32(field.offset) == own.address
         and packet.payload.be16(Int(field.offset) + 4) is some(port) {
@@ -158,6 +172,20 @@ spec fn value_in(message: [u8], field: Field) -> FieldValue? {
   }
 }
 
+spec fn holds(fields: [Field], message: [u8], endpoint: Endpoint) -> Bool {
+  any field in fields { value_in(message, field) == FieldValue.endpoint(endpoint) }
+}
+
+// One of the packet's declared fields holds this endpoint.
+pub spec fn is_named(
+  layouts: Layouts,
+  direction: Direction,
+  packet: Packet,
+  named: Endpoint,
+) -> Bool {
+  holds(declared_fields(layouts, direction, packet), packet.payload, named)
+}
+
 spec fn Translator.field(self, direction: Direction, message: [u8], field: Field) -> FieldValue? {
   match try value_in(message, field) {
     :address(address) => :address(try @address(direction, address))
@@ -198,6 +226,15 @@ pub spec fn Translator.can_translate_fields(
   }
 }
 
+// Each declared field of a technician's packet is whole, and its address has a counterpart.
+pub spec fn Translator.can_translate_addresses(self, packet: Packet, layouts: Layouts) -> Bool {
+  every field in declared_fields(layouts, :into_house, packet) {
+    value_in(packet.payload, field) is not none
+      and packet.payload.be32(field.offset) is some(address)
+      and @address(:into_house, address) is not none
+  }
+}
+
 // `after` has those counterparts, and is otherwise the same as `before`, byte for byte.
 pub spec fn Translator.is_translation(
   self,
@@ -217,6 +254,69 @@ pub spec fn Translator.is_translation(
     }
 }
 
+// ## Knowing only some ports
+// The code's translator has just the ports that one packet uses, while the rules speak of one that
+// has all of those between the technician and the device.
+
+// A translator that knows more ports translates a packet in the same way.
+pub proof fn more_ports_change_nothing(
+  translator: Translator,
+  ports: [PortPair],
+  direction: Direction,
+  before: Packet,
+  after: Packet,
+  layouts: Layouts,
+) {
+  require translator.is_translation(direction, before, after, layouts)
+  require ports.size <= 1 << 32
+    and are_one_to_one(ports)
+    and every pair in translator.ports { ports.has(pair) }
+
+  claim Translator { ..translator, ports }.is_translation(direction, before, after, layouts)
+}
+
+// It only needs the ports that the packet names.
+pub proof fn named_ports_suffice_into_house(
+  translator: Translator,
+  packet: Packet,
+  layouts: Layouts,
+) {
+  require every port: u16 {
+    if is_named(layouts, :into_house, packet, Endpoint { address: technician_address, port }) {
+      any pair in translator.ports { pair.technician == port }
+    }
+  }
+
+  claim translator.can_translate_fields(:into_house, packet, layouts)
+    == Translator { ..translator, ports: [] }.can_translate_addresses(packet, layouts)
+
+  prove every field in declared_fields(layouts, :into_house, packet) {
+    if value_in(packet.payload, field) is some(:endpoint(named))
+        and named.address == technician_address {
+      is_named(layouts, :into_house, packet, Endpoint {
+        address: technician_address,
+        port: named.port,
+      }) and translator.endpoint(:into_house, named) is not none
+    }
+  }
+}
+
+pub proof fn named_ports_suffice_out_of_house(
+  translator: Translator,
+  ports: [PortPair],
+  packet: Packet,
+  layouts: Layouts,
+) {
+  require ports.size <= 1 << 32 and every pair in ports {
+    named = Endpoint { address: translator.listing.hub, port: pair.hub }
+    if is_named(layouts, :out_of_house, packet, named) { translator.ports.has(pair) }
+  }
+
+  claim if Translator { ..translator, ports }.can_translate_fields(:out_of_house, packet, layouts) {
+    translator.can_translate_fields(:out_of_house, packet, layouts)
+  }
+}
+
 // ## Round trips
 
 // **Round trip.** Whichever way it goes first, an address comes back as it was.
@@ -231,6 +331,8 @@ pub proof fn endpoint_round_trips(
   direction: Direction,
   endpoint: Endpoint,
 ) {
+  require are_one_to_one(translator.ports)
+
   claim if translator.endpoint(direction, endpoint) is some(translated) {
     translator.endpoint(direction.opposite(), translated) == endpoint
   }
@@ -248,7 +350,7 @@ spec fn echo_of(packet: Packet) -> Packet {
 
 // **Round trip.** A whole packet that's translated either way, and echoed, comes back as it was.
 // Its device's port, which selects the layout, has to be the same on both sides. `may_forward` in
-// relay_rules.stet says that every forwarded packet meets both conditions.
+// relay_rules.stet says that every forwarded packet meets these conditions.
 pub proof fn packet_round_trips(
   translator: Translator,
   direction: Direction,
@@ -257,6 +359,7 @@ pub proof fn packet_round_trips(
   layouts: Layouts,
 ) {
   require translator.is_translation(direction, sent, arrived, layouts)
+  require are_one_to_one(translator.ports)
   require device_end(direction, arrived).port == device_end(direction, sent).port
 
   claim translator.packet(direction.opposite(), echo_of(arrived), layouts) == echo_of(sent)
@@ -297,6 +400,7 @@ pub proof fn any_port_round_trips(
   port: u16,
 ) {
   require translator.is_translation(direction, sent, arrived, layouts)
+  require are_one_to_one(translator.ports)
   require layouts.matches_on_any_port(sent.payload)
   require device_end(direction, if direction is :into_house { arrived } else { sent }).address
     != translator.listing.hub
@@ -335,6 +439,8 @@ pub proof fn devices_are_translated(translator: Translator, device: listing.Devi
 
 // So is the technician's end. And an address that means nothing to the relay is left as it is.
 pub proof fn others_are_translated(translator: Translator, direction: Direction, address: Address) {
+  require are_one_to_one(translator.ports)
+
   claim every pair in translator.ports {
     translator.endpoint(:into_house, Endpoint {
       address: technician_address,
