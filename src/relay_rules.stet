@@ -295,9 +295,9 @@ pub spec fn touches_only_its_own(
         and later != earlier {
       serial = earlier.conversation.serial
       match (from, request) {
-        (:technician(technician), some(:send(sent))) => technician
-            == earlier.conversation.technician
-          and after.is_write_to(home, kind, earlier.conversation, sent)
+        (:technician(technician), some(:send(sent))) => after.is_write_to(
+          home, kind, earlier.conversation, sent,
+        ) and technician == earlier.conversation.technician
         (:hub(sender), some(:reply(device, sent))) =>
           (sender, device, sent.kind(), sent.destination.port) == (home, serial, kind, port)
         else => false

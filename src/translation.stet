@@ -439,13 +439,12 @@ pub proof fn devices_are_translated(translator: Translator, device: listing.Devi
 
 // So is the technician's end. And an address that means nothing to the relay is left as it is.
 pub proof fn others_are_translated(translator: Translator, direction: Direction, address: Address) {
-  require are_one_to_one(translator.ports)
-
-  claim every pair in translator.ports {
-    translator.endpoint(:into_house, Endpoint {
-      address: technician_address,
-      port: pair.technician,
-    }) == Endpoint { address: translator.listing.hub, port: pair.hub }
+  claim if are_one_to_one(translator.ports) {
+    every pair in translator.ports {
+      own = Endpoint { address: technician_address, port: pair.technician }
+      translator.endpoint(:into_house, own)
+        == Endpoint { address: translator.listing.hub, port: pair.hub }
+    }
   }
 
   claim if not is_stand_in(address)
