@@ -47,6 +47,9 @@ device, and begin with the hex bytes in `starts_with`. `addresses` are the offse
 and `endpoints` are the offsets of addresses that a 2-byte port follows. The one above is KNXnet/IP's
 connect request. Fields can't overlap each other or `starts_with`, and no message may match two entries.
 
+An endpoint may name another port of the technician's, as that request does for its data. The device can
+then write to that port, and name it in its own messages. A technician's packet may use eight ports in all.
+
 Some devices answer from a port that they pick each time. For those, write `"port": "any"`, and the entry
 applies to or from every port of a device. It needs a `starts_with` of at least one byte, which may not
 begin, or begin with, that of any other entry, whatever that entry's port.
@@ -93,10 +96,14 @@ most of the exact wording.
   only if the hub names that conversation's device and the packet is from its listed address.
 - A TCP segment reaches a technician only in a connection that they started during this visit, with an
   opening segment from that port of theirs to that port of that device. It never has SYN without ACK.
+- A device reaches a technician's port by UDP only if, during this visit, they wrote to that device from
+  that port or named it in a message to that device.
+- A technician's packet is never passed on if it uses more than eight of their ports.
 - A technician's ping is never an echo reply, and a hub's is never an echo request.
 - Such a packet, from 100.64.0.1 or to the hub's address, *is* passed on. The exceptions are that its
   sender is too fast, its receiver is offline, a declared field is cut off or can't be translated, or
-  it's a technician's segment that has no connection and isn't an opening one.
+  it's a technician's and uses more than eight ports, or is a segment that has no connection and isn't an
+  opening one.
 
 **Visits, lists and conversations**
 - The relay starts with none of these. Only a house's homeowner opens or ends a visit. They can always
@@ -110,18 +117,23 @@ most of the exact wording.
   malformed, too fast or bad, or the hub has since begun another session. Nothing else changes it.
 - No request changes a conversation's device or technician, and only a packet from that technician to
   that device starts one. So a device that takes over an address inherits none. Nothing ends one but
-  the end of its visit, or another packet from its own technician.
+  the end of its visit, or a packet from its own technician that doesn't use it.
 - Traffic of one kind never starts, enters, changes or ends a conversation of another kind.
 - A technician's live connection is never dropped to make room while they have one in that house that
   isn't live. Only a connection's own segments can make it live or closed. Which of them do is only tested.
-- A packet that's refused changes no conversation: not whether it's live, nor when it was last used.
+- A packet that's refused starts, ends or changes no conversation, whichever ports it names: not whether
+  it's live, nor when it was last used.
 - A stand-in that's saved or in use is never changed or taken back.
 
 **Translation**
 - An address, an address and port, or a whole forwarded packet with its declared fields, that's
-  translated either way and back is the original, as long as the hub's list is the same. A UDP message
-  that matches an `"any"` entry may come back from any of the device's ports. Any other has to come back
-  from the port that it went to, since that port selects its declared fields.
+  translated either way and back between one technician and one device is the original, as long as the
+  hub's list and their conversations are the same. A UDP message that matches an `"any"` entry may come
+  back from any of the device's ports. Any other has to come back from the port that it went to, since
+  that port selects its declared fields. A device's packet that uses more than eight ports can't be sent
+  back whole, because of the limit on a technician's.
+- A port of the technician's or the hub's is translated only by a conversation between the packet's own
+  technician and device. So a device's message that names any other hub port is refused.
 - A packet's two ends, including a ping's identifier, and each declared field of a UDP message are
   translated. No other byte of it changes, apart from the two checksums.
 - The technician's end and every listed device that has a stand-in can be translated.
@@ -149,6 +161,7 @@ back from the disk only adds to the one in use.
   own frames. src/model.tests compares every datagram with a plain model.
 - The quotas, that room is made only at 1,024 conversations and by the least recently used, and which
   segments make a connection live or closed, or start it afresh.
+- That a technician's packet renews each conversation that it uses.
 - That each technician keeps to their own range of a hub's ports. That's what stops a late reply from
   reaching a later visitor.
 - That a stand-in is on disk before it's used, and survives crashes and disk faults.
