@@ -77,16 +77,17 @@ A homeowner who gets no answer can make sure by ending the visit: once that's an
 request can open it.
 
 ## What's proved
-These hold for every datagram that the relay finishes handling. That it does finish, without reaching
-one of its own `panic` calls, is only tested. src/relay_rules.stet and src/exchange_rules.stet have
-most of the exact wording.
+These rules cover what the relay decides for each datagram. It's only tested that each one is handed over
+from the socket as it arrived, that the relay doesn't crash on it, and that what it decides to send is
+really sent. src/relay_rules.stet and src/exchange_rules.stet have most of the exact wording.
 
 **Who is speaking**
 - A frame is accepted only if it's signed with a key that comes from its sender's own, and follows their
   last accepted one. A forged, replayed or overtaken frame changes no house, and gets no answer.
 - Apart from a welcome for a signed hello, all that the relay sends is a packet that the rules below
-  allow, an answer to the party that asked, or a save's result to that home's hub. Each goes to the
-  socket of that party's latest frame, where nobody else has been heard since, under that party's key.
+  allow, an answer to the party that asked, or a save's result to that home's hub. Each is signed for
+  its receiver, and goes to where their latest frame came from, unless someone else has since been heard
+  there.
 
 **Packets**
 - A technician's packet goes only to the hub of the house that its stand-in belongs to, at the address
@@ -99,39 +100,46 @@ most of the exact wording.
 - A device reaches a technician's port by UDP only if, during this visit, they wrote to that device from
   that port or named it in a message to that device.
 - A technician's packet is never passed on if it uses more than eight of their ports.
-- A technician's ping is never an echo reply, and a hub's is never an echo request.
-- Such a packet, from 100.64.0.1 or to the hub's address, *is* passed on. The exceptions are that its
-  sender is too fast, its receiver is offline, a declared field is cut off or can't be translated, or
-  it's a technician's and uses more than eight ports, or is a segment that has no connection and isn't an
-  opening one.
+- A house can't ping a technician: only echo requests go in, and only echo replies come out.
+- A packet that meets all of these rules, and is from 100.64.0.1 or to the hub's address, *is* passed on,
+  unless:
+  - its sender is too fast, or its receiver is offline
+  - a declared field is cut off or can't be translated
+  - it's a TCP segment that has no connection and isn't an opening one.
 
 **Visits, lists and conversations**
-- The relay starts with none of these. Only a house's homeowner opens or ends a visit. They can always
-  end a known technician's, however long they've been silent. Unless they're too fast or their session is
-  stale, they can open one if fewer than eight are open. Once they're told that it has ended, it has, and
-  so have its conversations.
+- The relay starts with no visits, lists or conversations.
+- Only a house's homeowner opens or ends a visit. They can open one for a known technician if fewer than
+  eight are open, unless they're too fast or their session is stale.
+- A homeowner can end a visit however long they've been silent, though they have to dial in again if a
+  later session of theirs has begun. When they're told that it has ended, it has, and so have its
+  conversations.
+- A delayed "open" can't undo an "end" that was sent after it, in the same session or a newer one. But it
+  can undo one from an older session, as when two phones share the key (see REVIEWS.md).
 - Only a fresh session opens a visit, and one that has gone stale is never fresh again. A session is
   fresh for two minutes after it's offered, and after each frame of it that comes in time, unless a later
   session begins. Nothing else, such as another hello, makes that longer or shorter.
 - A house holds the latest list that has arrived in order from its own hub, or none if that was
   malformed, too fast or bad, or the hub has since begun another session. Nothing else changes it.
 - No request changes a conversation's device or technician, and only a packet from that technician to
-  that device starts one. So a device that takes over an address inherits none. Nothing ends one but
-  the end of its visit, or a packet from its own technician that doesn't use it.
+  that device starts one. So a device that takes over an address inherits none.
+- A conversation ends only with its visit, or when a packet from its own technician takes its room. A
+  packet never drops a conversation that it uses.
 - Traffic of one kind never starts, enters, changes or ends a conversation of another kind.
 - A technician's live connection is never dropped to make room while they have one in that house that
-  isn't live. Only a connection's own segments can make it live or closed. Which of them do is only tested.
+  isn't live. Only a connection's own segments can make it live or closed.
 - A packet that's refused starts, ends or changes no conversation, whichever ports it names: not whether
   it's live, nor when it was last used.
-- A stand-in that's saved or in use is never changed or taken back.
+- While the relay runs, it never changes or takes back a stand-in, whether in use or on disk. That it uses
+  the same ones after a restart is only tested.
 
 **Translation**
-- An address, an address and port, or a whole forwarded packet with its declared fields, that's
-  translated either way and back between one technician and one device is the original, as long as the
-  hub's list and their conversations are the same. A UDP message that matches an `"any"` entry may come
-  back from any of the device's ports. Any other has to come back from the port that it went to, since
-  that port selects its declared fields. A device's packet that uses more than eight ports can't be sent
-  back whole, because of the limit on a technician's.
+- Translating out and back restores the original, whether it's an address, an address and port, or a whole
+  packet with its declared fields. That's between one technician and one device, in either direction,
+  while the hub's list and their conversations stay the same.
+  - A UDP message has to come back through the same port of the device, since that port selects its
+    declared fields. One that matches an `"any"` entry may come back through any.
+  - A device's packet that uses more than eight of the technician's ports can't be sent back whole.
 - A port of the technician's or the hub's is translated only by a conversation between the packet's own
   technician and device. So a device's message that names any other hub port is refused.
 - A packet's two ends, including a ping's identifier, and each declared field of a UDP message are
@@ -142,17 +150,18 @@ most of the exact wording.
 - Only a visitor is shown a house's devices, and they're shown just the listed ones that have a
   stand-in. Only its homeowner is shown its visitors.
 - What the relay decides about a technician's request, even a refusal's reason, doesn't depend on any
-  house that they aren't visiting, or on whether it exists. This proof stops at `Relay.handle`, so it
-  leaves out the quota, whether the other side is online, and timing. A visited home's stand-ins do show
-  how many homes were added before it.
+  house that they aren't visiting, or on whether it exists. The proof leaves out timing, and the checks
+  for being too fast and for a hub that's offline. A visited home's stand-ins do show how many homes were
+  added before it.
 
 **Checked as it runs:** that no two homes have the same block of stand-ins, and that a block that comes
 back from the disk only adds to the one in use.
 
 **Only tested:**
-- Reading the configuration, and the bytes around a packet: a frame's header, a request, a notice and a
-  welcome. The proofs call the same readers and writers as the code, and derive a session's key in the
-  same way. A client that's written from PROTOCOL.md checks those.
+- Reading the configuration, and starting with its homes, technicians and declared fields.
+- The bytes around a packet: a frame's header, a request, a notice and a welcome. The proofs call the same
+  readers and writers as the code, and derive a session's key in the same way. A client that's written
+  from PROTOCOL.md checks those.
 - Checksums, a TCP header's length, and that a sound packet isn't refused as damaged.
 - That a frame from before a restart is dropped, which needs each run's id to be random.
 - That a welcome names the session that has just been offered, and that old welcomes are forgotten. The
@@ -164,7 +173,8 @@ back from the disk only adds to the one in use.
 - That a technician's packet renews each conversation that it uses.
 - That each technician keeps to their own range of a hub's ports. That's what stops a late reply from
   reaching a later visitor.
-- That a stand-in is on disk before it's used, and survives crashes and disk faults.
+- That a newly listed device gets a stand-in, which is on disk before it's used, and survives crashes and
+  disk faults.
 
 **Taken on trust:** that a hub tells the truth about its own house, that nobody can forge HMAC-SHA-256,
 and that Stet's store works as it says. A datagram's source address isn't signed, so someone on the
