@@ -59,3 +59,52 @@ README.md's known limits.
 - 4,095 homes with 1,022 serials of 64 characters each, listed by three hubs at a time. That took 63 s and
   about 950 MB. After a kill, with the homes reordered, it restarted in 12 s, and the last home's stand-ins
   were the same.
+
+## 2027-01-08, a second look
+**No new bug.** The code hasn't changed, so the one above is still open. This review looked at TCP and
+ping, load, restarts while busy, and data that's replaced while in use, all in the built relay over loopback.
+
+### Gaps for the owner to decide
+These aren't in the list above. All but the last follow from documented rules.
+- **A technician can point a device outside the tunnel.** Ann's connect request that named
+  203.0.113.9:5001 for its data reached the hub unchanged, as did one that named an unlisted 192.168.1.1.
+  A gateway that believes it would send there directly, where ending the visit can't stop it.
+- **A declared field can still show a private address.** A lamp's message that named the lock reached Ann
+  as 100.64.4.2. Once the lock was off the list, it reached her as 192.168.1.21, which her tool would look
+  for on whatever network she's on.
+- **Traffic within the quotas can crowd out another house's "end a visit".** Two technicians each scanned
+  a house at 19,000 SYNs a second. In two runs, a third house's homeowner got no answer to 7 and 14 of
+  their 100 "end" requests. With one technician sending 10,000 messages a second that each named eight new
+  ports, 61 got none. A single scan, or two uploads of 9,000 segments a second each, lost none.
+- **A UDP scan cuts off a named data port that's in use.** After her connect request, Ann kept writing from
+  port 5000, and the gateway kept writing to her port 5001. Once she had also written from 1,023 other
+  ports, its data got `no_conversation`. Her control port still worked, and she was told nothing.
+- **A repeated reset leaves a working connection unprotected.** A device reset Ann's connection, and she
+  opened it again from the same port. A repeat of the old reset passed, and then the handshake finished.
+  That counts as closed, so a scan of 1,024 ports dropped it, and her next segment got `no_conversation`.
+- **A packet from one visit can arrive in the next.** Ann's `unlock` was held up on the way, her visit was
+  ended, and she sent nothing more. A new visit opened 130 seconds later, and the packet then reached the hub.
+- **A home can use up its stand-ins for good.** After 1,022 serials, which two lists can hold, a new device
+  got `no_stand_ins_left` in a list of two, even after a restart. Nothing was logged for the installer.
+- **A mistyped `--data` can move a stand-in to another house,** unless `DATA_THERE=1` is set. Elm had been
+  added above oak in the configuration. With Ann visiting both, her packet for oak's lamp at 100.64.4.1
+  went to elm's lock.
+- **For a moment, the store doesn't notice that its folder was replaced.** Just after the folder was swapped
+  for an exact copy, a list was answered *done*, and a lock got 100.64.4.2. After a restart a heater got
+  that address, with no warning. A list 65 seconds after a swap, or 2 seconds after a link to the folder
+  was changed, rightly got `not_saved`.
+
+### Tried, with nothing found
+- 300,000 random TCP and ping steps against a fresh model, comparing each packet byte for byte: two houses
+  and two technicians, any flags, up to 40 bytes of options, ports 0 and 65535, moving devices and hubs, and
+  visits that end. Room was made about 17,800 times, 2,319 of them with all 1,024 connections live.
+- 40 kills and stops while 40 hubs listed new devices at once, with the homes reordered each time. None of
+  the 13,848 stand-ins that technicians were shown changed, or was given twice.
+- 40 plain copies of the data folder, taken during that work. Each started, with every stand-in that had
+  been shown before it was taken.
+- Each journal file removed or emptied after the store had rewritten its log. The relay kept the stand-ins
+  that were checked, or refused to start.
+- The data folder removed while in use, and a second relay on the same port or the same data, also through
+  a link or with `STET_TAKE_OVER`. A start that's refused for having 4,096 homes uses up no block.
+
+Not tried: a real TCP stack or KNX tool, a slow disk, and any network but loopback.
