@@ -436,6 +436,63 @@ test "a visit stays open while its homeowner is silent, and their stale session 
   })
 }
 
+// Sends a frame from the socket of a homeowner's second phone, and returns its answer.
+fn from_second_phone(session: Session, frame: [u8]) -> List<u8> {
+  session.notice_in(send("second phone", frame))
+}
+
+test "a visit that one phone has ended isn't opened by another phone's late request" {
+  with_oak_and_elm(() => {
+    _ = hub_with("oak", [("lamp", "192.168.1.20")])
+    var first = dial(homeowner("oak")), ann = dial(technician("ann"))
+    expect ask(edit first, ping) == done
+    var second = first.party.session(send("second phone", first.party.hello()))
+    held = second.frame(open_visit("ann"))
+    wait(1s)
+    expect ask(edit first, end_visit("ann")) == done
+
+    expect from_second_phone(second, held) == refused("stale_session")
+    expect ask(edit second, show_visitors) == visitors([])
+    expect ask(edit second, open_visit("ann")) == refused("stale_session")
+    expect ask(edit ann, send_packet(udp(laptop, "100.64.4.1:80", "on?"))) == refused("no_visit")
+
+    var third = dial(homeowner("oak"))
+    expect ask(edit third, open_visit("ann")) == done
+  })
+}
+
+test "an end that's done, whoever it names, is what makes its homeowner's other sessions stale" {
+  (home, request, answer, late_answer) = each(
+    ("oak", end_visit("bob"), done, refused("stale_session")),
+    ("oak", ping, done, done),
+    ("oak", end_visit("eve"), refused("unknown_technician"), done),
+    ("oak", end_visit(""), refused("malformed"), done),
+    ("elm", end_visit("ann"), done, done),
+  )
+  with_oak_and_elm(() => {
+    var first = dial(homeowner(home))
+    expect ask(edit first, ping) == done
+    var second = homeowner("oak").session(send("second phone", homeowner("oak").hello()))
+    held = second.frame(open_visit("ann"))
+    wait(1s)
+    expect ask(edit first, request) == answer
+    expect from_second_phone(second, held) == late_answer
+  })
+}
+
+test "the session that ends a visit stays as fresh or as stale as it was" {
+  with_oak_and_elm(() => {
+    var oak = dial(homeowner("oak"))
+    for request in [open_visit("ann"), end_visit("ann"), open_visit("ann")] {
+      expect ask(edit oak, request) == done
+    }
+
+    wait(125s)
+    expect ask(edit oak, end_visit("ann")) == done
+    expect ask(edit oak, open_visit("ann")) == refused("stale_session")
+  })
+}
+
 fn declared(address: Str, target: Str) -> List<u8> {
   parsed = client.endpoint(target)
   concat([
