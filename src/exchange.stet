@@ -83,6 +83,14 @@ pub fn Exchange.receive(
   // Nothing keeps a homeowner from ending a visit.
   claim if genuine is some(got) { obeys_end(old @relay, @relay, got) }
 
+  // Once they have, nothing that they sent earlier opens one. If it's in the same session it's no
+  // longer new, and no other session is fresh.
+  claim if genuine is some(got) and got.from is :homeowner(home) and ends_visit(@relay, got) {
+    every session: u64 {
+      session == got.position.session or not @sessions.is_fresh(home, session, now)
+    }
+  }
+
   // A technician's or a hub's request changes no conversation unless its packet leaves.
   claim if genuine is some(got) and got.from is not :homeowner(_) {
     relay.leaves_visits_alone(old @relay, @relay)

@@ -86,6 +86,13 @@ spec fn is_allowed(before: Relay, after: Relay, frame: Frame, outcome: Outcome) 
   }
 }
 
+// These are the only requests to end a visit that may be answered "done".
+spec fn ends_visit(state: Relay, frame: Frame) -> Bool {
+  frame.from is :homeowner(_)
+    and request_in(frame) is some(:end_visit(technician))
+    and state.knows(technician)
+}
+
 spec fn obeys_end(before: Relay, after: Relay, frame: Frame) -> Bool {
   if frame.from is :homeowner(home)
       and messages.parse_request(frame.message) returns request

@@ -181,6 +181,7 @@ data Line {
   socket: Socket,
   times: List<MonotonicTime>,  // when the session's welcome was sent, and then each of its frames
   frames_received: u64 = 0,
+  missed_an_end: Bool = false,  // Since its welcome, another session has ended a visit.
 }
 
 fn Line.is_stale(self) -> Bool {
@@ -188,7 +189,7 @@ fn Line.is_stale(self) -> Bool {
     if @times[at] - @times[at - 1] > 2m { return true }
   }
 
-  false
+  @missed_an_end
 }
 
 data WaitingList { home: Home, listed: Listed, sent_in: Session }
@@ -353,6 +354,10 @@ fn Model.take_step(edit self, step: Step, after: Duration = 100ms) {
       @house(home).visitors.retain(visitor => visitor != person)
       for edit conversation in @house(home).conversations {
         if conversation.person == person { conversation.has_ended = true }
+      }
+
+      for edit offer in @offers {
+        if offer.session.party == client.homeowner(home.name) { offer.missed_an_end = true }
       }
     }
     :list(home, listed) => @list(home, listed)

@@ -189,7 +189,8 @@ spec fn Relay.is_fair_reply(
 // visitor is shown the devices. A homeowner is never told that a visit has ended when it hasn't.
 pub spec fn Relay.may_answer(self, from: Party, request: Request?, notice: Notice) -> Bool {
   match (from, request, notice) {
-    (:homeowner(home), some(:end_visit(technician)), :done) => @has_left(technician, home)
+    (:homeowner(home), some(:end_visit(technician)), :done) =>
+      @knows(technician) and @has_left(technician, home)
     (_, _, :done | :refused(_)) => true
     (:homeowner(home), some(:show_visitors), :visitors(names)) =>
       @houses.get(home)?.visitors == names
