@@ -37,6 +37,8 @@ README.md has the known limits, which the owner has accepted.
     it's only refused because its receiver is offline.
 18. A device reaches a port of mine by UDP only if, during this visit, I wrote to that device from that
     port or named it in a message to that device.
+19. Once my "end a visit" is answered *done*, no request that I sent before it opens a visit, whichever
+    session it's in.
 
 ## Other rules
 - A visit is for one technician at one house, and covers all of its devices.

@@ -38,6 +38,10 @@ even one whose request is refused. For its first frame, that's counted from the 
 that session, whatever other hellos arrive. A stale session stays stale. It can do everything but open
 a visit, so dial in again for that.
 
+When an "end a visit" is answered *done*, every other session that has so far been offered to that
+homeowner goes stale too, whichever technician it names, and even if no visit was open. The session that
+sent it stays as it was, and later ones start fresh.
+
 ## Requests
 | Request | From | Bytes | Answer |
 |-|-|-|-|

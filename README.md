@@ -74,7 +74,7 @@ So an "open" that's held up on the way still works for up to two minutes after t
 accepted frame, or after its welcome if it's the first. Someone on the path who holds back the frames
 before it too, and lets one through every two minutes, gains up to two more minutes for each of them.
 A homeowner who gets no answer can make sure by ending the visit: once that's answered, no earlier
-request can open it.
+request can open it, from whichever phone.
 
 ## What's proved
 These rules cover what the relay decides for each datagram. It's only tested that each one is handed over
@@ -114,11 +114,12 @@ really sent. src/relay_rules.stet and src/exchange_rules.stet have most of the e
 - A homeowner can end a visit however long they've been silent, though they have to dial in again if a
   later session of theirs has begun. When they're told that it has ended, it has, and so have its
   conversations.
-- A delayed "open" can't undo an "end" that was sent after it, in the same session or a newer one. But it
-  can undo one from an older session, as when two phones share the key (see REVIEWS.md).
+- Once an "end" is answered *done*, no request that the homeowner sent before it opens a visit, whichever
+  session it's in, as when two phones share the key.
 - Only a fresh session opens a visit, and one that has gone stale is never fresh again. A session is
   fresh for two minutes after it's offered, and after each frame of it that comes in time, unless a later
-  session begins. Nothing else, such as another hello, makes that longer or shorter.
+  session begins or another of that homeowner's ends a visit. Nothing else, such as another hello, makes
+  that longer or shorter.
 - A house holds the latest list that has arrived in order from its own hub, or none if that was
   malformed, too fast or bad, or the hub has since begun another session. Nothing else changes it.
 - No request changes a conversation's device or technician, and only a packet from that technician to

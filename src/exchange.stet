@@ -56,6 +56,7 @@ pub fn Exchange.receive(
   now: MonotonicTime,
 ) -> Datagram? {
   spec genuine = (old @sessions).genuine_frame(datagram, now)
+  spec is_end = genuine is some(got) and ends_visit(old @relay, got)
 
   // **Forgeries and replays.** They change no house, and only a signed hello gets an answer.
   claim if genuine is none {
@@ -78,14 +79,14 @@ pub fn Exchange.receive(
   // **Late approvals.** Only a fresh session opens a visit, and a stale one is never fresh again.
   claim opens_only_in_time(old self, self, genuine, now)
   claim stays_stale(old @sessions, @sessions, now)
-  claim sessions.keeps_time(old @sessions, @sessions, genuine, now)
+  claim sessions.keeps_time(old @sessions, @sessions, genuine, is_end, now)
 
   // Nothing keeps a homeowner from ending a visit.
   claim if genuine is some(got) { obeys_end(old @relay, @relay, got) }
 
   // Once they have, nothing that they sent earlier opens one. If it's in the same session it's no
   // longer new, and no other session is fresh.
-  claim if genuine is some(got) and got.from is :homeowner(home) and ends_visit(@relay, got) {
+  claim if is_end and genuine is some(got) and got.from is :homeowner(home) {
     every session: u64 {
       session == got.position.session or not @sessions.is_fresh(home, session, now)
     }
@@ -114,7 +115,13 @@ pub fn Exchange.receive(
 }
 
 fn Exchange.decide(edit self, frame: Frame, now: MonotonicTime) -> Outcome {
-  claim identical(@sessions, old @sessions)
+  claim @sessions.has_keys_of(old @sessions) and @sessions.has_places_of(old @sessions)
+  claim if frame.from is :homeowner(home) and ends_visit(old @relay, frame) {
+    @sessions.has_made_others_stale(old @sessions, home)
+  } else {
+    identical(@sessions, old @sessions)
+  }
+
   claim relay.keeps_stand_ins(old @relay, @relay)
   claim keeps_houses(old @relay, @relay, frame)
   claim obeys_end(old @relay, @relay, frame)
@@ -163,7 +170,14 @@ fn Exchange.handle(edit self, frame: Frame, now: MonotonicTime) -> Outcome fails
     fail :technician_offline
   }
 
-  @relay.handle(frame.from, request, now)
+  outcome = @relay.handle(frame.from, request, now)
+
+  // Another phone's "open" may still be on its way, in a session that would replace this one.
+  if frame.from is :homeowner(home) and request is :end_visit(_) {
+    @sessions.make_others_stale(home)
+  }
+
+  outcome
 }
 
 fn Exchange.carry_out(edit self, frame: Frame, outcome: Outcome, now: MonotonicTime) -> Datagram? {

@@ -89,7 +89,9 @@ spec fn is_allowed(before: Relay, after: Relay, frame: Frame, outcome: Outcome) 
 // These are the only requests to end a visit that may be answered "done".
 spec fn ends_visit(state: Relay, frame: Frame) -> Bool {
   frame.from is :homeowner(_)
-    and request_in(frame) is some(:end_visit(technician))
+    and messages.is_end_of_visit(frame.message)
+    and messages.parse_request(frame.message) returns request
+    and request is :end_visit(technician)
     and state.knows(technician)
 }
 

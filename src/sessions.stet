@@ -74,9 +74,14 @@ pub type Sessions {
   claim every _, line in @lines { (line.session is none) == (line.position.session == 0) }
   claim every _, line in @lines { line.position.session <= line.sessions_offered }
   claim every method { @has_keys_of(old self) }
+  claim every method {
+    every home: Name, session: u64 {
+      if (old self).was_offered(home, session) { @was_offered(home, session) }
+    }
+  }
   // Only a frame that's accepted moves a party's position or its socket, or brings it online.
   claim every method except [accept] { @has_places_of(old self) }
-  claim every method except [accept, welcome] { @has_times_of(old self) }
+  claim every method except [accept, welcome, make_others_stale] { @has_times_of(old self) }
 
 pub fn Sessions.new(keys: Map<Party, SigningKey>, take run_id: RunId) -> Sessions {
   claim every party: Party {
@@ -94,7 +99,7 @@ pub fn Sessions.new(keys: Map<Party, SigningKey>, take run_id: RunId) -> Session
 pub fn Sessions.welcome(edit self, datagram: [u8], now: MonotonicTime) -> List<u8>? {
   claim if result is some(bytes) { @is_genuine_hello(datagram) and bytes.first() == 2 }
   claim if result is none { identical(self, old self) }
-  claim keeps_time(old self, self, none, now)
+  claim keeps_time(old self, self, none, ends_visit: false, now)
 
   (party, nonce) = try (parse_hello(datagram) catch _ { none })
   edit line = try @lines.get(party)
@@ -129,7 +134,7 @@ pub fn Sessions.accept(edit self, datagram: [u8], sender: net.Peer, now: Monoton
   claim result == (old self).genuine_frame(datagram, now)
   claim if result is none { identical(self, old self) }
 
-  claim keeps_time(old self, self, result, now)
+  claim keeps_time(old self, self, result, ends_visit: false, now)
 
   // A party's socket is the one that its latest frame came from.
   claim every party: Party {
@@ -163,6 +168,13 @@ pub fn Sessions.accept(edit self, datagram: [u8], sender: net.Peer, now: Monoton
   line.position = position
   line.session = Session { key, peer: sender, last_heard: now, is_stale, frames_sent }
   Frame { from, position, starts_session, is_stale, message }
+}
+
+// Each session that the homeowner has been offered so far goes stale, apart from their current one.
+pub fn Sessions.make_others_stale(edit self, home: Name) {
+  claim @has_made_others_stale(old self, home)
+
+  @welcomes.forget(home)
 }
 
 // Returns false if the party has gone silent, or if another has since been heard at its address.
@@ -263,12 +275,22 @@ pub spec fn Sessions.has_times_of(self, earlier: Sessions) -> Bool {
   }
 }
 
+pub spec fn Sessions.has_made_others_stale(self, earlier: Sessions, home: Name) -> Bool {
+  every whose: Name, session: u64, now: MonotonicTime {
+    is_spared = whose != home or @position_of(:homeowner(home))?.session == session
+    @was_offered(whose, session) == earlier.was_offered(whose, session)
+      and @is_fresh(whose, session, now) == (is_spared and earlier.is_fresh(whose, session, now))
+  }
+}
+
 // A session is fresh for two minutes after its welcome, and after each frame of it that's in time,
-// unless a later session begins. Nothing else makes that any longer or shorter.
+// unless a later session begins or another ends a visit. Nothing else makes that any longer or
+// shorter.
 pub spec fn keeps_time(
   before: Sessions,
   after: Sessions,
   accepted: Frame?,
+  ends_visit: Bool,
   now: MonotonicTime,
 ) -> Bool {
   every home: Name, session: u64, later: MonotonicTime {
@@ -276,7 +298,7 @@ pub spec fn keeps_time(
       after.is_fresh(home, session, later)
         == if accepted is some(frame)
             and frame.from == :homeowner(home)
-            and frame.position.session >= session {
+            and (ends_visit or frame.position.session >= session) {
               frame.position.session == session
                 and before.is_fresh(home, session, now)
                 and later - now <= 2m

@@ -45,6 +45,15 @@ pub fn Welcomes.record(edit self, home: Name, now: MonotonicTime) {
   @newer.get_or_insert(home, []).push(now)
 }
 
+pub fn Welcomes.forget(edit self, home: Name) {
+  claim every whose: Name, back: u64, now: MonotonicTime {
+    @is_recent(whose, back, now) == (whose != home and (old self).is_recent(whose, back, now))
+  }
+
+  _ = @older.swap_remove(home)
+  _ = @newer.swap_remove(home)
+}
+
 // `back` is how many welcomes the homeowner has been sent since the one in question.
 pub fn Welcomes.is_recent(self, home: Name, back: u64, now: MonotonicTime) -> Bool {
   @sent_at(home, back) is some(sent) and now - sent <= max_gap
