@@ -579,6 +579,56 @@ test "the relay starts with an entry for any port beside one that begins differe
   })
 }
 
+// ## The data folder
+
+fn options_for(folder: Str) -> List<Text> {
+  ["--listen", "127.0.0.1:8090", "--config", "relay.json", "--data", folder]
+}
+
+// Oak's lamp has been given 100.64.4.1, the relay has stopped, and elm has been added above oak.
+fn with_elm_added(scene: fn()) {
+  with_config(config_file(["oak"], ""), () => {
+    _ = hub_with("oak", [("lamp", "192.168.1.20")])
+    send_sigterm()
+    scenarios.write_file("relay.json", config_file(["elm", "oak"], ""))
+    scene()
+  })
+}
+
+fn expect_lamp_kept_its_stand_in() {
+  _ = hub_with("elm", [("lock", "192.168.1.20")])
+  _ = hub_with("oak", [("lamp", "192.168.1.20")])
+  var ann = visitor("ann", ["elm", "oak"])
+  expect ask(edit ann, show_devices("oak")) == devices([("lamp", "192.168.1.20", "100.64.4.1")])
+  expect ask(edit ann, show_devices("elm")) == devices([("lock", "192.168.1.20", "100.64.8.1")])
+}
+
+fn whole_disk() -> (Map<Text, List<u8>>, Map<Text, Bool>) {
+  scenarios.main_host().edit_disk(disk => (copy disk.files, copy disk.folders))
+}
+
+// Expects the relay to exit with 2, log each of these words, and leave the disk as it was.
+fn expect_no_start(options: [Text], words: [Str]) {
+  (before, since) = (whole_disk(), checkpoint())
+  start(options)
+  expect since.exit_codes() == [2]
+  for word in words { expect since.was_logged(word) }
+  expect whole_disk() == before
+}
+
+test "the relay doesn't start with a mistyped or an empty data folder" {
+  with_elm_added(() => {
+    scenarios.main_host().edit_disk(disk => { disk.folders["empty"] = true })
+    scenarios.write_file("other/state.json", "\{}")
+    for folder in ["dta", "data/data", "empty", "other", "relay.json"] {
+      expect_no_start(options_for(folder), [folder, "--first-run"])
+    }
+
+    start(options_for("data"))
+    expect_lamp_kept_its_stand_in()
+  })
+}
+
 // ## TCP and ping
 
 const laptop_address = "100.64.0.1"
