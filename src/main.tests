@@ -629,6 +629,30 @@ test "the relay doesn't start with a mistyped or an empty data folder" {
   })
 }
 
+type Fate = kept | emptied | lost
+
+test "whichever of its files are lost or emptied, a relay that starts has its old stand-ins" {
+  with_elm_added(() => {
+    var is_whole = true
+    for path in whole_disk().0.keys().filter(name => name.starts_with("data/")) {
+      match each(Fate.all) {
+        :kept => continue
+        :emptied => scenarios.write_file(path, [])
+        :lost => scenarios.remove_file(path)
+      }
+
+      is_whole = false
+    }
+
+    since = checkpoint()
+    start(options_for("data"))
+    match since.exit_codes() {
+      [] => expect_lamp_kept_its_stand_in()
+      codes => expect codes is [2] | [4] and not is_whole  // The data is missing, or damaged.
+    }
+  })
+}
+
 // ## TCP and ping
 
 const laptop_address = "100.64.0.1"
