@@ -68,5 +68,9 @@ README.md has the known limits, which the owner has accepted.
 - A silent hub's list isn't shown or used, but it's in effect again if the hub carries on in the same session.
 - A hub can't list itself as a device at the address that it gives as its own.
 - A packet's time to live isn't counted down.
-- The relay exits with 2 for a bad option or configuration, 3 if its data is in use, 4 if that's damaged,
-  and 1 for any other failure.
+- The relay exits with 2 for a bad option or configuration or missing data, 3 if its data is in use, 4 if
+  that's damaged, and 1 for any other failure.
+- A folder has the relay's data if its state.0 or state.1 has anything in it, whatever else is there. If
+  state.0 is then missing, the data is damaged.
+- A first run creates the data before it listens. So if it fails after that, as when its port is taken,
+  the next try has to leave out `--first-run`.

@@ -36,11 +36,14 @@ After the relay's own log lines, that prints:
       "messages": [{"port": 3671, "starts_with": "06100205", "endpoints": [8, 16]}]
     }
     END
-    tmp/main --listen 127.0.0.1:7400 --config relay.json --data data
+    tmp/main --listen 127.0.0.1:7400 --config relay.json --data data --first-run
 
 Give each party its own key. To add or remove a party, or to change a key, edit the file and restart.
-The data folder holds the stand-ins, so back it up. After the first run, set `DATA_THERE=1`, so that the
-relay won't start if that data is missing. Otherwise it warns, and gives the stand-ins out afresh.
+
+The data folder holds the stand-ins, so back it up. Give `--first-run` only the first time. Without it, the
+relay won't start if the folder is missing or has none of its data, so a mistyped `--data` can't give the
+stand-ins out afresh. With it, the relay won't start if the folder has its data already. Either way it
+exits with 2, and changes nothing. `DATA_THERE=1` refuses missing data even with `--first-run`.
 
 Each of the `messages` declares the address fields in UDP messages that go to or come from `port` on a
 device, and begin with the hex bytes in `starts_with`. `addresses` are the offsets of 4-byte addresses,
@@ -176,6 +179,7 @@ back from the disk only adds to the one in use.
   reaching a later visitor.
 - That a newly listed device gets a stand-in, which is on disk before it's used, and survives crashes and
   disk faults.
+- That the relay starts with no data only on a first run, whichever of its files are lost or emptied.
 
 **Taken on trust:** that a hub tells the truth about its own house, that nobody can forge HMAC-SHA-256,
 and that Stet's store works as it says. A datagram's source address isn't signed, so someone on the

@@ -103,7 +103,7 @@ def main(program, port="7400"):
     with tempfile.TemporaryDirectory() as folder:
         with open(f"{folder}/relay.json", "w") as file:
             json.dump(CONFIG, file)
-        options = ["--config", f"{folder}/relay.json", "--data", f"{folder}/data"]
+        options = ["--config", f"{folder}/relay.json", "--data", f"{folder}/data", "--first-run"]
         command = [program, "--listen", f"127.0.0.1:{port}", *options]
         with subprocess.Popen(command, stdout=subprocess.PIPE) as relay:
             try:

@@ -1,4 +1,4 @@
-// relay --listen HOST:PORT --config FILE --data FOLDER
+// relay --listen HOST:PORT --config FILE --data FOLDER [--first-run]
 //
 // A UDP tunnel relay between an installer's technicians and the hubs in its customers' homes.
 // PROTOCOL.md describes what they send.
@@ -14,6 +14,7 @@ import server/rules
 import server/saved_state
 import ./config { Config }
 import ./conversations
+import ./data_folder
 import ./exchange { Exchange, Save }
 import ./sessions { Datagram }
 import ./stand_ins { Block }
@@ -24,6 +25,7 @@ data Options is cli.Cli {
   listen: net.Address,  // where hubs, homeowners and technicians dial in
   config: cli.File,     // the JSON file that lists them
   data: cli.File,       // the folder that holds the stand-in addresses
+  first_run: Bool,      // start with no data, in a folder that has none yet
 }
 
 shared port SharedExchange = Exchange { receive, next_save, finish_save }
@@ -106,12 +108,16 @@ fn serve(address: net.Address, configuration: Config) -> u8 {
   }
 }
 
-// The exit code is 2 for a bad option or configuration, 3 if the data is in use, 4 if it's damaged,
-// and 1 for any other failure.
+// The exit code is 2 for a bad option or configuration or missing data, 3 if the data is in use, 4
+// if it's damaged, and 1 for any other failure.
 fn main() -> u8 {
   system.private_file_modes()
   options = cli.read<Options>("relay")
   configuration = config.load(options.config.path())
+  if data_folder.objection_to(options.data.path(), options.first_run) is some((code, reason)) {
+    return io.report(code, "relay: {reason}")
+  }
+
   with saved_state.Store = database.open_in(options.data.path()) {
     database.upkeep().run(() => serve(options.listen, configuration))
   }

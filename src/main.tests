@@ -36,11 +36,19 @@ fn with_relay(scene: fn()) {
   with_config(config_file(["maple", "oak"], messages), scene)
 }
 
+fn options_for(folder: Str) -> List<Text> {
+  ["--listen", "127.0.0.1:8090", "--config", "relay.json", "--data", folder]
+}
+
+fn first_run_in(folder: Str) -> List<Text> { options_for(folder) + ["--first-run"] }
+
+fn restart() { start(options_for("data")) }
+
 fn with_config(file: Str, autostart: Bool = true, scene: fn()) {
   scenarios.run(
     main,
     autostart,
-    settings: ["--listen", "127.0.0.1:8090", "--config", "relay.json", "--data", "data"],
+    settings: first_run_in("data").map(word => word[..]),
     files: [("relay.json", file)],
     scene,
   )
@@ -137,7 +145,7 @@ test "a visit isn't opened by replaying a homeowner's hello and request after a 
     recorded = oak.frame(open_visit("ann"))
     expect exchange_frames(oak, recorded) == done
     power_loss()
-    start([])
+    restart()
 
     expect not send("eve", homeowner("oak").hello()).is_empty()
     expect send("eve", recorded).is_empty()
@@ -202,7 +210,7 @@ test "a power failure keeps the stand-ins, and ends the sessions and the visits"
     _ = hub_with("oak", [("lamp", "192.168.1.20"), ("lock", "192.168.1.21")])
     var ann = visitor("ann", ["oak"])
     power_loss()
-    start([])
+    restart()
     expect ask(edit ann, ping) == silence
     _ = hub_with("oak", [("bell", "192.168.1.21"), ("lock", "192.168.1.20")])
     ann = dial(technician("ann"))
@@ -305,7 +313,7 @@ test "a hub's ports don't start from the same one after each restart" {
       var ann = visitor("ann", ["oak"])
       first_ports.add(ask_lamp(edit ann, hub_with("oak", [("lamp", "192.168.1.20")])))
       power_loss()
-      start([])
+      restart()
     }
 
     expect first_ports.size > 1
@@ -566,7 +574,7 @@ test "the relay exits with 2 for a bad port, or an entry for any port that's too
   )
   with_config(config_file(["oak"], messages), autostart: false, () => {
     since = checkpoint()
-    start([])
+    start(first_run_in("data"))
     expect since.exit_codes() == [2]
   })
 }
@@ -580,10 +588,6 @@ test "the relay starts with an entry for any port beside one that begins differe
 }
 
 // ## The data folder
-
-fn options_for(folder: Str) -> List<Text> {
-  ["--listen", "127.0.0.1:8090", "--config", "relay.json", "--data", folder]
-}
 
 // Oak's lamp has been given 100.64.4.1, the relay has stopped, and elm has been added above oak.
 fn with_elm_added(scene: fn()) {
@@ -624,7 +628,38 @@ test "the relay doesn't start with a mistyped or an empty data folder" {
       expect_no_start(options_for(folder), [folder, "--first-run"])
     }
 
-    start(options_for("data"))
+    restart()
+    expect_lamp_kept_its_stand_in()
+  })
+}
+
+test "--first-run is refused in a folder that has the relay's data, or only part of it" {
+  with_elm_added(() => {
+    expect_no_start(first_run_in("data"), ["data already"])
+    restart()
+    expect_lamp_kept_its_stand_in()
+
+    power_loss()
+    expect_no_start(first_run_in("data"), ["data already"])
+    scenarios.remove_file("data/state.0")
+    expect_no_start(first_run_in("data"), ["data already"])
+  })
+}
+
+test "--first-run starts afresh in a folder that only has other files" {
+  with_elm_added(() => {
+    scenarios.write_file("other/state.json", "\{}")
+    start(first_run_in("other"))
+    _ = hub_with("elm", [("lock", "192.168.1.20")])
+    var ann = visitor("ann", ["elm"])
+    expect ask(edit ann, show_devices("elm")) == devices([("lock", "192.168.1.20", "100.64.4.1")])
+  })
+}
+
+test "DATA_THERE=1 refuses missing data even on a first run" {
+  with_elm_added(() => {
+    expect_no_start(first_run_in("dta") + ["DATA_THERE=1"], ["DATA_THERE"])
+    restart()
     expect_lamp_kept_its_stand_in()
   })
 }
@@ -645,7 +680,7 @@ test "whichever of its files are lost or emptied, a relay that starts has its ol
     }
 
     since = checkpoint()
-    start(options_for("data"))
+    restart()
     match since.exit_codes() {
       [] => expect_lamp_kept_its_stand_in()
       codes => expect codes is [2] | [4] and not is_whole  // The data is missing, or damaged.
@@ -1163,6 +1198,7 @@ test "technicians who name the same port at the same time are each reached at th
 
 test "whatever fails while two hubs list new devices, a confirmed stand-in is kept" {
   with_relay(() => {
+    restart()  // After a crash it gets the same options, which mustn't have --first-run.
     homes = ["maple", "oak"]
     hubs = homes.map(home => hub_with(home, [("lamp", "192.168.1.20")]))
     answers = simulate(() => tasks.map(hubs, session => {
@@ -1172,7 +1208,7 @@ test "whatever fails while two hubs list new devices, a confirmed stand-in is ke
 
     // If the lock's stand-in was lost, the bell takes it.
     power_loss()
-    start([])
+    restart()
     var ann = visitor("ann", homes)
     for at, home in homes {
       _ = hub_with(home, [("bell", "192.168.1.22"), ("lamp", "192.168.1.20")])

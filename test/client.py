@@ -109,7 +109,7 @@ with open("relay.json", "w") as file:
     json.dump({"homes": {"oak": home}, "technicians": {"ann": KEYS["technician"]}}, file)
 
 command = [os.environ["PROGRAM"], "--listen", "%s:%d" % RELAY, "--config", "relay.json", "--data", "data"]
-with subprocess.Popen(command, stdout=subprocess.PIPE) as relay:
+with subprocess.Popen([*command, "--first-run"], stdout=subprocess.PIPE) as relay:
     try:
         assert relay.stdout.readline().startswith(b"listening")
         kinds = ["reply", "refused packet", "late answer", "refused request", "request"]

@@ -40,7 +40,7 @@ def dial(role, name):
     return Session(RELAY, role, name, key(role, name))
 
 
-def command(homes, data="data"):
+def command(homes, data):
     keys = {home: {"hub_key": key("hub", home), "homeowner_key": key("homeowner", home)} for home in homes}
     technicians = {name: key("technician", name) for name in TECHNICIANS}
     with open("relay.json", "w") as file:
@@ -48,13 +48,13 @@ def command(homes, data="data"):
     return [os.environ["PROGRAM"], "--listen", "%s:%d" % RELAY, "--config", "relay.json", "--data", data]
 
 
-def exit_code(homes, data):
-    return subprocess.run(command(homes, data), stderr=subprocess.DEVNULL, timeout=60).returncode
+def exit_code(homes, data, *options):
+    return subprocess.run([*command(homes, data), *options], stderr=subprocess.DEVNULL, timeout=60).returncode
 
 
-def with_relay(check, stop):
+def with_relay(check, stop, *options):
     """Runs `check` against a relay, and returns its exit code after `stop`."""
-    with subprocess.Popen(command(HOMES), stdout=subprocess.PIPE) as relay:
+    with subprocess.Popen([*command(HOMES, "data"), *options], stdout=subprocess.PIPE) as relay:
         try:
             assert relay.stdout.readline().startswith(b"listening")
             check()
@@ -188,7 +188,9 @@ def find_the_same_stand_ins():
     assert list(technician.stand_ins(HOME).values()) == ["100.127.255.254", "100.127.252.1"]
 
 
-with_relay(fill_a_house, subprocess.Popen.kill)
+with_relay(fill_a_house, subprocess.Popen.kill, "--first-run")
+assert exit_code(HOMES, "data", "--first-run") == 2
+assert exit_code(HOMES, "dta") == 2 and not os.path.exists("dta")
 assert with_relay(find_the_same_stand_ins, subprocess.Popen.terminate) == 0
 assert exit_code(["one-more"], "data") == 1, "there's no block for a 4,096th home"
-assert exit_code(["Bad Name"], "other") == 2
+assert exit_code(["Bad Name"], "other", "--first-run") == 2
