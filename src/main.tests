@@ -501,6 +501,74 @@ test "the session that ends a visit stays as fresh or as stale as it was" {
   })
 }
 
+// Lets at least this long pass, while one party pings every 25 seconds.
+fn wait_pinging(time: Duration, edit session: Session) {
+  for _ in 0..time.seconds().ceil_div(25) {
+    wait(25s)
+    expect ask(edit session, ping) == done
+  }
+}
+
+fn to_lamp(said: Str) -> List<u8> { send_packet(udp(laptop, "100.64.4.1:80", said)) }
+
+// Expects a technician's greeting to reach the hub, and returns where its replies go.
+fn greet_lamp(edit from: Session, oak: Session) -> Text {
+  forward(edit from, to_lamp("hi"))
+  notice = next_notice(oak)
+  expect notice == to_device("lamp", udp(reply_address(notice), "192.168.1.20:80", "hi"))
+  reply_address(notice)
+}
+
+test "a packet that's held up for over two minutes doesn't arrive in the next visit" {
+  with_oak_and_elm(() => {
+    var oak = hub_with("oak", [("lamp", "192.168.1.20")]), ann = visitor("ann", ["oak"])
+    expect ask(edit ann, ping) == done
+    held = ann.frame(to_lamp("unlock"))
+    var owner = dial(homeowner("oak"))
+    expect ask(edit owner, end_visit("ann")) == done
+    wait_pinging(125s, edit oak)
+    wait(5s)
+    owner = dial(homeowner("oak"))
+    expect ask(edit owner, open_visit("ann")) == done
+
+    expect exchange_frames(ann, held) == refused("stale_session")
+    expect ask(edit ann, ping) == done
+    expect ask(edit ann, show_devices("oak")) == devices([("lamp", "192.168.1.20", "100.64.4.1")])
+    expect ask(edit ann, to_lamp("hi")) == refused("stale_session")
+    expect next_notice(oak) == silence
+
+    ann = dial(technician("ann"))
+    _ = greet_lamp(edit ann, oak)
+  })
+}
+
+test "a silent technician sends nothing until they dial in again, but keeps their conversations" {
+  with_oak_and_elm(() => {
+    var oak = hub_with("oak", [("lamp", "192.168.1.20")]), ann = visitor("ann", ["oak"])
+    back = greet_lamp(edit ann, oak)
+    var bob = dial(technician("bob"))
+    wait_pinging(125s, edit oak)
+    expect ask(edit bob, to_lamp("hi")) == refused("stale_session")
+    expect ask(edit bob, open_visit("bob")) == refused("wrong_role")
+
+    expect ask(edit ann, to_lamp("hi")) == refused("stale_session")
+    forward(edit oak, reply("lamp", udp("192.168.1.20:80", back, "yes")))
+    expect next_notice(ann) == to_technician(udp("100.64.4.1:80", laptop, "yes"))
+    ann = dial(technician("ann"))
+    expect greet_lamp(edit ann, oak) == back
+  })
+}
+
+test "a technician who keeps pinging can still send in the same session" {
+  with_oak_and_elm(() => {
+    var oak = hub_with("oak", [("lamp", "192.168.1.20")]), ann = visitor("ann", ["oak"])
+    back = greet_lamp(edit ann, oak)
+    wait_pinging(125s, edit ann)
+    expect ask(edit oak, ping) == done
+    expect greet_lamp(edit ann, oak) == back
+  })
+}
+
 fn declared(address: Str, target: Str) -> List<u8> {
   parsed = client.endpoint(target)
   concat([
