@@ -76,8 +76,16 @@ pub fn Exchange.receive(
   // **Visits, conversations and lists** change only as the frame's signer may change them.
   claim if genuine is some(got) { keeps_houses(old @relay, @relay, got) }
 
-  // **Late approvals.** Only a fresh session opens a visit, and a stale one is never fresh again.
+  // **Late requests.** Only a fresh session opens a visit or sends a packet into a house, and a
+  // stale one is never fresh again.
   claim opens_only_in_time(old self, self, genuine, now)
+  claim if genuine is some(got)
+      and got.from is :technician(_)
+      and not (old @sessions).is_fresh(got.from, got.position.session, now) {
+    relay.leaves_visits_alone(old @relay, @relay)
+      and if result is some(out) { @is_answer(got, out) }
+  }
+
   claim stays_stale(old @sessions, @sessions, now)
   claim sessions.keeps_time(old @sessions, @sessions, genuine, is_end, now)
 
@@ -86,9 +94,9 @@ pub fn Exchange.receive(
 
   // Once they have, nothing that they sent earlier opens one. If it's in the same session it's no
   // longer new, and no other session is fresh.
-  claim if is_end and genuine is some(got) and got.from is :homeowner(home) {
+  claim if is_end and genuine is some(got) {
     every session: u64 {
-      session == got.position.session or not @sessions.is_fresh(home, session, now)
+      session == got.position.session or not @sessions.is_fresh(got.from, session, now)
     }
   }
 
@@ -116,8 +124,8 @@ pub fn Exchange.receive(
 
 fn Exchange.decide(edit self, frame: Frame, now: MonotonicTime) -> Outcome {
   claim @sessions.has_keys_of(old @sessions) and @sessions.has_places_of(old @sessions)
-  claim if frame.from is :homeowner(home) and ends_visit(old @relay, frame) {
-    @sessions.has_made_others_stale(old @sessions, home)
+  claim if ends_visit(old @relay, frame) {
+    @sessions.has_made_others_stale(old @sessions, frame.from)
   } else {
     identical(@sessions, old @sessions)
   }

@@ -113,17 +113,18 @@ spec fn opens_only_in_time(
   every home: Name, technician: Name {
     if after.relay.is_visiting(technician, home)
         and not before.relay.is_visiting(technician, home) {
-      genuine is some(frame) and before.sessions.is_fresh(home, frame.position.session, now)
+      genuine is some(frame)
+        and before.sessions.is_fresh(:homeowner(home), frame.position.session, now)
     }
   }
 }
 
 spec fn stays_stale(before: Sessions, after: Sessions, now: MonotonicTime) -> Bool {
-  every home: Name, session: u64, later: MonotonicTime {
-    if before.was_offered(home, session) {
-      after.was_offered(home, session)
-        and if later >= now and not before.is_fresh(home, session, now) {
-          not after.is_fresh(home, session, later)
+  every party: Party, session: u64, later: MonotonicTime {
+    if party is not :hub(_) and before.was_offered(party, session) {
+      after.was_offered(party, session)
+        and if later >= now and not before.is_fresh(party, session, now) {
+          not after.is_fresh(party, session, later)
         }
     }
   }

@@ -15,6 +15,7 @@ import ./stand_ins { Block }
 type Home = oak | maple
 type Person = ann | bob
 type Who = hub(Home) | homeowner(Home) | technician(Person)
+type Human = homeowner(Home) | technician(Person)  // Their sessions go stale.
 type Gadget = lamp | lock | bell
 type Spot = u8 where it < 3  // Every house uses 192.168.1.10 to 192.168.1.12.
 type Slot = u8 where it < 3  // A place in a home's block.
@@ -68,9 +69,9 @@ type Step =
   | ask(Person, Home, Slot, from_other_port: Bool, Message)
   | reply(Home, Gadget, Spot, conversation: u8, Message)
   | dial(Who, Socket)
-  | hello(Home)               // It's the homeowner's, or a copy of it.
-  | take_up(Home, offer: u8)  // The homeowner's next frame is their first in that session.
-  | ping(Home)
+  | hello(Human)               // It's their own, or a copy of it.
+  | take_up(Human, offer: u8)  // Their next frame is their first in that session.
+  | ping(Human)
   | replay(frame: u8)
   | wait
 
@@ -94,6 +95,13 @@ const first_port = 49_152
 fn at_spot(spot: Spot) -> Text { "192.168.1.{10 + spot}" }
 fn at_slot(home: Home, slot: Int) -> Text { "100.64.{4 + 4 * Int(home)}.{1 + slot}" }
 fn peer(socket: Socket) -> net.Peer { fake_sender([203, 0, 113, 1], 1000 + u16(socket)) }
+
+fn Human.who(self) -> Who {
+  match self {
+    :homeowner(home) => :homeowner(home)
+    :technician(person) => :technician(person)
+  }
+}
 
 fn Who.identity(self) -> Identity {
   match self {
@@ -201,6 +209,7 @@ type Model {
   houses: [House; 2] = [House {}, House {}],
   lines: Map<Who, Line> = Map(),
   offers: List<Line> = [],
+  taken_up: Map<Who, Line> = Map(),
   last_heard_at: Map<Socket, Who> = Map(),
   waiting: List<WaitingList> = [],
   frames: List<List<u8>> = [],
@@ -311,6 +320,7 @@ fn Message.as_delivered(self, sender: Place, rows: [(Place, Place)]) -> List<u8>
 // ## Datagrams
 
 fn Model.send(edit self, from: Who, request: [u8]) -> Datagram? {
+  if @taken_up.swap_remove(from) is some(offer) { @lines[from] = offer }
   edit line = @lines.get(from) else panic("everyone has dialed in")
   frame = line.session.frame(request)
   line.times.push(@now)
@@ -373,19 +383,19 @@ fn Model.take_step(edit self, step: Step, after: Duration = 100ms) {
     :reply(home, gadget, spot, conversation, message) =>
       @reply(home, gadget, spot, conversation % (@house(home).conversations.size + 1), message)
     :dial(who, socket) => @dial(who, socket)
-    :hello(home) => {
-      offer = @greet(:homeowner(home), @lines[:homeowner(home)].socket)
+    :hello(human) => {
+      offer = @greet(human.who(), @lines[human.who()].socket)
       @offers.push(offer)
     }
-    :take_up(home, offer) => {
-      current = @lines[:homeowner(home)].session
+    :take_up(human, offer) => {
+      current = @lines[human.who()].session
       later = @offers.filter(line => {
         line.session.party == current.party and line.session.number > current.number
       })
 
-      if not later.is_empty() { @lines[:homeowner(home)] = later[offer % later.size] }
+      if not later.is_empty() { @taken_up[human.who()] = later[offer % later.size] }
     }
-    :ping(home) => @tell(:homeowner(home), client.ping)
+    :ping(human) => @tell(human.who(), client.ping)
     :replay(frame) => {
       expect @exchange.receive(@frames[@frames.size - 1 - frame % @frames.size], peer(0), @now)
         is none
@@ -407,7 +417,7 @@ fn Model.greet(edit self, who: Who, socket: Socket) -> Line {
 
 fn Model.dial(edit self, who: Who, socket: Socket) {
   line = @greet(who, socket)
-  @lines[who] = line
+  @taken_up[who] = line
   @tell(who, client.ping)
   if who is :hub(home) { @house(home).listed = none }
 }
@@ -488,6 +498,7 @@ fn Model.ask(edit self, person: Person, home: Home, slot: Slot, port: Int, messa
   sent = message.packet(technician, stand_in, message.as_sent(technician), is_reply: false)
   got = @send(from, client.send_packet(sent))
   if message.form is :ping(true) { return @expect_refusal(got, from, "bad_packet") }
+  if @lines[from].is_stale() { return @expect_refusal(got, from, "stale_session") }
 
   house = @house(home)
   if not house.visitors.has(person) { return @expect_refusal(got, from, "no_visit") }
@@ -568,6 +579,12 @@ fn Model.reply(edit self, home: Home, gadget: Gadget, spot: Spot, turn: Int, mes
 fn Model.try_everything(edit self, home: Home) {
   for person in Person.all {
     @show(person, home)
+    line = @lines[:technician(person)]
+    if line.is_stale() {
+      @ask(person, home, 0, 5000, Message {})
+      @dial(:technician(person), line.socket)
+    }
+
     for slot in 0..3 {
       for form in later_forms { @ask(person, home, Slot(slot), 5000, Message { form }) }
     }
@@ -615,22 +632,27 @@ table Pause | length: Duration {
   limit     | 2m
 }
 
-type Move = hello | take_up(offer: u8) | ping | open | end
+type Move = hello | take_up(offer: u8) | ping | act | end
+
+// To `act` is to do what a stale session can't.
+fn Human.step(self, move: Move) -> Step {
+  match (move, self) {
+    (:hello, _) => :hello(self)
+    (:take_up(offer), _) => :take_up(self, offer)
+    (:ping, _) => :ping(self)
+    (:act, :homeowner(home)) => :open(home, :ann)
+    (:act, :technician(person)) => :ask(person, :oak, 0, false, Message {})
+    (:end, :homeowner(home)) => :end(home, :ann)
+    (:end, :technician(person)) => :end(:oak, person)
+  }
+}
 
 test "it does so however a homeowner's hellos and frames are spaced" (
   moves: List<(Pause, Home, Move)>,
 ) {
   var model = Model()
   for (pause, home, move) in moves {
-    step: Step = match move {
-      :hello => :hello(home)
-      :take_up(offer) => :take_up(home, offer)
-      :ping => :ping(home)
-      :open => :open(home, :ann)
-      :end => :end(home, :ann)
-    }
-
-    model.take_step(step, after: pause.length)
+    model.take_step(Human.homeowner(home).step(move), after: pause.length)
   }
 
   for home in Home.all {
@@ -639,12 +661,28 @@ test "it does so however a homeowner's hellos and frames are spaced" (
   }
 }
 
-test "it does so for each of three welcomes, however they and a first frame are spaced" {
-  var model = Model()
-  for _ in 0..3 { model.take_step(:hello(:oak), after: each(Pause.all).length) }
+test "it does so however a technician's hellos and frames are spaced" (
+  moves: List<(Pause, Person, Move)>,
+) {
+  var model = busy_model()
+  for (pause, person, move) in moves {
+    model.take_step(Human.technician(person).step(move), after: pause.length)
+    model.tell(:hub(:oak), client.ping)
+  }
 
-  model.take_step(:take_up(:oak, each(0, 1, 2)), after: each(Pause.all).length)
-  model.open(:oak, :ann)
+  model.reply(:oak, :lamp, 0, 0, Message {})
+  for person in Person.all { model.ask(person, :oak, 0, 5000, Message {}) }
+}
+
+test "it does so for each of three welcomes, however they and a first frame are spaced" {
+  human = each(Human.homeowner(:oak), Human.technician(:ann))
+  var model = Model()
+  for _ in 0..3 {
+    model.take_step(:hello(human), after: each(Pause.all).length)
+  }
+
+  model.take_step(:take_up(human, each(0, 1, 2)), after: each(Pause.all).length)
+  model.take_step(human.step(:act), after: 0s)
   model.show(:ann, :oak)
 }
 

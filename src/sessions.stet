@@ -75,8 +75,8 @@ pub type Sessions {
   claim every _, line in @lines { line.position.session <= line.sessions_offered }
   claim every method { @has_keys_of(old self) }
   claim every method {
-    every home: Name, session: u64 {
-      if (old self).was_offered(home, session) { @was_offered(home, session) }
+    every party: Party, session: u64 {
+      if (old self).was_offered(party, session) { @was_offered(party, session) }
     }
   }
   // Only a frame that's accepted moves a party's position or its socket, or brings it online.
@@ -172,7 +172,7 @@ pub fn Sessions.accept(edit self, datagram: [u8], sender: net.Peer, now: Monoton
 
 // Each session that the homeowner has been offered so far goes stale, apart from their current one.
 pub fn Sessions.make_others_stale(edit self, home: Name) {
-  claim @has_made_others_stale(old self, home)
+  claim @has_made_others_stale(old self, :homeowner(home))
 
   @welcomes.forget(home)
 }
@@ -253,39 +253,41 @@ pub spec fn Sessions.is_online(self, party: Party, now: MonotonicTime) -> Bool {
     and @last_heard_at.get(session.peer) == party
 }
 
-// A frame that arrived now in this session of the homeowner's would be in time.
-pub spec fn Sessions.is_fresh(self, home: Name, session: u64, now: MonotonicTime) -> Bool {
-  line = @lines.get(:homeowner(home)) else return false
+// A frame that arrived now in this session would be in time.
+pub spec fn Sessions.is_fresh(self, party: Party, session: u64, now: MonotonicTime) -> Bool {
+  line = @lines.get(party) else return false
   if session == line.position.session {
     line.session is some(current) and not current.is_stale and now - current.last_heard <= 2m
   } else {
     line.position.session < session <= line.sessions_offered
-      and @welcomes.is_recent(home, line.sessions_offered - session, now)
+      and if party is :homeowner(home) {
+        @welcomes.is_recent(home, line.sessions_offered - session, now)
+      }
   }
 }
 
-pub spec fn Sessions.was_offered(self, home: Name, session: u64) -> Bool {
-  @lines.get(:homeowner(home)) is some(line) and 1 <= session <= line.sessions_offered
+pub spec fn Sessions.was_offered(self, party: Party, session: u64) -> Bool {
+  @lines.get(party) is some(line) and 1 <= session <= line.sessions_offered
 }
 
 pub spec fn Sessions.has_times_of(self, earlier: Sessions) -> Bool {
-  every home: Name, session: u64, now: MonotonicTime {
-    @was_offered(home, session) == earlier.was_offered(home, session)
-      and @is_fresh(home, session, now) == earlier.is_fresh(home, session, now)
+  every party: Party, session: u64, now: MonotonicTime {
+    @was_offered(party, session) == earlier.was_offered(party, session)
+      and @is_fresh(party, session, now) == earlier.is_fresh(party, session, now)
   }
 }
 
-pub spec fn Sessions.has_made_others_stale(self, earlier: Sessions, home: Name) -> Bool {
-  every whose: Name, session: u64, now: MonotonicTime {
-    is_spared = whose != home or @position_of(:homeowner(home))?.session == session
+pub spec fn Sessions.has_made_others_stale(self, earlier: Sessions, party: Party) -> Bool {
+  every whose: Party, session: u64, now: MonotonicTime {
+    is_spared = whose != party or @position_of(party)?.session == session
     @was_offered(whose, session) == earlier.was_offered(whose, session)
       and @is_fresh(whose, session, now) == (is_spared and earlier.is_fresh(whose, session, now))
   }
 }
 
-// A session is fresh for two minutes after its welcome, and after each frame of it that's in time,
-// unless a later session begins or another ends a visit. Nothing else makes that any longer or
-// shorter.
+// A homeowner's or a technician's session is fresh for two minutes after its welcome, and after
+// each frame of it that's in time, unless a later session begins or another ends a visit. Nothing
+// else makes that any longer or shorter.
 pub spec fn keeps_time(
   before: Sessions,
   after: Sessions,
@@ -293,19 +295,19 @@ pub spec fn keeps_time(
   ends_visit: Bool,
   now: MonotonicTime,
 ) -> Bool {
-  every home: Name, session: u64, later: MonotonicTime {
-    if later >= now {
-      after.is_fresh(home, session, later)
+  every party: Party, session: u64, later: MonotonicTime {
+    if later >= now and party is not :hub(_) {
+      after.is_fresh(party, session, later)
         == if accepted is some(frame)
-            and frame.from == :homeowner(home)
+            and frame.from == party
             and (ends_visit or frame.position.session >= session) {
               frame.position.session == session
-                and before.is_fresh(home, session, now)
+                and before.is_fresh(party, session, now)
                 and later - now <= 2m
-            } else if before.was_offered(home, session) {
-              before.is_fresh(home, session, later)
+            } else if before.was_offered(party, session) {
+              before.is_fresh(party, session, later)
             } else {
-              after.was_offered(home, session) and later - now <= 2m
+              after.was_offered(party, session) and later - now <= 2m
             }
     }
   }
@@ -330,7 +332,7 @@ pub spec fn Sessions.genuine_frame(self, datagram: [u8], now: MonotonicTime) -> 
   was_offered = 1 <= position.session <= line.sessions_offered
   if not (is_new and was_offered and @is_signed(datagram, from, position.session)) { return none }
   starts_session = position.session > line.position.session
-  is_stale = from is :homeowner(home) and not @is_fresh(home, position.session, now)
+  is_stale = from is :homeowner(_) and not @is_fresh(from, position.session, now)
   Frame { from, position, starts_session, is_stale, message }
 }
 
