@@ -25,7 +25,8 @@ README.md has the known limits, which the owner has accepted.
 9. A technician without a visit learns nothing of my house.
 10. A packet that these rules allow gets through, with only its addresses, ports, ping identifier and
     checksums changed, unless PROTOCOL.md gives a reason to refuse it.
-11. A session that has once gone stale never opens a visit. PROTOCOL.md says when a homeowner's does.
+11. A session that has once gone stale never opens a visit, or sends a packet into my house. PROTOCOL.md
+    says when a homeowner's or a technician's does.
 12. I can always end a visit, however long I've been silent.
 13. A UDP message that matches an "any" entry, translated out and back, is the original, whichever port
     it comes back from.
@@ -64,6 +65,7 @@ README.md has the known limits, which the owner has accepted.
   takes over that of the one who left longest ago.
 - An echo reply in a *send*, or an echo request in a *reply*, gets `bad_packet` as a damaged packet does,
   whether or not there's a visit.
+- A homeowner's *send* gets `wrong_role` even in a stale session, as a technician's "open a visit" does.
 - If a device moves between a translation out and the one back, its stand-in comes back as its new address.
 - A silent hub's list isn't shown or used, but it's in effect again if the hub carries on in the same session.
 - A hub can't list itself as a device at the address that it gives as its own.

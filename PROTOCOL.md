@@ -33,10 +33,10 @@ The relay writes to the address of a party's latest frame. It stops after two mi
 or once it hears another party at that address. So give each party its own socket, and ping every
 25 seconds or so.
 
-A homeowner's session goes *stale* once more than two minutes pass without a frame of it being accepted,
-even one whose request is refused. For its first frame, that's counted from the welcome that offered
-that session, whatever other hellos arrive. A stale session stays stale. It can do everything but open
-a visit, so dial in again for that.
+A homeowner's or a technician's session goes *stale* once more than two minutes pass without a frame of it
+being accepted, even one whose request is refused. For its first frame, that's counted from the welcome
+that offered that session, whatever other hellos arrive. A stale session stays stale. It can do everything
+but open a visit or send a packet, so dial in again for those. It still gets replies.
 
 When an "end a visit" is answered *done*, every other session that has so far been offered to that
 homeowner goes stale too, whichever technician it names, and even if no visit was open. The session that
@@ -73,7 +73,7 @@ drops the earlier one, so no packet passes until the hub has sent another.
 | `malformed` | The request can't be read |
 | `too_fast` | The party has used its 20,000 units for this second. A request costs 1, and 1 more for each whole KiB. Listing or showing devices costs another 1,000. A homeowner's ending a visit is free |
 | `wrong_role` | That kind of party can't make this request |
-| `stale_session` | A visit can't be opened in this session, since it's stale. One that's open already stays open |
+| `stale_session` | This session is stale, so it can't open a visit or send a packet. Visits and conversations carry on. Only `too_fast`, `malformed`, and `bad_packet` for a packet that's damaged or of another kind, come before this |
 | `unknown_technician` | The installer has no technician of that name |
 | `too_many_visits` | The house has 8 open visits already |
 | `no_visit` | This technician has no open visit to that house, or there's no such house |

@@ -68,16 +68,22 @@ begin, or begin with, that of any other entry, whatever that entry's port.
 - A hub's port may pass to another visitor after a restart, or to a ninth technician, who could then get
   what a device still sends to it.
 - Floods are for the installer's firewall, since one can crowd out any request, even one to end a visit,
-  and copies of a homeowner's hello take 8 bytes each, of which the relay keeps up to four minutes' worth.
+  and copies of a homeowner's or a technician's hello take 8 bytes each, of which the relay keeps up to four
+  minutes' worth.
 - Stand-ins show the order in which homes were added.
 
-## How late an approval can be
+## How late an approval or a packet can be
 A homeowner's session goes stale after more than two minutes without a frame, and then opens no visit.
 So an "open" that's held up on the way still works for up to two minutes after the session's last
 accepted frame, or after its welcome if it's the first. Someone on the path who holds back the frames
 before it too, and lets one through every two minutes, gains up to two more minutes for each of them.
 A homeowner who gets no answer can make sure by ending the visit: once that's answered, no earlier
 request can open it, from whichever phone.
+
+A technician's session goes stale by silence in the same way, and then sends no packet. So a packet can be
+just as late: up to two minutes after the session's last accepted frame or its welcome, and two more for
+each earlier frame that's held back. If their visit ends and another opens in that time, it arrives in the
+new one.
 
 ## What's proved
 These rules cover what the relay decides for each datagram. It's only tested that each one is handed over
@@ -106,7 +112,7 @@ really sent. src/relay_rules.stet and src/exchange_rules.stet have most of the e
 - A house can't ping a technician: only echo requests go in, and only echo replies come out.
 - A packet that meets all of these rules, and is from 100.64.0.1 or to the hub's address, *is* passed on,
   unless:
-  - its sender is too fast, or its receiver is offline
+  - its sender is too fast or in a stale session, or its receiver is offline
   - a declared field is cut off or can't be translated
   - it's a TCP segment that has no connection and isn't an opening one.
 
@@ -119,10 +125,10 @@ really sent. src/relay_rules.stet and src/exchange_rules.stet have most of the e
   conversations.
 - Once an "end" is answered *done*, no request that the homeowner sent before it opens a visit, whichever
   session it's in, as when two phones share the key.
-- Only a fresh session opens a visit, and one that has gone stale is never fresh again. A session is
-  fresh for two minutes after it's offered, and after each frame of it that comes in time, unless a later
-  session begins or another of that homeowner's ends a visit. Nothing else, such as another hello, makes
-  that longer or shorter.
+- Only a fresh session opens a visit or sends a packet into a house, and one that has gone stale is never
+  fresh again. A homeowner's or a technician's session is fresh for two minutes after it's offered, and after
+  each frame of it that comes in time, unless a later session begins or another of that homeowner's ends a
+  visit. Nothing else, such as another hello, makes that longer or shorter.
 - A house holds the latest list that has arrived in order from its own hub, or none if that was
   malformed, too fast or bad, or the hub has since begun another session. Nothing else changes it.
 - No request changes a conversation's device or technician, and only a packet from that technician to

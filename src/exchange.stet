@@ -137,6 +137,7 @@ fn Exchange.decide(edit self, frame: Frame, now: MonotonicTime) -> Outcome {
     relay.leaves_visits_alone(old @relay, @relay)
   }
 
+  claim if frame.is_stale and frame.from is :technician(_) { result is :answer(_) }
   claim is_allowed(old @relay, @relay, frame, result)
   claim if Quotas.charge never failed { is_served(old self, self, frame, result, now) }
   claim if frame.from is not :homeowner(_) {
@@ -162,8 +163,12 @@ fn Exchange.handle(edit self, frame: Frame, now: MonotonicTime) -> Outcome fails
   request = messages.parse_request(frame.message)
   if request is :list_devices(_, _) | :show_devices(_) { @quotas.charge_for_list(frame.from, now) }
 
-  // The homeowner may have given up on this request, and believe that their house is shut.
-  if request is :open_visit(_) and frame.is_stale { fail :stale_session }
+  // The sender may have given up on this request. A homeowner would then believe that their house
+  // is shut, and a technician's packet could arrive in a later visit.
+  if frame.is_stale
+      and (frame.from, request) is (:homeowner(_), :open_visit(_)) | (:technician(_), :send(_)) {
+    fail :stale_session
+  }
 
   // This comes first, so that a packet that can't leave doesn't start a conversation.
   if @relay.visited_home(frame.from, request) is some(home)
@@ -181,9 +186,7 @@ fn Exchange.handle(edit self, frame: Frame, now: MonotonicTime) -> Outcome fails
   outcome = @relay.handle(frame.from, request, now)
 
   // Another phone's "open" may still be on its way, in a session that would replace this one.
-  if frame.from is :homeowner(home) and request is :end_visit(_) {
-    @sessions.make_others_stale(home)
-  }
+  if request is :end_visit(_) { @sessions.make_others_stale(frame.from) }
 
   outcome
 }

@@ -138,11 +138,42 @@ test "a refused request keeps a session fresh, and a dropped frame doesn't" {
   expect exchange.ask(edit maple, open_visit("ann")) == refused("stale_session")
 }
 
-test "a hub's or a technician's session doesn't go stale" {
+fn greeting(from: Str = "100.64.0.1:5000", to: Str = "100.64.4.1:80") -> List<u8> {
+  client.send_packet(client.udp(from, to, "hi"))
+}
+
+test "for a send, only too_fast and a packet that's damaged or of the wrong kind come before it" {
   var exchange = new_exchange()
-  var session = exchange.dial(each(hub("oak"), technician("ann")))
+  var (oak, ann) = exchange.visit_oak()
   _ = tasks.sleep(121s)
-  expect exchange.ask(edit session, open_visit("ann")) == refused("wrong_role")
+
+  // These would otherwise get hub_offline, unknown_device, no_visit and bad_packet.
+  expect exchange.ask(edit ann, greeting()) == refused("stale_session")
+  expect exchange.ask(edit oak, ping) == done
+  for request in [greeting(), greeting(to: "100.64.8.1:80"), greeting(from: "100.64.0.2:5000")] {
+    expect exchange.ask(edit ann, request) == refused("stale_session")
+  }
+
+  backward = client.send_packet(client.echo_reply("100.64.0.1", "100.64.4.1", 7))
+  for request in [backward, greeting() + [0]] {
+    expect exchange.ask(edit ann, request) == refused("bad_packet")
+  }
+
+  for _ in 0..19_994 { expect exchange.ask(edit ann, ping) == done }
+  expect exchange.ask(edit ann, greeting()) == refused("too_fast")
+}
+
+test "another role's request gets wrong_role, however long its sender was silent" {
+  (party, request) = each(
+    (hub("oak"), open_visit("ann")),
+    (technician("ann"), open_visit("ann")),
+    (hub("oak"), greeting()),
+    (homeowner("oak"), greeting()),
+  )
+  var exchange = new_exchange()
+  var session = exchange.dial(party)
+  _ = tasks.sleep(121s)
+  expect exchange.ask(edit session, request) == refused("wrong_role")
 }
 
 test "a list outlasts its hub's other refused requests, and a list from anyone else" {

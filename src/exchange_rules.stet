@@ -146,6 +146,7 @@ spec fn takes_effect(before: Relay, after: Relay, frame: Frame) -> Bool {
 // The frame holds a packet that has to reach this party.
 spec fn is_owed_to(to: Party, before: Relay, frame: Frame) -> Bool {
   not drops_list(frame)
+    and not frame.is_stale
     and request_in(frame) is some(request)
     and before.must_forward(frame.from, request, to)
 }

@@ -340,6 +340,7 @@ test "a packet for a hub or a technician that has gone silent is refused" {
     var oak = hub_with("oak", [("lamp", "192.168.1.20")]), ann = visitor("ann", ["oak"])
     answer = reply("lamp", udp("192.168.1.20:80", ask_lamp(edit ann, oak), "yes"))
     wait(3m)
+    ann = dial(technician("ann"))
     expect ask(edit ann, send_packet(udp(laptop, "100.64.8.1:80", "on?"))) == refused("hub_offline")
     wait(3m)
     expect ask(edit oak, answer) == refused("technician_offline")
@@ -351,6 +352,7 @@ test "a packet that's refused for a silent hub neither starts a conversation nor
     var oak = hub_with("oak", [("lamp", "192.168.1.20")]), ann = visitor("ann", ["oak"])
     answer = reply("lamp", udp("192.168.1.20:80", ask_lamp(edit ann, oak), "yes"))
     wait(3m)
+    ann = dial(technician("ann"))
     for port in 1..=1024 {
       retry = send_packet(udp("100.64.0.1:{port}", "100.64.8.1:80", "on?"))
       expect ask(edit ann, retry) == refused("hub_offline")
@@ -983,11 +985,13 @@ test "a reset that's refused because either side is offline doesn't close its co
   with_visit((edit visit) => {
     live = visit.fill_with_live()
     wait(3m)
+    visit.ann = dial(technician("ann"))
     visit.refuses_ann(live[499].from_ann(rst), "hub_offline")
     wait(3m)
     visit.refuses_lamp(live[499].from_lamp(rst), "technician_offline")
     visit.refuses_lamp(live[499].from_lamp(syn), "no_conversation")
 
+    visit.ann = dial(technician("ann"))
     _ = visit.connect(2000, 80)
     visit.refuses_ann(live[0].from_ann(ack), "no_conversation")
     visit.ann_says(live[499], ack)

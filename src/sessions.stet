@@ -2,7 +2,7 @@
 // party gets no answer.
 import cursor
 import net
-import ./parties { Name, Party }
+import ./parties { Party }
 import ./signing { SigningKey, tag_size }
 import ./welcomes { max_gap, Welcomes }
 import ./wire
@@ -36,7 +36,7 @@ pub data Frame {
   from: Party,
   position: Position,
   starts_session: Bool,
-  is_stale: Bool,  // Only a homeowner's session goes stale.
+  is_stale: Bool,  // A hub's session never is.
   message: [u8],
 }
 
@@ -105,7 +105,7 @@ pub fn Sessions.welcome(edit self, datagram: [u8], now: MonotonicTime) -> List<u
   edit line = try @lines.get(party)
   if not line.key.has_signed(datagram) { return none }
   line.sessions_offered += 1
-  if party is :homeowner(home) { @welcomes.record(home, now) }
+  if party is not :hub(_) { @welcomes.record(party, now) }
 
   offer = concat([[Kind.welcome.code], @run_id, line.sessions_offered.be_bytes()])
   concat([offer, line.key.tag(concat([offer, nonce]))])
@@ -155,9 +155,9 @@ pub fn Sessions.accept(edit self, datagram: [u8], sender: net.Peer, now: Monoton
 
   if not key.has_signed(datagram) { return none }
 
-  is_stale = from is :homeowner(home) and match line.session {
+  is_stale = from is not :hub(_) and match line.session {
     some(session) if not starts_session => session.is_stale or now - session.last_heard > max_gap
-    else => not @welcomes.is_recent(home, back: line.sessions_offered - position.session, now)
+    else => not @welcomes.is_recent(from, back: line.sessions_offered - position.session, now)
   }
 
   if line.session is some(earlier) and @last_heard_at.get(earlier.peer) == from {
@@ -170,11 +170,11 @@ pub fn Sessions.accept(edit self, datagram: [u8], sender: net.Peer, now: Monoton
   Frame { from, position, starts_session, is_stale, message }
 }
 
-// Each session that the homeowner has been offered so far goes stale, apart from their current one.
-pub fn Sessions.make_others_stale(edit self, home: Name) {
-  claim @has_made_others_stale(old self, :homeowner(home))
+// Each session that the party has been offered so far goes stale, apart from their current one.
+pub fn Sessions.make_others_stale(edit self, party: Party) {
+  claim @has_made_others_stale(old self, party)
 
-  @welcomes.forget(home)
+  @welcomes.forget(party)
 }
 
 // Returns false if the party has gone silent, or if another has since been heard at its address.
@@ -260,9 +260,7 @@ pub spec fn Sessions.is_fresh(self, party: Party, session: u64, now: MonotonicTi
     line.session is some(current) and not current.is_stale and now - current.last_heard <= 2m
   } else {
     line.position.session < session <= line.sessions_offered
-      and if party is :homeowner(home) {
-        @welcomes.is_recent(home, line.sessions_offered - session, now)
-      }
+      and @welcomes.is_recent(party, line.sessions_offered - session, now)
   }
 }
 
@@ -332,7 +330,7 @@ pub spec fn Sessions.genuine_frame(self, datagram: [u8], now: MonotonicTime) -> 
   was_offered = 1 <= position.session <= line.sessions_offered
   if not (is_new and was_offered and @is_signed(datagram, from, position.session)) { return none }
   starts_session = position.session > line.position.session
-  is_stale = from is :homeowner(_) and not @is_fresh(from, position.session, now)
+  is_stale = from is not :hub(_) and not @is_fresh(from, position.session, now)
   Frame { from, position, starts_session, is_stale, message }
 }
 

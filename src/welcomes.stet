@@ -1,16 +1,16 @@
-// When each homeowner's recent welcomes were sent, since a first frame is timed from its own.
+// When each party's recent welcomes were sent, since a first frame is timed from its own.
 //
 // Anyone can replay a hello, so a limit on how many are kept would let a stranger push out a real
 // one. They're kept in two batches instead, and the older is dropped whole once it's too old to
 // use.
-import ./parties { Name }
+import ./parties { Party }
 
-// A homeowner's session goes stale after a longer gap than this.
+// A session goes stale after a longer gap than this.
 pub const max_gap = 2m
 
 pub type Welcomes {
-  older: Map<Name, List<MonotonicTime>> = Map(),
-  newer: Map<Name, List<MonotonicTime>> = Map(),
+  older: Map<Party, List<MonotonicTime>> = Map(),
+  newer: Map<Party, List<MonotonicTime>> = Map(),
   newer_since: MonotonicTime = MonotonicTime.distant_past(),
 }
   claim every _, times in @older {
@@ -22,12 +22,12 @@ pub type Welcomes {
 
 pub fn Welcomes.new() -> Welcomes { Welcomes {} }
 
-pub fn Welcomes.record(edit self, home: Name, now: MonotonicTime) {
+pub fn Welcomes.record(edit self, party: Party, now: MonotonicTime) {
   // This welcome is recent for two minutes, and every other for just as long as it would have been.
-  claim every whose: Name, back: u64, later: MonotonicTime {
+  claim every whose: Party, back: u64, later: MonotonicTime {
     if later >= now {
       @is_recent(whose, back, later)
-        == if whose != home {
+        == if whose != party {
           (old self).is_recent(whose, back, later)
         } else if back > 0 {
           (old self).is_recent(whose, back - 1, later)
@@ -42,30 +42,30 @@ pub fn Welcomes.record(edit self, home: Name, now: MonotonicTime) {
     @newer_since = now
   }
 
-  @newer.get_or_insert(home, []).push(now)
+  @newer.get_or_insert(party, []).push(now)
 }
 
-pub fn Welcomes.forget(edit self, home: Name) {
-  claim every whose: Name, back: u64, now: MonotonicTime {
-    @is_recent(whose, back, now) == (whose != home and (old self).is_recent(whose, back, now))
+pub fn Welcomes.forget(edit self, party: Party) {
+  claim every whose: Party, back: u64, now: MonotonicTime {
+    @is_recent(whose, back, now) == (whose != party and (old self).is_recent(whose, back, now))
   }
 
-  _ = @older.swap_remove(home)
-  _ = @newer.swap_remove(home)
+  _ = @older.swap_remove(party)
+  _ = @newer.swap_remove(party)
 }
 
-// `back` is how many welcomes the homeowner has been sent since the one in question.
-pub fn Welcomes.is_recent(self, home: Name, back: u64, now: MonotonicTime) -> Bool {
-  @sent_at(home, back) is some(sent) and now - sent <= max_gap
+// `back` is how many welcomes the party has been sent since the one in question.
+pub fn Welcomes.is_recent(self, party: Party, back: u64, now: MonotonicTime) -> Bool {
+  @sent_at(party, back) is some(sent) and now - sent <= max_gap
 }
 
-fn Welcomes.sent_at(self, home: Name, back: u64) -> MonotonicTime? {
+fn Welcomes.sent_at(self, party: Party, back: u64) -> MonotonicTime? {
   var left = back
-  if @newer.get(home) is some(times) {
+  if @newer.get(party) is some(times) {
     if left < times.size { return times[times.size - 1 - Int(left)] }
     left -= u64(times.size)
   }
 
-  times = try @older.get(home)
+  times = try @older.get(party)
   if left < times.size { times[times.size - 1 - Int(left)] } else { none }
 }

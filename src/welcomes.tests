@@ -3,14 +3,14 @@ fn Welcomes.kept(self) -> Int { (@older.values() + @newer.values()).sum(times =>
 test "a flood of hellos pushes out no recent welcome, and isn't kept for good" {
   start = Clock.monotonic()
   var welcomes = Welcomes()
-  welcomes.record("oak", start)
-  for _ in 0..100_000 { welcomes.record("oak", start + 1s) }
+  welcomes.record(:homeowner("oak"), start)
+  for _ in 0..100_000 { welcomes.record(:homeowner("oak"), start + 1s) }
 
-  expect welcomes.is_recent("oak", back: 100_000, now: start + 2m)
-  expect not welcomes.is_recent("oak", back: 100_000, now: start + 2m + 1us)
+  expect welcomes.is_recent(:homeowner("oak"), back: 100_000, now: start + 2m)
+  expect not welcomes.is_recent(:homeowner("oak"), back: 100_000, now: start + 2m + 1us)
 
   // It's dropped even if that homeowner never dials in again.
-  for later in [3m, 6m] { welcomes.record("elm", start + later) }
+  for later in [3m, 6m] { welcomes.record(:technician("ann"), start + later) }
 
   expect welcomes.kept() == 2
 }
