@@ -1201,6 +1201,45 @@ test "a device may name more than eight ports, and renews none of them" {
   })
 }
 
+// ## Private addresses
+
+const address_entry = `{"port": 7, "starts_with": "01", "addresses": [1]}`
+
+fn mentioning(address: Str, opening: u8 = 1) -> List<u8> {
+  concat([[opening], client.ip(address).be_bytes()])
+}
+
+test "a message that names a device is refused once that device is off the list" {
+  with_visit(address_entry, (edit visit) => {
+    both = list_devices([("lamp", lamp_address), ("lock", "192.168.1.21")])
+    expect ask(edit visit.oak, both) == done
+    message = from_port_7(visit.ann_greets(5000), mentioning("192.168.1.21"))
+    expect visit.lamp_sends(message)
+      == to_technician(udp("100.64.4.1:7", laptop, mentioning("100.64.4.2")))
+
+    expect ask(edit visit.oak, list_devices([("lamp", lamp_address)])) == done
+    visit.refuses_lamp(message, "untranslatable")
+  })
+}
+
+test "an address that isn't listed is refused either way if it's private and declared" {
+  with_visit(address_entry, (edit visit) => {
+    back = visit.ann_greets(5000)
+    for address in ["10.0.0.1", "172.16.0.1", "172.31.255.255", "192.168.1.21"] {
+      visit.refuses_lamp(from_port_7(back, mentioning(address)), "untranslatable")
+      visit.refuses_ann(to_port_7(5000, mentioning(address)), "untranslatable")
+    }
+
+    others = ["0.0.0.0", "172.32.0.1", "224.0.23.12", "203.0.113.9"].map(one => mentioning(one))
+    for message in others + [mentioning("192.168.1.21", opening: 2)] {
+      expect visit.lamp_sends(from_port_7(back, message))
+        == to_technician(udp("100.64.4.1:7", laptop, message))
+      expect visit.ann_sends(to_port_7(5000, message))
+        == to_device("lamp", udp(back, "{lamp_address}:7", message))
+    }
+  })
+}
+
 // ## Several things at once
 
 test "technicians who ask one device at the same time each get their own reply" {
