@@ -17,5 +17,8 @@ pub fn is_stand_in(address: Address) -> Bool {
 
 // 10.0.0.0/8, 172.16.0.0/12 or 192.168.0.0/16 (RFC 1918).
 pub fn is_private(address: Address) -> Bool {
+  spec first_two = (address / (1 << 24), address / (1 << 16) % 256)
+  claim result == (first_two is (10, _) | (172, 16..=31) | (192, 168))
+
   address is 0x0a00_0000..=0x0aff_ffff | 0xac10_0000..=0xac1f_ffff | 0xc0a8_0000..=0xc0a8_ffff
 }

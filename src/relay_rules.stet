@@ -412,3 +412,31 @@ pub proof fn messages_are_invited(
       and after.stand_in_of(home, asked.serial) == arrived.source.address
   }
 }
+
+// **No private addresses.** Going only by what arrives at a technician's machine, no declared field
+// holds one.
+pub proof fn no_private_address_is_shown(
+  before: Relay,
+  after: Relay,
+  from: Party,
+  request: Request,
+  technician: Name,
+  arrived: Packet,
+) {
+  require may_forward(
+    before,
+    after,
+    from,
+    request,
+    :technician(technician),
+    :to_technician(arrived),
+  )
+
+  claim not translation.shows_private_address(after.layouts, arrived)
+
+  if request is :reply(_, sent) and sent.kind() is :udp {
+    layouts.rewriting_keeps_the_layout(
+      after.layouts, sent.source.port, sent.payload, arrived.payload,
+    )
+  }
+}

@@ -2,7 +2,7 @@
 //
 // An address that means nothing to the relay, such as 0.0.0.0 or a time server's, passes unchanged.
 // But one that would come back as something else is refused, so translation can always be undone.
-import ./addresses { Address, Endpoint, is_stand_in, technician_address }
+import ./addresses { Address, Endpoint, is_private, is_stand_in, technician_address }
 import ./conversations { are_distinct, are_one_to_one, PortPair }
 import ./layouts { differ_only_in, Field, FieldKind, Layouts, rewriting_keeps_the_layout }
 import ./listing { Listing }
@@ -24,6 +24,11 @@ pub fn Direction.opposite(self) -> Direction {
 pub data Translator { block: read Block, listing: read Listing, ports: [PortPair] }
 
 pub fn Translator.address(self, direction: Direction, address: Address) -> Address? {
+  // On a technician's side, a private address would mean whatever network they're on.
+  claim if result is some(translated) {
+    not is_private(if direction is :into_house { address } else { translated })
+  }
+
   match direction {
     :into_house => {
       if address == technician_address { return @listing.hub }
@@ -184,6 +189,13 @@ pub spec fn is_named(
   named: Endpoint,
 ) -> Bool {
   holds(declared_fields(layouts, direction, packet), packet.payload, named)
+}
+
+// One of the declared fields of a packet from a device holds a private address.
+pub spec fn shows_private_address(layouts: Layouts, packet: Packet) -> Bool {
+  any field in declared_fields(layouts, :out_of_house, packet) {
+    packet.payload.be32(field.offset) is some(address) and is_private(address)
+  }
 }
 
 spec fn Translator.field(self, direction: Direction, message: [u8], field: Field) -> FieldValue? {
