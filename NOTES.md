@@ -40,6 +40,7 @@ README.md has the known limits, which the owner has accepted.
     port or named it in a message to that device.
 19. Once my "end a visit" is answered *done*, no request that I sent before it opens a visit, whichever
     session it's in.
+20. No declared field ever shows a technician a private address.
 
 ## Other rules
 - A visit is for one technician at one house, and covers all of its devices.

@@ -85,7 +85,7 @@ drops the earlier one, so no packet passes until the hub has sent another.
 | `unknown_device` | The hub's list doesn't have that device, or has it at another address |
 | `no_conversation` | No technician is talking to that device through that port, in that kind of packet. Or a TCP segment has no connection, and can't start one |
 | `technician_offline` | The technician who asked isn't connected |
-| `untranslatable` | The packet has an address that couldn't be translated back, or a technician's uses more than eight of their ports |
+| `untranslatable` | The packet has an address that couldn't be translated back, or a private one that isn't in the hub's list, or a technician's uses more than eight of their ports |
 | `short_message` | The packet's message ends before one of its declared fields does |
 
 ## Conversations
@@ -154,7 +154,8 @@ all translated like this. The checksums are made again, and nothing else changes
 | A stand-in from this house's block | The address that the device is listed at |
 | 100.64.0.1 | The hub's address |
 | 100.64.0.1 with a port | The hub's address with the hub port of that port's conversation with the packet's device |
-| Any other address that's neither in 100.64.0.0/10 nor in the hub's list | The same |
+| Any other address that's neither in 100.64.0.0/10 nor private (RFC 1918) | The same |
 
 A packet with anything else is refused as `untranslatable`. That includes another house's stand-in, a
-listed address that a technician writes as the house sees it, and any other port of the hub.
+private address that's neither the hub's nor a listed device's, a listed address that a technician writes
+as the house sees it, and any other port of the hub.

@@ -155,6 +155,8 @@ really sent. src/relay_rules.stet and src/exchange_rules.stet have most of the e
 - A packet's two ends, including a ping's identifier, and each declared field of a UDP message are
   translated. No other byte of it changes, apart from the two checksums.
 - The technician's end and every listed device that has a stand-in can be translated.
+- No declared field shows a technician a private address (RFC 1918), and none that they write in one is
+  passed on. An address that's neither private nor in 100.64.0.0/10 passes unchanged.
 
 **Privacy**
 - Only a visitor is shown a house's devices, and they're shown just the listed ones that have a

@@ -12,6 +12,7 @@ pub type Listing { pub readonly hub: Address, pub readonly devices: List<Device>
   // Each address means one thing, and each device has one address.
   claim every device in @devices { device.address != @hub }
   claim are_distinct(@devices)
+  claim is_private(@hub) and every device in @devices { is_private(device.address) }
 
 spec fn are_distinct(devices: [Device]) -> Bool {
   every i in 0..devices.size {

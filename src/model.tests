@@ -293,12 +293,6 @@ fn House.ends_of(self, one: Conversation) -> (Place, Place) {
 fn House.counterparts(self, home: Home, ends: [(Place, Place)]) -> List<(Place, Place)> {
   var pairs = @reachable(home).map(((_, address, stand_in)) => (stand_in, address))
   pairs.push((multicast, multicast))
-  for spot in every_spot {
-    if Gadget.all.all(gadget => @spot_of(gadget) != spot) {
-      pairs.push((at_spot(spot), at_spot(spot)))
-    }
-  }
-
   rows = pairs.map(((outside, inside)) => (mentioned(outside), mentioned(inside)))
   rows + ends
 }

@@ -2,6 +2,7 @@
 //
 // An address that means nothing to the relay, such as 0.0.0.0 or a time server's, passes unchanged.
 // But one that would come back as something else is refused, so translation can always be undone.
+// So is a private one, which means another machine on each side.
 import ./addresses { Address, Endpoint, is_private, is_stand_in, technician_address }
 import ./conversations { are_distinct, are_one_to_one, PortPair }
 import ./layouts { differ_only_in, Field, FieldKind, Layouts, rewriting_keeps_the_layout }
@@ -33,7 +34,6 @@ pub fn Translator.address(self, direction: Direction, address: Address) -> Addre
     :into_house => {
       if address == technician_address { return @listing.hub }
       if is_stand_in(address) { return @listing.address_of(try @block.serial_at(address)) }
-      if address == @listing.hub or @listing.serial_at(address) is not none { return none }
     }
     :out_of_house => {
       if address == @listing.hub { return technician_address }
@@ -42,7 +42,7 @@ pub fn Translator.address(self, direction: Direction, address: Address) -> Addre
     }
   }
 
-  address
+  if is_private(address) { none } else { address }
 }
 
 // A port of the technician's or the hub's that isn't in `ports` is refused, since it may be someone
@@ -385,6 +385,12 @@ pub proof fn packet_round_trips(
     )
   }
 
+  endpoint_round_trips(translator, direction, sent.source)
+  endpoint_round_trips(translator, direction, sent.destination)
+  prove every field in declared_fields(layouts, direction, sent) {
+    translator.field(direction.opposite(), arrived.payload, field) == value_in(sent.payload, field)
+  }
+
   back = translator.packet(direction.opposite(), echo_of(arrived), layouts)
   prove every field in declared_fields(layouts, direction, sent) {
     every at in field.offset..field.end() { back.payload.get(at) == sent.payload.get(at) }
@@ -449,7 +455,7 @@ pub proof fn devices_are_translated(translator: Translator, device: listing.Devi
   }
 }
 
-// So is the technician's end. And an address that means nothing to the relay is left as it is.
+// So is the technician's end. And what's neither a stand-in nor private is left as it is.
 pub proof fn others_are_translated(translator: Translator, direction: Direction, address: Address) {
   claim if are_one_to_one(translator.ports) {
     every pair in translator.ports {
@@ -459,9 +465,7 @@ pub proof fn others_are_translated(translator: Translator, direction: Direction,
     }
   }
 
-  claim if not is_stand_in(address)
-      and address != translator.listing.hub
-      and translator.listing.devices.all(device => device.address != address) {
+  claim if not is_stand_in(address) and not is_private(address) {
     translator.address(direction, address) == address
   }
 }

@@ -14,13 +14,13 @@ fn with_translator(check: fn(Translator)) {
   check(Translator { block, listing: listed, ports })
 }
 
-test "a device, the technician and an unknown address each have a counterpart" {
+test "a device, the technician and a public address each have a counterpart" {
   (outside, inside) = each(
     ("100.64.4.1:80", "192.168.1.20:80"),
     ("100.64.0.1:5000", "192.168.1.2:50000"),
     ("100.64.0.1:6000", "192.168.1.2:50006"),
     ("0.0.0.0:0", "0.0.0.0:0"),
-    ("192.168.1.1:53", "192.168.1.1:53"),
+    ("203.0.113.9:53", "203.0.113.9:53"),
   )
   with_translator(translator => {
     expect translator.endpoint(:into_house, endpoint(outside)) == endpoint(inside)
@@ -42,6 +42,12 @@ test "what couldn't be translated back is refused" {
   )
   with_translator(translator => {
     expect translator.endpoint(direction, endpoint(text)) is none
+  })
+}
+
+test "so is a private address that isn't on the list" {
+  with_translator(translator => {
+    expect translator.endpoint(each(Direction.all), endpoint("192.168.1.1:53")) is none
   })
 }
 
@@ -87,7 +93,7 @@ fn Packet.echo(self) -> Packet {
 }
 
 test "a message that a device echoes comes back as it was sent" (rest: List<u8>) {
-  address = each("100.64.4.1", "100.64.0.1", "192.168.1.1", "224.0.23.12")
+  address = each("100.64.4.1", "100.64.0.1", "203.0.113.9", "224.0.23.12")
   target = each("100.64.4.1:7", "100.64.0.1:5000", "100.64.0.1:6000", "0.0.0.0:0")
   sent = to_lamp(7, go(address, target, rest))
   with_translator(translator => {
