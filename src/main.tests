@@ -1240,6 +1240,57 @@ test "an address that isn't listed is refused either way if it's private and dec
   })
 }
 
+// ## README.md's KNX example
+
+const readme: [u8] = embed "../README.md"
+
+fn readme_entries() -> Text {
+  text = readme.utf8() else panic("it's text")
+  rest = text.cut_text(`"messages": [`).1 else panic("README.md has an example")
+  rest.cut_text("END").0.cut_last(']').0
+}
+
+fn hex(text: Str) -> List<u8> { codec.from_hex(text.replace(" ", "")) else panic("it's hex") }
+
+fn Visit.ann_tells_gateway(edit self, from: Str, said: [u8], heard: [u8]) {
+  expect @ann_sends(udp(laptop, "{lamp_stand_in}:3671", said))
+    == to_device("lamp", udp(from, "{lamp_address}:3671", heard))
+}
+
+fn Visit.gateway_tells_ann(edit self, through: Str, said: [u8], heard: [u8]) {
+  expect @lamp_sends(udp("{lamp_address}:3671", through, said))
+    == to_technician(udp("{lamp_stand_in}:3671", laptop, heard))
+}
+
+test "README.md's example gets through a job, from connecting to disconnecting" {
+  with_visit(readme_entries(), (edit visit) => {
+    (control, tunnel) = visit.ann_asks_to_connect()
+    expect tunnel != control
+    elsewhere = connect_request(laptop, "192.168.0.50:5001")
+    visit.refuses_ann(udp(laptop, "{lamp_stand_in}:3671", elsewhere), "untranslatable")
+
+    visit.gateway_tells_ann(
+      control,
+      hex("06 10 02 06 00 14 15 00 08 01 c0 a8 01 14 0e 57 04 04 11 ff"),
+      hex("06 10 02 06 00 14 15 00 08 01 64 40 04 01 0e 57 04 04 11 ff"),
+    )
+    error = hex("06 10 02 06 00 08 00 24")
+    visit.gateway_tells_ann(control, error, error)
+
+    for service in ["07", "09"] {
+      opening = hex("06 10 02 {service} 00 10 15 00 08 01")
+      said = opening + hex("64 40 00 01 13 88")
+      visit.ann_tells_gateway(control, said, opening + endpoint_bytes(control))
+    }
+
+    visit.gateway_tells_ann(
+      control,
+      hex("06 10 02 09 00 10 15 00 08 01 c0 a8 01 14 0e 57"),
+      hex("06 10 02 09 00 10 15 00 08 01 64 40 04 01 0e 57"),
+    )
+  })
+}
+
 // ## Several things at once
 
 test "technicians who ask one device at the same time each get their own reply" {
