@@ -1291,6 +1291,48 @@ test "README.md's example gets through a job, from connecting to disconnecting" 
   })
 }
 
+type Telegram = List<u8> where it.size <= 255
+
+// A connection is a tunnel to the bus, or else one for managing the gateway itself.
+data KnxJob { is_tunnel: Bool, channel: u8, status: u8, telegram: Telegram }
+
+fn knx(service: u16, body: [u8]) -> List<u8> {
+  concat([[6, 16], service.be_bytes(), u16(6 + body.size).be_bytes(), body])
+}
+
+// Returns each kind of message in a connection, as it's written by whoever is at this endpoint.
+fn KnxJob.messages_from(self, sender: Str) -> List<List<u8>> {
+  own = concat([[8, 1], endpoint_bytes(sender)])
+  details = hex(if @is_tunnel { "04 04 02 00" } else { "02 03" })
+  data_service: u16 = if @is_tunnel { 0x0420 } else { 0x0310 }
+  [
+    knx(0x0205, concat([own, own, details])),  // connect
+    knx(0x0206, concat([[@channel, 0], own, details])),
+    knx(0x0206, [0, @status]),
+    knx(data_service, concat([[4, @channel, 0, 0], @telegram])),
+    knx(data_service + 1, [4, @channel, 0, @status]),
+    knx(0x0207, concat([[@channel, 0], own])),  // heartbeat
+    knx(0x0208, [@channel, @status]),
+    knx(0x0209, concat([[@channel, 0], own])),  // disconnect
+    knx(0x020a, [@channel, @status]),
+  ]
+}
+
+test "with it, each message of any KNX connection names its sender as its receiver sees them" (
+  job: KnxJob,
+) {
+  with_visit(readme_entries(), (edit visit) => {
+    (control, _) = visit.ann_asks_to_connect()
+    for at, said in job.messages_from(laptop) {
+      visit.ann_tells_gateway(control, said, job.messages_from(control)[at])
+    }
+
+    for at, said in job.messages_from("{lamp_address}:3671") {
+      visit.gateway_tells_ann(control, said, job.messages_from("{lamp_stand_in}:3671")[at])
+    }
+  })
+}
+
 // ## Several things at once
 
 test "technicians who ask one device at the same time each get their own reply" {
