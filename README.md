@@ -33,7 +33,13 @@ After the relay's own log lines, that prints:
     {
       "homes": {"oak": {"hub_key": "$(key)", "homeowner_key": "$(key)"}},
       "technicians": {"ann": "$(key)"},
-      "messages": [{"port": 3671, "starts_with": "06100205", "endpoints": [8, 16]}]
+      "messages": [
+        {"port": 3671, "starts_with": "06100205", "endpoints": [8, 16]},
+        {"port": 3671, "starts_with": "061002060014", "endpoints": [10]},
+        {"port": 3671, "starts_with": "061002060012", "endpoints": [10]},
+        {"port": 3671, "starts_with": "06100207", "endpoints": [10]},
+        {"port": 3671, "starts_with": "06100209", "endpoints": [10]}
+      ]
     }
     END
     tmp/main --listen 127.0.0.1:7400 --config relay.json --data data --first-run
@@ -47,11 +53,16 @@ exits with 2, and changes nothing. `DATA_THERE=1` refuses missing data even with
 
 Each of the `messages` declares the address fields in UDP messages that go to or come from `port` on a
 device, and begin with the hex bytes in `starts_with`. `addresses` are the offsets of 4-byte addresses,
-and `endpoints` are the offsets of addresses that a 2-byte port follows. The one above is KNXnet/IP's
-connect request. Fields can't overlap each other or `starts_with`, and no message may match two entries.
+and `endpoints` are the offsets of addresses that a 2-byte port follows. Fields can't overlap each other or
+`starts_with`, and no message may match two entries.
 
-An endpoint may name another port of the technician's, as that request does for its data. The device can
-then write to that port, and name it in its own messages. A technician's packet may use eight ports in all.
+Those above are for a KNXnet/IP connection: its connect request, the response for a tunnel and for device
+management, the heartbeat and the disconnect. A response's `starts_with` includes its length, so that an
+error response, which ends before the endpoint, passes unchanged. KNX's other messages, such as a search or
+a description request, need entries of their own.
+
+An endpoint may name another port of the technician's, as the connect request does for its data. The device
+can then write to that port, and name it in its own messages. A technician's packet may use eight ports in all.
 
 Some devices answer from a port that they pick each time. For those, write `"port": "any"`, and the entry
 applies to or from every port of a device. It needs a `starts_with` of at least one byte, which may not
