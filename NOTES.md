@@ -1,15 +1,7 @@
 # Notes
 
 ## Open questions
-- May a device name the hub port of a conversation that's another technician's, or with another device?
-  The ticket "Let a message name a second port" translates that of any UDP conversation. But if the
-  technician sent such an endpoint back, it would become a different hub port, which breaks rule 3. So it
-  gets `untranslatable`.
-- Does the limit of eight ports apply to a device's packet too? That ticket gives it only for a
-  technician's, so a device may name more. Each of those endpoints translates back, but the technician
-  can't send them all back in one packet.
-
-README.md has the known limits, which the owner has accepted.
+None. README.md has the known limits, which the owner has accepted.
 
 ## Rules that must always hold
 1. A packet never reaches the wrong house.
@@ -58,7 +50,9 @@ README.md has the known limits, which the owner has accepted.
   declared endpoint names, even port 0. None of those makes room for another of them. New ones take their
   hub ports in order: the sender's first, and then as the `endpoints` are listed.
 - A technician's packet that uses more than eight of their ports gets `untranslatable`, if no other reason
-  applies.
+  applies. That limit is for a technician's packet alone, so a device's may name more.
+- A device may name only the hub ports of its own UDP conversations with the packet's technician. Any
+  other gets `untranslatable`.
 - A device's packet starts and renews no conversation, whichever hub ports it names.
 - A connection has no time limit, so one that's abandoned with no reset or FINs stays live.
 - Each technician has a range of 2,048 of a hub's ports, and keeps it between visits. Each kind of

@@ -76,11 +76,29 @@ begin, or begin with, that of any other entry, whatever that entry's port.
 - ICMP errors, such as "port unreachable", aren't carried.
 - A visit lasts until its homeowner ends it or the relay restarts, so a forgotten one stays open.
 - The installer declares the address fields, and an address anywhere else in a message isn't translated.
+- A technician's message may name an address that isn't private, and a device that believes it then sends
+  there directly, where ending the visit can't stop it.
+- A device's packets don't renew a conversation, so a technician's scan from over a thousand UDP ports can
+  cut off a data port that they named, without their being told.
+- An abandoned connection stays live, so once a technician has about 1,024 in a house, those that they open
+  at the same time push each other out.
+- A repeat of an old reset marks a reopened connection as closed, so it can be dropped to make room while
+  it's in use.
+- A list that's lost or overtaken leaves the old one in use, and until it's repeated, only the hub's own
+  check of the serial number keeps a packet from the wrong device.
+- A device that keeps its hub over the quota gets the hub's next list refused, which cuts off the whole house.
 - A hub's port may pass to another visitor after a restart, or to a ninth technician, who could then get
   what a device still sends to it.
 - Floods are for the installer's firewall, since one can crowd out any request, even one to end a visit,
   and copies of a homeowner's or a technician's hello take 8 bytes each, of which the relay keeps up to four
   minutes' worth.
+- Heavy traffic within the quotas, such as two port scans at once, can also crowd out another house's "end a
+  visit", so repeat that until it's answered.
+- A home that has listed 1,022 serial numbers gets no more stand-ins, and only its hub is told.
+- Restoring an older backup, or losing the end of a data file after a crash, lets the newest stand-ins be
+  given to other devices.
+- If the data folder is replaced while the relay runs, it may for a moment confirm a stand-in that another
+  device gets after a restart.
 - Stand-ins show the order in which homes were added.
 
 ## How late an approval or a packet can be
@@ -182,6 +200,7 @@ back from the disk only adds to the one in use.
 
 **Only tested:**
 - Reading the configuration, and starting with its homes, technicians and declared fields.
+- The KNX example above, with messages that the tests write, and not with a real tool or gateway.
 - The bytes around a packet: a frame's header, a request, a notice and a welcome. The proofs call the same
   readers and writers as the code, and derive a session's key in the same way. A client that's written
   from PROTOCOL.md checks those.

@@ -1,4 +1,6 @@
 # Reviews
+The ticket "Five faults: late requests, missing data and private addresses" settled the first two reviews.
+What it didn't fix is in README.md's known limits, or in NOTES.md's rules.
 
 ## 2027-01-08, after "Let a message name a second port"
 All of this was seen in the built relay, over loopback.
