@@ -31,11 +31,6 @@ fn config_file(home_names: [Str], messages: Str) -> Text {
     """
 }
 
-fn with_relay(scene: fn()) {
-  messages = `{"port": 3671, "starts_with": "0610", "addresses": [2], "endpoints": [6]}`
-  with_config(config_file(["maple", "oak"], messages), scene)
-}
-
 fn options_for(folder: Str) -> List<Text> {
   ["--listen", "127.0.0.1:8090", "--config", "relay.json", "--data", folder]
 }
@@ -44,12 +39,18 @@ fn first_run_in(folder: Str) -> List<Text> { options_for(folder) + ["--first-run
 
 fn restart() { start(options_for("data")) }
 
-fn with_config(file: Str, autostart: Bool = true, scene: fn()) {
+// Oak comes first, so its stand-ins begin at 100.64.4.1, and maple's at 100.64.8.1.
+fn with_relay(
+  homes: [Str] = ["oak", "maple"],
+  messages: Str = "",
+  autostart: Bool = true,
+  scene: fn(),
+) {
   scenarios.run(
     main,
     autostart,
     settings: first_run_in("data").map(word => word[..]),
-    files: [("relay.json", file)],
+    files: [("relay.json", config_file(homes, messages))],
     scene,
   )
 }
@@ -175,8 +176,8 @@ test "devices with the same address and serial number in two houses get differen
   with_relay(() => {
     for home in ["maple", "oak"] { _ = hub_with(home, [("lamp", "192.168.1.20")]) }
     var ann = visitor("ann", ["maple", "oak"])
-    expect ask(edit ann, show_devices("maple")) == devices([("lamp", "192.168.1.20", "100.64.4.1")])
-    expect ask(edit ann, show_devices("oak")) == devices([("lamp", "192.168.1.20", "100.64.8.1")])
+    expect ask(edit ann, show_devices("maple")) == devices([("lamp", "192.168.1.20", "100.64.8.1")])
+    expect ask(edit ann, show_devices("oak")) == devices([("lamp", "192.168.1.20", "100.64.4.1")])
   })
 }
 
@@ -218,7 +219,7 @@ test "a power failure keeps the stand-ins, and ends the sessions and the visits"
 
     ann = visitor("ann", ["oak"])
     expect ask(edit ann, show_devices("oak"))
-      == devices([("bell", "192.168.1.21", "100.64.8.3"), ("lock", "192.168.1.20", "100.64.8.2")])
+      == devices([("bell", "192.168.1.21", "100.64.4.3"), ("lock", "192.168.1.20", "100.64.4.2")])
   })
 }
 
@@ -228,7 +229,7 @@ test "with a full disk, known devices are still followed and visits still end" {
     set_disk_fault(:full)
     moved = list_devices([("lamp", "192.168.1.21"), ("bell", "192.168.1.20")])
     expect ask(edit oak, moved) == refused("not_saved")
-    expect ask(edit ann, show_devices("oak")) == devices([("lamp", "192.168.1.21", "100.64.8.1")])
+    expect ask(edit ann, show_devices("oak")) == devices([("lamp", "192.168.1.21", "100.64.4.1")])
     var owner = dial(homeowner("oak"))
     expect ask(edit owner, end_visit("ann")) == done
     expect ask(edit ann, show_devices("oak")) == refused("no_visit")
@@ -247,7 +248,7 @@ const laptop = "100.64.0.1:5000"
 
 // Has a technician write to the lamp in the oak house, and returns where its replies go.
 fn ask_lamp(edit from: Session, oak: Session, lamp: Str = "192.168.1.20:80") -> Text {
-  forward(edit from, send_packet(udp(laptop, "100.64.8.1:80", "on?")))
+  forward(edit from, send_packet(udp(laptop, "100.64.4.1:80", "on?")))
   notice = next_notice(oak)
   back = reply_address(notice)
   expect notice == to_device("lamp", udp(back, lamp, "on?"))
@@ -255,21 +256,24 @@ fn ask_lamp(edit from: Session, oak: Session, lamp: Str = "192.168.1.20:80") -> 
 }
 
 test "a packet reaches only the house that its stand-in is in, and the reply comes back" {
+  (home, lamp, other) = each(("oak", "100.64.4.1:80", "maple"), ("maple", "100.64.8.1:80", "oak"))
   with_relay(() => {
-    maple = hub_with("maple", [("lamp", "192.168.1.20")])
-    var oak = hub_with("oak", [("lamp", "192.168.1.20")]), ann = visitor("ann", ["maple", "oak"])
-    back = ask_lamp(edit ann, oak)
-    expect next_notice(maple) == silence
+    other_hub = hub_with(other, [("lamp", lamp_address)])
+    var own_hub = hub_with(home, [("lamp", lamp_address)]), ann = visitor("ann", [other, home])
+    notice = pass(edit ann, send_packet(udp(laptop, lamp, "on?")), own_hub)
+    back = reply_address(notice)
+    expect notice == to_device("lamp", udp(back, "{lamp_address}:80", "on?"))
+    expect next_notice(other_hub) == silence
 
-    forward(edit oak, reply("lamp", udp("192.168.1.20:80", back, "yes")))
-    expect next_notice(ann) == to_technician(udp("100.64.8.1:80", laptop, "yes"))
+    forward(edit own_hub, reply("lamp", udp("{lamp_address}:80", back, "yes")))
+    expect next_notice(ann) == to_technician(udp(lamp, laptop, "yes"))
   })
 }
 
 test "no packet passes before or after a visit, and a later visit doesn't revive a conversation" {
   with_relay(() => {
     var oak = hub_with("oak", [("lamp", "192.168.1.20")]), ann = visitor("ann", ["maple"])
-    question = send_packet(udp(laptop, "100.64.8.1:80", "on?"))
+    question = send_packet(udp(laptop, "100.64.4.1:80", "on?"))
     expect ask(edit ann, question) == refused("no_visit")
 
     var owner = dial(homeowner("oak"))
@@ -296,13 +300,13 @@ test "a conversation follows its device, and not the one that takes over its add
     expect ask(edit oak, list_devices([("lock", "192.168.1.20")])) == done
     expect ask(edit oak, reply("lock", from_old_address)) == refused("no_conversation")
     expect ask(edit oak, reply("lamp", from_old_address)) == refused("unknown_device")
-    expect ask(edit ann, send_packet(udp(laptop, "100.64.8.1:80", "on?")))
+    expect ask(edit ann, send_packet(udp(laptop, "100.64.4.1:80", "on?")))
       == refused("unknown_device")
 
     expect ask(edit oak, list_devices([("lock", "192.168.1.20"), ("lamp", "192.168.1.77")])) == done
     expect ask_lamp(edit ann, oak, lamp: "192.168.1.77:80") == back
     forward(edit oak, reply("lamp", udp("192.168.1.77:80", back, "yes")))
-    expect next_notice(ann) == to_technician(udp("100.64.8.1:80", laptop, "yes"))
+    expect next_notice(ann) == to_technician(udp("100.64.4.1:80", laptop, "yes"))
   })
 }
 
@@ -328,7 +332,7 @@ test "after a list that can't be read, no packet goes to an address from the ear
       var oak = hub_with("oak", [("lamp", "192.168.1.20")])
       answer = reply("lamp", udp("192.168.1.20:80", ask_lamp(edit ann, oak), "yes"))
       expect ask(edit oak, swapped[..size]) == refused("malformed")
-      expect ask(edit ann, send_packet(udp(laptop, "100.64.8.1:80", "on?")))
+      expect ask(edit ann, send_packet(udp(laptop, "100.64.4.1:80", "on?")))
         == refused("hub_offline")
       expect ask(edit oak, answer) == refused("hub_offline")
     }
@@ -341,7 +345,7 @@ test "a packet for a hub or a technician that has gone silent is refused" {
     answer = reply("lamp", udp("192.168.1.20:80", ask_lamp(edit ann, oak), "yes"))
     wait(3m)
     ann = dial(technician("ann"))
-    expect ask(edit ann, send_packet(udp(laptop, "100.64.8.1:80", "on?"))) == refused("hub_offline")
+    expect ask(edit ann, send_packet(udp(laptop, "100.64.4.1:80", "on?"))) == refused("hub_offline")
     wait(3m)
     expect ask(edit oak, answer) == refused("technician_offline")
   })
@@ -354,12 +358,12 @@ test "a packet that's refused for a silent hub neither starts a conversation nor
     wait(3m)
     ann = dial(technician("ann"))
     for port in 1..=1024 {
-      retry = send_packet(udp("100.64.0.1:{port}", "100.64.8.1:80", "on?"))
+      retry = send_packet(udp("100.64.0.1:{port}", "100.64.4.1:80", "on?"))
       expect ask(edit ann, retry) == refused("hub_offline")
     }
 
     forward(edit oak, answer)
-    expect next_notice(ann) == to_technician(udp("100.64.8.1:80", laptop, "yes"))
+    expect next_notice(ann) == to_technician(udp("100.64.4.1:80", laptop, "yes"))
   })
 }
 
@@ -369,60 +373,57 @@ test "a silent hub's list isn't shown until it's heard again, and only a visitor
     wait(3m)
     expect ask(edit ann, show_devices("oak")) == refused("hub_offline")
     var bob = dial(technician("bob"))
-    for request in [show_devices("oak"), send_packet(udp(laptop, "100.64.8.1:80", "on?"))] {
+    for request in [show_devices("oak"), send_packet(udp(laptop, "100.64.4.1:80", "on?"))] {
       expect ask(edit bob, request) == refused("no_visit")
     }
 
     expect ask(edit oak, ping) == done
-    expect ask(edit ann, show_devices("oak")) == devices([("lamp", "192.168.1.20", "100.64.8.1")])
+    expect ask(edit ann, show_devices("oak")) == devices([("lamp", "192.168.1.20", "100.64.4.1")])
   })
 }
 
-// Oak is the first home here, so its lamp is 100.64.4.1.
-fn with_oak_and_elm(scene: fn()) { with_config(config_file(["oak", "elm"], ""), scene) }
-
 test "after two silent minutes, a homeowner opens no visit until they dial in again" {
-  with_oak_and_elm(() => {
-    var elm = dial(homeowner("elm"))
-    expect ask(edit elm, ping) == done
+  with_relay(() => {
+    var maple = dial(homeowner("maple"))
+    expect ask(edit maple, ping) == done
     wait(125s)
-    expect ask(edit elm, open_visit("ann")) == refused("stale_session")
-    expect ask(edit elm, ping) == done
+    expect ask(edit maple, open_visit("ann")) == refused("stale_session")
+    expect ask(edit maple, ping) == done
     for name in ["ann", "eve"] {
-      expect ask(edit elm, open_visit(name)) == refused("stale_session")
+      expect ask(edit maple, open_visit(name)) == refused("stale_session")
     }
 
-    expect ask(edit elm, show_visitors) == visitors([])
-    elm = dial(homeowner("elm"))
-    expect ask(edit elm, open_visit("ann")) == done
+    expect ask(edit maple, show_visitors) == visitors([])
+    maple = dial(homeowner("maple"))
+    expect ask(edit maple, open_visit("ann")) == done
   })
 }
 
 test "a first frame is timed from its own welcome, and not from a copy of the hello" {
   (copied_at, asked_at, answer) = each((100s, 125s, refused("stale_session")), (1s, 2s, done))
-  with_oak_and_elm(() => {
-    var elm = dial(homeowner("elm"))
+  with_relay(() => {
+    var maple = dial(homeowner("maple"))
     wait(copied_at)
-    expect elm.party.is_welcome(send("eve", elm.party.hello()))
+    expect maple.party.is_welcome(send("eve", maple.party.hello()))
     wait(asked_at - copied_at)
-    expect ask(edit elm, open_visit("ann")) == answer
+    expect ask(edit maple, open_visit("ann")) == answer
   })
 }
 
 test "a homeowner who keeps pinging can open a visit ten minutes later" {
-  with_oak_and_elm(() => {
-    var elm = dial(homeowner("elm"))
+  with_relay(() => {
+    var maple = dial(homeowner("maple"))
     for _ in 0..24 {
-      expect ask(edit elm, ping) == done
+      expect ask(edit maple, ping) == done
       wait(25s)
     }
 
-    expect ask(edit elm, open_visit("ann")) == done
+    expect ask(edit maple, open_visit("ann")) == done
   })
 }
 
 test "a visit stays open while its homeowner is silent, and their stale session can end it" {
-  with_oak_and_elm(() => {
+  with_relay(() => {
     var oak = hub_with("oak", [("lamp", "192.168.1.20")]), ann = dial(technician("ann"))
     var owner = dial(homeowner("oak"))
     expect ask(edit owner, open_visit("ann")) == done
@@ -452,7 +453,7 @@ fn from_second_phone(session: Session, frame: [u8]) -> List<u8> {
 }
 
 test "a visit that one phone has ended isn't opened by another phone's late request" {
-  with_oak_and_elm(() => {
+  with_relay(() => {
     _ = hub_with("oak", [("lamp", "192.168.1.20")])
     var first = dial(homeowner("oak")), ann = dial(technician("ann"))
     expect ask(edit first, ping) == done
@@ -477,9 +478,9 @@ test "an end that's done, whoever it names, is what makes its homeowner's other 
     ("oak", ping, done, done),
     ("oak", end_visit("eve"), refused("unknown_technician"), done),
     ("oak", end_visit(""), refused("malformed"), done),
-    ("elm", end_visit("ann"), done, done),
+    ("maple", end_visit("ann"), done, done),
   )
-  with_oak_and_elm(() => {
+  with_relay(() => {
     var first = dial(homeowner(home))
     expect ask(edit first, ping) == done
     var second = homeowner("oak").session(send("second phone", homeowner("oak").hello()))
@@ -491,7 +492,7 @@ test "an end that's done, whoever it names, is what makes its homeowner's other 
 }
 
 test "the session that ends a visit stays as fresh or as stale as it was" {
-  with_oak_and_elm(() => {
+  with_relay(() => {
     var oak = dial(homeowner("oak"))
     for request in [open_visit("ann"), end_visit("ann"), open_visit("ann")] {
       expect ask(edit oak, request) == done
@@ -522,7 +523,7 @@ fn greet_lamp(edit from: Session, oak: Session) -> Text {
 }
 
 test "a packet that's held up for over two minutes doesn't arrive in the next visit" {
-  with_oak_and_elm(() => {
+  with_relay(() => {
     var oak = hub_with("oak", [("lamp", "192.168.1.20")]), ann = visitor("ann", ["oak"])
     expect ask(edit ann, ping) == done
     held = ann.frame(to_lamp("unlock"))
@@ -545,7 +546,7 @@ test "a packet that's held up for over two minutes doesn't arrive in the next vi
 }
 
 test "a silent technician sends nothing until they dial in again, but keeps their conversations" {
-  with_oak_and_elm(() => {
+  with_relay(() => {
     var oak = hub_with("oak", [("lamp", "192.168.1.20")]), ann = visitor("ann", ["oak"])
     back = greet_lamp(edit ann, oak)
     var bob = dial(technician("bob"))
@@ -562,7 +563,7 @@ test "a silent technician sends nothing until they dial in again, but keeps thei
 }
 
 test "a technician who keeps pinging can still send in the same session" {
-  with_oak_and_elm(() => {
+  with_relay(() => {
     var oak = hub_with("oak", [("lamp", "192.168.1.20")]), ann = visitor("ann", ["oak"])
     back = greet_lamp(edit ann, oak)
     wait_pinging(125s, edit ann)
@@ -582,18 +583,19 @@ fn declared(address: Str, target: Str) -> List<u8> {
 }
 
 test "the fields that the configuration declares are rewritten both ways" {
-  with_relay(() => {
+  entry = `{"port": 3671, "starts_with": "0610", "addresses": [2], "endpoints": [6]}`
+  with_relay(messages: entry, () => {
     var oak = hub_with("oak", [("lamp", "192.168.1.20"), ("switch", "192.168.1.21")])
     var ann = visitor("ann", ["oak"])
-    outside = declared("100.64.8.2", laptop)
-    forward(edit ann, send_packet(udp(laptop, "100.64.8.1:3671", outside)))
+    outside = declared("100.64.4.2", laptop)
+    forward(edit ann, send_packet(udp(laptop, "100.64.4.1:3671", outside)))
     notice = next_notice(oak)
     back = reply_address(notice)
     inside = declared("192.168.1.21", back)
     expect notice == to_device("lamp", udp(back, "192.168.1.20:3671", inside))
 
     forward(edit oak, reply("lamp", udp("192.168.1.20:3671", back, inside)))
-    expect next_notice(ann) == to_technician(udp("100.64.8.1:3671", laptop, outside))
+    expect next_notice(ann) == to_technician(udp("100.64.4.1:3671", laptop, outside))
   })
 }
 
@@ -605,7 +607,7 @@ test "a reply from another port is translated if its entry is for any port, and 
   undeclared: List<u8> = [0x02, 0xc0, 0xa8, 0x01, 0x14]
   is_any = each(true, false)
   entry = any_entry.replace(`"any"`, if is_any { `"any"` } else { "4000" })
-  with_config(config_file(["oak"], entry), () => {
+  with_relay(["oak"], entry, () => {
     var oak = hub_with("oak", [("lamp", "192.168.1.20")]), ann = visitor("ann", ["oak"])
     forward(edit ann, send_packet(udp(laptop, "100.64.4.1:4000", outside)))
     notice = next_notice(oak)
@@ -642,7 +644,7 @@ test "the relay exits with 2 for a bad port, or an entry for any port that's too
     "{bare}, {any_entry}",
     "{any_entry}, {any_entry}",
   )
-  with_config(config_file(["oak"], messages), autostart: false, () => {
+  with_relay(["oak"], messages, autostart: false, () => {
     since = checkpoint()
     start(first_run_in("data"))
     expect since.exit_codes() == [2]
@@ -651,7 +653,7 @@ test "the relay exits with 2 for a bad port, or an entry for any port that's too
 
 test "the relay starts with an entry for any port beside one that begins differently" {
   other = `{"port": 4000, "starts_with": "02", "addresses": [1]}`
-  with_config(config_file(["oak"], "{any_entry}, {other}"), () => {
+  with_relay(["oak"], "{any_entry}, {other}", () => {
     var ann = dial(technician("ann"))
     expect ask(edit ann, ping) == done
   })
@@ -661,7 +663,7 @@ test "the relay starts with an entry for any port beside one that begins differe
 
 // Oak's lamp has been given 100.64.4.1, the relay has stopped, and elm has been added above oak.
 fn with_elm_added(scene: fn()) {
-  with_config(config_file(["oak"], ""), () => {
+  with_relay(["oak"], () => {
     _ = hub_with("oak", [("lamp", "192.168.1.20")])
     send_sigterm()
     scenarios.write_file("relay.json", config_file(["elm", "oak"], ""))
@@ -768,7 +770,7 @@ const lamp_address = "192.168.1.20"
 data Visit { oak: Session, ann: Session, bob: Session }
 
 fn with_visit(messages: Str = any_entry, scene: fn(edit Visit)) {
-  with_config(config_file(["oak"], messages), () => {
+  with_relay(["oak"], messages, () => {
     oak = hub_with("oak", [("lamp", lamp_address)])
     var visit = Visit { oak, ann: visitor("ann", ["oak"]), bob: visitor("bob", ["oak"]) }
     scene(edit visit)
@@ -1341,7 +1343,7 @@ test "technicians who ask one device at the same time each get their own reply" 
     visitors_now = ["ann", "bob"].map(name => visitor(name, ["oak"]))
     _ = simulate(only: [], () => tasks.map(visitors_now, session => {
       var sender = copy session
-      forward(edit sender, send_packet(udp(laptop, "100.64.8.1:80", sender.party.name)))
+      forward(edit sender, send_packet(udp(laptop, "100.64.4.1:80", sender.party.name)))
     }))
 
     // The lamp echoes each name, in the other order.
@@ -1352,7 +1354,7 @@ test "technicians who ask one device at the same time each get their own reply" 
     }
 
     for session in visitors_now {
-      expect next_notice(session) == to_technician(udp("100.64.8.1:80", laptop, session.party.name))
+      expect next_notice(session) == to_technician(udp("100.64.4.1:80", laptop, session.party.name))
     }
   })
 }
@@ -1403,7 +1405,7 @@ test "technicians who name the same port at the same time are each reached at th
 test "whatever fails while two hubs list new devices, a confirmed stand-in is kept" {
   with_relay(() => {
     restart()  // After a crash it gets the same options, which mustn't have --first-run.
-    homes = ["maple", "oak"]
+    homes = ["oak", "maple"]
     hubs = homes.map(home => hub_with(home, [("lamp", "192.168.1.20")]))
     answers = simulate(() => tasks.map(hubs, session => {
       var sender = copy session
