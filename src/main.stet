@@ -110,7 +110,7 @@ fn serve(address: net.Address, configuration: Config) -> u8 {
 
 // The exit code is 2 for a bad option or configuration or missing data, 3 if the data is in use, 4
 // if it's damaged, and 1 for any other failure.
-fn main() -> u8 {
+pub fn main() -> u8 {
   system.private_file_modes()
   options = cli.read<Options>("relay")
   configuration = config.load(options.config.path())

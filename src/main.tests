@@ -1,80 +1,21 @@
 // These tests run the real main on a simulated network and clock.
 import codec
 import tasks
-import server/scenarios {
-  checkpoint, power_loss, send_sigterm, set_disk_fault, start, udp_connect_to, wait, write_bytes,
-}
+import server/scenarios { checkpoint, power_loss, send_sigterm, set_disk_fault, start, wait }
 import ./client {
   ack, devices, done, echo_reply, echo_request, end_visit, fin, homeowner, hub, hub_address,
-  hub_port, icmp, Identity, list_devices, open_visit, ping, refused, reply, reply_address, rst,
-  send_packet, Session, show_devices, show_visitors, silence, syn, tcp, technician, to_device,
-  to_technician, udp, visitors,
+  hub_port, icmp, list_devices, open_visit, ping, refused, reply, reply_address, rst, send_packet,
+  Session, show_devices, show_visitors, silence, syn, tcp, technician, to_device, to_technician,
+  udp, visitors,
+}
+import ./scenes/helpers {
+  address_entry, any_entry, ask, at_hub, at_laptop, config_file, dial, endpoint_bytes,
+  exchange_frames, first_run_in, forward, from_port_7, hub_with, lamp_address, lamp_stand_in,
+  laptop, laptop_address, naming, next_notice, options_for, pass, restart, send, to_port_7, Visit,
+  visitor, wait_pinging, with_relay, with_visit,
 }
 
 with scenarios
-
-fn config_file(home_names: [Str], messages: Str) -> Text {
-  homes = home_names.map(name => {
-    keys = `"hub_key": "HUB", "homeowner_key": "OWNER"`
-      .replace("HUB", hub(name).hex_key())
-      .replace("OWNER", homeowner(name).hex_key())
-    "\"{name}\": \{{keys}}"
-  })
-
-  technicians = ["ann", "bob"].map(name => "\"{name}\": \"{technician(name).hex_key()}\"")
-  """
-    \{
-      "homes": \{{homes.join(",")}},
-      "technicians": \{{technicians.join(",")}},
-      "messages": [{messages}]
-    }
-    """
-}
-
-fn options_for(folder: Str) -> List<Text> {
-  ["--listen", "127.0.0.1:8090", "--config", "relay.json", "--data", folder]
-}
-
-fn first_run_in(folder: Str) -> List<Text> { options_for(folder) + ["--first-run"] }
-
-fn restart() { start(options_for("data")) }
-
-// Oak comes first, so its stand-ins begin at 100.64.4.1, and maple's at 100.64.8.1.
-fn with_relay(
-  homes: [Str] = ["oak", "maple"],
-  messages: Str = "",
-  autostart: Bool = true,
-  scene: fn(),
-) {
-  scenarios.run(
-    main,
-    autostart,
-    settings: first_run_in("data").map(word => word[..]),
-    files: [("relay.json", config_file(homes, messages))],
-    scene,
-  )
-}
-
-// Sends a datagram from the named socket, and returns the next one that arrives there, if any.
-fn send(socket: Str, datagram: [u8]) -> List<u8> {
-  udp_connect_to(socket, 8090)
-  write_bytes(socket, datagram, 1s).bytes()
-}
-
-fn socket_of(party: Identity) -> Text { "{party.role.name} {party.name}" }
-
-fn dial(party: Identity) -> Session { party.session(send(socket_of(party), party.hello())) }
-
-fn exchange_frames(session: Session, frame: [u8]) -> List<u8> {
-  datagram = send(socket_of(session.party), frame)
-  if datagram.is_empty() { silence } else { session.notice_in(datagram) }
-}
-
-// Sends a request, and returns the next notice that its sender gets.
-fn ask(edit session: Session, request: [u8]) -> List<u8> {
-  frame = session.frame(request)
-  exchange_frames(session, frame)
-}
 
 test "each party's hello is answered with a smaller welcome" {
   with_relay(() => {
@@ -155,23 +96,6 @@ test "a visit isn't opened by replaying a homeowner's hello and request after a 
   })
 }
 
-// Dials in as a home's hub, and lists its devices.
-fn hub_with(home: Str, listed: [(Str, Str)]) -> Session {
-  var session = dial(hub(home))
-  expect ask(edit session, list_devices(listed)) == done
-  session
-}
-
-// Dials in as a technician, whose visit to each of these homes is open.
-fn visitor(name: Str, homes: [Str]) -> Session {
-  for home in homes {
-    var owner = dial(homeowner(home))
-    expect ask(edit owner, open_visit(name)) == done
-  }
-
-  dial(technician(name))
-}
-
 test "devices with the same address and serial number in two houses get different stand-ins" {
   with_relay(() => {
     for home in ["maple", "oak"] { _ = hub_with(home, [("lamp", "192.168.1.20")]) }
@@ -238,13 +162,6 @@ test "with a full disk, known devices are still followed and visits still end" {
     expect ask(edit oak, moved) == done
   })
 }
-
-fn next_notice(session: Session) -> List<u8> { exchange_frames(session, []) }
-
-// Sends a packet that's forwarded, so that its sender hears nothing.
-fn forward(edit session: Session, request: [u8]) { expect ask(edit session, request) == silence }
-
-const laptop = "100.64.0.1:5000"
 
 // Has a technician write to the lamp in the oak house, and returns where its replies go.
 fn ask_lamp(edit from: Session, oak: Session, lamp: Str = "192.168.1.20:80") -> Text {
@@ -504,14 +421,6 @@ test "the session that ends a visit stays as fresh or as stale as it was" {
   })
 }
 
-// Lets at least this long pass, while one party pings every 25 seconds.
-fn wait_pinging(time: Duration, edit session: Session) {
-  for _ in 0..time.seconds().ceil_div(25) {
-    wait(25s)
-    expect ask(edit session, ping) == done
-  }
-}
-
 fn to_lamp(said: Str) -> List<u8> { send_packet(udp(laptop, "100.64.4.1:80", said)) }
 
 // Expects a technician's greeting to reach the hub, and returns where its replies go.
@@ -598,8 +507,6 @@ test "the fields that the configuration declares are rewritten both ways" {
     expect next_notice(ann) == to_technician(udp("100.64.4.1:3671", laptop, outside))
   })
 }
-
-const any_entry = `{"port": "any", "starts_with": "01", "addresses": [1]}`
 
 test "a reply from another port is translated if its entry is for any port, and not otherwise" {
   outside: List<u8> = [0x01, 0x64, 0x40, 0x04, 0x01]
@@ -761,46 +668,6 @@ test "whichever of its files are lost or emptied, a relay that starts has its ol
 }
 
 // ## TCP and ping
-
-const laptop_address = "100.64.0.1"
-const lamp_stand_in = "100.64.4.1"
-const lamp_address = "192.168.1.20"
-
-// Ann and Bob are visiting oak, whose hub lists a lamp.
-data Visit { oak: Session, ann: Session, bob: Session }
-
-fn with_visit(messages: Str = any_entry, scene: fn(edit Visit)) {
-  with_relay(["oak"], messages, () => {
-    oak = hub_with("oak", [("lamp", lamp_address)])
-    var visit = Visit { oak, ann: visitor("ann", ["oak"]), bob: visitor("bob", ["oak"]) }
-    scene(edit visit)
-    for session in [visit.oak, visit.ann, visit.bob] { expect next_notice(session) == silence }
-  })
-}
-
-// Returns the notice that `to` gets for this request. It's quick enough that nobody goes offline
-// in some thousands of them.
-fn pass(edit from: Session, request: [u8], to: Session) -> List<u8> {
-  expect write_bytes(socket_of(from.party), from.frame(request), 5ms).bytes().is_empty()
-  next_notice(to)
-}
-
-// Each of these returns what the other side gets.
-fn Visit.ann_sends(edit self, packet: [u8]) -> List<u8> {
-  pass(edit @ann, send_packet(packet), @oak)
-}
-
-fn Visit.lamp_sends(edit self, packet: [u8]) -> List<u8> {
-  pass(edit @oak, reply("lamp", packet), @ann)
-}
-
-fn Visit.refuses_ann(edit self, packet: [u8], reason: Str) {
-  expect ask(edit @ann, send_packet(packet)) == refused(reason)
-}
-
-fn Visit.refuses_lamp(edit self, packet: [u8], reason: Str) {
-  expect ask(edit @oak, reply("lamp", packet)) == refused(reason)
-}
 
 test "two technicians ping with one identifier, and the reply reaches only the one who asked" {
   with_visit((edit visit) => {
@@ -1010,20 +877,8 @@ const naming_entries = """
   \{"port": 7, "starts_with": "03", "endpoints": [1, 7, 13, 19, 25, 31, 37, 43, 49, 55]}
   """
 
-fn at_laptop(port: Int) -> Text { "{laptop_address}:{port}" }
-fn at_hub(port: Int) -> Text { "{hub_address}:{port}" }
-
 fn laptop_ports(first: Int, count: Size) -> List<Text> {
   List.filled_by(count, n => at_laptop(first + n))
-}
-
-fn endpoint_bytes(text: Str) -> List<u8> {
-  parsed = client.endpoint(text)
-  concat([parsed.address.be_bytes(), parsed.port.be_bytes()])
-}
-
-fn naming(opening: u8, named: [Text]) -> List<u8> {
-  concat([[opening], named.flat_map(text => endpoint_bytes(text))])
 }
 
 fn connect_request(control: Str, tunnel: Str) -> List<u8> {
@@ -1031,24 +886,10 @@ fn connect_request(control: Str, tunnel: Str) -> List<u8> {
   concat([start, endpoint_bytes(control), [8, 1], endpoint_bytes(tunnel), [4, 4, 2, 0]])
 }
 
-fn to_port_7(from: Int, message: [u8]) -> List<u8> {
-  udp(at_laptop(from), "{lamp_stand_in}:7", message)
-}
-
-fn from_port_7(to: Str, message: [u8]) -> List<u8> { udp("{lamp_address}:7", to, message) }
-
 // Returns the hub's address, with the port of the endpoint at this offset in a message for the
 // lamp.
 fn named_at(notice: [u8], offset: Int) -> Text {
   at_hub(notice.be16(2 + "lamp".size + 28 + offset + 4) else panic("it has that field"))
-}
-
-// Each of these expects Ann's message to arrive, and returns the hub's ports that it came from and
-// that it named.
-fn Visit.ann_greets(edit self, from: Int) -> Text {
-  notice = @ann_sends(to_port_7(from, "hi"))
-  expect notice == to_device("lamp", udp(reply_address(notice), "{lamp_address}:7", "hi"))
-  reply_address(notice)
 }
 
 fn Visit.ann_names(edit self, from: Int, opening: u8, named: [Text]) -> (Text, List<Text>) {
@@ -1065,11 +906,6 @@ fn Visit.ann_asks_to_connect(edit self) -> (Text, Text) {
   expect notice
     == to_device("lamp", udp(control, "{lamp_address}:3671", connect_request(control, tunnel)))
   (control, tunnel)
-}
-
-fn Visit.lamp_reaches(edit self, port: Int, through: Str) {
-  expect @lamp_sends(from_port_7(through, "hi"))
-    == to_technician(udp("{lamp_stand_in}:7", at_laptop(port), "hi"))
 }
 
 test "a connect request starts a conversation for its second port, where the device may write at once" {
@@ -1204,8 +1040,6 @@ test "a device may name more than eight ports, and renews none of them" {
 }
 
 // ## Private addresses
-
-const address_entry = `{"port": 7, "starts_with": "01", "addresses": [1]}`
 
 fn mentioning(address: Str, opening: u8 = 1) -> List<u8> {
   concat([[opening], client.ip(address).be_bytes()])

@@ -1,0 +1,187 @@
+// What the scenes in this folder share. Each runs the real main on a simulated network and clock.
+import server/scenarios { start, udp_connect_to, wait, write_bytes }
+import ../client {
+  done, homeowner, hub, hub_address, Identity, list_devices, open_visit, ping, refused, reply,
+  reply_address, send_packet, Session, silence, technician, to_device, to_technician, udp,
+}
+import ../main
+
+// ## Addresses
+
+pub const laptop_address = "100.64.0.1"
+pub const laptop = "100.64.0.1:5000"
+pub const lamp_address = "192.168.1.20"
+pub const lamp_stand_in = "100.64.4.1"  // That's oak's lamp.
+
+pub fn at_laptop(port: Int) -> Text { "{laptop_address}:{port}" }
+pub fn at_hub(port: Int) -> Text { "{hub_address}:{port}" }
+
+// ## The relay
+
+pub const address_entry = `{"port": 7, "starts_with": "01", "addresses": [1]}`
+pub const any_entry = `{"port": "any", "starts_with": "01", "addresses": [1]}`
+
+pub fn config_file(home_names: [Str], messages: Str) -> Text {
+  homes = home_names.map(name => {
+    keys = `"hub_key": "HUB", "homeowner_key": "OWNER"`
+      .replace("HUB", hub(name).hex_key())
+      .replace("OWNER", homeowner(name).hex_key())
+    "\"{name}\": \{{keys}}"
+  })
+
+  technicians = ["ann", "bob"].map(name => "\"{name}\": \"{technician(name).hex_key()}\"")
+  """
+    \{
+      "homes": \{{homes.join(",")}},
+      "technicians": \{{technicians.join(",")}},
+      "messages": [{messages}]
+    }
+    """
+}
+
+pub fn options_for(folder: Str) -> List<Text> {
+  ["--listen", "127.0.0.1:8090", "--config", "relay.json", "--data", folder]
+}
+
+pub fn first_run_in(folder: Str) -> List<Text> { options_for(folder) + ["--first-run"] }
+
+// Oak comes first, so its stand-ins begin at 100.64.4.1, and maple's at 100.64.8.1.
+pub fn with_relay(
+  homes: [Str] = ["oak", "maple"],
+  messages: Str = "",
+  autostart: Bool = true,
+  scene: fn(),
+) {
+  scenarios.run(
+    main.main,
+    autostart,
+    settings: first_run_in("data").map(word => word[..]),
+    files: [("relay.json", config_file(homes, messages))],
+    scene,
+  )
+}
+
+pub fn restart() { start(options_for("data")) }
+
+// ## Parties
+
+fn socket_of(party: Identity) -> Text { "{party.role.name} {party.name}" }
+
+// Sends a datagram from the named socket, and returns the next one that arrives there, if any.
+pub fn send(socket: Str, datagram: [u8]) -> List<u8> {
+  udp_connect_to(socket, 8090)
+  write_bytes(socket, datagram, 1s).bytes()
+}
+
+pub fn dial(party: Identity) -> Session { party.session(send(socket_of(party), party.hello())) }
+
+pub fn exchange_frames(session: Session, frame: [u8]) -> List<u8> {
+  datagram = send(socket_of(session.party), frame)
+  if datagram.is_empty() { silence } else { session.notice_in(datagram) }
+}
+
+pub fn next_notice(session: Session) -> List<u8> { exchange_frames(session, []) }
+
+// Sends a request, and returns the next notice that its sender gets.
+pub fn ask(edit session: Session, request: [u8]) -> List<u8> {
+  frame = session.frame(request)
+  exchange_frames(session, frame)
+}
+
+// Sends a packet that's forwarded, so that its sender hears nothing.
+pub fn forward(edit session: Session, request: [u8]) {
+  expect ask(edit session, request) == silence
+}
+
+// Returns the notice that `to` gets for this request. It's quick enough that nobody goes offline
+// in some thousands of them.
+pub fn pass(edit from: Session, request: [u8], to: Session) -> List<u8> {
+  expect write_bytes(socket_of(from.party), from.frame(request), 5ms).bytes().is_empty()
+  next_notice(to)
+}
+
+// Dials in as a home's hub, and lists its devices.
+pub fn hub_with(home: Str, listed: [(Str, Str)]) -> Session {
+  var session = dial(hub(home))
+  expect ask(edit session, list_devices(listed)) == done
+  session
+}
+
+// Dials in as a technician, whose visit to each of these homes is open.
+pub fn visitor(name: Str, homes: [Str]) -> Session {
+  for home in homes {
+    var owner = dial(homeowner(home))
+    expect ask(edit owner, open_visit(name)) == done
+  }
+
+  dial(technician(name))
+}
+
+// Lets at least this long pass, while one party pings every 25 seconds.
+pub fn wait_pinging(time: Duration, edit session: Session) {
+  for _ in 0..time.seconds().ceil_div(25) {
+    wait(25s)
+    expect ask(edit session, ping) == done
+  }
+}
+
+// ## Messages
+
+pub fn to_port_7(from: Int, message: [u8]) -> List<u8> {
+  udp(at_laptop(from), "{lamp_stand_in}:7", message)
+}
+
+pub fn from_port_7(to: Str, message: [u8]) -> List<u8> { udp("{lamp_address}:7", to, message) }
+
+pub fn endpoint_bytes(text: Str) -> List<u8> {
+  parsed = client.endpoint(text)
+  concat([parsed.address.be_bytes(), parsed.port.be_bytes()])
+}
+
+pub fn naming(opening: u8, named: [Text]) -> List<u8> {
+  concat([[opening], named.flat_map(text => endpoint_bytes(text))])
+}
+
+// ## A visit
+
+// Ann and Bob are visiting oak, whose hub lists a lamp.
+pub data Visit { oak: Session, ann: Session, bob: Session }
+
+pub fn with_visit(messages: Str = any_entry, scene: fn(edit Visit)) {
+  with_relay(["oak"], messages, () => {
+    oak = hub_with("oak", [("lamp", lamp_address)])
+    var visit = Visit { oak, ann: visitor("ann", ["oak"]), bob: visitor("bob", ["oak"]) }
+    scene(edit visit)
+    for session in [visit.oak, visit.ann, visit.bob] { expect next_notice(session) == silence }
+  })
+}
+
+// Each of these returns what the other side gets.
+pub fn Visit.ann_sends(edit self, packet: [u8]) -> List<u8> {
+  pass(edit @ann, send_packet(packet), @oak)
+}
+
+pub fn Visit.lamp_sends(edit self, packet: [u8]) -> List<u8> {
+  pass(edit @oak, reply("lamp", packet), @ann)
+}
+
+pub fn Visit.refuses_ann(edit self, packet: [u8], reason: Str) {
+  expect ask(edit @ann, send_packet(packet)) == refused(reason)
+}
+
+pub fn Visit.refuses_lamp(edit self, packet: [u8], reason: Str) {
+  expect ask(edit @oak, reply("lamp", packet)) == refused(reason)
+}
+
+// Each of these expects Ann's message to arrive, and returns the hub's ports that it came from and
+// that it named.
+pub fn Visit.ann_greets(edit self, from: Int) -> Text {
+  notice = @ann_sends(to_port_7(from, "hi"))
+  expect notice == to_device("lamp", udp(reply_address(notice), "{lamp_address}:7", "hi"))
+  reply_address(notice)
+}
+
+pub fn Visit.lamp_reaches(edit self, port: Int, through: Str) {
+  expect @lamp_sends(from_port_7(through, "hi"))
+    == to_technician(udp("{lamp_stand_in}:7", at_laptop(port), "hi"))
+}
