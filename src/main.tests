@@ -163,15 +163,6 @@ test "with a full disk, known devices are still followed and visits still end" {
   })
 }
 
-// Has a technician write to the lamp in the oak house, and returns where its replies go.
-fn ask_lamp(edit from: Session, oak: Session, lamp: Str = "192.168.1.20:80") -> Text {
-  forward(edit from, send_packet(udp(laptop, "100.64.4.1:80", "on?")))
-  notice = next_notice(oak)
-  back = reply_address(notice)
-  expect notice == to_device("lamp", udp(back, lamp, "on?"))
-  back
-}
-
 test "a packet reaches only the house that its stand-in is in, and the reply comes back" {
   (home, lamp, other) = each(("oak", "100.64.4.1:80", "maple"), ("maple", "100.64.8.1:80", "oak"))
   with_relay(() => {
@@ -187,115 +178,111 @@ test "a packet reaches only the house that its stand-in is in, and the reply com
   })
 }
 
-test "no packet passes before or after a visit, and a later visit doesn't revive a conversation" {
+test "a visit to one house lets no packet into another" {
   with_relay(() => {
-    var oak = hub_with("oak", [("lamp", "192.168.1.20")]), ann = visitor("ann", ["maple"])
-    question = send_packet(udp(laptop, "100.64.4.1:80", "on?"))
-    expect ask(edit ann, question) == refused("no_visit")
+    oak = hub_with("oak", [("lamp", lamp_address)])
+    var ann = visitor("ann", ["maple"])
+    expect ask(edit ann, send_packet(to_port_7(5000, "hi"))) == refused("no_visit")
+    expect next_notice(oak) == silence
+  })
+}
 
-    var owner = dial(homeowner("oak"))
-    expect ask(edit owner, open_visit("ann")) == done
-    answer = reply("lamp", udp("192.168.1.20:80", ask_lamp(edit ann, oak), "yes"))
-    expect ask(edit owner, end_visit("ann")) == done
-    expect ask(edit ann, question) == refused("no_visit")
-    expect ask(edit oak, answer) == refused("no_conversation")
+test "no packet passes before or after a visit, and a later visit doesn't revive a conversation" {
+  with_visit(guests: [], (edit visit) => {
+    visit.refuses_ann(to_port_7(5000, "hi"), "no_visit")
 
-    expect ask(edit owner, open_visit("ann")) == done
-    expect ask(edit oak, answer) == refused("no_conversation")
-    expect next_notice(ann) == silence and next_notice(oak) == silence
+    expect ask(edit visit.owner, open_visit("ann")) == done
+    answer = from_port_7(visit.ann_greets(5000), "hi")
+    expect ask(edit visit.owner, end_visit("ann")) == done
+    visit.refuses_ann(to_port_7(5000, "hi"), "no_visit")
+    visit.refuses_lamp(answer, "no_conversation")
+
+    expect ask(edit visit.owner, open_visit("ann")) == done
+    visit.refuses_lamp(answer, "no_conversation")
   })
 }
 
 test "a conversation follows its device, and not the one that takes over its address" {
-  with_relay(() => {
-    var oak = hub_with("oak", [("lamp", "192.168.1.20")]), ann = visitor("ann", ["oak"])
-    back = ask_lamp(edit ann, oak)
-    from_old_address = udp("192.168.1.20:80", back, "locked")
+  with_visit((edit visit) => {
+    back = visit.ann_greets(5000)
+    from_old_address = from_port_7(back, "locked")
 
     // The hub has noticed the lock, but its new list hasn't arrived yet.
-    expect ask(edit oak, reply("lock", from_old_address)) == refused("no_conversation")
-    expect ask(edit oak, list_devices([("lock", "192.168.1.20")])) == done
-    expect ask(edit oak, reply("lock", from_old_address)) == refused("no_conversation")
-    expect ask(edit oak, reply("lamp", from_old_address)) == refused("unknown_device")
-    expect ask(edit ann, send_packet(udp(laptop, "100.64.4.1:80", "on?")))
-      == refused("unknown_device")
+    expect ask(edit visit.oak, reply("lock", from_old_address)) == refused("no_conversation")
+    expect ask(edit visit.oak, list_devices([("lock", lamp_address)])) == done
+    expect ask(edit visit.oak, reply("lock", from_old_address)) == refused("no_conversation")
+    visit.refuses_lamp(from_old_address, "unknown_device")
+    visit.refuses_ann(to_port_7(5000, "hi"), "unknown_device")
 
-    expect ask(edit oak, list_devices([("lock", "192.168.1.20"), ("lamp", "192.168.1.77")])) == done
-    expect ask_lamp(edit ann, oak, lamp: "192.168.1.77:80") == back
-    forward(edit oak, reply("lamp", udp("192.168.1.77:80", back, "yes")))
-    expect next_notice(ann) == to_technician(udp("100.64.4.1:80", laptop, "yes"))
+    moved = list_devices([("lock", lamp_address), ("lamp", "192.168.1.77")])
+    expect ask(edit visit.oak, moved) == done
+    expect visit.ann_greets(5000, lamp: "192.168.1.77") == back
+    visit.lamp_reaches(5000, through: back, lamp: "192.168.1.77")
   })
 }
 
 test "a hub's ports don't start from the same one after each restart" {
-  with_relay(() => {
-    var first_ports = Set<Text>()
+  with_visit((edit visit) => {
+    var starting_ports = Set<Text>()
     for _ in 0..3 {
-      var ann = visitor("ann", ["oak"])
-      first_ports.add(ask_lamp(edit ann, hub_with("oak", [("lamp", "192.168.1.20")])))
+      starting_ports.add(visit.ann_greets(5000))
       power_loss()
       restart()
+      visit.oak = hub_with("oak", [("lamp", lamp_address)])
+      visit.ann = visitor("ann", ["oak"])
     }
 
-    expect first_ports.size > 1
+    expect starting_ports.size > 1
   })
 }
 
 test "after a list that can't be read, no packet goes to an address from the earlier one" {
-  with_relay(() => {
-    var ann = visitor("ann", ["oak"])
-    swapped = list_devices([("lock", "192.168.1.20"), ("", "192.168.1.21")])
+  with_visit((edit visit) => {
+    swapped = list_devices([("lock", lamp_address), ("", "192.168.1.21")])
     for size in [swapped.size, swapped.size - 2, 1] {
-      var oak = hub_with("oak", [("lamp", "192.168.1.20")])
-      answer = reply("lamp", udp("192.168.1.20:80", ask_lamp(edit ann, oak), "yes"))
-      expect ask(edit oak, swapped[..size]) == refused("malformed")
-      expect ask(edit ann, send_packet(udp(laptop, "100.64.4.1:80", "on?")))
-        == refused("hub_offline")
-      expect ask(edit oak, answer) == refused("hub_offline")
+      visit.oak = hub_with("oak", [("lamp", lamp_address)])
+      answer = from_port_7(visit.ann_greets(5000), "hi")
+      expect ask(edit visit.oak, swapped[..size]) == refused("malformed")
+      visit.refuses_ann(to_port_7(5000, "hi"), "hub_offline")
+      visit.refuses_lamp(answer, "hub_offline")
     }
   })
 }
 
 test "a packet for a hub or a technician that has gone silent is refused" {
-  with_relay(() => {
-    var oak = hub_with("oak", [("lamp", "192.168.1.20")]), ann = visitor("ann", ["oak"])
-    answer = reply("lamp", udp("192.168.1.20:80", ask_lamp(edit ann, oak), "yes"))
+  with_visit((edit visit) => {
+    answer = from_port_7(visit.ann_greets(5000), "hi")
     wait(3m)
-    ann = dial(technician("ann"))
-    expect ask(edit ann, send_packet(udp(laptop, "100.64.4.1:80", "on?"))) == refused("hub_offline")
+    visit.ann = dial(technician("ann"))
+    visit.refuses_ann(to_port_7(5000, "hi"), "hub_offline")
     wait(3m)
-    expect ask(edit oak, answer) == refused("technician_offline")
+    visit.refuses_lamp(answer, "technician_offline")
   })
 }
 
 test "a packet that's refused for a silent hub neither starts a conversation nor ends one" {
-  with_relay(() => {
-    var oak = hub_with("oak", [("lamp", "192.168.1.20")]), ann = visitor("ann", ["oak"])
-    answer = reply("lamp", udp("192.168.1.20:80", ask_lamp(edit ann, oak), "yes"))
+  with_visit((edit visit) => {
+    back = visit.ann_greets(5000)
     wait(3m)
-    ann = dial(technician("ann"))
-    for port in 1..=1024 {
-      retry = send_packet(udp("100.64.0.1:{port}", "100.64.4.1:80", "on?"))
-      expect ask(edit ann, retry) == refused("hub_offline")
-    }
+    visit.ann = dial(technician("ann"))
+    for port in 1..=1024 { visit.refuses_ann(to_port_7(port, "hi"), "hub_offline") }
 
-    forward(edit oak, answer)
-    expect next_notice(ann) == to_technician(udp("100.64.4.1:80", laptop, "yes"))
+    visit.lamp_reaches(5000, through: back)
   })
 }
 
 test "a silent hub's list isn't shown until it's heard again, and only a visitor is told why" {
-  with_relay(() => {
-    var oak = hub_with("oak", [("lamp", "192.168.1.20")]), ann = visitor("ann", ["oak"])
+  with_visit(guests: ["ann"], (edit visit) => {
     wait(3m)
-    expect ask(edit ann, show_devices("oak")) == refused("hub_offline")
-    var bob = dial(technician("bob"))
-    for request in [show_devices("oak"), send_packet(udp(laptop, "100.64.4.1:80", "on?"))] {
-      expect ask(edit bob, request) == refused("no_visit")
+    expect ask(edit visit.ann, show_devices("oak")) == refused("hub_offline")
+    visit.bob = dial(technician("bob"))
+    for request in [show_devices("oak"), send_packet(to_port_7(5000, "hi"))] {
+      expect ask(edit visit.bob, request) == refused("no_visit")
     }
 
-    expect ask(edit oak, ping) == done
-    expect ask(edit ann, show_devices("oak")) == devices([("lamp", "192.168.1.20", "100.64.4.1")])
+    expect ask(edit visit.oak, ping) == done
+    expect ask(edit visit.ann, show_devices("oak"))
+      == devices([("lamp", lamp_address, lamp_stand_in)])
   })
 }
 
@@ -340,27 +327,20 @@ test "a homeowner who keeps pinging can open a visit ten minutes later" {
 }
 
 test "a visit stays open while its homeowner is silent, and their stale session can end it" {
-  with_relay(() => {
-    var oak = hub_with("oak", [("lamp", "192.168.1.20")]), ann = dial(technician("ann"))
-    var owner = dial(homeowner("oak"))
-    expect ask(edit owner, open_visit("ann")) == done
+  with_visit(guests: ["ann"], (edit visit) => {
     for _ in 0..5 {
       wait(25s)
-      expect ask(edit oak, ping) == done and ask(edit ann, ping) == done
+      expect ask(edit visit.oak, ping) == done and ask(edit visit.ann, ping) == done
     }
 
-    question = send_packet(udp(laptop, "100.64.4.1:80", "on?"))
-    forward(edit ann, question)
-    notice = next_notice(oak)
-    expect notice == to_device("lamp", udp(reply_address(notice), "192.168.1.20:80", "on?"))
-
+    _ = visit.ann_greets(5000)
     for name in ["bob", "ann"] {
-      expect ask(edit owner, open_visit(name)) == refused("stale_session")
+      expect ask(edit visit.owner, open_visit(name)) == refused("stale_session")
     }
 
-    expect ask(edit owner, show_visitors) == visitors(["ann"])
-    expect ask(edit owner, end_visit("ann")) == done
-    expect ask(edit ann, question) == refused("no_visit")
+    expect ask(edit visit.owner, show_visitors) == visitors(["ann"])
+    expect ask(edit visit.owner, end_visit("ann")) == done
+    visit.refuses_ann(to_port_7(5000, "hi"), "no_visit")
   })
 }
 
@@ -421,63 +401,48 @@ test "the session that ends a visit stays as fresh or as stale as it was" {
   })
 }
 
-fn to_lamp(said: Str) -> List<u8> { send_packet(udp(laptop, "100.64.4.1:80", said)) }
-
-// Expects a technician's greeting to reach the hub, and returns where its replies go.
-fn greet_lamp(edit from: Session, oak: Session) -> Text {
-  forward(edit from, to_lamp("hi"))
-  notice = next_notice(oak)
-  expect notice == to_device("lamp", udp(reply_address(notice), "192.168.1.20:80", "hi"))
-  reply_address(notice)
-}
-
 test "a packet that's held up for over two minutes doesn't arrive in the next visit" {
-  with_relay(() => {
-    var oak = hub_with("oak", [("lamp", "192.168.1.20")]), ann = visitor("ann", ["oak"])
-    expect ask(edit ann, ping) == done
-    held = ann.frame(to_lamp("unlock"))
-    var owner = dial(homeowner("oak"))
-    expect ask(edit owner, end_visit("ann")) == done
-    wait_pinging(125s, edit oak)
+  with_visit(guests: ["ann"], (edit visit) => {
+    expect ask(edit visit.ann, ping) == done
+    held = visit.ann.frame(send_packet(to_port_7(5000, "unlock")))
+    expect ask(edit visit.owner, end_visit("ann")) == done
+    wait_pinging(125s, edit visit.oak)
     wait(5s)
-    owner = dial(homeowner("oak"))
-    expect ask(edit owner, open_visit("ann")) == done
+    visit.owner = dial(homeowner("oak"))
+    expect ask(edit visit.owner, open_visit("ann")) == done
 
-    expect exchange_frames(ann, held) == refused("stale_session")
-    expect ask(edit ann, ping) == done
-    expect ask(edit ann, show_devices("oak")) == devices([("lamp", "192.168.1.20", "100.64.4.1")])
-    expect ask(edit ann, to_lamp("hi")) == refused("stale_session")
-    expect next_notice(oak) == silence
+    expect exchange_frames(visit.ann, held) == refused("stale_session")
+    expect ask(edit visit.ann, ping) == done
+    expect ask(edit visit.ann, show_devices("oak"))
+      == devices([("lamp", lamp_address, lamp_stand_in)])
+    visit.refuses_ann(to_port_7(5000, "hi"), "stale_session")
+    expect next_notice(visit.oak) == silence
 
-    ann = dial(technician("ann"))
-    _ = greet_lamp(edit ann, oak)
+    visit.ann = dial(technician("ann"))
+    _ = visit.ann_greets(5000)
   })
 }
 
 test "a silent technician sends nothing until they dial in again, but keeps their conversations" {
-  with_relay(() => {
-    var oak = hub_with("oak", [("lamp", "192.168.1.20")]), ann = visitor("ann", ["oak"])
-    back = greet_lamp(edit ann, oak)
-    var bob = dial(technician("bob"))
-    wait_pinging(125s, edit oak)
-    expect ask(edit bob, to_lamp("hi")) == refused("stale_session")
-    expect ask(edit bob, open_visit("bob")) == refused("wrong_role")
+  with_visit(guests: ["ann"], (edit visit) => {
+    back = visit.ann_greets(5000)
+    wait_pinging(125s, edit visit.oak)
+    expect ask(edit visit.bob, send_packet(to_port_7(5000, "hi"))) == refused("stale_session")
+    expect ask(edit visit.bob, open_visit("bob")) == refused("wrong_role")
 
-    expect ask(edit ann, to_lamp("hi")) == refused("stale_session")
-    forward(edit oak, reply("lamp", udp("192.168.1.20:80", back, "yes")))
-    expect next_notice(ann) == to_technician(udp("100.64.4.1:80", laptop, "yes"))
-    ann = dial(technician("ann"))
-    expect greet_lamp(edit ann, oak) == back
+    visit.refuses_ann(to_port_7(5000, "hi"), "stale_session")
+    visit.lamp_reaches(5000, through: back)
+    visit.ann = dial(technician("ann"))
+    expect visit.ann_greets(5000) == back
   })
 }
 
 test "a technician who keeps pinging can still send in the same session" {
-  with_relay(() => {
-    var oak = hub_with("oak", [("lamp", "192.168.1.20")]), ann = visitor("ann", ["oak"])
-    back = greet_lamp(edit ann, oak)
-    wait_pinging(125s, edit ann)
-    expect ask(edit oak, ping) == done
-    expect greet_lamp(edit ann, oak) == back
+  with_visit((edit visit) => {
+    back = visit.ann_greets(5000)
+    wait_pinging(125s, edit visit.ann)
+    expect ask(edit visit.oak, ping) == done
+    expect visit.ann_greets(5000) == back
   })
 }
 
@@ -800,10 +765,9 @@ test "a connection follows its device, survives dialing in again, and ends with 
     visit.ann_says(web, ack)
     visit.lamp_says(web, ack)
 
-    var owner = dial(homeowner("oak"))
-    expect ask(edit owner, end_visit("ann")) == done
+    expect ask(edit visit.owner, end_visit("ann")) == done
     visit.refuses_ann(web.from_ann(ack), "no_visit")
-    expect ask(edit owner, open_visit("ann")) == done
+    expect ask(edit visit.owner, open_visit("ann")) == done
     visit.refuses_ann(web.from_ann(ack), "no_conversation")
     visit.refuses_lamp(web.from_lamp(ack), "no_conversation")
   })
@@ -892,6 +856,7 @@ fn named_at(notice: [u8], offset: Int) -> Text {
   at_hub(notice.be16(2 + "lamp".size + 28 + offset + 4) else panic("it has that field"))
 }
 
+// Expects Ann's message to arrive, and returns the hub's ports that it came from and that it named.
 fn Visit.ann_names(edit self, from: Int, opening: u8, named: [Text]) -> (Text, List<Text>) {
   notice = @ann_sends(to_port_7(from, naming(opening, named)))
   (back, seen) =
@@ -900,6 +865,8 @@ fn Visit.ann_names(edit self, from: Int, opening: u8, named: [Text]) -> (Text, L
   (back, seen)
 }
 
+// Expects Ann's KNX connect request to arrive, and returns the hub's ports for its control and
+// data.
 fn Visit.ann_asks_to_connect(edit self) -> (Text, Text) {
   notice = @ann_sends(udp(laptop, "{lamp_stand_in}:3671", connect_request(laptop, at_laptop(5001))))
   (control, tunnel) = (reply_address(notice), named_at(notice, 16))
@@ -997,8 +964,10 @@ test "a named port's conversation follows its device, and ends with the visit" {
     expect ask(edit visit.oak, reply("lock", from_port_7(tunnel, "hi")))
       == refused("no_conversation")
 
-    var owner = dial(homeowner("oak"))
-    for request in [end_visit("ann"), open_visit("ann")] { expect ask(edit owner, request) == done }
+    for request in [end_visit("ann"), open_visit("ann")] {
+      expect ask(edit visit.owner, request) == done
+    }
+
     visit.refuses_lamp(greeting, "no_conversation")
   })
 }
@@ -1263,14 +1232,13 @@ test "whatever fails while two hubs list new devices, a confirmed stand-in is ke
 }
 
 test "a slow disk holds up no packet" {
-  with_relay(() => {
-    var oak = hub_with("oak", [("lamp", "192.168.1.20")]), ann = visitor("ann", ["oak"])
+  with_visit((edit visit) => {
     set_disk_fault(:slow(4s))
-    expect ask(edit oak, list_devices([("lamp", "192.168.1.21"), ("lock", "192.168.1.20")]))
-      == silence
-    _ = ask_lamp(edit ann, oak, lamp: "192.168.1.21:80")
+    moved = list_devices([("lamp", "192.168.1.21"), ("lock", lamp_address)])
+    expect ask(edit visit.oak, moved) == silence
+    _ = visit.ann_greets(5000, lamp: "192.168.1.21")
     wait(10s)
-    expect next_notice(oak) == done
+    expect next_notice(visit.oak) == done
   })
 }
 

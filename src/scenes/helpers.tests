@@ -127,6 +127,7 @@ pub fn wait_pinging(time: Duration, edit session: Session) {
 
 // ## Messages
 
+// These are UDP packets to the lamp from a laptop's port, and from the lamp to the hub.
 pub fn to_port_7(from: Int, message: [u8]) -> List<u8> {
   udp(at_laptop(from), "{lamp_stand_in}:7", message)
 }
@@ -144,15 +145,30 @@ pub fn naming(opening: u8, named: [Text]) -> List<u8> {
 
 // ## A visit
 
-// Ann and Bob are visiting oak, whose hub lists a lamp.
-pub data Visit { oak: Session, ann: Session, bob: Session }
+// The sessions of oak's hub and homeowner, and of the two technicians.
+pub data Visit { oak: Session, owner: Session, ann: Session, bob: Session }
 
-pub fn with_visit(messages: Str = any_entry, scene: fn(edit Visit)) {
+// Oak is the only home. Its hub lists a lamp, and its homeowner has opened a visit for each guest.
+// The scene has to read every notice that it causes.
+pub fn with_visit(
+  messages: Str = any_entry,
+  guests: [Str] = ["ann", "bob"],
+  scene: fn(edit Visit),
+) {
   with_relay(["oak"], messages, () => {
-    oak = hub_with("oak", [("lamp", lamp_address)])
-    var visit = Visit { oak, ann: visitor("ann", ["oak"]), bob: visitor("bob", ["oak"]) }
+    var visit = Visit {
+      oak: hub_with("oak", [("lamp", lamp_address)]),
+      owner: dial(homeowner("oak")),
+      ann: dial(technician("ann")),
+      bob: dial(technician("bob")),
+    }
+
+    for name in guests { expect ask(edit visit.owner, open_visit(name)) == done }
+
     scene(edit visit)
-    for session in [visit.oak, visit.ann, visit.bob] { expect next_notice(session) == silence }
+    for session in [visit.oak, visit.owner, visit.ann, visit.bob] {
+      expect next_notice(session) == silence
+    }
   })
 }
 
@@ -173,15 +189,15 @@ pub fn Visit.refuses_lamp(edit self, packet: [u8], reason: Str) {
   expect ask(edit @oak, reply("lamp", packet)) == refused(reason)
 }
 
-// Each of these expects Ann's message to arrive, and returns the hub's ports that it came from and
-// that it named.
-pub fn Visit.ann_greets(edit self, from: Int) -> Text {
+// Expects Ann's "hi" from this port to reach the lamp, and returns where its replies go.
+pub fn Visit.ann_greets(edit self, from: Int, lamp: Str = lamp_address) -> Text {
   notice = @ann_sends(to_port_7(from, "hi"))
-  expect notice == to_device("lamp", udp(reply_address(notice), "{lamp_address}:7", "hi"))
+  expect notice == to_device("lamp", udp(reply_address(notice), "{lamp}:7", "hi"))
   reply_address(notice)
 }
 
-pub fn Visit.lamp_reaches(edit self, port: Int, through: Str) {
-  expect @lamp_sends(from_port_7(through, "hi"))
+// Expects the lamp's "hi" to reach this port of Ann's.
+pub fn Visit.lamp_reaches(edit self, port: Int, through: Str, lamp: Str = lamp_address) {
+  expect @lamp_sends(udp("{lamp}:7", through, "hi"))
     == to_technician(udp("{lamp_stand_in}:7", at_laptop(port), "hi"))
 }
