@@ -9,10 +9,10 @@ import ./client {
   udp, visitors,
 }
 import ./scenes/helpers {
-  address_entry, any_entry, ask, at_hub, at_laptop, config_file, dial, endpoint_bytes,
-  exchange_frames, first_run_in, forward, from_port_7, hub_with, lamp_address, lamp_stand_in,
-  laptop, laptop_address, naming, next_notice, options_for, pass, restart, send, to_port_7, Visit,
-  visitor, wait_pinging, with_relay, with_visit,
+  address_entry, any_entry, ask, at_hub, at_laptop, config_file, dial, exchange_frames, field_bytes,
+  first_run_in, forward, from_port_7, hub_with, lamp_address, lamp_stand_in, laptop, laptop_address,
+  naming, next_notice, options_for, pass, restart, send, to_port_7, Visit, visitor, wait_pinging,
+  with_relay, with_visit,
 }
 
 with scenarios
@@ -446,30 +446,19 @@ test "a technician who keeps pinging can still send in the same session" {
   })
 }
 
-fn declared(address: Str, target: Str) -> List<u8> {
-  parsed = client.endpoint(target)
-  concat([
-    [6, 16],
-    client.ip(address).be_bytes(),
-    parsed.address.be_bytes(),
-    parsed.port.be_bytes(),
-  ])
-}
-
 test "the fields that the configuration declares are rewritten both ways" {
-  entry = `{"port": 3671, "starts_with": "0610", "addresses": [2], "endpoints": [6]}`
-  with_relay(messages: entry, () => {
-    var oak = hub_with("oak", [("lamp", "192.168.1.20"), ("switch", "192.168.1.21")])
-    var ann = visitor("ann", ["oak"])
-    outside = declared("100.64.4.2", laptop)
-    forward(edit ann, send_packet(udp(laptop, "100.64.4.1:3671", outside)))
-    notice = next_notice(oak)
+  entry = `{"port": 7, "starts_with": "01", "addresses": [1], "endpoints": [5]}`
+  with_visit(entry, (edit visit) => {
+    both = list_devices([("lamp", lamp_address), ("switch", "192.168.1.21")])
+    expect ask(edit visit.oak, both) == done
+    outside = naming(1, ["100.64.4.2", laptop])
+    notice = visit.ann_sends(to_port_7(5000, outside))
     back = reply_address(notice)
-    inside = declared("192.168.1.21", back)
-    expect notice == to_device("lamp", udp(back, "192.168.1.20:3671", inside))
+    inside = naming(1, ["192.168.1.21", back])
+    expect notice == to_device("lamp", udp(back, "{lamp_address}:7", inside))
 
-    forward(edit oak, reply("lamp", udp("192.168.1.20:3671", back, inside)))
-    expect next_notice(ann) == to_technician(udp("100.64.4.1:3671", laptop, outside))
+    expect visit.lamp_sends(from_port_7(back, inside))
+      == to_technician(udp("{lamp_stand_in}:7", laptop, outside))
   })
 }
 
@@ -847,7 +836,7 @@ fn laptop_ports(first: Int, count: Size) -> List<Text> {
 
 fn connect_request(control: Str, tunnel: Str) -> List<u8> {
   start = codec.from_hex("06100205001a0801") else panic("it's hex")
-  concat([start, endpoint_bytes(control), [8, 1], endpoint_bytes(tunnel), [4, 4, 2, 0]])
+  concat([start, field_bytes(control), [8, 1], field_bytes(tunnel), [4, 4, 2, 0]])
 }
 
 // Returns the hub's address, with the port of the endpoint at this offset in a message for the
@@ -1010,17 +999,13 @@ test "a device may name more than eight ports, and renews none of them" {
 
 // ## Private addresses
 
-fn mentioning(address: Str, opening: u8 = 1) -> List<u8> {
-  concat([[opening], client.ip(address).be_bytes()])
-}
-
 test "a message that names a device is refused once that device is off the list" {
   with_visit(address_entry, (edit visit) => {
     both = list_devices([("lamp", lamp_address), ("lock", "192.168.1.21")])
     expect ask(edit visit.oak, both) == done
-    message = from_port_7(visit.ann_greets(5000), mentioning("192.168.1.21"))
+    message = from_port_7(visit.ann_greets(5000), naming(1, ["192.168.1.21"]))
     expect visit.lamp_sends(message)
-      == to_technician(udp("100.64.4.1:7", laptop, mentioning("100.64.4.2")))
+      == to_technician(udp("100.64.4.1:7", laptop, naming(1, ["100.64.4.2"])))
 
     expect ask(edit visit.oak, list_devices([("lamp", lamp_address)])) == done
     visit.refuses_lamp(message, "untranslatable")
@@ -1031,12 +1016,12 @@ test "an address that isn't listed is refused either way if it's private and dec
   with_visit(address_entry, (edit visit) => {
     back = visit.ann_greets(5000)
     for address in ["10.0.0.1", "172.16.0.1", "172.31.255.255", "192.168.1.21"] {
-      visit.refuses_lamp(from_port_7(back, mentioning(address)), "untranslatable")
-      visit.refuses_ann(to_port_7(5000, mentioning(address)), "untranslatable")
+      visit.refuses_lamp(from_port_7(back, naming(1, [address])), "untranslatable")
+      visit.refuses_ann(to_port_7(5000, naming(1, [address])), "untranslatable")
     }
 
-    others = ["0.0.0.0", "172.32.0.1", "224.0.23.12", "203.0.113.9"].map(one => mentioning(one))
-    for message in others + [mentioning("192.168.1.21", opening: 2)] {
+    others = ["0.0.0.0", "172.32.0.1", "224.0.23.12", "203.0.113.9"].map(one => naming(1, [one]))
+    for message in others + [naming(2, ["192.168.1.21"])] {
       expect visit.lamp_sends(from_port_7(back, message))
         == to_technician(udp("100.64.4.1:7", laptop, message))
       expect visit.ann_sends(to_port_7(5000, message))
@@ -1085,7 +1070,7 @@ test "README.md's example gets through a job, from connecting to disconnecting" 
     for service in ["07", "09"] {
       opening = hex("06 10 02 {service} 00 10 15 00 08 01")
       said = opening + hex("64 40 00 01 13 88")
-      visit.ann_tells_gateway(control, said, opening + endpoint_bytes(control))
+      visit.ann_tells_gateway(control, said, opening + field_bytes(control))
     }
 
     visit.gateway_tells_ann(
@@ -1107,7 +1092,7 @@ fn knx(service: u16, body: [u8]) -> List<u8> {
 
 // Returns each kind of message in a connection, as it's written by whoever is at this endpoint.
 fn KnxJob.messages_from(self, sender: Str) -> List<List<u8>> {
-  own = concat([[8, 1], endpoint_bytes(sender)])
+  own = concat([[8, 1], field_bytes(sender)])
   details = hex(if @is_tunnel { "04 04 02 00" } else { "02 03" })
   data_service: u16 = if @is_tunnel { 0x0420 } else { 0x0310 }
   [

@@ -1,8 +1,9 @@
 // What the scenes in this folder share. Each runs the real main on a simulated network and clock.
 import server/scenarios { start, udp_connect_to, wait, write_bytes }
 import ../client {
-  done, homeowner, hub, hub_address, Identity, list_devices, open_visit, ping, refused, reply,
-  reply_address, send_packet, Session, silence, technician, to_device, to_technician, udp,
+  done, endpoint, homeowner, hub, hub_address, Identity, ip, list_devices, open_visit, ping,
+  refused, reply, reply_address, send_packet, Session, silence, technician, to_device,
+  to_technician, udp,
 }
 import ../main
 
@@ -134,13 +135,16 @@ pub fn to_port_7(from: Int, message: [u8]) -> List<u8> {
 
 pub fn from_port_7(to: Str, message: [u8]) -> List<u8> { udp("{lamp_address}:7", to, message) }
 
-pub fn endpoint_bytes(text: Str) -> List<u8> {
-  parsed = client.endpoint(text)
+// Returns the bytes of an address, or of an address and a port.
+pub fn field_bytes(text: Str) -> List<u8> {
+  if not text.has(':') { return copy ip(text).be_bytes()[..] }
+  parsed = endpoint(text)
   concat([parsed.address.be_bytes(), parsed.port.be_bytes()])
 }
 
+// Returns a message that has one opening byte, and then these addresses or endpoints.
 pub fn naming(opening: u8, named: [Text]) -> List<u8> {
-  concat([[opening], named.flat_map(text => endpoint_bytes(text))])
+  concat([[opening], named.flat_map(text => field_bytes(text))])
 }
 
 // ## A visit
