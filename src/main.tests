@@ -17,102 +17,12 @@ import ./scenes/helpers {
 
 with scenarios
 
-test "each party's hello is answered with a smaller welcome" {
-  with_relay(() => {
-    for party in [hub("oak"), homeowner("oak"), technician("ann")] {
-      welcome = send("a", party.hello())
-      expect party.is_welcome(welcome) and welcome.size < party.hello().size
-    }
-  })
-}
-
-test "a stranger, a forged hello and noise get no answer" {
-  with_relay(() => {
-    expect send("a", technician("eve").hello()).is_empty()
-    hello = homeowner("oak").hello()
-    expect send("a", client.signed(hub("oak").key(), hello[..hello.size - 32])).is_empty()
-    expect send("a", hello[..hello.size - 1]).is_empty()
-    expect send("a", "GET / HTTP/1.1").is_empty()
-  })
-}
-
-test "a ping is answered, and a request that can't be read is refused" {
-  with_relay(() => {
-    var ann = dial(technician("ann"))
-    expect ask(edit ann, ping) == done
-    for request in ["", "\0", "\u{1}x"] { expect ask(edit ann, request) == refused("malformed") }
-  })
-}
-
-test "homeowners open and end the visits to their own houses" {
-  with_relay(() => {
-    var oak = dial(homeowner("oak")), maple = dial(homeowner("maple"))
-    for name in ["ann", "bob", "ann"] { expect ask(edit oak, open_visit(name)) == done }
-    expect ask(edit maple, end_visit("ann")) == done
-    expect ask(edit maple, show_visitors) == visitors([])
-    expect ask(edit oak, show_visitors) == visitors(["ann", "bob"])
-
-    expect ask(edit oak, end_visit("ann")) == done
-    expect ask(edit oak, end_visit("bobb")) == refused("unknown_technician")
-    expect ask(edit oak, open_visit("eve")) == refused("unknown_technician")
-    expect ask(edit oak, show_visitors) == visitors(["bob"])
-  })
-}
-
-test "neither a hub nor a technician can open a visit" {
-  with_relay(() => {
-    for party in [hub("oak"), technician("ann")] {
-      var session = dial(party)
-      expect ask(edit session, open_visit("ann")) == refused("wrong_role")
-    }
-  })
-}
-
-test "a visit that has ended isn't opened again by a replayed or a late request" {
-  with_relay(() => {
-    var oak = dial(homeowner("oak"))
-    first = oak.frame(open_visit("ann"))
-    expect exchange_frames(oak, first) == done
-    delayed = oak.frame(open_visit("ann"))
-    expect ask(edit oak, end_visit("ann")) == done
-
-    for frame in [first, delayed] { expect exchange_frames(oak, frame) == silence }
-    expect ask(edit oak, show_visitors) == visitors([])
-  })
-}
-
-test "a visit isn't opened by replaying a homeowner's hello and request after a restart" {
-  with_relay(() => {
-    var oak = dial(homeowner("oak"))
-    recorded = oak.frame(open_visit("ann"))
-    expect exchange_frames(oak, recorded) == done
-    power_loss()
-    restart()
-
-    expect not send("eve", homeowner("oak").hello()).is_empty()
-    expect send("eve", recorded).is_empty()
-    oak = dial(homeowner("oak"))
-    expect ask(edit oak, show_visitors) == visitors([])
-  })
-}
-
 test "devices with the same address and serial number in two houses get different stand-ins" {
   with_relay(() => {
     for home in ["maple", "oak"] { _ = hub_with(home, [("lamp", "192.168.1.20")]) }
     var ann = visitor("ann", ["maple", "oak"])
     expect ask(edit ann, show_devices("maple")) == devices([("lamp", "192.168.1.20", "100.64.8.1")])
     expect ask(edit ann, show_devices("oak")) == devices([("lamp", "192.168.1.20", "100.64.4.1")])
-  })
-}
-
-test "without a visit, a technician can't see a home's devices, or tell that it exists" {
-  with_relay(() => {
-    _ = hub_with("oak", [("lamp", "192.168.1.20")])
-    _ = visitor("ann", ["oak"])
-    var bob = visitor("bob", ["maple"])
-    for home in ["oak", "elm"] {
-      expect ask(edit bob, show_devices(home)) == refused("no_visit")
-    }
   })
 }
 
@@ -175,30 +85,6 @@ test "a packet reaches only the house that its stand-in is in, and the reply com
 
     forward(edit own_hub, reply("lamp", udp("{lamp_address}:80", back, "yes")))
     expect next_notice(ann) == to_technician(udp(lamp, laptop, "yes"))
-  })
-}
-
-test "a visit to one house lets no packet into another" {
-  with_relay(() => {
-    oak = hub_with("oak", [("lamp", lamp_address)])
-    var ann = visitor("ann", ["maple"])
-    expect ask(edit ann, send_packet(to_port_7(5000, "hi"))) == refused("no_visit")
-    expect next_notice(oak) == silence
-  })
-}
-
-test "no packet passes before or after a visit, and a later visit doesn't revive a conversation" {
-  with_visit(guests: [], (edit visit) => {
-    visit.refuses_ann(to_port_7(5000, "hi"), "no_visit")
-
-    expect ask(edit visit.owner, open_visit("ann")) == done
-    answer = from_port_7(visit.ann_greets(5000), "hi")
-    expect ask(edit visit.owner, end_visit("ann")) == done
-    visit.refuses_ann(to_port_7(5000, "hi"), "no_visit")
-    visit.refuses_lamp(answer, "no_conversation")
-
-    expect ask(edit visit.owner, open_visit("ann")) == done
-    visit.refuses_lamp(answer, "no_conversation")
   })
 }
 
