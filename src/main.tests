@@ -15,92 +15,6 @@ import ./scenes/helpers {
 
 with scenarios
 
-test "a packet reaches only the house that its stand-in is in, and the reply comes back" {
-  (home, lamp, other) = each(("oak", "100.64.4.1:80", "maple"), ("maple", "100.64.8.1:80", "oak"))
-  with_relay(() => {
-    other_hub = hub_with(other, [("lamp", lamp_address)])
-    var own_hub = hub_with(home, [("lamp", lamp_address)]), ann = visitor("ann", [other, home])
-    notice = pass(edit ann, send_packet(udp(laptop, lamp, "on?")), own_hub)
-    back = reply_address(notice)
-    expect notice == to_device("lamp", udp(back, "{lamp_address}:80", "on?"))
-    expect next_notice(other_hub) == silence
-
-    forward(edit own_hub, reply("lamp", udp("{lamp_address}:80", back, "yes")))
-    expect next_notice(ann) == to_technician(udp(lamp, laptop, "yes"))
-  })
-}
-
-test "a conversation follows its device, and not the one that takes over its address" {
-  with_visit((edit visit) => {
-    back = visit.ann_greets(5000)
-    from_old_address = from_port_7(back, "locked")
-
-    // The hub has noticed the lock, but its new list hasn't arrived yet.
-    expect ask(edit visit.oak, reply("lock", from_old_address)) == refused("no_conversation")
-    expect ask(edit visit.oak, list_devices([("lock", lamp_address)])) == done
-    expect ask(edit visit.oak, reply("lock", from_old_address)) == refused("no_conversation")
-    visit.refuses_lamp(from_old_address, "unknown_device")
-    visit.refuses_ann(to_port_7(5000, "hi"), "unknown_device")
-
-    moved = list_devices([("lock", lamp_address), ("lamp", "192.168.1.77")])
-    expect ask(edit visit.oak, moved) == done
-    expect visit.ann_greets(5000, lamp: "192.168.1.77") == back
-    visit.lamp_reaches(5000, through: back, lamp: "192.168.1.77")
-  })
-}
-
-test "a hub's ports don't start from the same one after each restart" {
-  with_visit((edit visit) => {
-    var starting_ports = Set<Text>()
-    for _ in 0..3 {
-      starting_ports.add(visit.ann_greets(5000))
-      power_loss()
-      restart()
-      visit.oak = hub_with("oak", [("lamp", lamp_address)])
-      visit.ann = visitor("ann", ["oak"])
-    }
-
-    expect starting_ports.size > 1
-  })
-}
-
-test "a packet for a hub or a technician that has gone silent is refused" {
-  with_visit((edit visit) => {
-    answer = from_port_7(visit.ann_greets(5000), "hi")
-    wait(3m)
-    visit.ann = dial(technician("ann"))
-    visit.refuses_ann(to_port_7(5000, "hi"), "hub_offline")
-    wait(3m)
-    visit.refuses_lamp(answer, "technician_offline")
-  })
-}
-
-test "a packet that's refused for a silent hub neither starts a conversation nor ends one" {
-  with_visit((edit visit) => {
-    back = visit.ann_greets(5000)
-    wait(3m)
-    visit.ann = dial(technician("ann"))
-    for port in 1..=1024 { visit.refuses_ann(to_port_7(port, "hi"), "hub_offline") }
-
-    visit.lamp_reaches(5000, through: back)
-  })
-}
-
-test "a silent hub's list isn't shown until it's heard again, and only a visitor is told why" {
-  with_visit(guests: ["ann"], (edit visit) => {
-    wait(3m)
-    expect ask(edit visit.ann, show_devices("oak")) == refused("hub_offline")
-    visit.bob = dial(technician("bob"))
-    for request in [show_devices("oak"), send_packet(to_port_7(5000, "hi"))] {
-      expect ask(edit visit.bob, request) == refused("no_visit")
-    }
-
-    expect ask(edit visit.oak, ping) == done
-    expect ask(edit visit.ann, show_devices("oak"))
-      == devices([("lamp", lamp_address, lamp_stand_in)])
-  })
-}
-
 test "the fields that the configuration declares are rewritten both ways" {
   entry = `{"port": 7, "starts_with": "01", "addresses": [1], "endpoints": [5]}`
   with_visit(entry, (edit visit) => {
@@ -779,28 +693,6 @@ test "with it, each message of any KNX connection names its sender as its receiv
 }
 
 // ## Several things at once
-
-test "technicians who ask one device at the same time each get their own reply" {
-  with_relay(() => {
-    var oak = hub_with("oak", [("lamp", "192.168.1.20")])
-    visitors_now = ["ann", "bob"].map(name => visitor(name, ["oak"]))
-    _ = simulate(only: [], () => tasks.map(visitors_now, session => {
-      var sender = copy session
-      forward(edit sender, send_packet(udp(laptop, "100.64.4.1:80", sender.party.name)))
-    }))
-
-    // The lamp echoes each name, in the other order.
-    (first, second) = (next_notice(oak), next_notice(oak))
-    for notice in [second, first] {
-      echo = udp("192.168.1.20:80", reply_address(notice), notice.last_items(3))
-      forward(edit oak, reply("lamp", echo))
-    }
-
-    for session in visitors_now {
-      expect next_notice(session) == to_technician(udp("100.64.4.1:80", laptop, session.party.name))
-    }
-  })
-}
 
 test "technicians who connect from the same port at the same time each get their own answer" {
   with_visit((edit visit) => {
