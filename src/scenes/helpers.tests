@@ -1,9 +1,9 @@
 // What the scenes in this folder share. Each runs the real main on a simulated network and clock.
 import server/scenarios { start, udp_connect_to, wait, write_bytes }
 import ../client {
-  done, endpoint, homeowner, hub, hub_address, Identity, ip, list_devices, open_visit, ping,
-  refused, reply, reply_address, send_packet, Session, silence, technician, to_device,
-  to_technician, udp,
+  done, endpoint, homeowner, hub, hub_address, hub_port, Identity, ip, list_devices, open_visit,
+  ping, refused, reply, reply_address, send_packet, Session, silence, syn, tcp, technician,
+  to_device, to_technician, udp,
 }
 import ../main
 
@@ -204,4 +204,40 @@ pub fn Visit.ann_greets(edit self, from: Int, lamp: Str = lamp_address) -> Text 
 pub fn Visit.lamp_reaches(edit self, port: Int, through: Str, lamp: Str = lamp_address) {
   expect @lamp_sends(udp("{lamp}:7", through, "hi"))
     == to_technician(udp("{lamp_stand_in}:7", at_laptop(port), "hi"))
+}
+
+// ## Connections
+
+// Ann's port and the lamp's, with the port that the hub was seen to use.
+pub data Connection { port: Int, lamp_port: Int, back: Int = 0, lamp: Text = lamp_address }
+
+pub fn Connection.from_ann(self, flags: u8, payload: [u8] = [], options: [u8] = []) -> List<u8> {
+  tcp("{laptop_address}:{@port}", "{lamp_stand_in}:{@lamp_port}", flags, payload, options)
+}
+
+pub fn Connection.from_lamp(self, flags: u8, payload: [u8] = []) -> List<u8> {
+  tcp("{@lamp}:{@lamp_port}", "{hub_address}:{@back}", flags, payload)
+}
+
+pub fn Connection.at_hub(self, flags: u8, payload: [u8] = [], options: [u8] = []) -> List<u8> {
+  to_device("lamp", tcp("{hub_address}:{@back}", "{@lamp}:{@lamp_port}", flags, payload, options))
+}
+
+// Each of these expects the segment to arrive.
+pub fn Visit.connect(edit self, port: Int, lamp_port: Int, options: [u8] = []) -> Connection {
+  var connection = Connection { port, lamp_port }
+  notice = @ann_sends(connection.from_ann(syn, options: options))
+  connection.back = hub_port(notice)
+  expect notice == connection.at_hub(syn, options: options) and connection.back >= 49_152
+  connection
+}
+
+pub fn Visit.ann_says(edit self, connection: Connection, flags: u8, payload: [u8] = []) {
+  expect @ann_sends(connection.from_ann(flags, payload)) == connection.at_hub(flags, payload)
+}
+
+pub fn Visit.lamp_says(edit self, connection: Connection, flags: u8, payload: [u8] = []) {
+  (from, to) = ("{lamp_stand_in}:{connection.lamp_port}", "{laptop_address}:{connection.port}")
+  expect @lamp_sends(connection.from_lamp(flags, payload))
+    == to_technician(tcp(from, to, flags, payload))
 }
