@@ -1,4 +1,5 @@
 // What the scenes in this folder share. Each runs the real main on a simulated network and clock.
+import codec
 import server/scenarios { start, udp_connect_to, wait, write_bytes }
 import ../client {
   done, endpoint, homeowner, hub, hub_address, hub_port, Identity, ip, list_devices, open_visit,
@@ -240,4 +241,29 @@ pub fn Visit.lamp_says(edit self, connection: Connection, flags: u8, payload: [u
   (from, to) = ("{lamp_stand_in}:{connection.lamp_port}", "{laptop_address}:{connection.port}")
   expect @lamp_sends(connection.from_lamp(flags, payload))
     == to_technician(tcp(from, to, flags, payload))
+}
+
+// ## Named ports
+
+pub fn hex(text: Str) -> List<u8> { codec.from_hex(text.replace(" ", "")) else panic("it's hex") }
+
+pub fn connect_request(control: Str, tunnel: Str) -> List<u8> {
+  start = hex("06 10 02 05 00 1a 08 01")
+  concat([start, field_bytes(control), [8, 1], field_bytes(tunnel), [4, 4, 2, 0]])
+}
+
+// Returns the hub's address, with the port of the endpoint at this offset in a message for the
+// lamp.
+pub fn named_at(notice: [u8], offset: Int) -> Text {
+  at_hub(notice.be16(2 + "lamp".size + 28 + offset + 4) else panic("it has that field"))
+}
+
+// Expects Ann's KNX connect request to arrive, and returns the hub's ports for its control and
+// data.
+pub fn Visit.ann_asks_to_connect(edit self) -> (Text, Text) {
+  notice = @ann_sends(udp(laptop, "{lamp_stand_in}:3671", connect_request(laptop, at_laptop(5001))))
+  (control, tunnel) = (reply_address(notice), named_at(notice, 16))
+  expect notice
+    == to_device("lamp", udp(control, "{lamp_address}:3671", connect_request(control, tunnel)))
+  (control, tunnel)
 }
