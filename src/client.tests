@@ -10,13 +10,14 @@ pub table Role | code: u8 {
   technician   | 3
 }
 
-pub data Identity { role: Role, name: Text }
+// A party that has been renamed keeps the key of its former name.
+pub data Identity { role: Role, name: Text, former_name: Text? = none }
 
 pub fn hub(name: Str) -> Identity { Identity { role: :hub, name } }
 pub fn homeowner(name: Str) -> Identity { Identity { role: :homeowner, name } }
 pub fn technician(name: Str) -> Identity { Identity { role: :technician, name } }
 
-pub fn Identity.key(self) -> [u8; 32] { sha256.sha256("{@role.name} {@name}") }
+pub fn Identity.key(self) -> [u8; 32] { sha256.sha256("{@role.name} {@former_name else @name}") }
 pub fn Identity.hex_key(self) -> Text { codec.hex(@key()) }
 
 pub fn ip(text: Str) -> u32 {
@@ -85,10 +86,10 @@ pub fn show_devices(home: Str) -> List<u8> { concat([[6], short_text(home)]) }
 pub const hub_address = "192.168.1.2"
 
 // Each device is a serial number and an address.
-pub fn list_devices(devices: [(Str, Str)]) -> List<u8> {
+pub fn list_devices(devices: [(Str, Str)], own_address: Str = hub_address) -> List<u8> {
   entries =
     devices.flat_map(((serial, address)) => concat([ip(address).be_bytes(), short_text(serial)]))
-  concat([[5], ip(hub_address).be_bytes(), entries])
+  concat([[5], ip(own_address).be_bytes(), entries])
 }
 
 pub fn send_packet(packet: [u8]) -> List<u8> { concat([[7], packet]) }
@@ -143,6 +144,18 @@ fn addresses(from: Str, to: Str) -> List<u8> { concat([ip(from).be_bytes(), ip(t
 pub fn in_ip(protocol: u8, both: [u8], body: [u8]) -> List<u8> {
   start = concat([[0x45, 0], u16(20 + body.size).be_bytes(), [0, 9, 0x40, 0, 64, protocol]])
   concat([start, checksum(concat([start, both])), both, body])
+}
+
+// Returns the same packet with these in its IP header.
+pub fn with_handling(packet: [u8], service_type: u8, id: u16, time_to_live: u8) -> List<u8> {
+  start = concat([
+    [0x45, service_type],
+    packet[2..4],
+    id.be_bytes(),
+    packet[6..8],
+    [time_to_live, packet[9]],
+  ])
+  concat([start, checksum(concat([start, packet[12..20]])), packet[12..]])
 }
 
 pub fn udp(from: Str, to: Str, payload: [u8]) -> List<u8> {

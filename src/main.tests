@@ -2,7 +2,7 @@
 import server/scenarios { checkpoint, power_loss, send_sigterm, start }
 import ./client { devices, show_devices }
 import ./scenes/helpers {
-  ask, config_file, first_run_in, hub_with, options_for, restart, visitor, with_relay,
+  ask, config_file, first_run_in, hub_with, lamp_address, options_for, restart, visitor, with_relay,
 }
 
 with scenarios
@@ -81,6 +81,20 @@ test "--first-run starts afresh in a folder that only has other files" {
     _ = hub_with("elm", [("lock", "192.168.1.20")])
     var ann = visitor("ann", ["elm"])
     expect ask(edit ann, show_devices("elm")) == devices([("lock", "192.168.1.20", "100.64.4.1")])
+  })
+}
+
+test "a first run whose port is taken has still created its data" {
+  with_relay(["oak"], autostart: false, () => {
+    scenarios.udp_listen_at("another program", 8090)
+    since = checkpoint()
+    start(first_run_in("data"))
+    expect since.exit_codes() == [1]
+
+    scenarios.close("another program")
+    expect_no_start(first_run_in("data"), ["data already"])
+    restart()
+    _ = hub_with("oak", [("lamp", lamp_address)])
   })
 }
 

@@ -5,8 +5,9 @@ import ../client {
   to_device, to_technician, udp,
 }
 import ./helpers {
-  address_entry, any_entry, ask, dial, first_run_in, forward, from_port_7, hub_with, lamp_address,
-  lamp_stand_in, laptop, naming, next_notice, to_port_7, visitor, with_relay, with_visit,
+  address_entry, any_entry, ask, dial, first_run_in, forward, from_port_7, hex, hub_with,
+  lamp_address, lamp_stand_in, laptop, naming, next_notice, to_port_7, visitor, with_relay,
+  with_visit,
 }
 
 with scenarios
@@ -24,6 +25,20 @@ test "the fields that the configuration declares are rewritten both ways" {
 
     expect visit.lamp_sends(from_port_7(back, inside))
       == to_technician(udp("{lamp_stand_in}:7", laptop, outside))
+  })
+}
+
+test "a stand-in that's sent back after its device has moved arrives as the new address" {
+  with_visit(address_entry, guests: ["ann"], (edit visit) => {
+    back = visit.ann_greets(5000)
+    heard = hex("01 64 40 04 01")
+    expect visit.lamp_sends(from_port_7(back, hex("01 c0 a8 01 14")))
+      == to_technician(udp("{lamp_stand_in}:7", laptop, heard))
+
+    moved = list_devices([("lamp", "192.168.1.77"), ("lock", lamp_address)])
+    expect ask(edit visit.oak, moved) == done
+    expect visit.ann_sends(to_port_7(5000, heard))
+      == to_device("lamp", udp(back, "192.168.1.77:7", hex("01 c0 a8 01 4d")))
   })
 }
 

@@ -1,13 +1,13 @@
 // A hub's list of devices, and the stand-ins that they get.
 import tasks
-import server/scenarios { power_loss, set_disk_fault, wait }
+import server/scenarios { power_loss, send_sigterm, set_disk_fault, wait }
 import ../client {
-  devices, done, end_visit, homeowner, hub, list_devices, ping, refused, show_devices, silence,
-  technician,
+  devices, done, end_visit, homeowner, hub, Identity, list_devices, open_visit, ping, refused,
+  reply, show_devices, silence, technician, udp,
 }
 import ./helpers {
-  ask, dial, from_port_7, hub_with, lamp_address, next_notice, restart, to_port_7, visitor,
-  with_relay, with_visit,
+  address_entry, ask, config_file, dial, from_port_7, hub_with, lamp_address, next_notice, restart,
+  to_port_7, visitor, with_relay, with_visit,
 }
 
 with scenarios
@@ -49,6 +49,40 @@ test "devices with the same address and serial number in two houses get differen
     var ann = visitor("ann", ["maple", "oak"])
     expect ask(edit ann, show_devices("maple")) == devices([("lamp", "192.168.1.20", "100.64.8.1")])
     expect ask(edit ann, show_devices("oak")) == devices([("lamp", "192.168.1.20", "100.64.4.1")])
+  })
+}
+
+test "serial numbers that differ only in case are different devices" {
+  with_visit(address_entry, guests: ["ann"], (edit visit) => {
+    back = visit.ann_greets(5000)
+    both = list_devices([("lamp", lamp_address), ("Lamp", "192.168.1.21")])
+    expect ask(edit visit.oak, both) == done
+    expect ask(edit visit.ann, show_devices("oak"))
+      == devices([("lamp", lamp_address, "100.64.4.1"), ("Lamp", "192.168.1.21", "100.64.4.2")])
+    expect ask(edit visit.oak, reply("Lamp", udp("192.168.1.21:7", back, "hi")))
+      == refused("no_conversation")
+  })
+}
+
+test "a home that's renamed gets new stand-ins, and its old ones again with its old name" {
+  with_relay(["oak"], address_entry, () => {
+    _ = hub_with("oak", [("lamp", lamp_address)])
+    for (name, lock, lamp) in [
+      ("ash", "100.64.8.1", "100.64.8.2"),
+      ("oak", "100.64.4.2", "100.64.4.1"),
+    ] {
+      send_sigterm()
+      scenarios.write_file("relay.json", config_file(["oak"], address_entry).replace("oak", name))
+      restart()
+
+      var own_hub = dial(Identity { role: :hub, name, former_name: "oak" })
+      var owner = dial(Identity { role: :homeowner, name, former_name: "oak" })
+      var ann = dial(technician("ann"))
+      both = list_devices([("lock", "192.168.1.21"), ("lamp", lamp_address)])
+      expect ask(edit own_hub, both) == done and ask(edit owner, open_visit("ann")) == done
+      expect ask(edit ann, show_devices(name))
+        == devices([("lock", "192.168.1.21", lock), ("lamp", lamp_address, lamp)])
+    }
   })
 }
 

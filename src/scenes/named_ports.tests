@@ -191,3 +191,13 @@ test "a device may name more than eight ports, and renews none of them" {
     visit.refuses_lamp(from_port_7(earlier[1], naming(1, earlier[..2])), "untranslatable")
   })
 }
+
+test "in a device's message, a wrong port comes before a later field that's cut off" {
+  with_visit(naming_entries, (edit visit) => {
+    back = visit.ann_greets(5000)
+    visit.refuses_lamp(from_port_7(back, naming(1, [back])), "short_message")
+    for wrong in [at_hub(80), at_laptop(80)] {
+      visit.refuses_lamp(from_port_7(back, naming(1, [wrong])), "untranslatable")
+    }
+  })
+}

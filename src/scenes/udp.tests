@@ -2,12 +2,12 @@
 import tasks
 import server/scenarios { power_loss }
 import ../client {
-  done, list_devices, refused, reply, reply_address, send_packet, silence, to_device, to_technician,
-  udp,
+  done, endpoint, list_devices, refused, reply, reply_address, send_packet, silence, to_device,
+  to_technician, udp, with_handling,
 }
 import ./helpers {
-  ask, forward, from_port_7, hub_with, lamp_address, laptop, next_notice, pass, restart, to_port_7,
-  visitor, with_relay, with_visit,
+  address_entry, ask, forward, from_port_7, hex, hub_with, lamp_address, lamp_stand_in, laptop,
+  next_notice, pass, restart, to_port_7, visitor, with_relay, with_visit,
 }
 
 with scenarios
@@ -43,6 +43,37 @@ test "a conversation follows its device, and not the one that takes over its add
     expect ask(edit visit.oak, moved) == done
     expect visit.ann_greets(5000, lamp: "192.168.1.77") == back
     visit.lamp_reaches(5000, through: back, lamp: "192.168.1.77")
+  })
+}
+
+test "a conversation follows its hub to a new address, and keeps its port" {
+  with_visit(address_entry, guests: ["ann"], (edit visit) => {
+    before = visit.ann_greets(5000)
+    moved = list_devices([("lamp", lamp_address)], own_address: "192.168.1.3")
+    expect ask(edit visit.oak, moved) == done
+    visit.refuses_lamp(from_port_7(before, "hi"), "no_conversation")
+
+    back = "192.168.1.3:{endpoint(before).port}"
+    expect visit.lamp_sends(from_port_7(back, hex("01 c0 a8 01 03")))
+      == to_technician(udp("{lamp_stand_in}:7", laptop, hex("01 64 40 00 01")))
+    visit.refuses_lamp(from_port_7(back, hex("01 c0 a8 01 02")), "untranslatable")
+    expect visit.ann_sends(to_port_7(5000, "hi"))
+      == to_device("lamp", udp(back, "{lamp_address}:7", "hi"))
+  })
+}
+
+fn marked(packet: [u8], time_to_live: u8) -> List<u8> {
+  with_handling(packet, service_type: 0xb8, id: 0x1234, time_to_live)
+}
+
+test "a packet keeps its service type, its id and its time to live, even if that has run out" {
+  time_to_live = each(u8(1), 0)
+  with_visit(address_entry, guests: ["ann"], (edit visit) => {
+    back = visit.ann_greets(5000)
+    expect visit.ann_sends(marked(to_port_7(5000, "hi"), time_to_live))
+      == to_device("lamp", marked(udp(back, "{lamp_address}:7", "hi"), time_to_live))
+    expect visit.lamp_sends(marked(from_port_7(back, "hi"), time_to_live))
+      == to_technician(marked(udp("{lamp_stand_in}:7", laptop, "hi"), time_to_live))
   })
 }
 
