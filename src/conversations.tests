@@ -2,15 +2,12 @@ import random
 import tasks
 import ./client
 import ./house
-
-fn segment_with(flags: u8) -> Segment {
-  Segment { sequence: 0, acknowledgment: 0, offset: 0x50, flags, window: 0, urgent: 0 }
-}
+import ./tcp { with_flags }
 
 fn first_of(kind: Kind) -> Transport {
   match kind {
     :udp => :udp
-    :tcp => :tcp(segment_with(client.syn))
+    :tcp => :tcp(with_flags(client.syn))
     :ping => :echo_request(1)
   }
 }
@@ -131,7 +128,7 @@ test "an answer doesn't count as use, and another's idle connection doesn't spar
 
   for port in anns.reversed() {
     _ = tasks.sleep(1ms)
-    table.record_answer(HubPort(port), segment_with(client.ack))
+    table.record_answer(HubPort(port), with_flags(client.ack))
   }
 
   _ = table.use("ann", 1024, kind: :tcp)
@@ -200,7 +197,7 @@ test "in a long run of all kinds, the conversation that makes room is the one th
     }
 
     if kind is :tcp and rng.chance(answer_rate) {
-      answer = segment_with(if rng.chance(0.02) { client.rst } else { client.ack })
+      answer = with_flags(if rng.chance(0.02) { client.rst } else { client.ack })
       table.record_answer(port, answer)
       progress = progress.after_device(answer)
     }

@@ -5,21 +5,12 @@ import ./client {
   Session, show_devices, technician,
 }
 import ./layouts { Layouts }
-import ./signing { SigningKey }
-
-fn key_of(party: Identity) -> SigningKey {
-  SigningKey.from_hex(party.hex_key()) else panic("it's a key")
-}
+import ./party_keys { keys_of }
 
 fn new_exchange(technicians: [Name] = ["ann"]) -> Exchange {
-  var keys = Map<Party, SigningKey>(), blocks = Map<Name, Block>()
-  for at, home in ["oak", "maple"] {
-    keys[:hub(home)] = key_of(hub(home))
-    keys[:homeowner(home)] = key_of(homeowner(home))
-    blocks[home] = Block(at + 1)
-  }
-
-  keys[:technician("ann")] = key_of(technician("ann"))
+  keys =
+    keys_of([hub("oak"), homeowner("oak"), hub("maple"), homeowner("maple"), technician("ann")])
+  blocks = Map.of_pairs([(Name("oak"), Block(1)), (Name("maple"), Block(2))])
   layouts = Layouts([]) catch e { panic("{e}") }
   config = Config { homes: blocks.keys(), technicians, keys, layouts }
   Exchange(config, blocks, List.filled(sessions.run_id_size, u8(0)), 49_152)

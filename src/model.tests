@@ -5,9 +5,9 @@ import ./client { done, endpoint, hub_address, Identity, ip, refused, Session, t
 import ./config { Config }
 import ./exchange { Exchange }
 import ./layouts { Field, Layout, Layouts }
-import ./parties { Name, Party }
+import ./parties { Name }
+import ./party_keys { keys_of }
 import ./sessions { Datagram }
-import ./signing { SigningKey }
 import ./stand_ins { Block }
 
 // ## A world that's small enough for everything to collide
@@ -216,18 +216,8 @@ type Model {
 }
 
 fn Model.new() -> Model {
-  var keys = Map<Party, SigningKey>(), disk = Map<Name, Block>()
+  var disk = Map<Name, Block>()
   for home in Home.all { disk[home.name] = Block(1 + Int(home)) }
-
-  for who in everyone {
-    party: Party = match who {
-      :hub(home) => :hub(home.name)
-      :homeowner(home) => :homeowner(home.name)
-      :technician(person) => :technician(person.name)
-    }
-
-    keys[party] = SigningKey.from_hex(who.identity().hex_key()) else panic("it's a key")
-  }
 
   fields: List<Field> = [Field { kind: :endpoint, offset: 6 }, Field { kind: :address, offset: 2 }]
   declared = Layouts([
@@ -237,7 +227,7 @@ fn Model.new() -> Model {
   settings = Config {
     homes: ["oak", "maple"],
     technicians: ["ann", "bob"],
-    keys,
+    keys: keys_of(everyone.map(who => who.identity())),
     layouts: declared,
   }
 

@@ -1,13 +1,9 @@
 import net { fake_sender }
 import ./client { hub, Identity }
+import ./party_keys { keys_of }
 
 fn new_sessions(run: u8 = 0) -> Sessions {
-  var keys = Map<Party, SigningKey>()
-  for name in ["oak", "maple"] {
-    keys[:hub(name)] = SigningKey.from_hex(hub(name).hex_key()) else panic("it's a key")
-  }
-
-  Sessions(keys, List.filled(run_id_size, run))
+  Sessions(keys_of([hub("oak"), hub("maple")]), List.filled(run_id_size, run))
 }
 
 fn peer(port: u16) -> net.Peer { fake_sender([203, 0, 113, 1], port) }

@@ -1,4 +1,4 @@
-fn with_flags(flags: u8) -> Segment {
+pub fn with_flags(flags: u8) -> Segment {
   Segment { sequence: 0, acknowledgment: 0, offset: 0x50, flags, window: 0, urgent: 0 }
 }
 
