@@ -8,17 +8,14 @@ import ./layouts { Field, Layout, Layouts }
 import ./parties { Name }
 import ./party_keys { keys_of }
 import ./sessions { Datagram }
+import ./small_world { at_slot, at_spot, every_spot, Gadget, Home, Person, Spot }
 import ./stand_ins { Block }
 
-// ## A world that's small enough for everything to collide
+// ## What can happen
 
-type Home = oak | maple
-type Person = ann | bob
 type Who = hub(Home) | homeowner(Home) | technician(Person)
 type Human = homeowner(Home) | technician(Person)  // Their sessions go stale.
-type Gadget = lamp | lock | bell
-type Spot = u8 where it < 3  // Every house uses 192.168.1.10 to 192.168.1.12.
-type Slot = u8 where it < 3  // A place in a home's block.
+type Slot = u8 where it < 3                        // A place in a home's block.
 type Socket = u8 where it < 9
 type Listed = List<(Gadget, Spot)> where it.size <= 3
 type LaptopPort = u8 where it < 3  // A laptop uses 5000 to 5002, and never sends from the last.
@@ -84,7 +81,6 @@ const everyone: List<Who> = [
   :technician(:bob),
 ]
 
-const every_spot: List<Spot> = [0, 1, 2]
 const first_forms: List<Form> = [:udp, :tcp(:syn), :ping(false)]
 const later_forms: List<Form> = [:udp, :tcp(:ack), :ping(false)]
 const multicast = "224.0.23.12"
@@ -92,8 +88,6 @@ const laptop = "100.64.0.1"
 const declared_port = 3671
 const first_port = 49_152
 
-fn at_spot(spot: Spot) -> Text { "192.168.1.{10 + spot}" }
-fn at_slot(home: Home, slot: Int) -> Text { "100.64.{4 + 4 * Int(home)}.{1 + slot}" }
 fn peer(socket: Socket) -> net.Peer { fake_sender([203, 0, 113, 1], 1000 + u16(socket)) }
 
 fn Human.who(self) -> Who {
