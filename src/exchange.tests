@@ -133,7 +133,7 @@ fn greeting(from: Str = "100.64.0.1:5000", to: Str = "100.64.4.1:80") -> List<u8
   client.send_packet(client.udp(from, to, "hi"))
 }
 
-test "for a send, only too_fast and a packet that's damaged or of the wrong kind come before it" {
+test "for a send, only too_fast and a damaged or backward packet come before stale_session" {
   var exchange = new_exchange()
   var (oak, ann) = exchange.visit_oak()
   _ = tasks.sleep(121s)

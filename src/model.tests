@@ -625,7 +625,7 @@ fn Human.step(self, move: Move) -> Step {
   }
 }
 
-test "it does so however a homeowner's hellos and frames are spaced" (
+test "the exchange matches the model however a homeowner's hellos and frames are spaced" (
   moves: List<(Pause, Home, Move)>,
 ) {
   var model = Model()
@@ -639,7 +639,7 @@ test "it does so however a homeowner's hellos and frames are spaced" (
   }
 }
 
-test "it does so however a technician's hellos and frames are spaced" (
+test "the exchange matches the model however a technician's hellos and frames are spaced" (
   moves: List<(Pause, Person, Move)>,
 ) {
   var model = busy_model()
@@ -652,7 +652,7 @@ test "it does so however a technician's hellos and frames are spaced" (
   for person in Person.all { model.ask(person, :oak, 0, 5000, Message {}) }
 }
 
-test "it does so for each of three welcomes, however they and a first frame are spaced" {
+test "the exchange matches the model however three welcomes and a first frame are spaced" {
   human = each(Human.homeowner(:oak), Human.technician(:ann))
   var model = Model()
   for _ in 0..3 {
@@ -664,7 +664,7 @@ test "it does so for each of three welcomes, however they and a first frame are 
   model.show(:ann, :oak)
 }
 
-test "it does so in every order of events as a new device takes over an address" {
+test "the exchange matches the model in every order of events as a new device takes over an address" {
   events: List<Step> = [
     :list(:oak, [(:bell, 0), (:lamp, 2)]),
     :garbled_list(:oak),
@@ -679,7 +679,7 @@ test "it does so in every order of events as a new device takes over an address"
   model.try_everything(:oak)
 }
 
-test "it does so for whatever a message's fields hold" {
+test "the exchange matches the model for whatever a message's fields hold" {
   var model = busy_model()
   model.list(:oak, [(:lamp, 0), (:bell, 1)])  // The lock has left, and the bell has no stand-in.
   var mentions: List<Mention> = [:sender, :hub, :elsewhere, :stand_in(:maple, 0)]
@@ -698,7 +698,7 @@ test "it does so for whatever a message's fields hold" {
   }
 }
 
-test "it does so for any form of packet after any other, at the same port of a device or another" {
+test "the exchange matches the model for any two forms of packet, at one device port or two" {
   forms = Flags.all.map(flags => Form.tcp(flags)) + [:udp, :ping(false), :ping(true)]
   var model = busy_model()
   model.ask(:ann, :oak, 1, 5001, Message { form: each(forms) })

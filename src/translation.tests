@@ -45,7 +45,7 @@ test "what couldn't be translated back is refused" {
   })
 }
 
-test "so is a private address that isn't on the list" {
+test "a private address that isn't on the list is refused either way" {
   with_translator(translator => {
     expect translator.endpoint(each(Direction.all), endpoint("192.168.1.1:53")) is none
   })
@@ -102,7 +102,7 @@ test "a message that a device echoes comes back as it was sent" (rest: List<u8>)
   })
 }
 
-test "one that's declared for any port does so whichever port it comes back from" (
+test "a message that's declared for any port comes back as it was sent, from whichever port" (
   asked_at: u16,
   answered_from: u16,
 ) {

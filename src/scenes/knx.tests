@@ -25,7 +25,7 @@ fn Visit.gateway_tells_ann(edit self, through: Str, said: [u8], heard: [u8]) {
     == to_technician(udp("{lamp_stand_in}:3671", laptop, heard))
 }
 
-test "README.md's example gets through a job, from connecting to disconnecting" {
+test "README.md's KNX example gets through a job, from connecting to disconnecting" {
   with_visit(readme_entries(), (edit visit) => {
     (control, tunnel) = visit.ann_asks_to_connect()
     expect tunnel != control
@@ -81,7 +81,7 @@ fn KnxJob.messages_from(self, sender: Str) -> List<List<u8>> {
   ]
 }
 
-test "with it, each message of any KNX connection names its sender as its receiver sees them" (
+test "README.md's KNX example translates the sender in each message of any connection" (
   job: KnxJob,
 ) {
   with_visit(readme_entries(), (edit visit) => {

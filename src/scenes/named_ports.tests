@@ -165,7 +165,7 @@ test "a device may name the hub ports of its conversations, and no port that has
   })
 }
 
-test "nor may it name the hub port of another technician, another device or another kind" {
+test "a device may not name the hub port of another technician, another device or another kind" {
   with_visit(naming_entries, (edit visit) => {
     both = list_devices([("lamp", lamp_address), ("lock", "192.168.1.21")])
     expect ask(edit visit.oak, both) == done
