@@ -11,7 +11,8 @@ pub const stand_in_count = 1 << 22
 // Every technician's end of the tunnel is 100.64.0.1. Their sessions tell them apart.
 pub const technician_address: Address = first_stand_in + 1
 
-pub fn is_stand_in(address: Address) -> Bool {
+// That includes the technician's address, and others that no device has.
+pub fn is_in_stand_in_range(address: Address) -> Bool {
   first_stand_in <= address < first_stand_in + stand_in_count
 }
 

@@ -5,7 +5,7 @@ import ./parties { Name }
 import ./stand_ins { Serial }
 import ./tcp { Progress, Segment }
 
-const first_port = 49_152
+const lowest_hub_port = 49_152
 const port_count = 16_384
 
 // There's a range for each of `house.max_visitors`, and half of its ports are always free for each
@@ -14,7 +14,7 @@ const range_size = 2048
 const max_per_technician = 1024  // of each kind
 const kind_count = 3
 
-pub type HubPort = u16 where it >= first_port
+pub type HubPort = u16 where it >= lowest_hub_port
 
 // A conversation is with a serial number, and never with an address. So it follows a device that
 // moves, and is no use to another that takes its place.
@@ -63,10 +63,13 @@ pub type Conversations {
     if @at(kind, port) is some(conversation) and @at(kind, other) == conversation { port == other }
   }
 
-pub fn Conversations.new(start: HubPort) -> Conversations {
+// The first technician's first conversation gets `starting_port`.
+pub fn Conversations.new(starting_port: HubPort) -> Conversations {
   ranges = List.filled_by(port_count / range_size, n => {
     PortRange {
-      next_ports: [HubPort(first_port + (start + n * range_size) % port_count); kind_count],
+      next_ports: [HubPort(
+        lowest_hub_port + (starting_port + n * range_size) % port_count
+      ); kind_count],
     }
   })
 
@@ -74,7 +77,7 @@ pub fn Conversations.new(start: HubPort) -> Conversations {
 }
 
 // Each run starts at a random port, since devices may remember the ones from before a restart.
-pub fn random_port() -> HubPort { HubPort(first_port + Random.below(port_count)) }
+pub fn random_port() -> HubPort { HubPort(lowest_hub_port + Random.below(port_count)) }
 
 // Goes round within the port's own range.
 fn following(port: HubPort) -> HubPort {

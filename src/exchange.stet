@@ -28,7 +28,7 @@ pub type Exchange {
   claim every pub method { @sessions.has_keys_of(old @sessions) }
   // Only a datagram changes a visit, a conversation, a list, a party's socket or a session's time.
   claim every pub method except [receive] {
-    relay.leaves_visits_alone(old @relay, @relay)
+    relay.leaves_visits_and_conversations_alone(old @relay, @relay)
       and relay.leaves_lists_alone(old @relay, @relay)
       and @sessions.has_places_of(old @sessions)
       and @sessions.has_times_of(old @sessions)
@@ -38,14 +38,14 @@ pub fn Exchange.new(
   config: Config,
   blocks: Map<Name, Block>,
   take run_id: RunId,
-  first_port: HubPort,
+  starting_port: HubPort,
 ) -> Exchange {
   claim result.relay.is_closed()
   claim every party: Party { result.sessions.key_of(party) == config.keys.get(party) }
 
   Exchange {
     sessions: Sessions(config.keys, run_id),
-    relay: Relay(blocks, config.technicians, config.layouts, first_port),
+    relay: Relay(blocks, config.technicians, config.layouts, starting_port),
   }
 }
 
@@ -82,7 +82,7 @@ pub fn Exchange.receive(
   claim if genuine is some(got)
       and got.from is :technician(_)
       and not (old @sessions).is_fresh(got.from, got.position.session, now) {
-    relay.leaves_visits_alone(old @relay, @relay)
+    relay.leaves_visits_and_conversations_alone(old @relay, @relay)
       and if result is some(out) { @is_answer(got, out) }
   }
 
@@ -102,7 +102,7 @@ pub fn Exchange.receive(
 
   // A technician's or a hub's request changes no conversation unless its packet leaves.
   claim if genuine is some(got) and got.from is not :homeowner(_) {
-    relay.leaves_visits_alone(old @relay, @relay)
+    relay.leaves_visits_and_conversations_alone(old @relay, @relay)
       or (result is some(out) and any to: Party { is_forward(old self, self, got, to, out) })
   }
 
@@ -134,14 +134,14 @@ fn Exchange.decide(edit self, frame: Frame, now: MonotonicTime) -> Outcome {
   claim keeps_houses(old @relay, @relay, frame)
   claim obeys_end(old @relay, @relay, frame)
   claim if frame.is_stale and request_in(frame) is some(:open_visit(_)) {
-    relay.leaves_visits_alone(old @relay, @relay)
+    relay.leaves_visits_and_conversations_alone(old @relay, @relay)
   }
 
   claim if frame.is_stale and frame.from is :technician(_) { result is :answer(_) }
   claim is_allowed(old @relay, @relay, frame, result)
   claim if Quotas.charge never failed { is_served(old self, self, frame, result, now) }
   claim if frame.from is not :homeowner(_) {
-    relay.leaves_visits_alone(old @relay, @relay)
+    relay.leaves_visits_and_conversations_alone(old @relay, @relay)
       or (result is :forward(to, _) and @sessions.is_online(to, now))
   }
 

@@ -32,8 +32,8 @@ pub type House {
     }
   }
 
-pub fn House.new(take block: Block, first_port: HubPort) -> House {
-  House { block, conversations: Conversations(first_port) }
+pub fn House.new(take block: Block, starting_port: HubPort) -> House {
+  House { block, conversations: Conversations(starting_port) }
 }
 
 // ## Visits

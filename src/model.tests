@@ -86,7 +86,7 @@ const later_forms: List<Form> = [:udp, :tcp(:ack), :ping(false)]
 const multicast = "224.0.23.12"
 const laptop = "100.64.0.1"
 const declared_port = 3671
-const first_port = 49_152
+const starting_port = 49_152
 
 fn peer(socket: Socket) -> net.Peer { fake_sender([203, 0, 113, 1], 1000 + u16(socket)) }
 
@@ -120,7 +120,7 @@ fn Mention.place(self, sender: Place) -> Place {
     :hub => mentioned(hub_address)
     :hub_port(is_second_range, turn) => Place {
       address: hub_address,
-      port: first_port + (if is_second_range { 2048 } else { 0 }) + turn,
+      port: starting_port + (if is_second_range { 2048 } else { 0 }) + turn,
     }
     :elsewhere => mentioned(multicast)
   }
@@ -225,7 +225,7 @@ fn Model.new() -> Model {
     layouts: declared,
   }
 
-  real = Exchange(settings, disk, List.filled(16, u8(0)), first_port)
+  real = Exchange(settings, disk, List.filled(16, u8(0)), starting_port)
 
   var model = Model { exchange: real, disk, now: Clock.monotonic() }
   for socket, who in everyone { model.dial(who, Socket(socket)) }
@@ -244,7 +244,7 @@ fn House.spot_of(self, gadget: Gadget) -> Spot? {
 fn House.hub_port(self, person: Person, kind: Str, turn: Int) -> Int {
   earlier = @conversations[..turn]
   is_first = earlier.is_empty() or earlier[0].person == person
-  first_port
+  starting_port
     + (if is_first { 0 } else { 2048 })
     + earlier.count(other => other.person == person and other.kind == kind)
 }

@@ -36,7 +36,7 @@ pub fn Relay.new(
   blocks: Map<Name, Block>,
   technicians: [Name],
   take layouts: Layouts,
-  first_port: HubPort,
+  starting_port: HubPort,
 ) -> Relay {
   claim result.is_closed()
 
@@ -47,7 +47,7 @@ pub fn Relay.new(
 
     if homes_by_block.has(block.number) { panic("the store gives each home its own block") }
     homes_by_block[block.number] = home
-    houses[home] = House(block, first_port)
+    houses[home] = House(block, starting_port)
   }
 
   Relay { houses, homes_by_block, technicians: Set.of(technicians), layouts }
@@ -74,19 +74,19 @@ pub fn Relay.handle(edit self, from: Party, request: Request, now: MonotonicTime
   }
 
   claim keeps_visits(old self, self, from, request)
-  claim keeps_conversations(old self, self, from, request)
-  claim spares_conversations(old self, self, from, request)
+  claim starts_conversations_only_by_writing(old self, self, from, request)
+  claim keeps_ongoing_conversations(old self, self, from, request)
   claim spares_live_connections(old self, self)
   claim touches_only_its_own(old self, self, from, request)
   claim if from is :hub(_) {
-    leaves_visits_alone(old self, self)
+    leaves_visits_and_conversations_alone(old self, self)
       or (succeeds
         and result is :forward(:technician(technician), _)
         and (old self).receiver_of_segment(from, request) == technician)
   }
 
   claim if from is :technician(_) {
-    leaves_visits_alone(old self, self)
+    leaves_visits_and_conversations_alone(old self, self)
       or (succeeds
         and result is :forward(:hub(home), _)
         and (old self).visited_home(from, request) == home)
@@ -180,7 +180,7 @@ fn Relay.list_devices(edit self, home: Name, hub: Address, devices: [Device]) ->
 }
 
 pub fn Relay.forget_devices(edit self, home: Name) {
-  claim leaves_visits_alone(old self, self)
+  claim leaves_visits_and_conversations_alone(old self, self)
   claim every other: Name {
     @listing_of(other) == if other == home { none } else { (old self).listing_of(other) }
   }

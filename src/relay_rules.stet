@@ -230,7 +230,7 @@ pub spec fn Relay.has_left(self, technician: Name, home: Name) -> Bool {
 // **Conversations.** One never changes its device or its technician. Only that technician can
 // start it, by writing a packet of its kind to that device's stand-in, which is from its port or
 // names it. For TCP, that's an opening segment between the connection's two ports.
-pub spec fn keeps_conversations(
+pub spec fn starts_conversations_only_by_writing(
   before: Relay,
   after: Relay,
   from: Party,
@@ -251,7 +251,7 @@ pub spec fn keeps_conversations(
 
 // A conversation lasts until its visit ends, or its own technician's packet of the same kind takes
 // its room. That's never a packet that uses it.
-pub spec fn spares_conversations(
+pub spec fn keeps_ongoing_conversations(
   before: Relay,
   after: Relay,
   from: Party,
@@ -317,7 +317,7 @@ pub spec fn Relay.has_taken_list(self, home: Name, hub: Address, devices: [Devic
 }
 
 // No visit or conversation has changed.
-pub spec fn leaves_visits_alone(before: Relay, after: Relay) -> Bool {
+pub spec fn leaves_visits_and_conversations_alone(before: Relay, after: Relay) -> Bool {
   (every home: Name, technician: Name {
     after.is_visiting(technician, home) == before.is_visiting(technician, home)
   })
@@ -385,7 +385,8 @@ pub proof fn segments_are_invited(
 }
 
 // Likewise, a UDP packet arrives only at a port that has a conversation with its device.
-// `keeps_conversations` says what starts one, and `has_left` that none outlasts its visit.
+// `starts_conversations_only_by_writing` says what starts one, and `has_left` that none outlasts
+// its visit.
 pub proof fn messages_are_invited(
   before: Relay,
   after: Relay,

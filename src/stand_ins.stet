@@ -26,7 +26,7 @@ pub Block is store.Row
 pub fn Block.new(number: BlockNumber) -> Block { Block { number } }
 
 pub fn block_of(address: Address) -> BlockNumber? {
-  if not addresses.is_stand_in(address) { return none }
+  if not addresses.is_in_stand_in_range(address) { return none }
   BlockNumber.of((address - first_stand_in) / block_size)
 }
 

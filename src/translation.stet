@@ -3,7 +3,7 @@
 // An address that means nothing to the relay, such as 0.0.0.0 or a time server's, passes unchanged.
 // But one that would come back as something else is refused, so translation can always be undone.
 // So is a private one, which means another machine on each side.
-import ./addresses { Address, Endpoint, is_private, is_stand_in, technician_address }
+import ./addresses { Address, Endpoint, is_private, is_in_stand_in_range, technician_address }
 import ./conversations { are_distinct, are_one_to_one, PortPair }
 import ./layouts { differ_only_in, Field, FieldKind, Layouts, rewriting_keeps_the_layout }
 import ./listing { Listing }
@@ -33,12 +33,12 @@ pub fn Translator.address(self, direction: Direction, address: Address) -> Addre
   match direction {
     :into_house => {
       if address == technician_address { return @listing.hub }
-      if is_stand_in(address) { return @listing.address_of(try @block.serial_at(address)) }
+      if is_in_stand_in_range(address) { return @listing.address_of(try @block.serial_at(address)) }
     }
     :out_of_house => {
       if address == @listing.hub { return technician_address }
       if @listing.serial_at(address) is some(serial) { return @block.stand_in_of(serial) }
-      if is_stand_in(address) { return none }
+      if is_in_stand_in_range(address) { return none }
     }
   }
 
@@ -465,7 +465,7 @@ pub proof fn others_are_translated(translator: Translator, direction: Direction,
     }
   }
 
-  claim if not is_stand_in(address) and not is_private(address) {
+  claim if not is_in_stand_in_range(address) and not is_private(address) {
     translator.address(direction, address) == address
   }
 }
