@@ -2,19 +2,13 @@
 """Runs examples/tunnel.py against the built relay, with notices that arrive at awkward times."""
 import contextlib
 import itertools
-import json
-import os
 import socket
-import subprocess
 import sys
 import time
 
 sys.dont_write_bytecode = True
-sys.path.insert(0, os.path.join(os.path.dirname(os.path.abspath(__file__)), "..", "examples"))
-from tunnel import Refused, Session
+from harness import dial, outcome, running_relay, write_config
 
-RELAY = ("127.0.0.1", int(os.environ["PORT"]))
-KEYS = {"hub": "11" * 32, "homeowner": "22" * 32, "technician": "33" * 32}
 LAMP = ("100.64.4.1", 80)
 
 
@@ -52,10 +46,10 @@ def times_out(session, loses):
 
 
 def begin_visit():
-    hub, owner = (Session(RELAY, role, "oak", KEYS[role]) for role in ["hub", "homeowner"])
+    hub, owner = dial("hub", "oak"), dial("homeowner", "oak")
     hub.list_devices("192.168.1.2", {"lamp": "192.168.1.20"})
     owner.open_visit("ann")
-    return hub, owner, Session(RELAY, "technician", "ann", KEYS["technician"])
+    return hub, owner, dial("technician", "ann")
 
 
 def a_late_answer_doesnt_confirm_an_end_that_was_lost():
@@ -72,13 +66,6 @@ def a_ping_doesnt_lose_a_packet():
     ann.ping()
     hub.ping()
     assert hub.next_for_device()[3] == b"on?"
-
-
-def outcome(call):
-    try:
-        return call()
-    except Refused as reason:
-        return str(reason)
 
 
 def each_call_gets_its_own_notice(events):
@@ -104,19 +91,11 @@ def each_call_gets_its_own_notice(events):
     assert [outcome(ann.next_reply) for _ in owed] == owed, events
 
 
-with open("relay.json", "w") as file:
-    home = {"hub_key": KEYS["hub"], "homeowner_key": KEYS["homeowner"]}
-    json.dump({"homes": {"oak": home}, "technicians": {"ann": KEYS["technician"]}}, file)
-
-command = [os.environ["PROGRAM"], "--listen", "%s:%d" % RELAY, "--config", "relay.json", "--data", "data"]
-with subprocess.Popen([*command, "--first-run"], stdout=subprocess.PIPE) as relay:
-    try:
-        assert relay.stdout.readline().startswith(b"listening")
-        kinds = ["reply", "refused packet", "late answer", "refused request", "request"]
-        for events in itertools.product(kinds, repeat=2):
-            each_call_gets_its_own_notice(events)
-            time.sleep(0.11)  # Listing and showing devices are limited to 19 times a second.
-        a_late_answer_doesnt_confirm_an_end_that_was_lost()
-        a_ping_doesnt_lose_a_packet()
-    finally:
-        relay.terminate()
+write_config(["oak"], ["ann"])
+with running_relay("--first-run"):
+    kinds = ["reply", "refused packet", "late answer", "refused request", "request"]
+    for events in itertools.product(kinds, repeat=2):
+        each_call_gets_its_own_notice(events)
+        time.sleep(0.11)  # Listing and showing devices are limited to 19 times a second.
+    a_late_answer_doesnt_confirm_an_end_that_was_lost()
+    a_ping_doesnt_lose_a_packet()

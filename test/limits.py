@@ -1,7 +1,5 @@
 #!/usr/bin/env python3
 """Takes the built relay to each of its limits, and then kills and restarts it."""
-import hashlib
-import json
 import os
 import socket
 import subprocess
@@ -9,10 +7,9 @@ import sys
 import time
 
 sys.dont_write_bytecode = True
-sys.path.insert(0, os.path.join(os.path.dirname(os.path.abspath(__file__)), "..", "examples"))
-from tunnel import ACK, SYN, Echo, Refused, Segment, Session
+from harness import RELAY, command, dial, outcome, running_relay, write_config
+from tunnel import ACK, SYN, Echo, Segment  # The harness puts examples/ on the path.
 
-RELAY = ("127.0.0.1", int(os.environ["PORT"]))
 HOMES = [f"{n:032}" for n in range(4095)]
 HOME = HOMES[-1]
 TECHNICIANS = [f"t{n}" for n in range(8)]
@@ -32,47 +29,14 @@ MESSAGES = [
 ]
 
 
-def key(role, name):
-    return hashlib.sha256(f"{role} {name}".encode()).hexdigest()
-
-
-def dial(role, name):
-    return Session(RELAY, role, name, key(role, name))
-
-
-def command(homes, data):
-    keys = {home: {"hub_key": key("hub", home), "homeowner_key": key("homeowner", home)} for home in homes}
-    technicians = {name: key("technician", name) for name in TECHNICIANS}
-    with open("relay.json", "w") as file:
-        json.dump({"homes": keys, "technicians": technicians, "messages": MESSAGES}, file)
-    return [os.environ["PROGRAM"], "--listen", "%s:%d" % RELAY, "--config", "relay.json", "--data", data]
-
-
 def exit_code(homes, data, *options):
-    return subprocess.run([*command(homes, data), *options], stderr=subprocess.DEVNULL, timeout=60).returncode
-
-
-def with_relay(check, stop, *options):
-    """Runs `check` against a relay, and returns its exit code after `stop`."""
-    with subprocess.Popen([*command(HOMES, "data"), *options], stdout=subprocess.PIPE) as relay:
-        try:
-            assert relay.stdout.readline().startswith(b"listening")
-            check()
-        finally:
-            stop(relay)
-    return relay.returncode
+    write_config(homes, TECHNICIANS, MESSAGES)
+    return subprocess.run(command(*options, data=data), stderr=subprocess.DEVNULL, timeout=60).returncode
 
 
 def devices(numbers):
     """The serial numbers are as long and as alike as they can be."""
     return {f"{n:064}": f"10.1.{at // 256}.{at % 256}" for at, n in enumerate(numbers)}
-
-
-def refusal(call):
-    try:
-        call()
-    except Refused as reason:
-        return str(reason)
 
 
 def round_trip(hub, technician, port, stand_in, payload):
@@ -110,7 +74,7 @@ def send_the_largest_segment_and_ping(hub, technician, port, stand_in):
     round_trip(hub, technician, port, stand_in, segment)
     for too_large in [Echo(1, data + b"x"), segment._replace(data=segment.data + b"x")]:
         technician.send(port, (stand_in, 80), too_large)
-        assert refusal(technician.next_reply) == "bad_packet"
+        assert outcome(technician.next_reply) == "bad_packet"
 
 
 def echo_from_another_port(hub, technician, stand_in):
@@ -133,7 +97,7 @@ def name_the_most_ports(hub, technician, stand_in):
     too_many = naming("100.64.0.1", range(len(ENDPOINTS)))
     for message, reason in [(too_many, "untranslatable"), (too_many[:-1], "short_message")]:
         technician.send(1, (stand_in, 80), message)
-        assert refusal(technician.next_reply) == reason
+        assert outcome(technician.next_reply) == reason
 
     # The technician replaces all of their conversations, eight at a time, and the device names them all.
     ports, hub_ports = range(5000, 5000 + 1024), []
@@ -151,7 +115,7 @@ def fill_a_house():
     hub, owner = dial("hub", HOME), dial("homeowner", HOME)
     hub.list_devices(HUB, devices(range(512)))
     for _ in range(2):  # The first fills the block, and the second finds it full.
-        assert refusal(lambda: hub.list_devices(HUB, devices(range(511, 1023)))) == "no_stand_ins_left"
+        assert outcome(lambda: hub.list_devices(HUB, devices(range(511, 1023)))) == "no_stand_ins_left"
 
     hub_ports, tcp_ports, identifiers = set(), set(), set()
     began = time.monotonic()
@@ -172,7 +136,7 @@ def fill_a_house():
     echo_from_another_port(hub, technician, "100.127.255.254")
     name_the_most_ports(hub, technician, "100.127.255.254")
     technician.send(1, ("100.127.255.254", 80), bytes(65_000 - 27))
-    assert refusal(technician.next_reply) == "bad_packet"
+    assert outcome(technician.next_reply) == "bad_packet"
 
     with socket.socket(socket.AF_INET, socket.SOCK_DGRAM) as stranger:
         for size in [0, 1, 65_507]:
@@ -183,14 +147,19 @@ def fill_a_house():
 def find_the_same_stand_ins():
     dial("hub", HOME).list_devices(HUB, devices([1021, 0]))
     technician = dial("technician", "t0")
-    assert refusal(lambda: technician.stand_ins(HOME)) == "no_visit"
+    assert outcome(lambda: technician.stand_ins(HOME)) == "no_visit"
     dial("homeowner", HOME).open_visit("t0")
     assert list(technician.stand_ins(HOME).values()) == ["100.127.255.254", "100.127.252.1"]
 
 
-with_relay(fill_a_house, subprocess.Popen.kill, "--first-run")
+write_config(HOMES, TECHNICIANS, MESSAGES)
+with running_relay("--first-run") as relay:
+    fill_a_house()
+    relay.kill()
 assert exit_code(HOMES, "data", "--first-run") == 2
 assert exit_code(HOMES, "dta") == 2 and not os.path.exists("dta")
-assert with_relay(find_the_same_stand_ins, subprocess.Popen.terminate) == 0
+with running_relay() as relay:
+    find_the_same_stand_ins()
+assert relay.returncode == 0
 assert exit_code(["one-more"], "data") == 1, "there's no block for a 4,096th home"
 assert exit_code(["Bad Name"], "other", "--first-run") == 2
