@@ -1,6 +1,6 @@
 // One house, and who may reach it.
 import ./addresses { Address, technician_address }
-import ./conversations { Conversation, Conversations, HubPort }
+import ./conversations { Conversation, Conversations, HubPort, PortPair }
 import ./layouts { Layouts }
 import ./listing { Device, Listing }
 import ./messages { ShownDevice }
@@ -142,19 +142,15 @@ pub fn House.let_in(
   serial = @block.serial_at(packet.destination.address) else fail :unknown_device
   if listing.address_of(serial) is none { fail :unknown_device }
 
-  // A message can name more ports than the hub has, so they're counted before any are chosen.
-  used = ports_used(:into_house, packet, layouts)
-  if used.size > max_ports_per_packet {
-    Translator { block: @block, listing, ports: [] }.check_fields(packet, layouts)
-    fail :untranslatable
-  }
-
   technician_port = packet.source.port
   device_port = if packet.kind() is :tcp { packet.destination.port } else { none }
   conversation = Conversation { technician, technician_port, device_port, serial }
-  ports = @conversations.ports_for(packet.kind(), conversation, used)
+  ports = @hub_ports_for(conversation, packet, layouts)
   translator = Translator { block: @block, listing, ports }
-  proof translation.named_ports_suffice_into_house(translator, packet, layouts)
+  proof if not ports.is_empty() {
+    translation.named_ports_suffice_into_house(translator, packet, layouts)
+  }
+
   translated = translator.packet(:into_house, packet, layouts)
   if packet.transport is :tcp(segment)
       and not segment.is_opening()
@@ -169,6 +165,20 @@ pub fn House.let_in(
     partial, known, :into_house, packet, translated, layouts,
   )
   (serial, translated)
+}
+
+// Pairs each port that a technician's packet uses with a hub port. A packet that uses too many gets
+// none, and so is untranslatable. They're counted first, since a message can name more than the hub
+// has.
+fn House.hub_ports_for(
+  self,
+  conversation: Conversation,
+  packet: Packet,
+  layouts: Layouts,
+) -> List<PortPair> {
+  used = ports_used(:into_house, packet, layouts)
+  if used.size > max_ports_per_packet { return [] }
+  @conversations.ports_for(packet.kind(), conversation, used)
 }
 
 // Returns the conversation that a device's reply is in. `serial` is who the hub says sent it. The

@@ -62,21 +62,32 @@ pub fn Translator.endpoint(self, direction: Direction, endpoint: Endpoint) -> En
 }
 
 // Translates a packet's header and its message's declared fields, or refuses the whole packet.
+// The first field that's wrong gives the reason, except that a technician's port that was given no
+// hub port comes after any other.
 pub fn Translator.packet(self, direction: Direction, packet: Packet, layouts: Layouts) -> Packet
     fails Refusal {
   claim succeeds == @can_translate(direction, packet, layouts)
   claim if succeeds { @is_translation(direction, packet, result, layouts) }
 
-  var payload = packet.payload
+  var payload = packet.payload, lacks_hub_port = false
   fields = fields_in(layouts, direction, packet)
   for at, field in fields {
     invariant differ_only_in(fields[..at], packet.payload, payload)
-    invariant every done in fields[..at] { @is_rewritten(direction, done, packet.payload, payload) }
+    invariant if lacks_hub_port {
+      not @can_translate_fields(direction, packet, layouts)
+    } else {
+      every done in fields[..at] { @is_rewritten(direction, done, packet.payload, payload) }
+    }
 
     if field.end() > payload.size { fail :short_message }
-    @rewrite(direction, field.kind, edit payload[field.offset..field.end()])
+    if not @rewrite(direction, field.kind, edit payload[field.offset..field.end()]) {
+      lacks_hub_port =
+        direction is :into_house and packet.payload.be32(field.offset) == technician_address
+      if not lacks_hub_port { fail :untranslatable }
+    }
   }
 
+  if lacks_hub_port { fail :untranslatable }
   Packet {
     handling: packet.handling,
     transport: packet.transport,
@@ -86,31 +97,25 @@ pub fn Translator.packet(self, direction: Direction, packet: Packet, layouts: La
   }
 }
 
-fn Translator.rewrite(self, direction: Direction, kind: FieldKind, edit field: [u8]) fails Refusal {
+// Returns false if what the field holds has no counterpart.
+fn Translator.rewrite(self, direction: Direction, kind: FieldKind, edit field: [u8]) -> Bool {
   require field.size == kind.size
 
   address = field.be32(0) else panic("every field starts with an address")
   match kind {
     :address => {
-      translated = @address(direction, address) else fail :untranslatable
+      translated = @address(direction, address) else return false
       field.copy_from(translated.be_bytes())
     }
     :endpoint => {
       port = field.be16(4) else panic("an endpoint ends with a port")
-      translated = @endpoint(direction, Endpoint { address, port }) else fail :untranslatable
+      translated = @endpoint(direction, Endpoint { address, port }) else return false
       field[..4].copy_from(translated.address.be_bytes())
       field[4..].copy_from(translated.port.be_bytes())
     }
   }
-}
 
-// Refuses a technician's message just as `packet` would if every port in it had a counterpart.
-pub fn Translator.check_fields(self, packet: Packet, layouts: Layouts) fails Refusal {
-  for field in fields_in(layouts, :into_house, packet) {
-    if field.end() > packet.payload.size { fail :short_message }
-    address = packet.payload.be32(field.offset) else panic("every field starts with an address")
-    if @address(:into_house, address) is none { fail :untranslatable }
-  }
+  true
 }
 
 // Returns the port at the technician's or the hub's end of a packet, and then each other port of
