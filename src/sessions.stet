@@ -4,7 +4,7 @@ import cursor
 import net
 import ./parties { Party }
 import ./signing { SigningKey, tag_size }
-import ./welcomes { max_gap, Welcomes }
+import ./welcomes { is_in_time, Welcomes }
 import ./wire
 
 pub const run_id_size = 16
@@ -46,7 +46,7 @@ type Session {
   key: SigningKey,
   peer: net.Peer,
   last_heard: MonotonicTime,
-  is_stale: Bool,
+  renewed_at: MonotonicTime?,  // See "Going stale", below.
   frames_sent: u64,
 }
 
@@ -105,7 +105,7 @@ pub fn Sessions.welcome(edit self, datagram: [u8], now: MonotonicTime) -> List<u
   edit line = try @lines.get(party)
   if not line.key.has_signed(datagram) { return none }
   line.sessions_offered += 1
-  if party is not :hub(_) { @welcomes.record(party, now) }
+  if can_go_stale(party) { @welcomes.record(party, now) }
 
   offer = concat([[Kind.welcome.code], @run_id, line.sessions_offered.be_bytes()])
   concat([offer, line.key.tag(concat([offer, nonce]))])
@@ -148,33 +148,27 @@ pub fn Sessions.accept(edit self, datagram: [u8], sender: net.Peer, now: Monoton
   if not 1 <= position.session <= line.sessions_offered { return none }
 
   starts_session = position.session != line.position.session
-  (key, frames_sent) = match line.session {
-    some(session) if not starts_session => (session.key, session.frames_sent)
-    else => (session_key(line.key, @run_id, position.session), u64(0))
+  (key, last_renewed_at, frames_sent) = match line.session {
+    some(session) if not starts_session => (session.key, session.renewed_at, session.frames_sent)
+    else => (
+      session_key(line.key, @run_id, position.session),
+      @welcomes.sent_at(from, back: line.sessions_offered - position.session),
+      u64(0),
+    )
   }
 
   if not key.has_signed(datagram) { return none }
 
-  is_stale = from is not :hub(_) and match line.session {
-    some(session) if not starts_session => session.is_stale or now - session.last_heard > max_gap
-    else => not @welcomes.is_recent(from, back: line.sessions_offered - position.session, now)
-  }
-
+  is_stale = can_go_stale(from) and not is_in_time(last_renewed_at, now)
+  renewed_at = if is_stale { none } else { now }
   if line.session is some(earlier) and @last_heard_at.get(earlier.peer) == from {
     _ = @last_heard_at.swap_remove(earlier.peer)
   }
 
   @last_heard_at[sender] = from
   line.position = position
-  line.session = Session { key, peer: sender, last_heard: now, is_stale, frames_sent }
+  line.session = Session { key, peer: sender, last_heard: now, renewed_at, frames_sent }
   Frame { from, position, starts_session, is_stale, message }
-}
-
-// Each session that the party has been offered so far goes stale, apart from their current one.
-pub fn Sessions.make_others_stale(edit self, party: Party) {
-  claim @has_made_others_stale(old self, party)
-
-  @welcomes.forget(party)
 }
 
 // Returns false if the party has gone silent, or if another has since been heard at its address.
@@ -223,6 +217,22 @@ fn parse_frame(datagram: [u8]) -> (Party, Position, [u8])? fails wire.Malformed 
   (party, position, input.bytes(input.remaining() - tag_size))
 }
 
+// ## Going stale
+// A session is renewed by its welcome, and then by each frame that's in time. It's stale if that
+// last happened too long ago, or if it has no such time at all. `Welcomes` keeps the time until the
+// session begins, and `Session.renewed_at` does from then on.
+
+fn can_go_stale(party: Party) -> Bool { party is :homeowner(_) | :technician(_) }
+
+// Each session that the party has been offered so far goes stale, apart from their current one.
+pub fn Sessions.make_others_stale(edit self, party: Party) {
+  claim @has_made_others_stale(old self, party)
+
+  // This is enough, since no frame of an earlier session is accepted, and a later one hasn't begun,
+  // so its welcome is the only time that it has.
+  @welcomes.forget(party)
+}
+
 // ## Terms for the claims
 
 pub spec fn Sessions.key_of(self, party: Party) -> SigningKey? { @lines.get(party)?.key }
@@ -257,7 +267,7 @@ pub spec fn Sessions.is_online(self, party: Party, now: MonotonicTime) -> Bool {
 pub spec fn Sessions.is_fresh(self, party: Party, session: u64, now: MonotonicTime) -> Bool {
   line = @lines.get(party) else return false
   if session == line.position.session {
-    line.session is some(current) and not current.is_stale and now - current.last_heard <= 2m
+    line.session is some(current) and current.renewed_at is some(time) and now - time <= 2m
   } else {
     line.position.session < session <= line.sessions_offered
       and @welcomes.is_recent(party, line.sessions_offered - session, now)

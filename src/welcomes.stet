@@ -6,7 +6,11 @@
 import ./parties { Party }
 
 // A session goes stale after a longer gap than this.
-pub const max_gap = 2m
+const max_gap = 2m
+
+pub fn is_in_time(renewed_at: MonotonicTime?, now: MonotonicTime) -> Bool {
+  renewed_at is some(time) and now - time <= max_gap
+}
 
 pub type Welcomes {
   older: Map<Party, List<MonotonicTime>> = Map(),
@@ -54,12 +58,8 @@ pub fn Welcomes.forget(edit self, party: Party) {
   _ = @newer.swap_remove(party)
 }
 
-// `back` is how many welcomes the party has been sent since the one in question.
-pub fn Welcomes.is_recent(self, party: Party, back: u64, now: MonotonicTime) -> Bool {
-  @sent_at(party, back) is some(sent) and now - sent <= max_gap
-}
-
-fn Welcomes.sent_at(self, party: Party, back: u64) -> MonotonicTime? {
+// Returns none if the welcome has been forgotten. `back` is how many the party has been sent since.
+pub fn Welcomes.sent_at(self, party: Party, back: u64) -> MonotonicTime? {
   var left = back
   if @newer.get(party) is some(times) {
     if left < times.size { return times[times.size - 1 - Int(left)] }
@@ -68,4 +68,8 @@ fn Welcomes.sent_at(self, party: Party, back: u64) -> MonotonicTime? {
 
   times = try @older.get(party)
   if left < times.size { times[times.size - 1 - Int(left)] } else { none }
+}
+
+pub spec fn Welcomes.is_recent(self, party: Party, back: u64, now: MonotonicTime) -> Bool {
+  @sent_at(party, back) is some(sent) and now - sent <= 2m
 }

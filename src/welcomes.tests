@@ -6,8 +6,9 @@ test "a flood of hellos pushes out no recent welcome, and isn't kept for good" {
   welcomes.record(:homeowner("oak"), start)
   for _ in 0..100_000 { welcomes.record(:homeowner("oak"), start + 1s) }
 
-  expect welcomes.is_recent(:homeowner("oak"), back: 100_000, now: start + 2m)
-  expect not welcomes.is_recent(:homeowner("oak"), back: 100_000, now: start + 2m + 1us)
+  first = welcomes.sent_at(:homeowner("oak"), back: 100_000)
+  expect is_in_time(first, now: start + 2m)
+  expect not is_in_time(first, now: start + 2m + 1us)
 
   // It's dropped even if that homeowner never dials in again.
   for later in [3m, 6m] { welcomes.record(:technician("ann"), start + later) }
