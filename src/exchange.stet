@@ -140,9 +140,9 @@ fn Exchange.decide(edit self, frame: Frame, now: MonotonicTime) -> Outcome {
   claim if frame.is_stale and frame.from is :technician(_) { result is :answer(_) }
   claim is_allowed(old @relay, @relay, frame, result)
   claim if Quotas.charge never failed { is_served(old self, self, frame, result, now) }
+  claim if result is :forward(to, _) { @sessions.is_online(to, now) }
   claim if frame.from is not :homeowner(_) {
-    relay.leaves_visits_and_conversations_alone(old @relay, @relay)
-      or (result is :forward(to, _) and @sessions.is_online(to, now))
+    relay.leaves_visits_and_conversations_alone(old @relay, @relay) or result is :forward(_, _)
   }
 
   // A hub that dials in again may have been off for a long time. And a new list shows that the
@@ -154,7 +154,21 @@ fn Exchange.decide(edit self, frame: Frame, now: MonotonicTime) -> Outcome {
   @handle(frame, now) catch reason { Outcome.answer(:refused(reason)) }
 }
 
+// A request gets the first refusal that applies: those of `read_request`, then `stale_session`, and
+// then the relay's.
 fn Exchange.handle(edit self, frame: Frame, now: MonotonicTime) -> Outcome fails Refusal {
+  request = @read_request(frame, now)
+  if frame.is_stale and needs_fresh_session(frame.from, request) { fail :stale_session }
+  outcome = @relay.handle(frame.from, request, now, party => @sessions.can_reach(party, now))
+
+  // Another phone's "open" may still be on its way, in a session that would replace this one.
+  if request is :end_visit(_) { @sessions.make_others_stale(frame.from) }
+
+  outcome
+}
+
+// Charges a frame to its sender's quota, and returns the request that's in it.
+fn Exchange.read_request(edit self, frame: Frame, now: MonotonicTime) -> Request fails Refusal {
   // Ending a visit is free, since refusing it would leave the house open.
   if not (frame.from is :homeowner(_) and messages.is_end_of_visit(frame.message)) {
     @quotas.charge_for_request(frame.from, frame.message.size, now)
@@ -163,32 +177,13 @@ fn Exchange.handle(edit self, frame: Frame, now: MonotonicTime) -> Outcome fails
   request = messages.parse_request(frame.message)
   if request is :list_devices(_, _) | :show_devices(_) { @quotas.charge_for_list(frame.from, now) }
 
-  // The sender may have given up on this request. A homeowner would then believe that their house
-  // is shut, and a technician's packet could arrive in a later visit.
-  if frame.is_stale
-      and (frame.from, request) is (:homeowner(_), :open_visit(_)) | (:technician(_), :send(_)) {
-    fail :stale_session
-  }
+  request
+}
 
-  // This comes first, so that a packet that can't leave doesn't start a conversation.
-  if @relay.visited_home(frame.from, request) is some(home)
-      and not @sessions.can_reach(:hub(home), now) {
-    fail :hub_offline
-  }
-
-  // Nor may a segment that can't leave make its connection live or closed. No other reply changes
-  // a conversation, so those are refused as they're sealed.
-  if @relay.receiver_of_segment(frame.from, request) is some(technician)
-      and not @sessions.can_reach(:technician(technician), now) {
-    fail :technician_offline
-  }
-
-  outcome = @relay.handle(frame.from, request, now)
-
-  // Another phone's "open" may still be on its way, in a session that would replace this one.
-  if request is :end_visit(_) { @sessions.make_others_stale(frame.from) }
-
-  outcome
+// The sender may have given up on a late request. A homeowner would then believe that their house
+// is shut, and a technician's packet could arrive in a later visit.
+fn needs_fresh_session(from: Party, request: Request) -> Bool {
+  (from, request) is (:homeowner(_), :open_visit(_)) | (:technician(_), :send(_))
 }
 
 fn Exchange.carry_out(edit self, frame: Frame, outcome: Outcome, now: MonotonicTime) -> Datagram? {
@@ -202,26 +197,19 @@ fn Exchange.carry_out(edit self, frame: Frame, outcome: Outcome, now: MonotonicT
     :forward(to, notice) => if @sessions.is_online(to, now) {
       result is some(out) and @carries(out, to, notice, 0)
     } else {
-      if result is some(out) { @carries(out, frame.from, offline(to), frame.position.frame) }
+      result is none
     }
     :save(_, _) => result is none
   }
 
   match outcome {
     :answer(notice) => @answer(frame.from, frame.position, notice, now)
-    :forward(to, notice) => {
-      if @seal(to, notice, 0, now) is some(out) { return out }
-      @answer(frame.from, frame.position, offline(to), now)
-    }
+    :forward(to, notice) => @seal(to, notice, 0, now)
     :save(home, serials) => {
       @add_save(Save { home, serials, request: frame.position })
       none
     }
   }
-}
-
-fn offline(party: Party) -> Notice {
-  :refused(if party is :hub(_) { :hub_offline } else { :technician_offline })
 }
 
 // A frame's number only means something in its own session, so an answer isn't sent in a later one.

@@ -69,11 +69,7 @@ spec fn keeps_lists(before: Relay, after: Relay, frame: Frame) -> Bool {
 }
 
 spec fn keeps_houses(before: Relay, after: Relay, frame: Frame) -> Bool {
-  relay.keeps_visits(before, after, frame.from, request_in(frame))
-    and relay.starts_conversations_only_by_writing(before, after, frame.from, request_in(frame))
-    and relay.keeps_ongoing_conversations(before, after, frame.from, request_in(frame))
-    and relay.spares_live_connections(before, after)
-    and relay.touches_only_its_own(before, after, frame.from, request_in(frame))
+  relay.changes_only_what_it_may(before, after, frame.from, request_in(frame))
     and keeps_lists(before, after, frame)
 }
 

@@ -184,8 +184,7 @@ fn House.hub_ports_for(
 // Returns the conversation that a device's reply is in. `serial` is who the hub says sent it. The
 // hub may know of a change before its new list gets here, so that has to agree with both the
 // conversation and the list.
-pub fn House.conversation_for(self, serial: Serial, packet: Packet) -> read Conversation
-    fails Refusal {
+fn House.conversation_for(self, serial: Serial, packet: Packet) -> read Conversation fails Refusal {
   asked = @conversations.at(packet.kind(), packet.destination.port) else fail :no_conversation
   listing = @listing_for(asked.technician)
   if serial != asked.serial or packet.destination.address != listing.hub { fail :no_conversation }
@@ -199,10 +198,18 @@ pub fn House.conversation_for(self, serial: Serial, packet: Packet) -> read Conv
 }
 
 // Translates a device's reply, and returns it with the name of the technician who asked.
-pub fn House.let_out(edit self, serial: Serial, packet: Packet, layouts: Layouts) -> (Name, Packet)
-    fails Refusal {
-  claim if (old self).conversation_for(serial, packet) returns found
-      and (old self).translator(packet.kind(), found) is some(whole) {
+pub fn House.translate_reply(
+  self,
+  serial: Serial,
+  packet: Packet,
+  layouts: Layouts,
+) -> (Name, Packet) fails Refusal {
+  claim if succeeds {
+    @conversation_for(serial, packet) returns found and result.0 == found.technician
+  }
+
+  claim if @conversation_for(serial, packet) returns found
+      and @translator(packet.kind(), found) is some(whole) {
     if succeeds {
       whole.is_translation(:out_of_house, packet, result.1, layouts)
     } else {
@@ -211,9 +218,7 @@ pub fn House.let_out(edit self, serial: Serial, packet: Packet, layouts: Layouts
   }
 
   asked = @conversation_for(serial, packet)
-  technician = copy asked.technician
-  listing = @listing_for(technician)
-  hub_port = HubPort(packet.destination.port)
+  listing = @listing_for(asked.technician)
   ports = @conversations.ports_at(packet.kind(), asked, ports_used(:out_of_house, packet, layouts))
   translator = Translator { block: @block, listing, ports }
   spec known = @conversations.pairs_like(packet.kind(), asked)
@@ -222,6 +227,14 @@ pub fn House.let_out(edit self, serial: Serial, packet: Packet, layouts: Layouts
   proof translation.more_ports_change_nothing(
     translator, known, :out_of_house, packet, translated, layouts,
   )
-  if packet.transport is :tcp(segment) { @conversations.record_answer(hub_port, segment) }
-  (technician, translated)
+  (asked.technician, translated)
+}
+
+// Notes that a reply is being passed on. Only a segment changes its conversation.
+pub fn House.record_reply(edit self, packet: Packet) {
+  proved require @conversations.at(packet.kind(), packet.destination.port) is not none
+
+  if packet.transport is :tcp(segment) {
+    @conversations.record_answer(HubPort(packet.destination.port), segment)
+  }
 }

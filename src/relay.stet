@@ -54,14 +54,20 @@ pub fn Relay.new(
 }
 
 // A hub or a homeowner never names a house, so neither can act on any but their own.
-pub fn Relay.handle(edit self, from: Party, request: Request, now: MonotonicTime) -> Outcome
-    fails Refusal {
+// A packet is only forwarded to a party that's online, so one that can't leave changes nothing.
+pub fn Relay.handle(
+  edit self,
+  from: Party,
+  request: Request,
+  now: MonotonicTime,
+  is_online: fn(Party) -> Bool,
+) -> Outcome fails Refusal {
   claim if succeeds and result is :forward(to, notice) {
-    may_forward(old self, self, from, request, to, notice)
+    may_forward(old self, self, from, request, to, notice) and is_online(to)
   }
 
   claim every to: Party {
-    if (old self).must_forward(from, request, to) {
+    if (old self).must_forward(from, request, to) and is_online(to) {
       succeeds and result is :forward(chosen, _) and chosen == to
     }
   }
@@ -70,26 +76,14 @@ pub fn Relay.handle(edit self, from: Party, request: Request, now: MonotonicTime
   claim if succeeds and result is :answer(notice) { @may_answer(from, request, notice) }
   claim if from is :technician(technician) and request is :show_devices(home) {
     (succeeds and result is :answer(:devices(_)))
-      == (@is_visiting(technician, home) and @listing_of(home) is not none)
+      == (@is_visiting(technician, home)
+        and @listing_of(home) is not none
+        and is_online(:hub(home)))
   }
 
-  claim keeps_visits(old self, self, from, request)
-  claim starts_conversations_only_by_writing(old self, self, from, request)
-  claim keeps_ongoing_conversations(old self, self, from, request)
-  claim spares_live_connections(old self, self)
-  claim touches_only_its_own(old self, self, from, request)
-  claim if from is :hub(_) {
-    leaves_visits_and_conversations_alone(old self, self)
-      or (succeeds
-        and result is :forward(:technician(technician), _)
-        and (old self).receiver_of_segment(from, request) == technician)
-  }
-
-  claim if from is :technician(_) {
-    leaves_visits_and_conversations_alone(old self, self)
-      or (succeeds
-        and result is :forward(:hub(home), _)
-        and (old self).visited_home(from, request) == home)
+  claim changes_only_what_it_may(old self, self, from, request)
+  claim if from is not :homeowner(_) {
+    leaves_visits_and_conversations_alone(old self, self) or (succeeds and result is :forward(_, _))
   }
 
   // **Homeowners.** They can always end a visit, and open one if the house has room for it.
@@ -128,44 +122,91 @@ pub fn Relay.handle(edit self, from: Party, request: Request, now: MonotonicTime
     (:homeowner(home), :show_visitors) => :answer(:visitors(@house(home).visitors))
     (:hub(home), :list_devices(hub, devices)) => @list_devices(home, hub, devices)
     (:technician(technician), :show_devices(home)) => {
-      house = @houses.get(home) else fail :no_visit
-      :answer(:devices(house.show_devices(technician)))
+      @check_can_enter(technician, home, is_online)
+      :answer(:devices(@house(home).show_devices(technician)))
     }
-    (:technician(technician), :send(packet)) => {
-      number = stand_ins.block_of(packet.destination.address) else fail :no_visit
-      home = @homes_by_block.get(number) else fail :no_visit
-      edit house = @houses.get(home) else panic("every block is a house's")
-      (serial, translated) = house.let_in(technician, packet, @layouts, now)
-      :forward(:hub(home), :to_device(serial, translated))
-    }
-    (:hub(home), :reply(serial, packet)) => {
-      (technician, translated) = @house_to_edit(home).let_out(serial, packet, @layouts)
-      :forward(:technician(technician), :to_technician(translated))
-    }
+    (:technician(technician), :send(packet)) => @send(technician, packet, now, is_online)
+    (:hub(home), :reply(serial, packet)) => @reply(home, serial, packet, is_online)
     else => fail :wrong_role
   }
 }
 
-// Returns the home that a technician's request is about, but only if they're visiting it.
-pub fn Relay.visited_home(self, from: Party, request: Request) -> Name? {
-  claim if result is some(home) { from is :technician(visitor) and @is_visiting(visitor, home) }
-
-  :technician(technician) = from else return none
-  home = match request {
-    :show_devices(named) => named
-    :send(packet) => try @homes_by_block.get(try stand_ins.block_of(packet.destination.address))
-    else => return none
+// Passes a technician's packet into the house that its stand-in belongs to.
+fn Relay.send(
+  edit self,
+  technician: Name,
+  packet: Packet,
+  now: MonotonicTime,
+  is_online: fn(Party) -> Bool,
+) -> Outcome fails Refusal {
+  spec from = Party.technician(technician)
+  spec request = Request.send(packet)
+  claim if succeeds {
+    result is :forward(to, notice)
+      and may_forward(old self, self, from, request, to, notice)
+      and is_online(to)
+  } else {
+    leaves_visits_and_conversations_alone(old self, self)
   }
 
-  if (try @houses.get(home)).visitors.has(technician) { home } else { none }
+  claim every to: Party {
+    if (old self).must_forward(from, request, to) and is_online(to) {
+      succeeds and result is :forward(chosen, _) and chosen == to
+    }
+  }
+
+  claim changes_only_what_it_may(old self, self, from, request)
+  claim leaves_lists_alone(old self, self)
+
+  number = stand_ins.block_of(packet.destination.address) else fail :no_visit
+  home = @homes_by_block.get(number) else fail :no_visit
+  @check_can_enter(technician, home, is_online)
+  edit house = @houses.get(home) else panic("every block is a house's")
+  (serial, translated) = house.let_in(technician, packet, @layouts, now)
+  :forward(:hub(home), :to_device(serial, translated))
 }
 
-// Returns the technician that a hub's TCP segment is for, unless there's a reason to refuse it.
-pub fn Relay.receiver_of_segment(self, from: Party, request: Request) -> Name? {
-  (:hub(home), :reply(serial, packet)) = (from, request) else return none
-  if packet.kind() is not :tcp { return none }
-  asked = (try @houses.get(home)).conversation_for(serial, packet) catch _ { return none }
-  asked.technician
+// Passes a device's packet to the technician who asked.
+fn Relay.reply(
+  edit self,
+  home: Name,
+  serial: Serial,
+  packet: Packet,
+  is_online: fn(Party) -> Bool,
+) -> Outcome fails Refusal {
+  spec from = Party.hub(home)
+  spec request = Request.reply(serial, packet)
+  claim if succeeds {
+    result is :forward(to, notice)
+      and may_forward(old self, self, from, request, to, notice)
+      and is_online(to)
+  } else {
+    leaves_visits_and_conversations_alone(old self, self)
+  }
+
+  claim every to: Party {
+    if (old self).must_forward(from, request, to) and is_online(to) {
+      succeeds and result is :forward(chosen, _) and chosen == to
+    }
+  }
+
+  claim changes_only_what_it_may(old self, self, from, request)
+  claim leaves_lists_alone(old self, self)
+
+  edit house = @house_to_edit(home)
+  (technician, translated) = house.translate_reply(serial, packet, @layouts)
+  asker = Party.technician(technician)
+  if not is_online(asker) { fail :technician_offline }
+  house.record_reply(packet)
+  :forward(asker, :to_technician(translated))
+}
+
+// Only a visitor may learn that a house exists, or that its hub is offline.
+fn Relay.check_can_enter(self, technician: Name, home: Name, is_online: fn(Party) -> Bool)
+    fails Refusal {
+  house = @houses.get(home) else fail :no_visit
+  if not house.visitors.has(technician) { fail :no_visit }
+  if not is_online(:hub(home)) { fail :hub_offline }
 }
 
 // The list takes effect at once, so a slow or full disk never keeps an old address in use.

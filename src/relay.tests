@@ -58,7 +58,7 @@ fn new_relay() -> Relay {
 
 // Returns what's passed on to another party, if anything is.
 fn Relay.forwarded(edit self, from: Party, request: Request) -> (Party, Notice)? {
-  outcome = @handle(from, request, Clock.monotonic()) catch _ { return none }
+  outcome = @handle(from, request, Clock.monotonic(), _ => true) catch _ { return none }
   if outcome is :forward(to, notice) { (to, notice) } else { none }
 }
 
@@ -173,11 +173,11 @@ test "a packet has to be from the technician's address, or to the hub's" {
 
   now = Clock.monotonic()
   posing_as_lock = between(at_stand_in(:oak, :lock), at_stand_in(:oak, :lamp))
-  expect relay.handle(:technician("ann"), :send(posing_as_lock), now) fails :bad_packet
+  expect relay.handle(:technician("ann"), :send(posing_as_lock), now, _ => true) fails :bad_packet
   unwrapped = between(at_laptop(5000), at_device(0))
-  expect relay.handle(:technician("ann"), :send(unwrapped), now) fails :no_visit
+  expect relay.handle(:technician("ann"), :send(unwrapped), now, _ => true) fails :no_visit
   to_lock = between(at_device(0), Endpoint { ..at_device(1), port: model.questions[0].hub_port })
-  expect relay.handle(:hub("oak"), :reply("lamp", to_lock), now) fails :no_conversation
+  expect relay.handle(:hub("oak"), :reply("lamp", to_lock), now, _ => true) fails :no_conversation
 }
 
 test "a reply to an earlier visitor doesn't reach one who has since made many conversations" {

@@ -18,8 +18,14 @@ pub fn other_houses_make_no_difference(
   technician: Name,
   request: Request,
   now: MonotonicTime,
+  is_online: fn(Party) -> Bool,
+  is_online_in_other: fn(Party) -> Bool,
 ) -> ProofOnly<Bool> fails nothing {
-  claim result
+  // Of the hubs, they only have to agree on which of the visited ones are online.
+  claim result or any home: Name {
+    (old one).is_visiting(technician, home)
+      and is_online(:hub(home)) != is_online_in_other(:hub(home))
+  }
 
   prove if look_alike(one, other, technician) and request is :send(sent) {
     one.visited_home_at(sent.destination.address, technician)
@@ -27,8 +33,14 @@ pub fn other_houses_make_no_difference(
   }
 
   from = Party.technician(technician)
-  first = one.handle(from, request, now) catch reason { Outcome.answer(:refused(reason)) }
-  second = other.handle(from, request, now) catch reason { Outcome.answer(:refused(reason)) }
+  first = one.handle(from, request, now, is_online) catch reason {
+    Outcome.answer(:refused(reason))
+  }
+
+  second = other.handle(from, request, now, is_online_in_other) catch reason {
+    Outcome.answer(:refused(reason))
+  }
+
   prove if request is :send(sent)
       and (old one).visited_home_at(sent.destination.address, technician) is none {
     first is :answer(:refused(:no_visit))

@@ -307,6 +307,20 @@ pub spec fn touches_only_its_own(
   }
 }
 
+// All of those rules on how visits and conversations may change.
+pub spec fn changes_only_what_it_may(
+  before: Relay,
+  after: Relay,
+  from: Party,
+  request: Request?,
+) -> Bool {
+  keeps_visits(before, after, from, request)
+    and starts_conversations_only_by_writing(before, after, from, request)
+    and keeps_ongoing_conversations(before, after, from, request)
+    and spares_live_connections(before, after)
+    and touches_only_its_own(before, after, from, request)
+}
+
 // **Lists.** The house holds just this list if it's a good one, and otherwise none at all.
 pub spec fn Relay.has_taken_list(self, home: Name, hub: Address, devices: [Device]) -> Bool {
   if listing.is_good_list(hub, devices) {
