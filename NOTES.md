@@ -42,7 +42,6 @@ These are the ones that SPEC.md, README.md and PROTOCOL.md don't give.
 - If a device moves between a translation out and the one back, its stand-in comes back as its new address.
 
 **Conversations**
-- A visit is for one technician at one house, and covers all of its devices.
 - A conversation has no time limit, and lasts even while its device is off the list.
 - Each technician has a range of 2,048 of a hub's ports, and keeps it between visits. Each kind of
   conversation uses its ports in turn, from a random start. There are eight ranges, so a ninth technician

@@ -1,55 +1,165 @@
 # Every House, Same Addresses
 
-A UDP tunnel relay that lets an installer reach devices in many homes with identical private
-addresses. Each home's hub dials in and lists its devices, and each device gets a lasting stand-in
-address in 100.64.0.0/10. While a homeowner keeps a visit open, that technician can send wrapped
-UDP, TCP and ping packets to the stand-ins. The relay rewrites their headers and UDP's declared address
-fields, follows devices by serial number, and brings each reply back to whoever asked.
+A home automation installer looks after many houses, whose devices all use the same private addresses, so
+192.168.1.20 could be a lamp in any of them. This relay lets the installer's technicians reach the right
+one, and only while its homeowner allows it. Everyone dials in to the relay over UDP.
 
-[PROTOCOL.md](PROTOCOL.md) says what hubs, homeowners and technicians send, and
-[examples/tunnel.py](examples/tunnel.py) is a small client for all three. Traffic is signed, but
-**it isn't encrypted**.
+- A **hub** is the machine in a house that dials in for it. It lists the house's devices by serial number
+  and address, and carries packets between them and the relay.
+- A **visit** is a homeowner's permission for one technician to reach all of the devices in their house.
+  The homeowner opens it and ends it.
+- A **stand-in** is the address that technicians use for a device, from 100.64.0.0/10. No other device in
+  any house has it, and it stays the same when the device's own address changes.
 
-## Trying it
+During a visit, the technician sends wrapped UDP, TCP and ping packets to the stand-ins. The relay rewrites
+their addresses, passes them to that house's hub, and brings each reply back to whoever asked. Traffic is
+signed, but **it isn't encrypted**.
 
-    stet build
-    python3 examples/demo.py tmp/main
-
-After the relay's own log lines, that prints:
-
-    maple's lamp says that it's 192.168.1.20, and Ann hears 100.64.4.1
-    oak's lamp says that it's 192.168.1.20, and Ann hears 100.64.8.1
-    oak's lamp moves, and a lock takes its address
-    oak's lamp says that it's 192.168.1.77, and Ann hears 100.64.8.1
-    Ann pings oak's lamp, and 100.64.8.1 answers: hi
-    Ann fetches its page: <h1>Lamp settings</h1>
-    oak's owner ends the visit, and Ann's next packet is refused: no_visit
+This project is only the relay. Real hubs, technicians and homeowners need client programs that speak
+[PROTOCOL.md](PROTOCOL.md). [examples/tunnel.py](examples/tunnel.py) is just an example of one, which passes
+nothing to a real device or tool.
 
 ## Running it
 
-    key() { python3 -c 'import secrets; print(secrets.token_hex(32))'; }
-    umask 077
-    cat > relay.json <<END
-    {
-      "homes": {"oak": {"hub_key": "$(key)", "homeowner_key": "$(key)"}},
-      "technicians": {"ann": "$(key)"},
-      "messages": [
-        {"port": 3671, "starts_with": "06100205", "endpoints": [8, 16]},
-        {"port": 3671, "starts_with": "061002060014", "endpoints": [10]},
-        {"port": 3671, "starts_with": "061002060012", "endpoints": [10]},
-        {"port": 3671, "starts_with": "06100207", "endpoints": [10]},
-        {"port": 3671, "starts_with": "06100209", "endpoints": [10]}
-      ]
-    }
-    END
-    tmp/main --listen 127.0.0.1:7400 --config relay.json --data data --first-run
+Run these commands in one shell, from the project's top. They need Stet and Python 3.
 
-Give each party its own key. To add or remove a party, or to change a key, edit the file and restart.
+**1. Build the relay,** which writes tmp/main.
 
+```sh
+stet build
+```
+
+**2. Configure a home and a technician.** The hub, the homeowner and the technician each get a key of their
+own. To add or remove one of them later, or to change a key, edit the file and restart the relay.
+
+```sh
+key() { python3 -c 'import secrets; print(secrets.token_hex(32))'; }
+umask 077
+cat > relay.json <<END
+{
+  "homes": {"oak": {"hub_key": "$(key)", "homeowner_key": "$(key)"}},
+  "technicians": {"ann": "$(key)"}
+}
+END
+```
+
+**3. Start the relay for the first time.**
+
+```sh
+tmp/main --listen 127.0.0.1:7400 --config relay.json --data data --first-run &
+sleep 1
+```
+
+Among its log lines, it prints this once it's ready:
+
+```text
+listening on 127.0.0.1:7400
+```
+
+**4. Make a visit.** This script uses the example client to play oak's hub, oak's homeowner and Ann.
+
+```sh
+cat > tmp/visit.py <<'END'
+import json
+from tunnel import Refused, Session
+
+relay, config = ("127.0.0.1", 7400), json.load(open("relay.json"))
+hub = Session(relay, "hub", "oak", config["homes"]["oak"]["hub_key"])
+owner = Session(relay, "homeowner", "oak", config["homes"]["oak"]["homeowner_key"])
+ann = Session(relay, "technician", "ann", config["technicians"]["ann"])
+
+hub.list_devices("192.168.1.2", {"lamp": "192.168.1.20"})
+owner.open_visit("ann")
+lamp = ann.stand_ins("oak")["lamp"]
+print("The lamp's stand-in is", lamp)
+
+ann.send(5000, (lamp, 7), b"on?")
+serial, back, device, question = hub.next_for_device()
+print("The hub gets", question, "for the", serial, "at", device[0])
+hub.reply(serial, device, back, b"yes")
+source, _, answer = ann.next_reply()
+print("Ann gets", answer, "from", source[0])
+
+owner.end_visit("ann")
+ann.send(5000, (lamp, 7), b"on?")
+try:
+    ann.next_reply()
+except Refused as reason:
+    print("After the visit, her packet is refused:", reason)
+END
+PYTHONPATH=examples python3 tmp/visit.py
+```
+
+```text
+The lamp's stand-in is 100.64.4.1
+The hub gets b'on?' for the lamp at 192.168.1.20
+Ann gets b'yes' from 100.64.4.1
+After the visit, her packet is refused: no_visit
+```
+
+**5. Stop the relay, and start it again without `--first-run`.**
+
+```sh
+kill $! && wait $!
+tmp/main --listen 127.0.0.1:7400 --config relay.json --data data &
+sleep 1
+```
+
+```text
+listening on 127.0.0.1:7400
+```
+
+A restart ends every visit, and everyone has to dial in again, but the lamp keeps its stand-in. These
+commands make another visit, and then stop the relay.
+
+```sh
+PYTHONPATH=examples python3 tmp/visit.py
+kill $! && wait $!
+```
+
+```text
+The lamp's stand-in is 100.64.4.1
+The hub gets b'on?' for the lamp at 192.168.1.20
+Ann gets b'yes' from 100.64.4.1
+After the visit, her packet is refused: no_visit
+```
+
+### The data folder
 The data folder holds the stand-ins, so back it up. Give `--first-run` only the first time. Without it, the
 relay won't start if the folder is missing or has none of its data, so a mistyped `--data` can't give the
 stand-ins out afresh. With it, the relay won't start if the folder has its data already. Either way it
 exits with 2, and changes nothing. `DATA_THERE=1` refuses missing data even with `--first-run`.
+
+## A longer demo
+
+`python3 examples/demo.py tmp/main` starts a relay of its own, with two houses, a lamp that moves, a ping
+and a web page. After the relay's log lines, it prints:
+
+```text
+maple's lamp says that it's 192.168.1.20, and Ann hears 100.64.4.1
+oak's lamp says that it's 192.168.1.20, and Ann hears 100.64.8.1
+oak's lamp moves, and a lock takes its address
+oak's lamp says that it's 192.168.1.77, and Ann hears 100.64.8.1
+Ann pings oak's lamp, and 100.64.8.1 answers: hi
+Ann fetches its page: <h1>Lamp settings</h1>
+oak's owner ends the visit, and Ann's next packet is refused: no_visit
+```
+
+## Addresses inside messages
+
+The relay always rewrites a packet's headers. But some protocols also write addresses inside their UDP
+messages, and it only translates those if you declare them, in a list named `messages` beside `homes` and
+`technicians` in the configuration:
+
+```json
+"messages": [
+  {"port": 3671, "starts_with": "06100205", "endpoints": [8, 16]},
+  {"port": 3671, "starts_with": "061002060014", "endpoints": [10]},
+  {"port": 3671, "starts_with": "061002060012", "endpoints": [10]},
+  {"port": 3671, "starts_with": "06100207", "endpoints": [10]},
+  {"port": 3671, "starts_with": "06100209", "endpoints": [10]}
+]
+```
 
 Each of the `messages` declares the address fields in UDP messages that go to or come from `port` on a
 device, and begin with the hex bytes in `starts_with`. `addresses` are the offsets of 4-byte addresses,

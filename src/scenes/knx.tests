@@ -12,7 +12,7 @@ const readme: [u8] = embed "../../README.md"
 fn readme_entries() -> Text {
   text = readme.utf8() else panic("it's text")
   rest = text.cut_text(`"messages": [`).1 else panic("README.md has an example")
-  rest.cut_text("END").0.cut_last(']').0
+  rest.cut_text("```").0.cut_last(']').0
 }
 
 fn Visit.ann_tells_gateway(edit self, from: Str, said: [u8], heard: [u8]) {
