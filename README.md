@@ -179,37 +179,45 @@ applies to or from every port of a device. It needs a `starts_with` of at least 
 begin, or begin with, that of any other entry, whatever that entry's port.
 
 ## Known limits
+
+### What the relay carries
+- Wrapped packets are UDP, TCP or ping over IPv4, and fragments and IP options are refused.
+- ICMP errors, such as "port unreachable", aren't carried.
+- The installer declares the address fields, and an address anywhere else in a message isn't translated.
+- Addresses inside TCP data, such as a page's links, aren't translated.
+
+### Security
 - The tunnel is signed and not encrypted, and source addresses are believed, so someone on the path can
   read a party's traffic, or divert or cut it off until that party's next frame.
-- Wrapped packets are UDP, TCP or ping over IPv4, and fragments and IP options are refused.
-- Addresses inside TCP data, such as a page's links, aren't translated.
-- ICMP errors, such as "port unreachable", aren't carried.
 - A visit lasts until its homeowner ends it or the relay restarts, so a forgotten one stays open.
-- The installer declares the address fields, and an address anywhere else in a message isn't translated.
 - A technician's message may name an address that isn't private, and a device that believes it then sends
   there directly, where ending the visit can't stop it.
+- A list that's lost or overtaken leaves the old one in use, and until it's repeated, only the hub's own
+  check of the serial number keeps a packet from the wrong device.
+- A hub's port may pass to another visitor after a restart, or to a ninth technician, who could then get
+  what a device still sends to it.
+- Stand-ins show the order in which homes were added.
+
+### Load and capacity
+- Floods are for the installer's firewall, since one can crowd out any request, even one to end a visit,
+  and copies of a homeowner's or a technician's hello take 8 bytes each, of which the relay keeps up to four
+  minutes' worth.
+- Heavy traffic within the quotas, such as two port scans at once, can also crowd out another house's "end a
+  visit", so repeat that until it's answered.
+- A device that keeps its hub over the quota gets the hub's next list refused, which cuts off the whole house.
 - A device's packets don't renew a conversation, so a technician's scan from over a thousand UDP ports can
   cut off a data port that they named, without their being told.
 - An abandoned connection stays live, so once a technician has about 1,024 in a house, those that they open
   at the same time push each other out.
 - A repeat of an old reset marks a reopened connection as closed, so it can be dropped to make room while
   it's in use.
-- A list that's lost or overtaken leaves the old one in use, and until it's repeated, only the hub's own
-  check of the serial number keeps a packet from the wrong device.
-- A device that keeps its hub over the quota gets the hub's next list refused, which cuts off the whole house.
-- A hub's port may pass to another visitor after a restart, or to a ninth technician, who could then get
-  what a device still sends to it.
-- Floods are for the installer's firewall, since one can crowd out any request, even one to end a visit,
-  and copies of a homeowner's or a technician's hello take 8 bytes each, of which the relay keeps up to four
-  minutes' worth.
-- Heavy traffic within the quotas, such as two port scans at once, can also crowd out another house's "end a
-  visit", so repeat that until it's answered.
 - A home that has listed 1,022 serial numbers gets no more stand-ins, and only its hub is told.
+
+### Backups and the data folder
 - Restoring an older backup, or losing the end of a data file after a crash, lets the newest stand-ins be
   given to other devices.
 - If the data folder is replaced while the relay runs, it may for a moment confirm a stand-in that another
   device gets after a restart.
-- Stand-ins show the order in which homes were added.
 
 ## How late an approval or a packet can be
 A homeowner's session goes stale after more than two minutes without a frame, and then opens no visit.
