@@ -232,7 +232,23 @@ just as late: up to two minutes after the session's last accepted frame or its w
 each earlier frame that's held back. If their visit ends and another opens in that time, it arrives in the
 new one.
 
-## What's proved
+## What's proved, and what's only tested
+Stet's prover checks SPEC.md's three promises for every input:
+
+1. **A packet never reaches the wrong house, or any house without an open visit.** The relay addresses it
+   only to the hub of the house that its stand-in belongs to, and only that house's homeowner can open a visit.
+2. **Translating an address out and back restores the original,** as long as the hub's list and the
+   conversations stay the same in between.
+3. **A device that takes over an old address never inherits the earlier device's conversations.**
+
+It's also proved that a forged or replayed request changes nothing, and that a packet which meets the rules
+is passed on.
+
+The proofs are about what the relay decides. Reading the configuration, using the socket and the clock,
+checksums, quotas, the reasons for refusals and keeping stand-ins across a restart are only tested. A hub is
+trusted to tell the truth about its own house. The rest of this page has the details.
+
+### Proved
 These rules cover what the relay decides for each datagram. It's only tested that each one is handed over
 from the socket as it arrived, that the relay doesn't crash on it, and that what it decides to send is
 really sent. src/relay_rules.stet and src/exchange_rules.stet have most of the exact wording.
@@ -309,14 +325,15 @@ really sent. src/relay_rules.stet and src/exchange_rules.stet have most of the e
 - Only a visitor is shown a house's devices, and they're shown just the listed ones that have a
   stand-in. Only its homeowner is shown its visitors.
 - What the relay decides about a technician's request, even a refusal's reason, doesn't depend on any
-  house that they aren't visiting, or on whether it exists. The proof leaves out timing, and the checks
-  for being too fast and for a hub that's offline. A visited home's stand-ins do show how many homes were
-  added before it.
+  house that they aren't visiting, on whether it exists, or on whether its hub is online. The proof leaves
+  out timing, and the checks that come first, for a request that's too fast, unreadable or in a stale
+  session. A visited home's stand-ins do show how many homes were added before it.
 
-**Checked as it runs:** that no two homes have the same block of stand-ins, and that a block that comes
+### Checked as it runs
+The relay checks that no two homes have the same block of stand-ins, and that a block that comes
 back from the disk only adds to the one in use.
 
-**Only tested:**
+### Only tested
 - Reading the configuration, and starting with its homes, technicians and declared fields.
 - The KNX example above, with messages that the tests write, and not with a real tool or gateway.
 - The bytes around a packet: a frame's header, a request, a notice and a welcome. The proofs call the same
@@ -337,6 +354,7 @@ back from the disk only adds to the one in use.
   disk faults.
 - That the relay starts with no data only on a first run, whichever of its files are lost or emptied.
 
-**Taken on trust:** that a hub tells the truth about its own house, that nobody can forge HMAC-SHA-256,
+### Taken on trust
+The proofs assume that a hub tells the truth about its own house, that nobody can forge HMAC-SHA-256,
 and that Stet's store works as it says. A datagram's source address isn't signed, so someone on the
 path who gets a copy of a frame in first has that party's traffic sent to them, until its next frame.
