@@ -150,8 +150,12 @@ fn Relay.send(
   }
 
   claim every to: Party {
-    if (old self).must_forward(from, request, to) and is_online(to) {
-      succeeds and result is :forward(chosen, _) and chosen == to
+    if (old self).must_forward(from, request, to) {
+      if is_online(to) {
+        succeeds and result is :forward(chosen, _) and chosen == to
+      } else {
+        fails :hub_offline
+      }
     }
   }
 
@@ -185,8 +189,12 @@ fn Relay.reply(
   }
 
   claim every to: Party {
-    if (old self).must_forward(from, request, to) and is_online(to) {
-      succeeds and result is :forward(chosen, _) and chosen == to
+    if (old self).must_forward(from, request, to) {
+      if is_online(to) {
+        succeeds and result is :forward(chosen, _) and chosen == to
+      } else {
+        fails :technician_offline
+      }
     }
   }
 

@@ -1,5 +1,4 @@
-// The terms that claims about translation use, and the lemmas that a house needs. Nothing here
-// runs.
+// Terms and lemmas for the claims about translation. Nothing here runs.
 part of translation
 
 // ## Terms
