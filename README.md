@@ -242,7 +242,7 @@ Stet's prover checks SPEC.md's three promises for every input:
 3. **A device that takes over an old address never inherits the earlier device's conversations.**
 
 It's also proved that a forged or replayed request changes nothing, and that a packet which meets the rules
-is passed on.
+is passed on, with the few exceptions that are listed below, such as a receiver that's offline.
 
 The proofs are about what the relay decides. Reading the configuration, using the socket and the clock,
 checksums, quotas, the reasons for refusals and keeping stand-ins across a restart are only tested. A hub is
